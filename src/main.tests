@@ -1,6 +1,9 @@
 // These tests run the real server on a simulated network, disk and clock.
+import tasks
+import server/access_test { Customer }
+import server/request_search
 import server/scenarios { anonymous }
-import ./clients { sign_up }
+import ./clients { add_person, new_team, sign_up }
 
 fn with_server(scene: fn()) { scenarios.run(main, scene) }
 
@@ -15,4 +18,65 @@ test "a signed-in member can create up to 100 sites" with scenarios {
 
     expect ann.post("/sites", `{"name":"Tower"}`).text_at("error") == "too_many_sites"
   })
+}
+
+test "the manager decides who is on a site" with scenarios {
+  with_server(() => {
+    (team, bo) = (new_team(), sign_up("bo"))
+    people = "{team.path}/people"
+    expect bo.get(people).status() == 404
+    expect team.architect.put("{people}/bo", `{"role":"crew"}`).status() == 403
+    expect team.manager.put("{people}/nobody", `{"role":"crew"}`).status() == 404
+
+    expect team.manager.put("{people}/bo", `{"role":"crew"}`).status() == 204
+    expect bo.get("/sites").text_at("sites.0.role") == "crew"
+    expect bo.get(people).json_at("people.3") == `{"name":"bo","role":"crew"}`
+
+    expect team.manager.delete("{people}/bo").status() == 204
+    expect bo.get(people).status() == 404 and bo.get("/sites").int_at("sites.size") == 0
+  })
+}
+
+test "when both managers leave at once, one has to stay" with scenarios {
+  with_server(() => {
+    team = new_team()
+    managers = [team.manager, add_person(team.manager, team.path, "bo", "manager")]
+    statuses = simulate(only: [], () => tasks.map_index(2, i => {
+      managers[i].delete("{team.path}/people/{managers[i].name}").status()
+    }))
+
+    expect statuses.sorted() == [204, 409]
+  })
+}
+
+fn set_up_customer(name: Str) -> Customer {
+  team = new_team(name)
+  spare = add_person(team.manager, team.path, "{name}-spare", "manager")
+  _ = add_person(team.manager, team.path, "{name}-gone", "crew")
+  expect team.manager.delete("{team.path}/people/{name}-gone").status() == 204
+  Customer {
+    people: [team.manager, team.architect, team.crew],
+    leavers: [(spare, team.manager.new_request("DELETE", "{team.path}/people/{name}-spare", ""))],
+    refused: [
+      (team.architect, "PUT DELETE /sites/:site/people/*"),
+      (team.crew, "PUT DELETE /sites/:site/*"),
+    ],
+  }
+}
+
+// This finds each route by itself, and fails if one site's people can see or change another's data.
+test "each route keeps sites apart" with scenarios {
+  set_time_limit(5m)
+
+  // A builder has one account for all of their sites, so any manager may name any account.
+  access_test.run(with_server, set_up_customer, [
+    :shared_input("PUT /sites/:site/people/:name", "name"),
+    :shared_input("DELETE /sites/:site/people/:name", "name"),
+  ])
+}
+
+// This fails if a generated request breaks a rule in state.stet, causes a panic or gets a 500.
+test "no sequence of requests breaks a rule" (seed: request_search.Seed) with scenarios {
+  set_time_limit(5m)
+  request_search.run(with_server, seed, set_up_customer)
 }

@@ -1,5 +1,6 @@
 // The stored data, and the rules that every change to it has to pass.
-import server/private_rows { Private }
+import json { Json }
+import server/private_rows { Private, Reader }
 import server/saved_state { Tx }
 import server/store
 
@@ -15,24 +16,65 @@ pub SiteIndexes is store.Indexes<Text, Private<Site>> {
   }
 }
 
+// The trades who fix defects are crew too.
+pub type Role = manager | architect | crew
+pub Role is Json
+
+pub data RoleIndexes { member: store.Index<Text> }
+
+pub RoleIndexes is store.Indexes<(Text, Text), Role> {
+  fn add_keys(edit self, key: (Text, Text), _role: Role) { @member.add(key.1) }
+}
+
 // The owner of every Private row is its site.
 pub type State {
   pub sites: store.Table<Text, Private<Site>, store.InMemory, SiteIndexes> = store.Table(),
+  // By site and member.
+  roles: store.Table<(Text, Text), Role, store.InMemory, RoleIndexes> = store.Table(),
 }
 
 pub State is store.Tables
 
 pub const database = saved_state.Database<State>.new()
 
+pub fn State.role(self, site: Str, member: Str) -> Role? { @roles.get((site, member)) }
+
+pub fn State.sites_of(self, member: Str) -> List<Text> {
+  @roles.all_with_key(it => it.member, member).keys().map(key => key.0)
+}
+
+// Returns the member id and the role of each person on the reader's site.
+pub fn State.people(self, reader: Reader) -> List<(Text, Role)> {
+  @roles.all().under(reader.owner).to_list().map(((key, role)) => (key.1, role))
+}
+
+// A role of none takes the member off the site.
+pub fn State.set_role(edit self, site: Str, member: Str, role: Role?) {
+  match role {
+    some(given) => @roles.put((site, member), given)
+    none => @roles.remove((site, member))
+  }
+}
+
 pub State is saved_state.Stored {
   keeps_members = true
 
   fn rules(before: State, after: State, edit tx: Tx) {
-    State { sites } = after  // A new table won't compile until it's listed here.
+    State { sites, roles } = after  // A new table won't compile until it's listed here.
 
-    tx.guard_rule(
-      "a site is never changed or removed",
-      sites.all_old_rows(before.sites, _ => false),
-    )
+    sites_are_fixed = sites.all_old_rows(before.sites, _ => false)
+    tx.guard_rule("a site is never changed or removed", sites_are_fixed)
+
+    set_by_manager = roles.all_changes(before.roles, ((site, _), _, _) => {
+      before.role(site, tx.user_id) == :manager or not before.sites.has(site)
+    })
+
+    tx.guard_rule("only a manager changes a site's people", set_by_manager)
+
+    has_manager = roles.all_changes(before.roles, ((site, _), _, _) => {
+      roles.all().under(site).values().has(:manager)
+    })
+
+    tx.guard_rule("a site has a manager", has_manager, message: "A site needs a manager.")
   }
 }

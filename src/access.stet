@@ -1,0 +1,43 @@
+// Who may do what. Handlers look inside a site's rows only through a Viewer.
+import error
+import server/http { SignedIn }
+import server/private_rows { Private, Reader }
+import ./state { Role, State }
+
+pub type Action = look | report | publish | place | manage_people
+
+table may(role: Role, action: Action) -> Bool {
+  :manager   | _                => true
+  _          | :look or :report => true
+  :architect | :publish         => true
+  _          | _                => false
+}
+
+// One of a site's people, who has been allowed an action there.
+pub check Viewer { reader: Reader, pub readonly role: Role }
+
+// A stranger gets 404, as if the site didn't exist.
+pub fn viewer_for(state: State, caller: SignedIn<Text>, site: Str, action: Action) -> Viewer {
+  claim if succeeds {
+    result.reader.owner == site and state.role(site, caller.id) == result.role
+  }
+
+  claim if succeeds and action is :place | :manage_people { result.role is :manager }
+  claim if succeeds and action is :publish { result.role is not :crew }
+
+  role = error.found(state.role(site, caller.id))
+  if not may(role, action) {
+    fail error.forbidden("your role can't do that", code: "not_allowed")
+  }
+
+  Viewer { reader: private_rows.read_as(site), role }
+}
+
+pub fn Viewer.site(self) -> Str { @reader.owner }
+
+// The row has to have been found under the viewer's site.
+pub fn Viewer.open<T>(self, row: Private<T>) -> read T {
+  row.read(@reader) else panic("a row belongs to another site")
+}
+
+pub fn Viewer.people(self, state: State) -> List<(Text, Role)> { state.people(@reader) }
