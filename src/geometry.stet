@@ -1,0 +1,117 @@
+// Points, segments and outlines. A plan's coordinates are whole millimetres, so the tests that
+// decide where a pin is (`side` and `contains`) are exact. Floats are only used to measure.
+import json { Json }
+import vectors { Vec2, vec2 }
+
+// 1,000 km, which leaves room for survey coordinates, and keeps a cross product inside an Int.
+pub type Millimetres = Int where -1_000_000_000 <= it <= 1_000_000_000
+
+pub data Point is Json { x: Millimetres, y: Millimetres }
+
+pub data Segment is Json { from: Point, to: Point } where from != to, "needs two different ends"
+
+pub type Vector = Vec2<F64>
+
+pub fn Point.vector(self) -> Vector { vec2(F64(@x), F64(@y)) }
+
+// Returns none if the nearest point is out of range.
+pub fn nearest_point(vector: Vector) -> Point? {
+  x = try Millimetres.of(try vector.x.round().to_int())
+  y = try Millimetres.of(try vector.y.round().to_int())
+  Point { x, y }
+}
+
+// As seen from a segment's start, looking toward its end, with y pointing up.
+pub type Side = left | right
+
+// Returns none if the point is on the segment's line.
+pub fn Segment.side(self, point: Point) -> Side? {
+  cross = (@to.x - @from.x) * (point.y - @from.y) - (@to.y - @from.y) * (point.x - @from.x)
+  if cross > 0 { :left } else if cross < 0 { :right } else { none }
+}
+
+// Touching doesn't count.
+pub fn Segment.crosses(self, other: Segment) -> Bool { @separates(other) and other.separates(self) }
+
+fn Segment.separates(self, other: Segment) -> Bool {
+  @side(other.from) is some(first) and @side(other.to) is some(second) and first != second
+}
+
+// A segment as a ruler, which measures along it from its start, and across it to its left.
+pub data Ruler { start: Vector, direction: Vector, length: F64 }
+
+pub fn Segment.ruler(self) -> Ruler {
+  span = @to.vector() - @from.vector()
+  Ruler { start: @from.vector(), direction: span / span.length(), length: span.length() }
+}
+
+pub fn Ruler.along(self, point: Vector) -> F64 { @direction.dot(point - @start) }
+pub fn Ruler.across(self, point: Vector) -> F64 { @direction.cross(point - @start) }
+pub fn Ruler.end(self) -> Vector { @at(@length, 0) }
+pub fn Ruler.middle(self) -> Vector { @at(@length / 2, 0) }
+
+pub fn Ruler.at(self, along: F64, across: F64) -> Vector {
+  @start + @direction * along + left_of(@direction) * across
+}
+
+pub fn left_of(direction: Vector) -> Vector { vec2(-direction.y, direction.x) }
+
+// The smallest upright rectangle around some points.
+pub data Bounds { low: Vector, high: Vector }
+
+pub fn Bounds.around(points: [Vector]) -> Bounds {
+  require not points.is_empty()
+
+  var low = points[0], high = points[0]
+  for point in points {
+    low = vec2(min(low.x, point.x), min(low.y, point.y))
+    high = vec2(max(high.x, point.x), max(high.y, point.y))
+  }
+
+  Bounds { low, high }
+}
+
+pub fn Bounds.is_near(self, other: Bounds, margin: F64) -> Bool {
+  @low.x - margin <= other.high.x
+    and other.low.x - margin <= @high.x
+    and @low.y - margin <= other.high.y
+    and other.low.y - margin <= @high.y
+}
+
+// Pairs each corner of an outline with the next, and the last with the first.
+pub fn edges<T: Plain>(corners: [T]) -> List<(T, T)> {
+  List.filled_by(corners.size, i => (corners[i], corners[(i + 1) % corners.size]))
+}
+
+// A point on the boundary belongs to the outline to its right, or failing that above it, so two
+// rooms that share an edge never both contain it.
+pub fn contains(outline: [Point], point: Point) -> Bool {
+  var is_inside = false, previous = outline.last() else return false
+  for corner in outline {
+    if (previous.y > point.y) != (corner.y > point.y) {
+      (low, high) = if corner.y > previous.y { (previous, corner) } else { (corner, previous) }
+      upward = Segment { from: low, to: high }
+      if upward.side(point) == :left { is_inside = not is_inside }
+    }
+
+    previous = corner
+  }
+
+  is_inside
+}
+
+pub fn crosses_itself(outline: [Point]) -> Bool {
+  sides =
+    edges(outline).filter(((from, to)) => from != to).map(((from, to)) => Segment { from, to })
+  for i, side in sides {
+    if sides[..i].any(earlier => side.crosses(earlier)) { return true }
+  }
+
+  false
+}
+
+pub fn area(outline: [Vector]) -> F64 {
+  // Measuring from a corner keeps the products small, however far away the origin is.
+  base = outline.first() else return 0
+  edges(outline).sum(((from, to)) => (from - base).cross(to - base)).abs() / 2
+}

@@ -1,0 +1,26 @@
+import ./samples { point, rectangle, segment }
+
+expect segment(0, 0, 10, 0).side(point(5, 1)) == :left
+expect segment(10, 0, 0, 0).side(point(5, 1)) == :right
+expect segment(0, 0, 10, 10).side(point(20, 20)) is none
+
+test "a side is exact at the ends of the range" {
+  far = 1_000_000_000
+  expect segment(-far, -far, far, far).side(point(far - 1, far)) == :left
+  expect segment(-far, far, far, -far).side(point(-far, -far)) == :right
+}
+
+test "an L contains its arms and not its notch, whichever way it's drawn" {
+  ell = [point(0, 0), point(20, 0), point(20, 10), point(10, 10), point(10, 20), point(0, 20)]
+  for outline in [copy ell[..], ell.reversed()] {
+    expect contains(outline, point(15, 5)) and contains(outline, point(5, 10))
+    expect not contains(outline, point(15, 15)) and not contains(outline, point(-1, 10))
+    expect area(outline.map(corner => corner.vector())) == 300
+  }
+}
+
+test "a point on a shared edge is in just one room" {
+  rooms = [rectangle(0, 0, 2, 2), rectangle(2, 0, 4, 2), rectangle(0, 2, 4, 4)]
+  at = point(each(0..4), each(0..4))
+  expect rooms.count(room => contains(room.outline, at)) == 1
+}

@@ -1,0 +1,40 @@
+import ./samples { point, segment, spot, two_rooms }
+
+fn with_outline(take outline: Outline) -> Plan {
+  Plan { grid: Map(), rooms: Map.of_pairs([("r", Room { outline })]) }
+}
+
+test "an outline has to enclose an area without crossing itself" {
+  two_rooms().validate()
+  with_outline([point(0, 0), point(9, 0), point(0, 9), point(0, 0)]).validate()
+  bow_tie = with_outline([point(0, 0), point(9, 9), point(9, 0), point(0, 20)])
+  expect bow_tie.validate() fails error.Error { status: 400, .. }
+  flat = with_outline([point(0, 0), point(5, 5), point(9, 9)])
+  expect flat.validate() fails error.Error { status: 400, .. }
+}
+
+test "a plan has at most 5,000 walls" {
+  var large = Plan { grid: Map() }
+  for i in 0..5_000 { large.walls["{i}"] = segment(i, 0, i, 1) }
+  large.validate()
+  large.walls["one more"] = segment(0, 0, 1, 1)
+  expect large.validate() fails error.Error { status: 400, .. }
+}
+
+test "JSON with a repeated identifier or a segment of no length is refused" {
+  line = `{"from":{"x":0,"y":0},"to":{"x":0,"y":9}}`
+  expect json.try_decode<Plan>("\{\"grid\":\{\"A\":{line}}}") is not none
+  expect json.try_decode<Plan>("\{\"grid\":\{\"A\":{line},\"A\":{line}}}") is none
+  expect json.try_decode<Plan>("\{\"grid\":\{\"A\":{line.replace("9", "0")}}}") is none
+}
+
+test "a spot has to be at its feature, and on one side of a wall or a door" {
+  floor = two_rooms()
+  expect floor.problem_with(spot(:wall, "partition", 4_500, 3_000)) is none
+  expect floor.problem_with(spot(:wall, "partition", 4_501, 3_000)) == :off_feature
+  expect floor.problem_with(spot(:wall, "partition", 4_000, 3_000)) == :on_centre_line
+  expect floor.problem_with(spot(:door, "entry", 2_401, 50)) == :off_feature
+  expect floor.problem_with(spot(:door, "partition", 4_100, 3_000)) == :unknown_feature
+  expect floor.problem_with(spot(:room, "office", 3_999, 3_000)) is none
+  expect floor.problem_with(spot(:room, "office", 4_001, 3_000)) == :off_feature
+}
