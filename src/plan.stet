@@ -2,6 +2,7 @@
 import error
 import json { Json }
 import ./geometry { Point, Segment }
+import ./grid
 
 // A grid line's label, or the identifier of a floor, a feature, a pin, a note or a trade.
 pub type Name = Text
@@ -35,6 +36,7 @@ pub fn Plan.validate(self) {
   if corners > max_corners {
     fail invalid("rooms", "can have {max_corners} corners in all")
   }
+  if grid.main_pair(grid.families(@grid)) is none { fail invalid("grid", "needs lines that cross") }
 
   for id, room in @rooms {
     if geometry.crosses_itself(room.outline) { fail invalid("rooms.{id}", "crosses itself") }

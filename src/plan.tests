@@ -1,7 +1,7 @@
 import ./samples { point, segment, spot, two_rooms }
 
 fn with_outline(take outline: Outline) -> Plan {
-  Plan { grid: Map(), rooms: Map.of_pairs([("r", Room { outline })]) }
+  Plan { grid: two_rooms().grid, rooms: Map.of_pairs([("r", Room { outline })]) }
 }
 
 test "an outline has to enclose an area without crossing itself" {
@@ -14,7 +14,7 @@ test "an outline has to enclose an area without crossing itself" {
 }
 
 test "a plan has at most 5,000 walls" {
-  var large = Plan { grid: Map() }
+  var large = Plan { grid: two_rooms().grid }
   for i in 0..5_000 { large.walls["{i}"] = segment(i, 0, i, 1) }
   large.validate()
   large.walls["one more"] = segment(0, 0, 1, 1)
@@ -37,4 +37,10 @@ test "a spot has to be at its feature, and on one side of a wall or a door" {
   expect floor.problem_with(spot(:door, "partition", 4_100, 3_000)) == :unknown_feature
   expect floor.problem_with(spot(:room, "office", 3_999, 3_000)) is none
   expect floor.problem_with(spot(:room, "office", 4_001, 3_000)) == :off_feature
+}
+
+test "a grid needs lines that cross" {
+  var floor = two_rooms()
+  floor.grid.retain((label, _) => label is "A" | "B")
+  expect floor.validate() fails error.Error { status: 400, .. }
 }

@@ -1,6 +1,6 @@
 // Plans for the tests.
 import ./geometry { Point, Segment }
-import ./plan { Kind, Plan, Room, Spot }
+import ./plan { Kind, Name, Plan, Room, Spot }
 
 pub fn point(x: Int, y: Int) -> Point { Point { x, y } }
 
@@ -44,4 +44,52 @@ pub fn two_rooms(partition_x: Int = 4_000) -> Plan {
       ("hall", rectangle(partition_x, 0, 12_000, 6_000)),
     ]),
   }
+}
+
+// A way to put the same floor on another sheet: turned about the origin, and then shifted.
+pub data Sheet { degrees: Int = 0, x: Int = 0, y: Int = 0 }
+
+pub fn Sheet.place(self, at: Point) -> Point {
+  angle = F64(@degrees).to_radians()
+  x = F64(at.x) * angle.cos() - F64(at.y) * angle.sin()
+  y = F64(at.x) * angle.sin() + F64(at.y) * angle.cos()
+  point(@x + rounded(x), @y + rounded(y))
+}
+
+fn rounded(number: F64) -> Int { number.round().to_int() else panic("a sample is small") }
+
+pub fn Sheet.draw(self, take floor: Plan) -> Plan {
+  var drawn = floor
+  drawn.grid = @draw_segments(drawn.grid)
+  drawn.walls = @draw_segments(drawn.walls)
+  drawn.doors = @draw_segments(drawn.doors)
+  for _, edit room in drawn.rooms { room.outline = room.outline.map(corner => @place(corner)) }
+  drawn
+}
+
+fn Sheet.draw_segments(self, segments: Map<Name, Segment>) -> Map<Name, Segment> {
+  Map.of_pairs(segments.map((id, it) => (id, Segment { from: @place(it.from), to: @place(it.to) })))
+}
+
+// Gives everything but the grid a new identifier, lists it in the opposite order, and draws it in
+// the opposite direction. None of that changes the building.
+pub fn redrawn(floor: Plan) -> Plan {
+  rooms = floor.rooms.map((id, room) => (renamed(id), Room { ..room, outline: room.outline.reversed() }))
+  Plan {
+    grid: floor.grid,
+    walls: redrawn_segments(floor.walls),
+    doors: redrawn_segments(floor.doors),
+    rooms: Map.of_pairs(rooms.reversed()),
+  }
+}
+
+fn renamed(id: Str) -> Name { "{id}'" }
+
+fn redrawn_segments(segments: Map<Name, Segment>) -> Map<Name, Segment> {
+  pairs = segments.map((id, it) => (renamed(id), Segment { from: it.to, to: it.from }))
+  Map.of_pairs(pairs.reversed())
+}
+
+pub fn is_near(a: Point, b: Point, within: Int) -> Bool {
+  (a.x - b.x).abs() <= within and (a.y - b.y).abs() <= within
 }

@@ -1,0 +1,192 @@
+// Finds how a floor's drawing was turned and shifted between two revisions.
+//
+// A regular grid fits over itself in many ways, and a wrong one would carry every pin into the next
+// office. Labels alone can't choose, since lines get relabeled. So this lists every way that the
+// grids fit, and weighs three kinds of evidence: the labels, the drawing's own coordinates, and
+// how many shapes each way explains. If they don't settle it, there's no alignment.
+import vectors { vec2 }
+import ./geometry { Point, Ruler, Segment, Vector, left_of }
+import ./grid { Family }
+import ./plan { Plan }
+
+const billion = 1_000_000_000
+pub type Billionths = Int where -billion <= it <= billion
+
+// A rotation about the origin. It's in whole numbers so that claims about it can be exact.
+pub data Turn { cos: Billionths, sin: Billionths }
+
+// A turn, and then a shift in millimetres. It never mirrors, so left stays left.
+pub data Motion { turn: Turn, shift_x: Int, shift_y: Int }
+
+pub const no_motion = Motion { turn: Turn { cos: billion, sin: 0 }, shift_x: 0, shift_y: 0 }
+
+// Both directions are of length 1.
+fn Turn.between(from: Vector, to: Vector) -> Turn {
+  Turn { cos: whole(from.dot(to) * F64(billion)), sin: whole(from.cross(to) * F64(billion)) }
+}
+
+fn whole(number: F64) -> Int {
+  number.round().to_int() else panic("plans are of limited size")
+}
+
+fn Turn.apply(self, vector: Vector) -> Vector {
+  vector * (F64(@cos) / F64(billion)) + left_of(vector) * (F64(@sin) / F64(billion))
+}
+
+pub fn Motion.apply(self, vector: Vector) -> Vector {
+  @turn.apply(vector) + vec2(F64(@shift_x), F64(@shift_y))
+}
+
+pub fn Motion.ruler(self, segment: Segment) -> Ruler {
+  Ruler { start, direction, length } = segment.ruler()
+  Ruler { start: @apply(start), direction: @turn.apply(direction), length }
+}
+
+// Lines that are this close, in millimetres, are in the same place.
+pub const tolerance: F64 = 20
+
+// Returns none unless there's one clear way to lay the old plan over the new.
+pub fn align(before: Plan, after: Plan) -> Motion? {
+  (first, second) = try grid.main_pair(grid.families(before.grid))
+  fits = grid_fits(first, second, grid.families(after.grid))
+  shapes = Landmarks(before, after)
+
+  most_lines = try fits.map(fit => fit.lines).max()
+  most_namesakes = try fits.map(fit => fit.namesakes).max()
+  shared_labels = (first.lines + second.lines).count(line => after.grid.has(line.label))
+  options = fits.map(fit => Option {
+    fit,
+    suits_labels: fit.namesakes == most_namesakes and 2 * fit.namesakes > shared_labels,
+    suits_coordinates: fit.lines == most_lines and stays_put(fit.motion, before),
+  })
+
+  // The shapes choose among the options that have the most other evidence, and must do so clearly.
+  most_evidence = try options.map(option => option.evidence()).max()
+  favorites = options
+    .filter(option => option.evidence() == most_evidence)
+    .map(option => (option, shapes.misses(option.fit.motion)))
+    .sorted_by(it => it.1)
+  (best, misses) = favorites[0]
+  if favorites.get(1) is some((_, next_misses)) and next_misses < 2 * misses + 2 { return none }
+  if not best.suits_labels and 2 * misses > shapes.samples.size { return none }
+
+  // If lines came or went, labels may have moved along, so no other fit may suit the shapes better.
+  if not best.fit.is_same_grid and fits.any(fit => shapes.misses(fit.motion) < misses) {
+    return none
+  }
+
+  best.fit.motion
+}
+
+data Option { fit: Fit, suits_labels: Bool, suits_coordinates: Bool }
+
+fn Option.evidence(self) -> Int { [@suits_labels, @suits_coordinates].count(suits => suits) }
+
+fn stays_put(motion: Motion, drawing: Plan) -> Bool {
+  drawing.grid.all((_, line) => [line.from, line.to].all(end => {
+    (motion.apply(end.vector()) - end.vector()).length() <= tolerance
+  }))
+}
+
+// A motion, with how many old lines it lays on new ones, and how many of those share a label. In
+// the same grid, every line of both plans has such a namesake.
+data Fit { motion: Motion, lines: Int, namesakes: Int, is_same_grid: Bool }
+
+// Returns each motion that lays at least half of both old families on new lines.
+fn grid_fits(first: Family, second: Family, new_families: [Family]) -> List<Fit> {
+  var fits = List<Fit>()
+  for new_first in new_families {
+    for direction in [new_first.direction, -new_first.direction] {
+      turn = Turn.between(first.direction, direction)
+      second_direction = turn.apply(second.direction)
+      new_second = new_families.first_where(it => grid.are_parallel(it.direction, second_direction))
+        else continue
+
+      (u, v) = (left_of(turn.apply(first.direction)), left_of(second_direction))
+      second_slides = slides(second, new_second, turn)
+      for a in slides(first, new_first, turn) {
+        for b in second_slides {
+          // This is the shift that goes a.distance along u, and b.distance along v.
+          shift = (left_of(u) * b.distance - left_of(v) * a.distance) / u.cross(v)
+          fits.push(Fit {
+            motion: Motion { turn, shift_x: whole(shift.x), shift_y: whole(shift.y) },
+            lines: a.lines + b.lines,
+            namesakes: a.namesakes + b.namesakes,
+            is_same_grid: a.is_same_family and b.is_same_family,
+          })
+        }
+      }
+    }
+  }
+
+  fits
+}
+
+// A sideways move of one family, once it has been turned.
+data Slide { distance: F64, lines: Int, namesakes: Int, is_same_family: Bool }
+
+data Gap { distance: F64, is_namesake: Bool }
+
+fn slides(before: Family, after: Family, turn: Turn) -> List<Slide> {
+  sideways = left_of(turn.apply(before.direction))
+  gaps = before.lines
+    .flat_map(line => after.lines.map(new_line => Gap {
+      distance: sideways.dot(new_line.middle - turn.apply(line.middle)),
+      is_namesake: line.label == new_line.label,
+    }))
+    .sorted_by(gap => gap.distance)
+
+  var found = List<Slide>(), start = 0
+  for end in 1..=gaps.size {
+    if end < gaps.size and gaps[end].distance - gaps[end - 1].distance <= tolerance { continue }
+    run = gaps[start..end]
+    start = end
+    if 2 * run.size < before.lines.size { continue }
+
+    namesakes = run.count(gap => gap.is_namesake)
+    found.push(Slide {
+      distance: run[run.size / 2].distance,
+      lines: run.size,
+      namesakes,
+      is_same_family: namesakes == before.lines.size and namesakes == after.lines.size,
+    })
+  }
+
+  found
+}
+
+// The middles of some old shapes, and the map squares at and around those of all the new ones.
+type Landmarks { samples: List<Vector>, squares: Set<(Int, Int)> }
+
+// A large regular grid has thousands of fits, so a large plan is judged by an even sample.
+const max_samples = 400
+const square_size: F64 = 200
+
+fn Landmarks.new(before: Plan, after: Plan) -> Landmarks {
+  var squares = Set<(Int, Int)>()
+  for middle in middles(after) {
+    (x, y) = square_of(middle)
+    for dx in -1..=1 {
+      for dy in -1..=1 { squares.add((x + dx, y + dy)) }
+    }
+  }
+
+  all = middles(before).sorted_by(middle => (middle.x, middle.y))
+  count = min(all.size, max_samples)
+  Landmarks { samples: List.filled_by(count, i => all[i * all.size / count]), squares }
+}
+
+fn Landmarks.misses(self, motion: Motion) -> Int {
+  @samples.count(sample => not @squares.has(square_of(motion.apply(sample))))
+}
+
+fn square_of(at: Vector) -> (Int, Int) { (whole(at.x / square_size), whole(at.y / square_size)) }
+
+fn middles(drawing: Plan) -> List<Vector> {
+  segments = drawing.walls.values() + drawing.doors.values()
+  segments.map(segment => segment.ruler().middle()) + drawing.rooms.map((_, room) => {
+    var total: Vector = vec2(0, 0)
+    for corner in room.outline { total += corner.vector() }
+    total / F64(room.outline.size)
+  })
+}

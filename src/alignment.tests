@@ -1,0 +1,97 @@
+import ./plan { Name }
+import ./samples { Sheet, is_near, point, redrawn, segment, two_rooms }
+
+// Whether the alignment takes the floor's far corners where the sheet does.
+fn finds(before: Plan, after: Plan, sheet: Sheet) -> Bool {
+  motion = align(before, sheet.draw(after)) else return false
+  [point(0, 0), point(12_000, 6_000)].all(corner => {
+    geometry.nearest_point(motion.apply(corner.vector())) is some(at)
+      and is_near(at, sheet.place(corner), 5)
+  })
+}
+
+// Gives the lines new labels, in the order that they're listed.
+fn relabeled(take floor: Plan, labels: [Name]) -> Plan {
+  lines = floor.grid.values()
+  Plan { ..floor, grid: Map.of_pairs(List.filled_by(lines.size, i => (labels[i], lines[i]))) }
+}
+
+// Adds a line to the west of A, and letters them all again from there.
+fn relettered(take floor: Plan) -> Plan {
+  var wider = relabeled(floor, ["B", "C", "D", "1", "2"])
+  wider.grid["A"] = segment(-6_000, -1_000, -6_000, 7_000)
+  wider
+}
+
+fn bare() -> Plan { Plan { grid: two_rooms().grid } }
+
+expect align(two_rooms(), two_rooms()) == no_motion
+
+test "a drawing may be turned and shifted by any amount" (degrees: u16, x: i16, y: i16) {
+  sheet = Sheet { degrees, x: Int(x) * 10_000, y }
+  expect finds(two_rooms(), redrawn(two_rooms(4_300)), sheet)
+}
+
+test "a shift of exactly one bay isn't mistaken for none" {
+  expect finds(bare(), bare(), Sheet { x: 6_000 })
+}
+
+test "an unchanged grid is trusted, even if the new rooms look like the old ones turned around" {
+  expect finds(two_rooms(4_000), two_rooms(8_000), Sheet {})
+}
+
+test "one line may move, go or be added" {
+  var after = two_rooms()
+  match each(0..3) {
+    0 => after.grid["C"] = segment(12_300, -1_000, 12_300, 7_000)
+    1 => _ = after.grid.swap_remove("A")
+    else => after.grid["B.5"] = segment(9_000, -1_000, 9_000, 7_000)
+  }
+
+  expect finds(two_rooms(), after, each(Sheet {}, Sheet { degrees: 30, x: 777 }))
+}
+
+test "when every label changes, the shapes find the way" {
+  after = relabeled(two_rooms(), ["P", "Q", "R", "8", "9"])
+  expect finds(two_rooms(), after, each(Sheet {}, Sheet { degrees: 180, x: 50_000, y: 3 }))
+}
+
+test "labels that have moved along by a line don't drag the pins with them" {
+  expect finds(two_rooms(), relettered(two_rooms()), Sheet {})
+}
+
+test "there's no alignment if the labels and the shapes disagree on a new sheet" {
+  sheet = Sheet { x: each(6_000, 777) }
+  expect align(two_rooms(), sheet.draw(relettered(two_rooms()))) is none
+}
+
+test "there's no alignment if nothing tells two fits apart" {
+  expect align(bare(), relettered(bare())) is none
+
+  // This floor is the same when it's turned around.
+  even = Plan { ..two_rooms(6_000), doors: Map() }
+  expect align(even, Sheet { x: 777 }.draw(relabeled(even, ["P", "Q", "R", "8", "9"]))) is none
+}
+
+test "there's no alignment with a drawing at another scale" {
+  doubled = Plan {
+    grid: Map.of_pairs(two_rooms().grid.map((label, it) => {
+      (label, segment(2 * it.from.x, 2 * it.from.y, 2 * it.to.x, 2 * it.to.y))
+    })),
+    walls: Map.of_pairs([("south", segment(0, 0, 24_000, 0))]),
+  }
+
+  expect align(two_rooms(), doubled) is none
+}
+
+test "a grid's lines needn't be square to each other" {
+  skewed = Plan {
+    grid: Map.of_pairs([
+      ("A", segment(0, 0, 3_000, 9_000)),
+      ("B", segment(5_000, 0, 8_000, 9_000)),
+      ("1", segment(0, 0, 12_000, 0)),
+    ]),
+  }
+
+  expect finds(skewed, skewed, Sheet { degrees: 77, x: -40_000, y: 9_000 })
+}
