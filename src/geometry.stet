@@ -115,3 +115,36 @@ pub fn area(outline: [Vector]) -> F64 {
   base = outline.first() else return 0
   edges(outline).sum(((from, to)) => (from - base).cross(to - base)).abs() / 2
 }
+
+// The area that two outlines have in common, whether or not they're convex.
+//
+// An outline is what's under its upper edges less what's under its lower ones. Multiplying that out
+// for both leaves a signed sum, over each pair of edges, of half the area between the two.
+pub fn shared_area(a: [Vector], b: [Vector]) -> F64 {
+  var total: F64 = 0
+  others = edges(b)
+  for (from, to) in edges(a) {
+    for (other_from, other_to) in others {
+      left = max(min(from.x, to.x), min(other_from.x, other_to.x))
+      right = min(max(from.x, to.x), max(other_from.x, other_to.x))
+      if left >= right { continue }
+
+      left_gap = height_at(left, from, to) - height_at(left, other_from, other_to)
+      right_gap = height_at(right, from, to) - height_at(right, other_from, other_to)
+      between = (right - left) * mean_size(left_gap, right_gap)
+      total += if (from.x < to.x) == (other_from.x < other_to.x) { between } else { -between }
+    }
+  }
+
+  total.abs() / 2
+}
+
+fn height_at(x: F64, from: Vector, to: Vector) -> F64 {
+  from.y + (to.y - from.y) * ((x - from.x) / (to.x - from.x))
+}
+
+// The mean absolute value of a number that goes evenly from `first` to `last`.
+fn mean_size(first: F64, last: F64) -> F64 {
+  sizes = first.abs() + last.abs()
+  if first * last >= 0 { sizes / 2 } else { (first * first + last * last) / (2 * sizes) }
+}

@@ -24,3 +24,26 @@ test "a point on a shared edge is in just one room" {
   at = point(each(0..4), each(0..4))
   expect rooms.count(room => contains(room.outline, at)) == 1
 }
+
+// A skyline of columns that are each 100 wide, which is seldom convex.
+fn skyline(heights: [u8], shift: Int, degrees: u8) -> List<Vector> {
+  var outline: List<Point> = [point(shift, 0)]
+  for i, height in heights {
+    top = 100 * Int(height) + 100
+    outline.extend([point(shift + 100 * i, top), point(shift + 100 * i + 100, top)])
+  }
+
+  outline.push(point(shift + 100 * heights.size, 0))
+  (cos, sin) = (F64(degrees).to_radians().cos(), F64(degrees).to_radians().sin())
+  outline.map(corner => corner.vector() * cos + left_of(corner.vector()) * sin)
+}
+
+test "two skylines share the lower of each pair of columns" (a: List<u8>, b: List<u8>, degrees: u8) {
+  var expected = 0
+  for i, height in b {
+    if a.get(i + 1) is some(other) { expected += 100 * (100 * Int(min(height, other)) + 100) }
+  }
+
+  shared = shared_area(skyline(a, 0, degrees), skyline(b, 100, degrees).reversed())
+  expect (shared - F64(expected)).abs() < 1
+}
