@@ -38,7 +38,11 @@ fn skyline(heights: [u8], shift: Int, degrees: u8) -> List<Vector> {
   outline.map(corner => corner.vector() * cos + left_of(corner.vector()) * sin)
 }
 
-test "two skylines share the lower of each pair of columns" (a: List<u8>, b: List<u8>, degrees: u8) {
+test "two skylines share the lower of each pair of columns" (
+  a: List<u8>,
+  b: List<u8>,
+  degrees: u8,
+) {
   var expected = 0
   for i, height in b {
     if a.get(i + 1) is some(other) { expected += 100 * (100 * Int(min(height, other)) + 100) }

@@ -15,7 +15,9 @@ fn are_crossing(a: Vector, b: Vector) -> Bool { a.cross(b).abs() >= 0.25 }
 // Returns the largest family first.
 pub fn families<K: Key + Shown>(lines: Map<K, Segment>) -> List<Family> {
   var found = List<Family>()
-  for (label, ruler) in lines.map((label, line) => ("{label}", line.ruler())).sorted_by(it => -it.1.length) {
+  for (label, ruler) in lines
+      .map((label, line) => ("{label}", line.ruler()))
+      .sorted_by(it => -it.1.length) {
     line = Line { label, middle: ruler.middle() }
     match found.find_where(family => are_parallel(family.direction, ruler.direction)) {
       some(index) => found[index].lines.push(line)

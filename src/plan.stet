@@ -36,6 +36,7 @@ pub fn Plan.validate(self) {
   if corners > max_corners {
     fail invalid("rooms", "can have {max_corners} corners in all")
   }
+
   if grid.main_pair(grid.families(@grid)) is none { fail invalid("grid", "needs lines that cross") }
 
   for id, room in @rooms {

@@ -74,7 +74,8 @@ fn Sheet.draw_segments(self, segments: Map<Name, Segment>) -> Map<Name, Segment>
 // Gives everything but the grid a new identifier, lists it in the opposite order, and draws it in
 // the opposite direction. None of that changes the building.
 pub fn redrawn(floor: Plan) -> Plan {
-  rooms = floor.rooms.map((id, room) => (renamed(id), Room { ..room, outline: room.outline.reversed() }))
+  rooms =
+    floor.rooms.map((id, room) => (renamed(id), Room { ..room, outline: room.outline.reversed() }))
   Plan {
     grid: floor.grid,
     walls: redrawn_segments(floor.walls),

@@ -1,0 +1,173 @@
+// Moves a pin's spot from one revision to the next, along with its feature.
+//
+// Floats propose each new spot, and an exact test in whole numbers then accepts or refuses it.
+import json { Json }
+import ./alignment { Motion, Turn, tolerance }
+import ./geometry { Bounds, Point, Ruler, Segment }
+import ./matching { Changes }
+import ./plan { Kind, Name, Plan, Room, Spot }
+
+// Why a pin needs the site manager. `vanished` may be just the part of its feature that it was on.
+pub type Reason = vanished | ambiguous | grids_unaligned
+pub Reason is Json
+
+pub type Carried = moved(Spot) | stuck(Reason)
+
+// `spot` is on `before`, and `changes` is what comparing the two plans gave.
+pub fn carry(spot: Spot, before: Plan, after: Plan, changes: Changes?) -> Carried {
+  // Nothing is guessed.
+  claim if changes is none { result == :stuck(:grids_unaligned) }
+  claim if changes?.outcome(spot.kind, spot.feature) == :ambiguous { result == :stuck(:ambiguous) }
+  claim if changes?.outcome(spot.kind, spot.feature) == :vanished { result == :stuck(:vanished) }
+
+  // A pin stays on its side of its wall or door, or inside its room.
+  claim if result is :moved(new) {
+    changes is some(known) and stays_with(spot, before, new, after, known.motion.turn)
+  }
+
+  known = changes else return :stuck(:grids_unaligned)
+  successors = match known.outcome(spot.kind, spot.feature) else panic("a spot is on its plan") {
+    :became(ids) => ids
+    :vanished => return :stuck(:vanished)
+    :ambiguous => return :stuck(:ambiguous)
+  }
+
+  var found: Spot? = none
+  for id in successors {
+    invariant if found is some(new) { stays_with(spot, before, new, after, known.motion.turn) }
+
+    new = follow(spot, before, id, after, known.motion) else continue
+    if found is not none { return :stuck(:ambiguous) }
+    found = new
+  }
+
+  :moved(found else return :stuck(:vanished))
+}
+
+spec fn stays_with(spot: Spot, before: Plan, new: Spot, after: Plan, turn: Turn) -> Bool {
+  new.kind == spot.kind and match spot.kind {
+    :wall => before.walls.get(spot.feature) is some(wall)
+      and after.walls.get(new.feature) is some(new_wall)
+      and faces_same_way(wall, spot.at, new_wall, new.at, turn)
+    :door => before.doors.get(spot.feature) is some(door)
+      and after.doors.get(new.feature) is some(new_door)
+      and faces_same_way(door, spot.at, new_door, new.at, turn)
+    :room => after.rooms.get(new.feature) is some(room) and geometry.contains(room.outline, new.at)
+  }
+}
+
+// The way from a wall to its pin is within a right angle of what it was, allowing for the turn of
+// the whole drawing. This doesn't depend on which end either wall is drawn from.
+spec fn faces_same_way(
+  wall: Segment,
+  at: Point,
+  new_wall: Segment,
+  new_at: Point,
+  turn: Turn,
+) -> Bool {
+  (x, y) = facing(wall, at)
+  (new_x, new_y) = facing(new_wall, new_at)
+  (turn.cos * x - turn.sin * y) * new_x + (turn.sin * x + turn.cos * y) * new_y > 0
+}
+
+// A vector that points straight from the wall toward the pin, or zero if the pin is on its line.
+spec fn facing(wall: Segment, at: Point) -> (Int, Int) {
+  (x, y) = (wall.from.y - wall.to.y, wall.to.x - wall.from.x)
+  toward = x * (at.x - wall.from.x) + y * (at.y - wall.from.y)
+  if toward > 0 { (x, y) } else if toward < 0 { (-x, -y) } else { (0, 0) }
+}
+
+// In a builder's terms: if the drawing wasn't turned, a defect on the east face of a wall that runs
+// north is never shown on its west face, or the other way around.
+pub proof fn east_stays_east(spot: Spot, before: Plan, after: Plan, changes: Changes) {
+  require spot.kind is :wall, changes.motion.turn == alignment.no_motion.turn
+  claim if carry(spot, before, after, changes) is :moved(new)
+      and before.walls.get(spot.feature) is some(wall)
+      and wall.from.x == wall.to.x
+      and after.walls.get(new.feature) is some(new_wall)
+      and new_wall.from.x == new_wall.to.x {
+    (spot.at.x - wall.from.x).sign() == (new.at.x - new_wall.from.x).sign()
+  }
+
+  if carry(spot, before, after, changes) is :moved(new)
+      and before.walls.get(spot.feature) is some(wall)
+      and after.walls.get(new.feature) is some(new_wall) {
+    north_walls_face_east_or_west(wall, spot.at, new_wall, new.at)
+  }
+}
+
+proof fn north_walls_face_east_or_west(wall: Segment, at: Point, new_wall: Segment, new_at: Point) {
+  claim if wall.from.x == wall.to.x
+      and new_wall.from.x == new_wall.to.x
+      and faces_same_way(wall, at, new_wall, new_at, alignment.no_motion.turn) {
+    (at.x - wall.from.x).sign() == (new_at.x - new_wall.from.x).sign()
+  }
+}
+
+// Returns the spot on the new feature `id`, or none if that doesn't reach as far as the pin.
+fn follow(spot: Spot, before: Plan, id: Name, after: Plan, motion: Motion) -> Spot? {
+  claim if result is some(new) { stays_with(spot, before, new, after, motion.turn) }
+
+  at = try match spot.kind {
+    :wall => beside(spot, before.walls[spot.feature], after.walls[id], motion)
+    :door => beside(spot, before.doors[spot.feature], after.doors[id], motion)
+    :room => inside(spot.at, before.rooms[spot.feature], after.rooms[id], motion)
+  }
+
+  Spot { kind: spot.kind, feature: id, at }
+}
+
+fn beside(spot: Spot, segment: Segment, new: Segment, motion: Motion) -> Point? {
+  claim if result is some(at) { faces_same_way(segment, spot.at, new, at, motion.turn) }
+
+  agreement = agreement_of(segment, new, motion.turn)
+  oriented = if agreement > 0 { new } else { Segment { from: new.to, to: new.from } }
+  at = try propose_beside(spot, segment, oriented.ruler(), motion)
+  side = try segment.side(spot.at)
+  if agreement != 0 and oriented.side(at) == side { at } else { none }
+}
+
+// Is positive if the two run the same way, once the first is turned, and negative if they're
+// opposed.
+fn agreement_of(segment: Segment, new: Segment, turn: Turn) -> i128 {
+  (x, y) = (i128(segment.to.x - segment.from.x), i128(segment.to.y - segment.from.y))
+  (new_x, new_y) = (i128(new.to.x - new.from.x), i128(new.to.y - new.from.y))
+  (turn.cos * x - turn.sin * y) * new_x + (turn.sin * x + turn.cos * y) * new_y
+}
+
+fn propose_beside(spot: Spot, segment: Segment, new: Ruler, motion: Motion) -> Point? {
+  ruler = segment.ruler()
+  (along, across) = (ruler.along(spot.at.vector()), ruler.across(spot.at.vector()))
+
+  // A pin that's past an end goes with that end.
+  foot = along.clamp(0, ruler.length)
+  new_foot = foot_on(new, spot.kind, motion.ruler(segment), foot)
+  if not (-tolerance <= new_foot <= new.length + tolerance) { return none }
+
+  // Rounding moves a point by under a millimetre, so from this far out it can't cross the line.
+  offset = if segment.side(spot.at) == :left { max(across, 1) } else { min(across, -1) }
+  geometry.nearest_point(new.at(new_foot + along - foot, offset))
+}
+
+// A pin keeps its share of a door's width, and slides with a wall that has moved in one piece. On a
+// wall that was cut or extended, it stays level with where it was.
+fn foot_on(new: Ruler, kind: Kind, aligned: Ruler, foot: F64) -> F64 {
+  if kind is :door { return foot / aligned.length * new.length }
+
+  is_whole = (new.length - aligned.length).abs() <= tolerance
+    and new.along(aligned.start).abs() <= matching.max_wall_move
+  if is_whole { foot } else { new.along(aligned.at(foot, 0)) }
+}
+
+// A pin moves with a room that has kept its size. If the room was reshaped, the pin stays put.
+fn inside(at: Point, room: Room, new: Room, motion: Motion) -> Point? {
+  claim if result is some(new_at) { geometry.contains(new.outline, new_at) }
+
+  bounds = Bounds.around(room.corners().map(corner => motion.apply(corner)))
+  new_bounds = Bounds.around(new.corners())
+  (shift, far_shift) = (new_bounds.low - bounds.low, new_bounds.high - bounds.high)
+  aligned = motion.apply(at.vector())
+  is_whole = (far_shift - shift).length() <= tolerance
+  new_at = try geometry.nearest_point(if is_whole { aligned + shift } else { aligned })
+  if geometry.contains(new.outline, new_at) { new_at } else { none }
+}
