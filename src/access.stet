@@ -2,7 +2,7 @@
 import error
 import server/http { SignedIn }
 import server/private_rows { Private, Reader }
-import ./state { Role, State }
+import ./state { Revision, Role, State }
 
 pub type Action = look | report | publish | place | manage_people
 
@@ -41,3 +41,7 @@ pub fn Viewer.open<T>(self, row: Private<T>) -> read T {
 }
 
 pub fn Viewer.people(self, state: State) -> List<(Text, Role)> { state.people(@reader) }
+
+pub fn Viewer.revision(self, state: State, floor: Str, number: Int) -> Revision? {
+  @open(try state.revisions.get((@site(), floor, number)))
+}

@@ -1,5 +1,7 @@
 // Clients for the tests that run the whole server.
-import server/scenarios { TestClient, anonymous, as_user }
+import json
+import server/scenarios { Reply, TestClient, anonymous, as_user }
+import ./plan { Plan }
 
 pub fn sign_up(name: Str) -> TestClient {
   as_user(name).with_login(anonymous().post("/join", "name={name}&password={name}+password", :form))
@@ -20,4 +22,11 @@ pub fn add_person(manager: TestClient, site_path: Str, name: Str, role: Str) -> 
   person = sign_up(name)
   expect manager.put("{site_path}/people/{name}", "\{\"role\":\"{role}\"}").status() == 204
   person
+}
+
+// The path of the one floor that most tests use.
+pub fn Team.floor(self) -> Text { "{@path}/floors/L12" }
+
+pub fn Team.publish(self, number: Int, drawing: Plan) -> Reply {
+  @architect.put("{@floor()}/revisions/{number}", json.encode(drawing))
 }

@@ -4,6 +4,7 @@ import server/access_test { Customer }
 import server/request_search
 import server/scenarios { anonymous }
 import ./clients { add_person, new_team, sign_up }
+import ./samples { two_rooms }
 
 fn with_server(scene: fn()) { scenarios.run(main, scene) }
 
@@ -54,6 +55,8 @@ fn set_up_customer(name: Str) -> Customer {
   spare = add_person(team.manager, team.path, "{name}-spare", "manager")
   _ = add_person(team.manager, team.path, "{name}-gone", "crew")
   expect team.manager.delete("{team.path}/people/{name}-gone").status() == 204
+  expect team.publish(1, two_rooms()).status() == 201
+  expect team.publish(2, two_rooms(5_000)).status() == 201
   Customer {
     people: [team.manager, team.architect, team.crew],
     leavers: [(spare, team.manager.new_request("DELETE", "{team.path}/people/{name}-spare", ""))],

@@ -3,6 +3,8 @@ import json { Json }
 import server/private_rows { Private, Reader }
 import server/saved_state { Tx }
 import server/store
+import ./matching { Changes }
+import ./plan { Name, Plan }
 
 pub type Title = Text where 1 <= it.size <= 200
 
@@ -26,11 +28,30 @@ pub RoleIndexes is store.Indexes<(Text, Text), Role> {
   fn add_keys(edit self, key: (Text, Text), _role: Role) { @member.add(key.1) }
 }
 
+// A floor's revisions are numbered from 1, with no gaps.
+pub type RevisionKey = (Text, Text, Int)
+
+// `changes` is from the revision before. It's none for the first, and if the grids didn't align.
+// It's saved so that a pin that's synced late is carried just as the others were.
+pub data Revision { plan: Frozen<Plan>, changes: Frozen<Changes?>, published_at: Moment }
+
+// `floors` has each floor's first revision, under its site.
+pub data RevisionIndexes { floors: store.Index<Text> }
+
+pub RevisionIndexes is store.Indexes<RevisionKey, Private<Revision>> {
+  fn add_keys(edit self, key: RevisionKey, _row: Private<Revision>) {
+    if key.2 == 1 { @floors.add(key.0) }
+  }
+}
+
 // The owner of every Private row is its site.
 pub type State {
   pub sites: store.Table<Text, Private<Site>, store.InMemory, SiteIndexes> = store.Table(),
   // By site and member.
   roles: store.Table<(Text, Text), Role, store.InMemory, RoleIndexes> = store.Table(),
+  // By site, floor and number.
+  pub revisions: store.Table<RevisionKey, Private<Revision>, store.InMemory, RevisionIndexes> =
+    store.Table(),
 }
 
 pub State is store.Tables
@@ -56,11 +77,16 @@ pub fn State.set_role(edit self, site: Str, member: Str, role: Role?) {
   }
 }
 
+// Returns 0 if the floor has no plan yet.
+pub fn State.current_revision(self, site: Str, floor: Str) -> Int {
+  @revisions.count_under((site, floor))
+}
+
 pub State is saved_state.Stored {
   keeps_members = true
 
   fn rules(before: State, after: State, edit tx: Tx) {
-    State { sites, roles } = after  // A new table won't compile until it's listed here.
+    State { sites, roles, revisions } = after  // A new table won't compile until it's listed here.
 
     sites_are_fixed = sites.all_old_rows(before.sites, _ => false)
     tx.guard_rule("a site is never changed or removed", sites_are_fixed)
@@ -76,5 +102,16 @@ pub State is saved_state.Stored {
     })
 
     tx.guard_rule("a site has a manager", has_manager, message: "A site needs a manager.")
+
+    revisions_are_fixed = revisions.all_old_rows(before.revisions, _ => false)
+    tx.guard_rule("a revision is never changed or removed", revisions_are_fixed)
+
+    published_in_turn = revisions.all_changes(before.revisions, ((site, floor, number), _, row) => {
+      before.role(site, tx.user_id) is some(:manager | :architect)
+        and number == before.current_revision(site, floor) + 1
+        and row?.owner == site
+    })
+
+    tx.guard_rule("a site's architects and managers add its revisions, in order", published_in_turn)
   }
 }

@@ -1,0 +1,107 @@
+// The routes for floors and their revisions.
+import error
+import json { Json }
+import server/http { Request, Response, SignedIn }
+import server/private_rows { Private }
+import server/verbs { Verbs }
+import ./access
+import ./matching
+import ./plan { Name, Plan }
+import ./state { database, Revision }
+
+const max_floors = 500
+const max_revisions = 200
+
+pub fn add_routes(edit router: http.Router<Text>) {
+  router.read("GET /sites/:site/floors", list_floors)
+  router.read("GET /sites/:site/floors/:floor/revisions/:number", show)
+  router.with(http.Options { max_body: 8 << 20, cpu: 2s }, group => {
+    group.write("PUT /sites/:site/floors/:floor/revisions/:number", publish)
+  })
+}
+
+data FloorView is Json { floor: Text, revision: Int }
+data FloorList is Json { floors: List<FloorView> }
+
+fn list_floors(caller: SignedIn<Text>, request: Request, site: Str) -> FloorList {
+  database.read(request, state => {
+    viewer = access.viewer_for(state, caller, site, :look)
+    firsts = state.revisions.all_with_key(it => it.floors, viewer.site()).keys()
+    floors = firsts.map(((_, floor, _)) => FloorView {
+      floor,
+      revision: state.current_revision(site, floor),
+    })
+
+    FloorList { floors }
+  })
+}
+
+data RevisionView is Json { revision: Int, published_at: Moment, plan: Frozen<Plan> }
+
+fn show(
+  caller: SignedIn<Text>,
+  request: Request,
+  site: Str,
+  floor: Name,
+  number: Int,
+) -> RevisionView {
+  database.read(request, state => {
+    viewer = access.viewer_for(state, caller, site, :look)
+    found = error.found(viewer.revision(state, floor, number))
+    RevisionView { revision: number, published_at: found.published_at, plan: found.plan }
+  })
+}
+
+type Number = Int where it >= 1
+
+data Published is Json { revision: Int, is_aligned: Bool }
+
+// The caller gives the number, so two architects can't both revise the same plan unawares, and a
+// request can be repeated safely.
+fn publish(
+  caller: SignedIn<Text>,
+  request: Request,
+  site: Str,
+  floor: Name,
+  number: Number,
+  body: http.Later<Plan>,
+) -> Response {
+  previous = database.read(request, state => {
+    access.viewer_for(state, caller, site, :publish).revision(state, floor, number - 1)
+  })
+
+  drawing = Frozen.of(body.read())
+  if number > 1 and previous is none { fail out_of_turn() }
+
+  // Comparing is slow, so it's done before the change. A revision never changes, so the answer is
+  // still right if this one turns out to be the next.
+  changes = request.compute(() => {
+    drawing.validate()
+    Frozen.of(if previous is some(it) { matching.compare(it.plan, drawing) } else { none })
+  })
+
+  database.write(request, caller, (state, tx) => {
+    viewer = access.viewer_for(state, caller, site, :publish)
+    published = Published { revision: number, is_aligned: number == 1 or changes.value is not none }
+    if viewer.revision(state, floor, number) is some(existing) {
+      if existing.plan.value != drawing.value { fail out_of_turn() }
+      return http.json_of(200, published)
+    }
+
+    if number > max_revisions {
+      fail error.conflict("a floor can have {max_revisions} revisions", code: "too_many_revisions")
+    }
+
+    if number == 1 and state.revisions.count_by(it => it.floors, site) >= max_floors {
+      fail error.conflict("a site can have {max_floors} floors", code: "too_many_floors")
+    }
+
+    revision = Revision { plan: drawing, changes, published_at: tx.now }
+    state.revisions.insert((site, floor, number), Private(site, revision))
+    http.json_of(201, published)
+  })
+}
+
+fn out_of_turn() -> error.Error {
+  error.conflict("that isn't the floor's next revision", code: "not_next_revision")
+}

@@ -1,0 +1,44 @@
+import tasks
+import server/scenarios { kill, start }
+import ./clients { new_team }
+import ./main
+import ./samples { two_rooms }
+
+test "revisions are added in order, never replaced, and outlast a crash" with scenarios {
+  scenarios.run(main.main, () => {
+    team = new_team()
+    expect team.publish(2, two_rooms()).text_at("error") == "not_next_revision"
+    expect team.publish(1, two_rooms()).status() == 201
+    expect team.publish(2, two_rooms(4_300)).status() == 201
+
+    kill()
+    start([])
+    expect team.publish(2, two_rooms(4_300)).status() == 200
+    expect team.publish(1, two_rooms(4_300)).text_at("error") == "not_next_revision"
+    expect team.crew.get("{team.path}/floors").json_at("floors") == `[{"floor":"L12","revision":2}]`
+    expect team.crew.get("{team.floor()}/revisions/1").json_at("plan") == json.encode(two_rooms())
+    expect team.crew.get("{team.floor()}/revisions/3").status() == 404
+  })
+}
+
+test "a plan is refused if it's bad, or from the crew" with scenarios {
+  scenarios.run(main.main, () => {
+    team = new_team()
+    refused = team.publish(1, Plan { ..two_rooms(), grid: Map() })
+    expect refused.status() == 400 and refused.text_at("field") == "grid"
+    expect team.crew.put("{team.floor()}/revisions/1", json.encode(two_rooms())).status() == 403
+    expect team.crew.get("{team.path}/floors").int_at("floors.size") == 0
+  })
+}
+
+test "of two different plans sent at once as the same revision, one is refused" with scenarios {
+  scenarios.run(main.main, () => {
+    team = new_team()
+    expect team.publish(1, two_rooms()).status() == 201
+    statuses = simulate(only: [], () => {
+      tasks.map_index(2, i => team.publish(2, two_rooms(4_100 + i)).status())
+    })
+
+    expect statuses.sorted() == [201, 409]
+  })
+}
