@@ -2,6 +2,7 @@
 import error
 import server/http { SignedIn }
 import server/private_rows { Private, Reader }
+import ./position { Position }
 import ./state { Revision, Role, State }
 
 pub type Action = look | report | publish | place | manage_people
@@ -44,4 +45,15 @@ pub fn Viewer.people(self, state: State) -> List<(Text, Role)> { state.people(@r
 
 pub fn Viewer.revision(self, state: State, floor: Str, number: Int) -> Revision? {
   @open(try state.revisions.get((@site(), floor, number)))
+}
+
+// Fails with 404 if the floor has no plan.
+pub fn Viewer.current_revision(self, state: State, floor: Str) -> Int {
+  number = state.current_revision(@site(), floor)
+  if number == 0 { fail error.not_found("there's no such floor") }
+  number
+}
+
+pub fn Viewer.position(self, state: State, floor: Str, id: Str) -> Position? {
+  @open(try state.positions.get((@site(), floor, id)))
 }

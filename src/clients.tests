@@ -1,7 +1,7 @@
 // Clients for the tests that run the whole server.
-import json
+import json { Json }
 import server/scenarios { Reply, TestClient, anonymous, as_user }
-import ./plan { Plan }
+import ./plan { Plan, Spot }
 
 pub fn sign_up(name: Str) -> TestClient {
   as_user(name).with_login(anonymous().post("/join", "name={name}&password={name}+password", :form))
@@ -29,4 +29,26 @@ pub fn Team.floor(self) -> Text { "{@path}/floors/L12" }
 
 pub fn Team.publish(self, number: Int, drawing: Plan) -> Reply {
   @architect.put("{@floor()}/revisions/{number}", json.encode(drawing))
+}
+
+pub data SentPin is Json {
+  id: Text,
+  spot: Spot,
+  revision: Int = 1,
+  title: Text = "Cracked",
+  trade: Text = "drywall",
+}
+
+pub fn Team.send_pins(self, pins: List<SentPin>) -> Reply {
+  @crew.post("{@floor()}/sync", json.object().put("pins", pins).finish())
+}
+
+// Returns the receipt's result.
+pub fn Team.send_pin(self, pin: SentPin) -> Text { @send_pins([pin]).text_at("pins.0.result") }
+
+pub fn Team.pin(self, id: Str) -> Reply { @crew.get("{@floor()}/pins/{id}") }
+
+// The JSON of a place on a revision.
+pub fn location(revision: Int, spot: Spot) -> Text {
+  json.object().put("revision", revision).put("spot", spot).finish()
 }

@@ -11,17 +11,22 @@ import server/private_rows
 import server/saved_state
 import ./access
 import ./accounts
+import ./pins
 import ./revisions
 import ./sites
 import ./state { database }
+import ./sync
 
-// A site's rows can only be read through a Viewer, which is only made for one of its people.
-claim never uses private_rows.read_as except [access.viewer_for]
+// A site's rows can only be read through a Viewer, which is only made for one of its people. The
+// rules read rows too, but show them to nobody.
+claim never uses private_rows.read_as except [access.viewer_for, state.State.rules]
 
 fn add_routes(edit router: http.Router<Text>) {
   accounts.add_routes(edit router)
   sites.add_routes(edit router)
   revisions.add_routes(edit router)
+  sync.add_routes(edit router)
+  pins.add_routes(edit router)
   router.health("/healthz", () => true)
 }
 

@@ -3,8 +3,8 @@ import tasks
 import server/access_test { Customer }
 import server/request_search
 import server/scenarios { anonymous }
-import ./clients { add_person, new_team, sign_up }
-import ./samples { two_rooms }
+import ./clients { SentPin, add_person, new_team, sign_up }
+import ./samples { segment, spot, two_rooms }
 
 fn with_server(scene: fn()) { scenarios.run(main, scene) }
 
@@ -55,7 +55,15 @@ fn set_up_customer(name: Str) -> Customer {
   spare = add_person(team.manager, team.path, "{name}-spare", "manager")
   _ = add_person(team.manager, team.path, "{name}-gone", "crew")
   expect team.manager.delete("{team.path}/people/{name}-gone").status() == 204
-  expect team.publish(1, two_rooms()).status() == 201
+  var first = two_rooms()
+  first.doors["back"] = segment(9_000, 0, 9_900, 0)
+  first.rooms["office"].name = "{name}'s office"
+  expect team.publish(1, first).status() == 201
+  pins: List<SentPin> = [
+    SentPin { id: "p1", spot: spot(:wall, "partition", 4_060, 900), title: "{name}'s crack" },
+    SentPin { id: "p2", spot: spot(:room, "office", 900, 900), title: "{name}'s stain" },
+  ]
+  expect team.send_pins(pins).status() == 200
   expect team.publish(2, two_rooms(5_000)).status() == 201
   Customer {
     people: [team.manager, team.architect, team.crew],

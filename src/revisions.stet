@@ -4,10 +4,10 @@ import json { Json }
 import server/http { Request, Response, SignedIn }
 import server/private_rows { Private }
 import server/verbs { Verbs }
-import ./access
+import ./access { Viewer }
 import ./matching
 import ./plan { Name, Plan }
-import ./state { database, Revision }
+import ./state { database, Revision, State }
 
 const max_floors = 500
 const max_revisions = 200
@@ -54,7 +54,8 @@ fn show(
 
 type Number = Int where it >= 1
 
-data Published is Json { revision: Int, is_aligned: Bool }
+// The counts are of the floor's pins as they are now.
+data Published is Json { revision: Int, is_aligned: Bool, pins_placed: Int, pins_waiting: Int }
 
 // The caller gives the number, so two architects can't both revise the same plan unawares, and a
 // request can be repeated safely.
@@ -82,10 +83,9 @@ fn publish(
 
   database.write(request, caller, (state, tx) => {
     viewer = access.viewer_for(state, caller, site, :publish)
-    published = Published { revision: number, is_aligned: number == 1 or changes.value is not none }
     if viewer.revision(state, floor, number) is some(existing) {
       if existing.plan.value != drawing.value { fail out_of_turn() }
-      return http.json_of(200, published)
+      return http.json_of(200, summary(state, viewer, floor, number, existing))
     }
 
     if number > max_revisions {
@@ -98,8 +98,28 @@ fn publish(
 
     revision = Revision { plan: drawing, changes, published_at: tx.now }
     state.revisions.insert((site, floor, number), Private(site, revision))
-    http.json_of(201, published)
+    if previous is some(before) { carry_pins(edit state, viewer, floor, before, revision) }
+    http.json_of(201, summary(state, viewer, floor, number, revision))
   })
+}
+
+fn carry_pins(edit state: State, viewer: Viewer, floor: Str, before: Revision, after: Revision) {
+  for (key, row) in state.positions.all().under((viewer.site(), floor)).to_list() {
+    was = viewer.open(row)
+    if was.is_waiting() { continue }
+    state.positions.put(key, Private(key.0, was.advanced(before.plan, after.plan, after.changes)))
+  }
+}
+
+fn summary(state: State, viewer: Viewer, floor: Str, number: Int, revision: Revision) -> Published {
+  rows = state.positions.all().under((viewer.site(), floor)).values()
+  waiting = rows.count(row => viewer.open(row).is_waiting())
+  Published {
+    revision: number,
+    is_aligned: number == 1 or revision.changes.value is not none,
+    pins_placed: rows.size - waiting,
+    pins_waiting: waiting,
+  }
 }
 
 fn out_of_turn() -> error.Error {

@@ -5,6 +5,7 @@ import server/saved_state { Tx }
 import server/store
 import ./matching { Changes }
 import ./plan { Name, Plan }
+import ./position { Location, Position }
 
 pub type Title = Text where 1 <= it.size <= 200
 
@@ -44,6 +45,12 @@ pub RevisionIndexes is store.Indexes<RevisionKey, Private<Revision>> {
   }
 }
 
+// A site, a floor and the id that a tablet chose.
+pub type ItemKey = (Text, Text, Text)
+
+// What the crew reported. Its Position is in another table, so this row never has to be edited.
+pub data Pin { origin: Location, title: Title, trade: Name, author: Text, synced_at: Moment }
+
 // The owner of every Private row is its site.
 pub type State {
   pub sites: store.Table<Text, Private<Site>, store.InMemory, SiteIndexes> = store.Table(),
@@ -52,6 +59,8 @@ pub type State {
   // By site, floor and number.
   pub revisions: store.Table<RevisionKey, Private<Revision>, store.InMemory, RevisionIndexes> =
     store.Table(),
+  pub pins: store.Table<ItemKey, Private<Pin>> = store.Table(),
+  pub positions: store.Table<ItemKey, Private<Position>> = store.Table(),
 }
 
 pub State is store.Tables
@@ -86,7 +95,8 @@ pub State is saved_state.Stored {
   keeps_members = true
 
   fn rules(before: State, after: State, edit tx: Tx) {
-    State { sites, roles, revisions } = after  // A new table won't compile until it's listed here.
+    // A new table won't compile until it's listed here.
+    State { sites, roles, revisions, pins, positions } = after
 
     sites_are_fixed = sites.all_old_rows(before.sites, _ => false)
     tx.guard_rule("a site is never changed or removed", sites_are_fixed)
@@ -113,5 +123,34 @@ pub State is saved_state.Stored {
     })
 
     tx.guard_rule("a site's architects and managers add its revisions, in order", published_in_turn)
+
+    pins_are_fixed = pins.all_old_rows(before.pins, _ => false)
+    tx.guard_rule("a pin keeps its origin, and is never removed", pins_are_fixed)
+
+    pinned_by_people = pins.all_changes(before.pins, (key, _, row) => {
+      before.role(key.0, tx.user_id) is not none and row?.owner == key.0 and positions.has(key)
+    })
+
+    tx.guard_rule("a site's people add its pins, each with a position", pinned_by_people)
+
+    moves_are_allowed = positions.all_changes(before.positions, (key, old_row, row) => {
+      (site, floor, _) = key
+      now = (row else return false).read(private_rows.read_as(site)) else return false
+      current = after.current_revision(site, floor)
+      if not pins.has(key) or not now.is_settled(current) { return false }
+
+      was = old_row?.read(private_rows.read_as(site)) else return true
+      not was.is_waiting() and was.location.revision < current
+    })
+
+    tx.guard_rule("only a new revision moves a pin, and never a waiting one", moves_are_allowed)
+
+    none_left_behind = revisions.all_changes(before.revisions, ((site, floor, number), _, _) => {
+      positions.all().under((site, floor)).values().all(row => {
+        row.read(private_rows.read_as(site))?.is_settled(number) == true
+      })
+    })
+
+    tx.guard_rule("a new revision leaves no pin behind", none_left_behind)
   }
 }

@@ -1,0 +1,107 @@
+// The route by which a tablet sends what it recorded offline.
+//
+// The tablet chooses each item's id, so it can send a batch again until it hears back. Each item is
+// saved or refused by itself, so that a bad one doesn't hold up the rest.
+import json { Json }
+import server/http { Request, Response, SignedIn }
+import server/private_rows { Private }
+import server/saved_state { Tx }
+import server/verbs { Verbs }
+import ./access { Viewer }
+import ./plan { Name, Spot }
+import ./position { Location, Position }
+import ./state { database, Pin, State, Title }
+
+const max_pins = 5_000
+
+pub fn add_routes(edit router: http.Router<Text>) {
+  router.with(http.Options { max_body: 4 << 20, cpu: 2s }, group => {
+    group.write("POST /sites/:site/floors/:floor/sync", sync)
+  })
+}
+
+data NewPin { id: Name, title: Title, trade: Name, revision: Int, spot: Spot }
+type NewPins = List<NewPin> where it.size <= 200, "can have 200 pins"
+
+data Batch is Json { pins: NewPins = [] }
+
+type Result =
+  | saved
+  | already_saved
+  | id_taken
+  | floor_full
+  | unknown_revision
+  | unknown_feature
+  | off_feature
+  | on_centre_line
+
+data Receipt { id: Text, result: Result }
+data Receipts is Json { revision: Int, pins: List<Receipt> }
+
+fn sync(
+  caller: SignedIn<Text>,
+  request: Request,
+  site: Str,
+  floor: Name,
+  batch: Batch,
+) -> Response {
+  database.write(request, caller, (state, tx) => {
+    viewer = access.viewer_for(state, caller, site, :report)
+    revision = viewer.current_revision(state, floor)
+    var receipts = Receipts { revision, pins: [] }
+    for new in batch.pins {
+      receipts.pins.push(Receipt {
+        id: new.id,
+        result: add_pin(edit state, tx, viewer, floor, new),
+      })
+    }
+
+    http.json_of(200, receipts)
+  })
+}
+
+fn add_pin(edit state: State, tx: Tx, viewer: Viewer, floor: Name, new: NewPin) -> Result {
+  (site, origin) = (viewer.site(), Location { revision: new.revision, spot: new.spot })
+  if state.pins.get((site, floor, new.id)) is some(row) {
+    pin = viewer.open(row)
+    is_same = pin.origin == origin and pin.title == new.title and pin.trade == new.trade
+    return if is_same { :already_saved } else { :id_taken }
+  }
+
+  drawn_on = viewer.revision(state, floor, new.revision) else return :unknown_revision
+  if drawn_on.plan.problem_with(new.spot) is some(problem) {
+    return match problem {
+      :unknown_feature => :unknown_feature
+      :off_feature => :off_feature
+      :on_centre_line => :on_centre_line
+    }
+  }
+
+  if state.pins.count_under((site, floor)) >= max_pins { return :floor_full }
+
+  pin = Pin { origin, title: new.title, trade: new.trade, author: author(tx), synced_at: tx.now }
+  state.pins.insert((site, floor, new.id), Private(site, pin))
+  state.positions.insert(
+    (site, floor, new.id),
+    Private(site, caught_up(state, viewer, floor, origin)),
+  )
+  :saved
+}
+
+// Takes a new pin through each revision that came out while its tablet was offline.
+fn caught_up(state: State, viewer: Viewer, floor: Name, origin: Location) -> Position {
+  var now = Position { location: origin, status: :as_pinned }
+  var before = viewer.revision(state, floor, origin.revision) else panic("the origin was checked")
+  while not now.is_waiting() {
+    after = viewer.revision(state, floor, now.location.revision + 1) else break
+    now = now.advanced(before.plan, after.plan, after.changes)
+    before = after
+  }
+
+  now
+}
+
+fn author(tx: Tx) -> Text {
+  account = tx.members.get(tx.user_id) else panic("accounts are never removed")
+  account.name
+}
