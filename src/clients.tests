@@ -1,7 +1,9 @@
 // Clients for the tests that run the whole server.
 import json { Json }
 import server/scenarios { Reply, TestClient, anonymous, as_user }
+import ./main
 import ./plan { Plan, Spot }
+import ./samples { spot, two_rooms }
 
 pub fn sign_up(name: Str) -> TestClient {
   as_user(name).with_login(anonymous().post("/join", "name={name}&password={name}+password", :form))
@@ -49,6 +51,18 @@ pub fn Team.send_pin(self, pin: SentPin) -> Text { @send_pins([pin]).text_at("pi
 pub fn Team.pin(self, id: Str) -> Reply { @crew.get("{@floor()}/pins/{id}") }
 
 // The JSON of a place on a revision.
-pub fn location(revision: Int, spot: Spot) -> Text {
-  json.object().put("revision", revision).put("spot", spot).finish()
+pub fn location(revision: Int, place: Spot) -> Text {
+  json.object().put("revision", revision).put("spot", place).finish()
 }
+
+// Starts the server with one site, whose floor is at its first revision.
+pub fn with_floor(scene: fn(Team)) {
+  scenarios.run(main.main, () => {
+    team = new_team()
+    expect team.publish(1, two_rooms()).status() == 201
+    scene(team)
+  })
+}
+
+// A pin on the east face of the partition.
+pub fn crack(id: Str) -> SentPin { SentPin { id, spot: spot(:wall, "partition", 4_060, 900) } }

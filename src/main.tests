@@ -3,7 +3,7 @@ import tasks
 import server/access_test { Customer }
 import server/request_search
 import server/scenarios { anonymous }
-import ./clients { SentPin, add_person, new_team, sign_up }
+import ./clients { SentPin, add_person, location, new_team, sign_up }
 import ./samples { segment, spot, two_rooms }
 
 fn with_server(scene: fn()) { scenarios.run(main, scene) }
@@ -61,15 +61,25 @@ fn set_up_customer(name: Str) -> Customer {
   expect team.publish(1, first).status() == 201
   pins: List<SentPin> = [
     SentPin { id: "p1", spot: spot(:wall, "partition", 4_060, 900), title: "{name}'s crack" },
-    SentPin { id: "p2", spot: spot(:room, "office", 900, 900), title: "{name}'s stain" },
+    SentPin { id: "p2", spot: spot(:wall, "partition", 3_940, 900), title: "{name}'s dent" },
+    SentPin { id: "p3", spot: spot(:room, "office", 900, 900), title: "{name}'s stain" },
   ]
   expect team.send_pins(pins).status() == 200
   expect team.publish(2, two_rooms(5_000)).status() == 201
+  places = [
+    spot(:wall, "partition", 5_060, 900),
+    spot(:door, "entry", 1_300, 40),
+    spot(:room, "hall", 6_000, 900),
+  ]
+  for place in places {
+    expect team.manager.put("{team.floor()}/pins/p1/current", location(2, place)).status() == 200
+  }
+
   Customer {
     people: [team.manager, team.architect, team.crew],
     leavers: [(spare, team.manager.new_request("DELETE", "{team.path}/people/{name}-spare", ""))],
     refused: [
-      (team.architect, "PUT DELETE /sites/:site/people/*"),
+      (team.architect, "PUT DELETE /sites/:site/people/* /sites/:site/floors/:floor/pins/*"),
       (team.crew, "PUT DELETE /sites/:site/*"),
     ],
   }

@@ -1,19 +1,22 @@
-// The routes for single pins.
+// The routes for single pins, and for the site manager's queue of those that need placing.
 import error
 import json { Json }
-import server/http { Request, SignedIn }
+import server/http { Request, Response, SignedIn }
+import server/private_rows { Private }
 import server/verbs { Verbs }
 import ./access { Viewer }
 import ./carrying { Reason }
-import ./plan { Name }
-import ./position { Location }
+import ./plan { Name, SpotProblem }
+import ./position { Location, Position }
 import ./state { database, State }
 
 pub fn add_routes(edit router: http.Router<Text>) {
   router.read("GET /sites/:site/floors/:floor/pins/:id", show)
+  router.read("GET /sites/:site/floors/:floor/waiting", list_waiting)
+  router.write("PUT /sites/:site/floors/:floor/pins/:id/current", place)
 }
 
-pub type StatusView = as_pinned | carried | waiting
+pub type StatusView = as_pinned | carried | placed_by_hand | waiting
 
 // A waiting pin has `last_known` and `reason` in place of `current`, so that a tablet can't draw it
 // on the wrong plan by mistake.
@@ -43,6 +46,7 @@ pub fn view(state: State, viewer: Viewer, floor: Str, id: Str) -> PinView? {
     status: match now.status {
       :as_pinned => :as_pinned
       :carried => :carried
+      :placed_by_hand => :placed_by_hand
       :waiting(_) => :waiting
     },
     current: if now.is_waiting() { none } else { now.location },
@@ -51,8 +55,65 @@ pub fn view(state: State, viewer: Viewer, floor: Str, id: Str) -> PinView? {
   }
 }
 
+// Returns every pin on the floor, in the order of their ids.
+pub fn view_all(state: State, viewer: Viewer, floor: Str) -> List<PinView> {
+  keys = state.pins.all().under((viewer.site(), floor)).keys()
+  keys.map(key => view(state, viewer, floor, key.2) else panic("the key was just read"))
+}
+
 fn show(caller: SignedIn<Text>, request: Request, site: Str, floor: Name, id: Name) -> PinView {
   database.read(request, state => {
     error.found(view(state, access.viewer_for(state, caller, site, :look), floor, id))
   })
+}
+
+data Queue is Json { revision: Int, pins: List<PinView> }
+
+fn list_waiting(caller: SignedIn<Text>, request: Request, site: Str, floor: Name) -> Queue {
+  database.read(request, state => {
+    viewer = access.viewer_for(state, caller, site, :look)
+    Queue {
+      revision: viewer.current_revision(state, floor),
+      pins: view_all(state, viewer, floor).filter(pin => pin.status is :waiting),
+    }
+  })
+}
+
+fn place(
+  caller: SignedIn<Text>,
+  request: Request,
+  site: Str,
+  floor: Name,
+  id: Name,
+  location: Location,
+) -> Response {
+  database.write(request, caller, (state, _) => {
+    viewer = access.viewer_for(state, caller, site, :place)
+    if not error.found(viewer.position(state, floor, id)).can_be_placed() {
+      fail error.conflict("that pin doesn't need placing", code: "not_waiting")
+    }
+
+    current = viewer.current_revision(state, floor)
+    if location.revision != current {
+      fail error.conflict("the floor is at revision {current}", code: "not_current_revision")
+    }
+
+    revision = viewer.revision(state, floor, current) else panic("revisions have no gaps")
+    if revision.plan.problem_with(location.spot) is some(problem) { fail refusal(problem) }
+
+    state.positions.put((site, floor, id), Private(site, Position {
+      location,
+      status: :placed_by_hand,
+    }))
+
+    http.json_of(200, view(state, viewer, floor, id) else panic("every position has a pin"))
+  })
+}
+
+fn refusal(problem: SpotProblem) -> error.Error {
+  match problem {
+    :unknown_feature => error.bad_request("the plan has no such feature", code: "unknown_feature")
+    :off_feature => error.bad_request("the point isn't at that feature", code: "off_feature")
+    :on_centre_line => error.bad_request("the point has to be to one side", code: "on_centre_line")
+  }
 }

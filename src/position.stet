@@ -6,12 +6,15 @@ import ./plan { Plan, Spot }
 
 pub data Location is Json { revision: Int, spot: Spot }
 
-pub type Status = as_pinned | carried | waiting(Reason)
+pub type Status = as_pinned | carried | placed_by_hand | waiting(Reason)
 
 // A waiting pin's location is the last one that was known.
 pub data Position { location: Location, status: Status }
 
 pub fn Position.is_waiting(self) -> Bool { @status is :waiting(_) }
+
+// A manager can correct their own slip, until the next revision carries the pin on.
+pub fn Position.can_be_placed(self) -> Bool { @status is :waiting(_) | :placed_by_hand }
 
 // Whether the pin is on the current revision, or else in the manager's queue.
 pub fn Position.is_settled(self, current: Int) -> Bool {

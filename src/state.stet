@@ -140,10 +140,14 @@ pub State is saved_state.Stored {
       if not pins.has(key) or not now.is_settled(current) { return false }
 
       was = old_row?.read(private_rows.read_as(site)) else return true
-      not was.is_waiting() and was.location.revision < current
+      if now.status is :placed_by_hand {
+        was.can_be_placed() and before.role(site, tx.user_id) == :manager
+      } else {
+        not was.is_waiting() and was.location.revision < current
+      }
     })
 
-    tx.guard_rule("only a new revision moves a pin, and never a waiting one", moves_are_allowed)
+    tx.guard_rule("a manager places a waiting pin, and a revision moves others", moves_are_allowed)
 
     none_left_behind = revisions.all_changes(before.revisions, ((site, floor, number), _, _) => {
       positions.all().under((site, floor)).values().all(row => {

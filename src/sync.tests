@@ -1,18 +1,7 @@
 import tasks
 import server/scenarios
-import ./clients { SentPin, Team, location, new_team }
-import ./main
+import ./clients { SentPin, crack, location, with_floor }
 import ./samples { Sheet, redrawn, spot, two_rooms }
-
-fn with_floor(scene: fn(Team)) {
-  scenarios.run(main.main, () => {
-    team = new_team()
-    expect team.publish(1, two_rooms()).status() == 201
-    scene(team)
-  })
-}
-
-fn crack(id: Str) -> SentPin { SentPin { id, spot: spot(:wall, "partition", 4_060, 900) } }
 
 test "a pin follows its wall through each revision, and keeps its origin" with scenarios {
   with_floor(team => {
