@@ -48,6 +48,17 @@ pub fn Team.send_pins(self, pins: List<SentPin>) -> Reply {
 // Returns the receipt's result.
 pub fn Team.send_pin(self, pin: SentPin) -> Text { @send_pins([pin]).text_at("pins.0.result") }
 
+pub data SentNote is Json {
+  id: Text,
+  pin: Text,
+  text: Text = "Seen",
+  written_at: Text = "2027-03-01T08:00:00.123456789Z",
+}
+
+pub fn Team.send_notes(self, notes: List<SentNote>, pins: List<SentPin> = []) -> Reply {
+  @crew.post("{@floor()}/sync", json.object().put("pins", pins).put("notes", notes).finish())
+}
+
 pub fn Team.pin(self, id: Str) -> Reply { @crew.get("{@floor()}/pins/{id}") }
 
 // The JSON of a place on a revision.

@@ -3,7 +3,7 @@ import tasks
 import server/access_test { Customer }
 import server/request_search
 import server/scenarios { anonymous }
-import ./clients { SentPin, add_person, location, new_team, sign_up }
+import ./clients { SentNote, SentPin, add_person, location, new_team, sign_up }
 import ./samples { segment, spot, two_rooms }
 
 fn with_server(scene: fn()) { scenarios.run(main, scene) }
@@ -64,7 +64,8 @@ fn set_up_customer(name: Str) -> Customer {
     SentPin { id: "p2", spot: spot(:wall, "partition", 3_940, 900), title: "{name}'s dent" },
     SentPin { id: "p3", spot: spot(:room, "office", 900, 900), title: "{name}'s stain" },
   ]
-  expect team.send_pins(pins).status() == 200
+  note = SentNote { id: "n1", pin: "p3", text: "{name}'s note" }
+  expect team.send_notes([note], pins).text_at("notes.0.result") == "saved"
   expect team.publish(2, two_rooms(5_000)).status() == 201
   places = [
     spot(:wall, "partition", 5_060, 900),

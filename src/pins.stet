@@ -1,11 +1,13 @@
 // The routes for single pins, and for the site manager's queue of those that need placing.
 import error
+import format
 import json { Json }
 import server/http { Request, Response, SignedIn }
 import server/private_rows { Private }
 import server/verbs { Verbs }
 import ./access { Viewer }
 import ./carrying { Reason }
+import ./notes { NoteView }
 import ./plan { Name, SpotProblem }
 import ./position { Location, Position }
 import ./state { database, State }
@@ -61,9 +63,19 @@ pub fn view_all(state: State, viewer: Viewer, floor: Str) -> List<PinView> {
   keys.map(key => view(state, viewer, floor, key.2) else panic("the key was just read"))
 }
 
-fn show(caller: SignedIn<Text>, request: Request, site: Str, floor: Name, id: Name) -> PinView {
+data PinWithNotes is Json { pin: format.Flat<PinView>, notes: List<NoteView> }
+
+fn show(
+  caller: SignedIn<Text>,
+  request: Request,
+  site: Str,
+  floor: Name,
+  id: Name,
+) -> PinWithNotes {
   database.read(request, state => {
-    error.found(view(state, access.viewer_for(state, caller, site, :look), floor, id))
+    viewer = access.viewer_for(state, caller, site, :look)
+    pin = error.found(view(state, viewer, floor, id))
+    PinWithNotes { pin: format.Flat(pin), notes: notes.merged(state, viewer, floor, [id]) }
   })
 }
 

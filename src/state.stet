@@ -51,6 +51,24 @@ pub type ItemKey = (Text, Text, Text)
 // What the crew reported. Its Position is in another table, so this row never has to be edited.
 pub data Pin { origin: Location, title: Title, trade: Name, author: Text, synced_at: Moment }
 
+pub type NoteText = Text
+  where 1 <= it.size <= 2_000 and is_prose(it), "must be 1 to 2000 bytes of text"
+
+fn is_prose(text: Str) -> Bool {
+  text.bytes.all(byte => byte >= ' ' or byte is '\n' | '\r' | '\t')
+}
+
+// `written_at` is by the tablet's clock.
+pub data Note { pin: Name, text: NoteText, author: Text, written_at: Moment }
+
+pub data NoteIndexes { pin: store.Index<ItemKey> }
+
+pub NoteIndexes is store.Indexes<ItemKey, Private<Note>> {
+  fn add_keys(edit self, key: ItemKey, row: Private<Note>) {
+    @pin.add((key.0, key.1, row.read_for_index(@pin).pin))
+  }
+}
+
 // The owner of every Private row is its site.
 pub type State {
   pub sites: store.Table<Text, Private<Site>, store.InMemory, SiteIndexes> = store.Table(),
@@ -61,6 +79,7 @@ pub type State {
     store.Table(),
   pub pins: store.Table<ItemKey, Private<Pin>> = store.Table(),
   pub positions: store.Table<ItemKey, Private<Position>> = store.Table(),
+  pub notes: store.Table<ItemKey, Private<Note>, store.InMemory, NoteIndexes> = store.Table(),
 }
 
 pub State is store.Tables
@@ -96,7 +115,7 @@ pub State is saved_state.Stored {
 
   fn rules(before: State, after: State, edit tx: Tx) {
     // A new table won't compile until it's listed here.
-    State { sites, roles, revisions, pins, positions } = after
+    State { sites, roles, revisions, pins, positions, notes } = after
 
     sites_are_fixed = sites.all_old_rows(before.sites, _ => false)
     tx.guard_rule("a site is never changed or removed", sites_are_fixed)
@@ -156,5 +175,15 @@ pub State is saved_state.Stored {
     })
 
     tx.guard_rule("a new revision leaves no pin behind", none_left_behind)
+
+    notes_are_fixed = notes.all_old_rows(before.notes, _ => false)
+    tx.guard_rule("a note is never changed or removed", notes_are_fixed)
+
+    noted_by_people = notes.all_changes(before.notes, ((site, floor, _), _, row) => {
+      note = row?.read(private_rows.read_as(site)) else return false
+      before.role(site, tx.user_id) is not none and pins.has((site, floor, note.pin))
+    })
+
+    tx.guard_rule("a site's people add its notes, each to a pin", noted_by_people)
   }
 }

@@ -10,9 +10,11 @@ import server/verbs { Verbs }
 import ./access { Viewer }
 import ./plan { Name, Spot }
 import ./position { Location, Position }
-import ./state { database, Pin, State, Title }
+import ./state { database, Note, NoteText, Pin, State, Title }
 
+// For each floor.
 const max_pins = 5_000
+const max_notes = 20_000
 
 pub fn add_routes(edit router: http.Router<Text>) {
   router.with(http.Options { max_body: 4 << 20, cpu: 2s }, group => {
@@ -23,20 +25,24 @@ pub fn add_routes(edit router: http.Router<Text>) {
 data NewPin { id: Name, title: Title, trade: Name, revision: Int, spot: Spot }
 type NewPins = List<NewPin> where it.size <= 200, "can have 200 pins"
 
-data Batch is Json { pins: NewPins = [] }
+data NewNote { id: Name, pin: Name, text: NoteText, written_at: Moment }
+type NewNotes = List<NewNote> where it.size <= 500, "can have 500 notes"
+
+data Batch is Json { pins: NewPins = [], notes: NewNotes = [] }
 
 type Result =
   | saved
   | already_saved
   | id_taken
   | floor_full
+  | unknown_pin
   | unknown_revision
   | unknown_feature
   | off_feature
   | on_centre_line
 
 data Receipt { id: Text, result: Result }
-data Receipts is Json { revision: Int, pins: List<Receipt> }
+data Receipts is Json { revision: Int, pins: List<Receipt>, notes: List<Receipt> }
 
 fn sync(
   caller: SignedIn<Text>,
@@ -48,12 +54,25 @@ fn sync(
   database.write(request, caller, (state, tx) => {
     viewer = access.viewer_for(state, caller, site, :report)
     revision = viewer.current_revision(state, floor)
-    var receipts = Receipts { revision, pins: [] }
+    var receipts = Receipts { revision, pins: [], notes: [] }
     for new in batch.pins {
       receipts.pins.push(Receipt {
         id: new.id,
         result: add_pin(edit state, tx, viewer, floor, new),
       })
+    }
+
+    // Notes come second, since they may be on the pins above. If one of those was refused because
+    // its id is taken, its notes mustn't end up on the other pin that has that id.
+    clashes = receipts.pins.filter(it => it.result is :id_taken).map(it => it.id)
+    for new in batch.notes {
+      result: Result = if clashes.has(new.pin) {
+        :unknown_pin
+      } else {
+        add_note(edit state, tx, viewer, floor, new)
+      }
+
+      receipts.notes.push(Receipt { id: new.id, result })
     }
 
     http.json_of(200, receipts)
@@ -99,6 +118,22 @@ fn caught_up(state: State, viewer: Viewer, floor: Name, origin: Location) -> Pos
   }
 
   now
+}
+
+fn add_note(edit state: State, tx: Tx, viewer: Viewer, floor: Name, new: NewNote) -> Result {
+  site = viewer.site()
+  if state.notes.get((site, floor, new.id)) is some(row) {
+    note = viewer.open(row)
+    is_same = note.pin == new.pin and note.text == new.text and note.written_at == new.written_at
+    return if is_same { :already_saved } else { :id_taken }
+  }
+
+  if not state.pins.has((site, floor, new.pin)) { return :unknown_pin }
+  if state.notes.count_under((site, floor)) >= max_notes { return :floor_full }
+
+  note = Note { pin: new.pin, text: new.text, author: author(tx), written_at: new.written_at }
+  state.notes.insert((site, floor, new.id), Private(site, note))
+  :saved
 }
 
 fn author(tx: Tx) -> Text {

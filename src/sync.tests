@@ -1,6 +1,6 @@
 import tasks
-import server/scenarios
-import ./clients { SentPin, crack, location, with_floor }
+import server/scenarios { power_loss, start }
+import ./clients { SentNote, SentPin, crack, location, with_floor }
 import ./samples { Sheet, redrawn, spot, two_rooms }
 
 test "a pin follows its wall through each revision, and keeps its origin" with scenarios {
@@ -74,5 +74,48 @@ test "whatever fails, an acknowledged pin is kept, once, and is carried" with sc
       expect team.pin("p{i}").json_at("current")
         == location(2, spot(:wall, "partition", 4_360, 900))
     }
+  })
+}
+
+test "notes from tablets that sync at once are all kept, in the order they were written"
+    with scenarios {
+  with_floor(team => {
+    expect team.send_pin(crack("a")) == "saved"
+    batches: List<List<SentNote>> = [
+      [
+        SentNote { id: "n1", pin: "a", written_at: "2027-03-01T08:30:00Z" },
+        SentNote { id: "n3", pin: "a" },
+      ],
+      [
+        SentNote { id: "n2", pin: "a" },
+        SentNote { id: "n4", pin: "a", written_at: "2027-03-01T09:00:00+02:00" },
+      ],
+    ]
+
+    // Each batch is sent twice.
+    _ = simulate(only: [], () => tasks.map_index(4, i => team.send_notes(batches[i % 2])))
+    pin = team.pin("a")
+    expect pin.int_at("notes.size") == 4
+    for i, id in ["n4", "n2", "n3", "n1"] { expect pin.text_at("notes.{i}.id") == id }
+  })
+}
+
+test "a note is never overwritten, or put on the wrong pin" with scenarios {
+  with_floor(team => {
+    note = SentNote { id: "n", pin: "a" }
+    expect team.send_notes([note]).text_at("notes.0.result") == "unknown_pin"
+    expect team.send_notes([note], [crack("a")]).text_at("notes.0.result") == "saved"
+
+    power_loss()
+    start([])
+    expect team.send_notes([note]).text_at("notes.0.result") == "already_saved"
+    expect team.send_notes([SentNote { ..note, text: "Fixed" }]).text_at("notes.0.result")
+      == "id_taken"
+
+    other_pin = SentPin { ..crack("a"), title: "From another tablet" }
+    clash = team.send_notes([SentNote { id: "m", pin: "a" }], [other_pin])
+    expect clash.text_at("notes.0.result") == "unknown_pin"
+    expect team.pin("a").int_at("notes.size") == 1
+      and team.pin("a").text_at("notes.0.text") == "Seen"
   })
 }
