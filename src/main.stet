@@ -13,6 +13,7 @@ import ./access
 import ./accounts
 import ./pins
 import ./revisions
+import ./rooms
 import ./sites
 import ./state { database }
 import ./sync
@@ -27,6 +28,7 @@ fn add_routes(edit router: http.Router<Text>) {
   revisions.add_routes(edit router)
   sync.add_routes(edit router)
   pins.add_routes(edit router)
+  rooms.add_routes(edit router)
   router.health("/healthz", () => true)
 }
 
