@@ -133,7 +133,8 @@ pub State is saved_state.Stored {
     tx.guard_rule("a site has a manager", has_manager, message: "A site needs a manager.")
 
     revisions_are_fixed = revisions.all_old_rows(before.revisions, _ => false)
-    tx.guard_rule("a revision is never changed or removed", revisions_are_fixed)
+    kept_revisions = tx.keeps_rule("a revision is never changed or removed", revisions_are_fixed)
+    proved require kept_revisions
 
     published_in_turn = revisions.all_changes(before.revisions, ((site, floor, number), _, row) => {
       before.role(site, tx.user_id) is some(:manager | :architect)
@@ -144,7 +145,8 @@ pub State is saved_state.Stored {
     tx.guard_rule("a site's architects and managers add its revisions, in order", published_in_turn)
 
     pins_are_fixed = pins.all_old_rows(before.pins, _ => false)
-    tx.guard_rule("a pin keeps its origin, and is never removed", pins_are_fixed)
+    kept_pins = tx.keeps_rule("a pin keeps its origin, and is never removed", pins_are_fixed)
+    proved require kept_pins
 
     pinned_by_people = pins.all_changes(before.pins, (key, _, row) => {
       before.role(key.0, tx.user_id) is not none and row?.owner == key.0 and positions.has(key)
@@ -177,7 +179,8 @@ pub State is saved_state.Stored {
     tx.guard_rule("a new revision leaves no pin behind", none_left_behind)
 
     notes_are_fixed = notes.all_old_rows(before.notes, _ => false)
-    tx.guard_rule("a note is never changed or removed", notes_are_fixed)
+    kept_notes = tx.keeps_rule("a note is never changed or removed", notes_are_fixed)
+    proved require kept_notes
 
     noted_by_people = notes.all_changes(before.notes, ((site, floor, _), _, row) => {
       note = row?.read(private_rows.read_as(site)) else return false

@@ -1,0 +1,110 @@
+// These tests break each rule in `State.rules` on purpose. The routes never do, so nothing else
+// would notice if a rule were weakened or removed.
+import ./position { Status }
+import ./samples { spot, two_rooms }
+
+// Returns whether the rules let `user` make this edit. The floor starts at revision 2, with a
+// carried pin that has a note, and a waiting pin.
+fn is_allowed(user: Str, make_edit: fn(edit State)) -> Bool {
+  var before = State {}
+  before.sites.put("s", Private("s", Site { name: "Tower", founder: "manager" }))
+  for role in Role.all { before.set_role("s", role.name, role) }
+  for number in 1..=2 { before.put_revision(number) }
+  for id in ["carried", "waiting"] { before.put_pin(id, 1) }
+  before.put_position("carried", 2, :carried)
+  before.put_position("waiting", 1, :waiting(:ambiguous))
+  before.put_note("n", "carried", "Seen")
+
+  var after = copy before, tx = saved_state.fake_tx(user, Moment.epoch())
+  make_edit(edit after)
+  saved_state.run_rules(before, after, edit tx)
+  tx.broken_rule is none
+}
+
+fn on(revision: Int) -> Location { Location { revision, spot: spot(:room, "office", 9, 9) } }
+
+fn State.put_revision(edit self, number: Int) {
+  revision = Revision {
+    plan: Frozen.of(two_rooms()),
+    changes: Frozen.of(none),
+    published_at: Moment.epoch(),
+  }
+
+  @revisions.put(("s", "f", number), Private("s", revision))
+}
+
+fn State.put_pin(edit self, id: Str, revision: Int) {
+  pin = Pin { origin: on(revision), title: "t", trade: "t", author: "a", synced_at: Moment.epoch() }
+  @pins.put(("s", "f", id), Private("s", pin))
+}
+
+fn State.put_position(edit self, id: Str, revision: Int, status: Status) {
+  @positions.put(("s", "f", id), Private("s", Position { location: on(revision), status }))
+}
+
+fn State.put_note(edit self, id: Str, pin: Name, text: NoteText) {
+  @notes.put(("s", "f", id), Private("s", Note {
+    pin,
+    text,
+    author: "a",
+    written_at: Moment.epoch(),
+  }))
+}
+
+fn State.publish(edit self, number: Int) {
+  @put_revision(number)
+  @put_position("carried", number, :carried)
+}
+
+fn State.add_pin(edit self, revision: Int) {
+  @put_pin("new", revision)
+  @put_position("new", revision, :as_pinned)
+}
+
+test "only a manager changes a site's people, and one has to stay" {
+  expect is_allowed("manager", state => state.set_role("s", "crew", none))
+  expect not is_allowed("crew", state => state.set_role("s", "crew", :manager))
+  expect not is_allowed("manager", state => state.set_role("s", "manager", :crew))
+  expect not is_allowed("manager", state => state.sites.remove("s"))
+}
+
+test "revisions are added in order, and leave no pin behind" {
+  expect is_allowed("architect", state => state.publish(3))
+  expect not is_allowed("crew", state => state.publish(3))
+  expect not is_allowed("architect", state => state.put_revision(3))
+  expect not is_allowed("architect", state => state.revisions.remove(("s", "f", 1)))
+  expect not is_allowed("architect", state => {
+    state.put_revision(4)
+    state.put_position("carried", 2, :waiting(:vanished))
+  })
+}
+
+test "a new pin is from one of the site's people, and is brought up to date" {
+  expect is_allowed("crew", state => state.add_pin(2))
+  expect not is_allowed("stranger", state => state.add_pin(2))
+  expect not is_allowed("crew", state => state.add_pin(1))
+  expect not is_allowed("crew", state => state.put_pin("new", 2))
+}
+
+test "a pin keeps its origin, and is never removed" {
+  expect not is_allowed("manager", state => state.put_pin("carried", 2))
+  expect not is_allowed("manager", state => state.pins.remove(("s", "f", "carried")))
+  expect not is_allowed("manager", state => state.positions.remove(("s", "f", "carried")))
+}
+
+test "only a manager takes a pin out of the queue, and nobody moves a carried one by hand" {
+  expect is_allowed("manager", state => state.put_position("waiting", 2, :placed_by_hand))
+  expect not is_allowed("manager", state => state.put_position("waiting", 1, :placed_by_hand))
+  expect not is_allowed("architect", state => state.put_position("waiting", 2, :placed_by_hand))
+  expect not is_allowed("manager", state => state.put_position("waiting", 2, :carried))
+  expect not is_allowed("manager", state => state.put_position("carried", 2, :placed_by_hand))
+  expect not is_allowed("manager", state => state.put_position("carried", 2, :as_pinned))
+}
+
+test "a note is added to a pin by one of the site's people, and then stays as it is" {
+  expect is_allowed("crew", state => state.put_note("m", "carried", "Fixed"))
+  expect not is_allowed("stranger", state => state.put_note("m", "carried", "Fixed"))
+  expect not is_allowed("crew", state => state.put_note("m", "nothing", "Fixed"))
+  expect not is_allowed("crew", state => state.put_note("n", "carried", "Fixed"))
+  expect not is_allowed("manager", state => state.notes.remove(("s", "f", "n")))
+}
