@@ -48,7 +48,7 @@ data Group { size: Int = 0, departed: Int = 0, arrived: Int = 0 }
 data Partners { in_place: List<Name> = [], similar: Name? = none }
 
 // More shapes than this in one's place are treated as a muddle, and not as its pieces.
-const max_pieces = 200
+const max_pieces = 100
 
 // If a group has both lost and gained a shape, something in it may have moved, and even a shape
 // that seems to be in place may be its neighbor. That's only clear when there's no neighbor.

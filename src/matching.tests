@@ -110,3 +110,14 @@ test "when walls shift together, none is matched to another" (slots: List<Slot>,
     expect outcome == :became([name(x + shift)]) or (shift > 0 and outcome == :ambiguous)
   }
 }
+
+test "a wall is followed into as many as 100 pieces" {
+  count = each(100, 101)
+  var after = walls_at([])
+  for i in 0..count {
+    after.walls[name(i)] = segment(4_000, 50 * i, 4_000, 50 * i + 50)
+  }
+
+  expect outcome_of(:wall, "4000", walls_at([4_000]), after)
+    == if count == 100 { :became(after.walls.keys()) } else { :ambiguous }
+}

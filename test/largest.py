@@ -1,0 +1,175 @@
+#!/usr/bin/env python3
+"""Sends the built server the largest inputs that its limits allow, and kills it along the way.
+
+The program's path is in PROGRAM, and its port and address are in PORT and URL.
+"""
+import json
+import math
+import os
+import subprocess
+import time
+import urllib.error
+import urllib.request
+
+token = ""
+
+
+def start():
+    server = subprocess.Popen([os.environ["PROGRAM"]], stdout=subprocess.PIPE)
+    assert server.stdout.readline(), "the server didn't start"
+    return server
+
+
+def call(method, path, body=None, status=200, label=None):
+    headers = {"content-type": "application/json"}
+    if token:
+        headers["authorization"] = f"Bearer {token}"
+    data = None if body is None else json.dumps(body).encode()
+    request = urllib.request.Request(os.environ["URL"] + path, data, headers, method=method)
+    began = time.monotonic()
+    try:
+        reply = urllib.request.urlopen(request, timeout=60)
+    except urllib.error.HTTPError as refusal:
+        reply = refusal
+    text = reply.read()
+    if label:
+        print(f"{label}: {time.monotonic() - began:.2f} s, {len(text):,} bytes", flush=True)
+    assert reply.status == status, (method, path, reply.status, text[:300])
+    return json.loads(text)
+
+
+def sheet(degrees=0, dx=0, dy=0):
+    """Returns a function that puts a point of the building on a turned and shifted drawing."""
+    cos, sin = math.cos(math.radians(degrees)), math.sin(math.radians(degrees))
+    return lambda x, y: {"x": round(x * cos - y * sin) + dx, "y": round(x * sin + y * cos) + dy}
+
+
+def line(at, x1, y1, x2, y2):
+    return {"from": at(x1, y1), "to": at(x2, y2)}
+
+
+def grid(at, prefix="", count=50):
+    far = 4000 * count
+    lines = {f"{prefix}x{i}": line(at, 4000 * i, 0, 4000 * i, far) for i in range(count)}
+    return lines | {f"{prefix}y{i}": line(at, 0, 4000 * i, far, 4000 * i) for i in range(count)}
+
+
+CELLS = [(4000 * i, 4000 * j) for i in range(50) for j in range(50)]
+
+
+def offices(at, prefix, nudge, labels=""):
+    """2,500 identical offices, whose north-south walls are `nudge` to the east of the grid."""
+    plan = {"grid": grid(at, labels), "walls": {}, "doors": {}, "rooms": {}}
+    for n, (x, y) in enumerate(CELLS):
+        x += nudge
+        plan["walls"][f"{prefix}west{n}"] = line(at, x, y, x, y + 4000)
+        plan["walls"][f"{prefix}south{n}"] = line(at, x, y, x + 4000, y)
+        if n < 2000:
+            plan["doors"][f"{prefix}door{n}"] = line(at, x + 500, y, x + 1400, y)
+        corners = [at(x, y), at(x + 4000, y), at(x + 4000, y + 4000), at(x, y + 4000)]
+        plan["rooms"][f"{prefix}room{n}"] = {"outline": corners}
+    return plan
+
+
+def pin(name, kind, feature, at):
+    spot = {"kind": kind, "feature": feature, "at": at}
+    return {"id": name, "title": "t" * 200, "trade": "drywall", "revision": 1, "spot": spot}
+
+
+def sync(floor, key, items, size, label):
+    for first in range(0, len(items), size):
+        batch = {key: items[first:first + size]}
+        reply = call("POST", f"{floor}/sync", batch, label=label if first == 0 else None)
+        assert all(receipt["result"] == "saved" for receipt in reply[key]), reply[key][:3]
+
+
+def fill_floor(floor):
+    """Carries a full floor of pins and notes to a turned drawing with all new identifiers."""
+    flat = sheet()
+    call("PUT", f"{floor}/revisions/1", offices(flat, "a", 0), 201, "largest plan")
+    pins = [pin(f"w{n}", "wall", f"awest{n}", flat(x + 60, y + 900)) for n, (x, y) in enumerate(CELLS)]
+    pins += [pin(f"r{n}", "room", f"aroom{n}", flat(x + 900, y + 900)) for n, (x, y) in enumerate(CELLS)]
+    sync(floor, "pins", pins, 200, "200 pins")
+    notes = [
+        {"id": f"n{n}", "pin": pins[n % 5000]["id"], "text": '"' * 2000, "written_at": "2027-01-07T08:00:00Z"}
+        for n in range(20_000)
+    ]
+    sync(floor, "notes", notes, 500, "500 notes")
+    full = call("POST", f"{floor}/sync", {"pins": [pins[0] | {"id": "x"}], "notes": [notes[0] | {"id": "x"}]})
+    assert full["pins"][0]["result"] == full["notes"][0]["result"] == "floor_full"
+
+    call("PUT", f"{floor}/revisions/2", offices(flat, "b", 150, "new-"), 201, "relabeled grid")
+    reply = call("PUT", f"{floor}/revisions/3", offices(TURNED, "c", 300, "new-"), 201, "turned plan")
+    assert (reply["pins_placed"], reply["pins_waiting"]) == (5000, 0), reply
+
+
+TURNED = sheet(33, 530_000_000, 180_000_000)
+
+
+def check_floor(floor):
+    call("GET", f"{floor}/revisions/3", label="reading a plan")
+    rooms = {room["id"]: room for room in call("GET", f"{floor}/rooms", label="every room")["rooms"]}
+    for n, (x, y) in enumerate(CELLS):
+        room = rooms[f"croom{n}"]
+        assert [it["id"] for it in room["pins"]] == [f"r{n}", f"w{n}"] and len(room["notes"]) == 8
+        for it, offset in zip(room["pins"], (900, 60)):
+            at, expected = it["current"]["spot"]["at"], TURNED(x + 300 + offset, y + 900)
+            assert abs(at["x"] - expected["x"]) <= 3 and abs(at["y"] - expected["y"]) <= 3, it
+            assert it["origin"]["spot"]["at"] == {"x": x + offset, "y": y + 900}
+
+
+def comb(at, shift):
+    """A room of 500 corners, whose teeth all span the same width."""
+    teeth = [at(shift + (100 if i % 2 else 90_000), 100 * i) for i in range(498)]
+    return {"outline": teeth + [at(shift - 500, 49_700), at(shift - 500, 0)]}
+
+
+def pile_up(floor):
+    """Every shape lies on every other, which is the slowest case for matching."""
+    at = sheet()
+    for number in (1, 2):
+        plan = {
+            "grid": grid(at, f"{number}-"),
+            "walls": {f"{n}": line(at, 0, n % 400, 9000 + n, n % 400) for n in range(5000)},
+            "doors": {f"{n}": line(at, n % 300, 0, 900, 0) for n in range(2000)},
+            "rooms": {f"{n}": comb(at, n + number) for n in range(20)},
+        }
+        reply = call("PUT", f"{floor}/revisions/{number}", plan, 201, "piled-up plan")
+        if number == 1:
+            pins = [pin(f"{n}", "wall", f"{n}", at(8000, n % 400 + 1)) for n in range(5000)]
+            sync(floor, "pins", pins, 200, None)
+            call("GET", f"{floor}/rooms", label="piled-up rooms")
+    assert reply["is_aligned"] and reply["pins_waiting"] == 5000, reply
+    assert len(call("GET", f"{floor}/waiting", label="longest queue")["pins"]) == 5000
+
+
+def catch_up(floor):
+    """A tablet comes back after 199 revisions, which keep cutting a wall up and joining it again."""
+    at = sheet()
+    whole = {"wall": line(at, 0, 0, 200_000, 0)}
+    pieces = {f"{n}": line(at, 2000 * n, 0, 2000 * n + 2000, 0) for n in range(100)}
+    for number in range(1, 202):
+        plan = {"grid": grid(at, count=3), "walls": whole if number % 2 else pieces, "rooms": {"r": comb(at, 0)}}
+        call("PUT", f"{floor}/revisions/{number}", plan, 201 if number <= 200 else 409)
+    sync(floor, "pins", [pin(f"w{n}", "wall", "wall", at(1000 * n + 500, 60)) for n in range(200)], 200, "late wall pins")
+    sync(floor, "pins", [pin(f"r{n}", "room", "r", at(-100, n + 9)) for n in range(200)], 200, "late room pins")
+    for name, x, y in (("w7", 7500, 60), ("r7", -100, 16)):
+        current = call("GET", f"{floor}/pins/{name}")["current"]
+        assert current["revision"] == 200 and current["spot"]["at"] == at(x, y), current
+
+
+server = start()
+try:
+    token = call("POST", "/join", {"name": "ann", "password": "a long password"})["token"]
+    floors = f"/sites/{call('POST', '/sites', {'name': 'Tower'}, 201)['id']}/floors"
+    fill_floor(f"{floors}/full")
+    server.kill()
+    server.wait()
+    server = start()
+    check_floor(f"{floors}/full")
+    pile_up(f"{floors}/pile")
+    catch_up(f"{floors}/late")
+    server.terminate()
+    assert server.wait(20) == 0, "the server didn't stop cleanly"
+finally:
+    server.kill()
