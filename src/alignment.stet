@@ -48,7 +48,8 @@ pub const tolerance: F64 = 20
 // Returns none unless there's one clear way to lay the old plan over the new.
 pub fn align(before: Plan, after: Plan) -> Motion? {
   (first, second) = try grid.main_pair(grid.families(before.grid))
-  fits = grid_fits(first, second, grid.families(after.grid))
+  new_families = grid.families(after.grid)
+  fits = grid_fits(first, second, new_families)
   shapes = Landmarks(before, after)
 
   most_lines = try fits.map(fit => fit.lines).max()
@@ -67,15 +68,34 @@ pub fn align(before: Plan, after: Plan) -> Motion? {
     .map(option => (option, shapes.misses(option.fit.motion)))
     .sorted_by(it => it.1)
   (best, misses) = favorites[0]
-  if favorites.get(1) is some((_, next_misses)) and next_misses < 2 * misses + 2 { return none }
+  if favorites.get(1) is some((_, rival)) and not is_clearly_better(misses, rival) { return none }
   if not best.suits_labels and 2 * misses > shapes.samples.size { return none }
 
-  // If lines came or went, labels may have moved along, so no other fit may suit the shapes better.
-  if not best.fit.is_same_grid and fits.any(fit => shapes.misses(fit.motion) < misses) {
-    return none
+  if best.fit.is_same_grid { return best.fit.motion }
+
+  // Lines came or went, so labels may have moved along. No other fit may suit the shapes better.
+  if fits.any(fit => shapes.misses(fit.motion) < misses) { return none }
+
+  // Nor may a mirror image, which isn't followed, since it would swap each wall's sides.
+  mirrored_shapes = Landmarks { samples: shapes.samples.map(mirror), squares: shapes.squares }
+  for fit in grid_fits(mirror_family(first), mirror_family(second), new_families) {
+    rival = mirrored_shapes.misses(fit.motion)
+    suits_labels_better = fit.namesakes > best.fit.namesakes
+    if rival < misses or (suits_labels_better and not is_clearly_better(misses, rival)) {
+      return none
+    }
   }
 
   best.fit.motion
+}
+
+fn is_clearly_better(misses: Int, rival_misses: Int) -> Bool { rival_misses >= 2 * misses + 2 }
+
+fn mirror(vector: Vector) -> Vector { vec2(-vector.x, vector.y) }
+
+fn mirror_family(family: Family) -> Family {
+  lines = family.lines.map(line => grid.Line { label: line.label, middle: mirror(line.middle) })
+  Family { direction: mirror(family.direction), lines }
 }
 
 data Option { fit: Fit, suits_labels: Bool, suits_coordinates: Bool }

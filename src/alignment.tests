@@ -95,3 +95,21 @@ test "a grid's lines needn't be square to each other" {
 
   expect finds(skewed, skewed, Sheet { degrees: 77, x: -40_000, y: 9_000 })
 }
+
+// As when a drawing is exported with y pointing down.
+fn upside_down(lines: Map<Name, Segment>, y: Int) -> Map<Name, Segment> {
+  Map.of_pairs(lines.map((id, it) => (id, segment(it.from.x, y - it.from.y, it.to.x, y - it.to.y))))
+}
+
+test "there's no alignment with a mirror image, which would swap the north and south walls" {
+  var floor = Plan { ..two_rooms(), rooms: Map(), doors: each(Map(), two_rooms().doors) }
+  floor.grid["1.5"] = segment(-1_000, 3_000, 13_000, 3_000)
+  y = each(0, 6_000)
+  mirrored = Plan {
+    grid: upside_down(floor.grid, y),
+    walls: upside_down(floor.walls, y),
+    doors: upside_down(floor.doors, y),
+  }
+
+  expect align(floor, mirrored) is none
+}
