@@ -19,3 +19,45 @@
 5. No pin is left behind on an old plan. Each is on the current revision or in the manager's queue,
    and one that's synced late ends up where it would have been had it come on time.
 6. Only a site's people see its plans and pins, and each does only what their role allows.
+
+## Other rules
+**Plans**
+- A published revision can't be replaced. Sending the same plan again gets 200, and another gets 409.
+- A grid needs lines that cross at about 15° or more, and a room's outline can't cross itself.
+- A drawing may be shifted and turned by any amount. One that's scaled or mirrored isn't followed.
+- Grids are aligned by their two largest families of parallel lines, at least half of each of which
+  has to remain. Labels and unchanged coordinates count first, and shapes break a tie. If they
+  disagree or can't decide, the revision is still published, and every pin on the floor waits.
+
+**Matching**
+- The identifiers and names of walls, doors and rooms play no part.
+- A wall is followed up to 500 mm sideways and a door up to 1,000 mm, and either may tilt by 10°. A
+  room has to share half of the larger of its old and new areas.
+- A feature that has moved is followed only if it has one candidate, for which no other old feature
+  competes. The nearer of two is never picked.
+- A feature that has stayed in place keeps its pins when a neighbor is added or removed, but not when
+  both happen. A room is in place if it shares 80% of the larger area, so a more even split or
+  merger is ambiguous.
+- A wall that's cut into pieces, up to 100, or joined to others along its line, keeps its pins. A pin
+  in a new gap has vanished, and one within 20 mm of a joint is ambiguous.
+- A pin moves with a wall or a room that has kept its size, and keeps its share of a door's width.
+  Otherwise it stays level on its wall, or stays put in its room.
+
+**Pins and notes**
+- A pin on a wall or a door has to be within 500 mm of it, and off its centre line, so that it has a
+  side. A pin in a room has to be inside its outline.
+- A waiting pin goes on waiting through later revisions. The manager can place it on any feature of
+  the current one, and can correct that until the next.
+- A wall's or a door's pin is listed under the smallest room on its side, up to 500 mm from the line.
+  Rooms with no pins aren't listed.
+- Notes are ordered by the tablet's `written_at`, and then by id. The author is whoever synced them.
+- If a pin's id is taken, the notes on it in the same batch are refused.
+
+**People and limits**
+- Anyone can make an account, and a manager can add any account to a site. A site always has a
+  manager. Strangers to a site get 404.
+- An account can create 100 sites. A site has up to 5,000 people and 500 floors, and a floor up to
+  200 revisions, 5,000 pins and 20,000 notes. A sync has up to 200 pins and 500 notes.
+- A plan has up to 100 grid lines, 5,000 walls, 2,000 doors and 10,000 room corners, with 500 to a
+  room. Coordinates are within 1,000 km of the origin.
+- An identifier has up to 64 bytes, a title 200 and a note 2,000.
