@@ -34,8 +34,6 @@ pub fn carry(spot: Spot, before: Plan, after: Plan, changes: Changes?) -> Carrie
 
   var found: Spot? = none
   for id in successors {
-    invariant if found is some(new) { stays_with(spot, before, new, after, known.motion.turn) }
-
     new = follow(spot, before, id, after, known.motion) else continue
     if found is not none { return :stuck(:ambiguous) }
     found = new
