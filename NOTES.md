@@ -45,7 +45,8 @@
 
 **Pins and notes**
 - A pin on a wall or a door has to be within 500 mm of it, and off its centre line, so that it has a
-  side. A pin in a room has to be inside its outline.
+  side. A pin in a room has to be inside its outline. One that a carry would leave just beyond the
+  500 mm is drawn in to 499.
 - A waiting pin goes on waiting through later revisions. The manager can place it on any feature of
   the current one, and can correct that until the next.
 - A wall's or a door's pin is listed under the smallest room on its side, up to 500 mm from the line.

@@ -20,7 +20,10 @@ pub fn carry(spot: Spot, before: Plan, after: Plan, changes: Changes?) -> Carrie
   claim if changes?.outcome(spot.kind, spot.feature) == :ambiguous { result == :stuck(:ambiguous) }
   claim if changes?.outcome(spot.kind, spot.feature) == :vanished { result == :stuck(:vanished) }
 
-  // A pin stays on its side of its wall or door, or inside its room.
+  // A pin stays within 500 mm of its wall or door, or inside its room.
+  claim if result is :moved(new) { after.has_spot(new) }
+
+  // It stays on its side of a wall or a door.
   claim if result is :moved(new) {
     changes is some(known) and stays_with(spot, before, new, after, known.motion.turn)
   }
@@ -104,6 +107,7 @@ proof fn north_walls_face_east_or_west(wall: Segment, at: Point, new_wall: Segme
 
 // Returns the spot on the new feature `id`, or none if that doesn't reach as far as the pin.
 fn follow(spot: Spot, before: Plan, id: Name, after: Plan, motion: Motion) -> Spot? {
+  claim if result is some(new) { after.has_spot(new) }
   claim if result is some(new) { stays_with(spot, before, new, after, motion.turn) }
 
   at = try match spot.kind {
@@ -116,11 +120,14 @@ fn follow(spot: Spot, before: Plan, id: Name, after: Plan, motion: Motion) -> Sp
 }
 
 fn beside(spot: Spot, segment: Segment, new: Segment, motion: Motion) -> Point? {
+  claim if result is some(at) { plan.is_beside(new, at) }
   claim if result is some(at) { faces_same_way(segment, spot.at, new, at, motion.turn) }
 
   agreement = agreement_of(segment, new, motion.turn)
   oriented = if agreement > 0 { new } else { Segment { from: new.to, to: new.from } }
-  at = try propose_beside(spot, segment, oriented.ruler(), motion)
+  at = try propose_beside(spot, segment, oriented, motion)
+  if plan.problem_beside(new, at) is not none { return none }
+
   side = try segment.side(spot.at)
   if agreement != 0 and oriented.side(at) == side { at } else { none }
 }
@@ -133,8 +140,8 @@ fn agreement_of(segment: Segment, new: Segment, turn: Turn) -> i128 {
   (turn.cos * x - turn.sin * y) * new_x + (turn.sin * x + turn.cos * y) * new_y
 }
 
-fn propose_beside(spot: Spot, segment: Segment, new: Ruler, motion: Motion) -> Point? {
-  ruler = segment.ruler()
+fn propose_beside(spot: Spot, segment: Segment, new_segment: Segment, motion: Motion) -> Point? {
+  (ruler, new) = (segment.ruler(), new_segment.ruler())
   (along, across) = (ruler.along(spot.at.vector()), ruler.across(spot.at.vector()))
 
   // A pin that's past an end goes with that end.
@@ -144,7 +151,15 @@ fn propose_beside(spot: Spot, segment: Segment, new: Ruler, motion: Motion) -> P
 
   // Rounding moves a point by under a millimetre, so from this far out it can't cross the line.
   offset = if segment.side(spot.at) == :left { max(across, 1) } else { min(across, -1) }
-  geometry.nearest_point(new.at(new_foot + along - foot, offset))
+  new_along = new_foot + along - foot
+  at = try geometry.nearest_point(new.at(new_along, offset))
+  if new_segment.reaches(at, plan.max_pin_offset) { return at }
+
+  // Rounding, or an end that has crept back, left the pin just out of reach, so it's drawn in.
+  reach = F64(plan.max_pin_offset - 1)
+  geometry.nearest_point(
+    new.at(new_along.clamp(-reach, new.length + reach), offset.clamp(-reach, reach))
+  )
 }
 
 // A pin keeps its share of a door's width, and slides with a wall that has moved in one piece. On a

@@ -114,3 +114,23 @@ test "a revision that changes nothing moves nothing" (kind: Kind, x: u16, y: u16
     if floor.problem_with(pin) is none { expect carried_to(floor, pin) == :moved(pin) }
   }
 }
+
+test "rounding on a turned sheet doesn't take a pin more than 500 mm from its wall" {
+  after = Sheet { degrees: each(0..90) }.draw(two_rooms())
+  for (x, y) in [(4_500, 900), (3_500, -500), (4_001, 6_500)] {
+    expect carried_to(after, spot(:wall, "partition", x, y)) is :moved(new)
+      and after.problem_with(new) is none
+  }
+}
+
+test "a pin that's past the end of a wall is drawn in as that end creeps back" {
+  var floor = two_rooms(), pin = spot(:wall, "partition", 4_060, 6_500)
+  for step in 1..=5 {
+    var next = two_rooms()
+    next.walls["partition"] = segment(4_000, 100 * step, 4_000, 6_000 - 20 * step)
+    :moved(new) = carried(pin, floor, next) else panic("the pin is stuck")
+    expect new.at == point(4_060, 6_499 - 20 * step)
+    pin = new
+    floor = next
+  }
+}

@@ -1,5 +1,5 @@
 // Points, segments and outlines. A plan's coordinates are whole millimetres, so the tests that
-// decide where a pin is (`side` and `contains`) are exact. Floats are only used to measure.
+// decide where a pin is (`side`, `reaches` and `contains`) are exact. Floats only measure.
 import json { Json }
 import vectors { Vec2, vec2 }
 
@@ -28,6 +28,20 @@ pub type Side = left | right
 pub fn Segment.side(self, point: Point) -> Side? {
   cross = (@to.x - @from.x) * (point.y - @from.y) - (@to.y - @from.y) * (point.x - @from.x)
   if cross > 0 { :left } else if cross < 0 { :right } else { none }
+}
+
+// Whether the point is within `distance` of the segment's line, and no further past either end.
+pub fn Segment.reaches(self, point: Point, distance: u16) -> Bool {
+  (x, y) = (i128(@to.x - @from.x), i128(@to.y - @from.y))
+
+  // Each of these is a distance times the segment's length, so they're compared as squares.
+  across = x * (point.y - @from.y) - y * (point.x - @from.x)
+  past_start = x * (@from.x - point.x) + y * (@from.y - point.y)
+  past_end = x * (point.x - @to.x) + y * (point.y - @to.y)
+  limit = i128(distance) * distance * (x * x + y * y)
+  across * across <= limit
+    and (past_start <= 0 or past_start * past_start <= limit)
+    and (past_end <= 0 or past_end * past_end <= limit)
 }
 
 // Touching doesn't count.

@@ -58,11 +58,13 @@ pub type Kind = wall | door | room
 pub data Spot is Json { kind: Kind, feature: Name, at: Point }
 
 // How far a pin may be from its wall's or its door's segment, across it or past an end.
-pub const max_pin_offset: F64 = 500
+pub const max_pin_offset = 500
 
 pub type SpotProblem = unknown_feature | off_feature | on_centre_line
 
 pub fn Plan.problem_with(self, spot: Spot) -> SpotProblem? {
+  claim (result is none) == @has_spot(spot)
+
   match spot.kind {
     :wall => problem_beside(@walls.get(spot.feature) else return :unknown_feature, spot.at)
     :door => problem_beside(@doors.get(spot.feature) else return :unknown_feature, spot.at)
@@ -73,11 +75,36 @@ pub fn Plan.problem_with(self, spot: Spot) -> SpotProblem? {
   }
 }
 
-fn problem_beside(segment: Segment, at: Point) -> SpotProblem? {
-  ruler = segment.ruler()
-  is_alongside = -max_pin_offset <= ruler.along(at.vector()) <= ruler.length + max_pin_offset
-  if not is_alongside or ruler.across(at.vector()).abs() > max_pin_offset { return :off_feature }
+pub fn problem_beside(segment: Segment, at: Point) -> SpotProblem? {
+  claim (result is none) == is_beside(segment, at)
+
+  if not segment.reaches(at, max_pin_offset) { return :off_feature }
 
   // Such a pin wouldn't say which face it describes.
   if segment.side(at) is none { :on_centre_line } else { none }
+}
+
+// The plan has the spot's feature, and the point is at it.
+pub spec fn Plan.has_spot(self, spot: Spot) -> Bool {
+  match spot.kind {
+    :wall => @walls.get(spot.feature) is some(wall) and is_beside(wall, spot.at)
+    :door => @doors.get(spot.feature) is some(door) and is_beside(door, spot.at)
+    :room => @rooms.get(spot.feature) is some(room) and geometry.contains(room.outline, spot.at)
+  }
+}
+
+// The point is off the wall's centre line, but at most 500 mm from it or past either end.
+pub spec fn is_beside(wall: Segment, at: Point) -> Bool {
+  (x, y) = (wall.to.x - wall.from.x, wall.to.y - wall.from.y)
+  across = x * (at.y - wall.from.y) - y * (at.x - wall.from.x)
+  across != 0
+    and is_at_most_500(across, x, y)
+    and is_at_most_500(-across, x, y)
+    and is_at_most_500(x * (wall.from.x - at.x) + y * (wall.from.y - at.y), x, y)
+    and is_at_most_500(x * (at.x - wall.to.x) + y * (at.y - wall.to.y), x, y)
+}
+
+// `scaled` is a distance, which may be negative, times the length of the vector (x, y).
+pub spec fn is_at_most_500(scaled: Int, x: Int, y: Int) -> Bool {
+  scaled <= 0 or scaled * scaled <= 500 * 500 * (x * x + y * y)
 }

@@ -39,6 +39,25 @@ test "a spot has to be at its feature, and on one side of a wall or a door" {
   expect floor.problem_with(spot(:room, "office", 4_001, 3_000)) == :off_feature
 }
 
+test "the 500 mm are exact beside a slanting wall, and past its ends" {
+  far = each(0, 999_000_000)
+  wall = segment(far, far, far + 3_000, far + 4_000)
+  for (x, y) in [(-700, -100), (100, -700), (3_700, 4_100), (2_900, 4_700)] {
+    expect problem_beside(wall, point(far + x, far + y)) is none
+  }
+
+  for (x, y) in [(1_099, 2_300), (1_901, 1_700), (-341, -370), (3_341, 4_370)] {
+    expect problem_beside(wall, point(far + x, far + y)) == :off_feature
+  }
+}
+
+test "a spot is judged at the ends of the range" {
+  far = 1_000_000_000
+  at = point(each(-far, far), far)
+  expect problem_beside(segment(-far, -far, far, far - 1), at)
+    == if at.x == far { none } else { some(:off_feature) }
+}
+
 test "a grid needs lines that cross" {
   var floor = two_rooms()
   floor.grid.retain((label, _) => label is "A" | "B")

@@ -27,7 +27,7 @@ pub fn RoomFinder.room_of(self, spot: Spot, drawing: Plan) -> Name? {
 
 // Outlines often follow a wall's face, which leaves a pin near its centre line in no room. So this
 // also looks further out, at these distances from the line.
-const probes: [F64] = [150, 300, plan.max_pin_offset]
+const probes: [F64] = [150, 300, F64(plan.max_pin_offset)]
 
 fn RoomFinder.room_beside(self, segment: Segment, at: Point) -> Name? {
   if @room_at(at) is some(room) { return room }
