@@ -20,6 +20,31 @@ pub fn carry(spot: Spot, before: Plan, after: Plan, changes: Changes?) -> Carrie
   claim if changes?.outcome(spot.kind, spot.feature) == :ambiguous { result == :stuck(:ambiguous) }
   claim if changes?.outcome(spot.kind, spot.feature) == :vanished { result == :stuck(:vanished) }
 
+  // A pin goes to a feature that its own became, and only if no other of those reaches it.
+  claim if result is :moved(new) {
+    changes is some(known)
+      and known.outcome(spot.kind, spot.feature) is some(:became(ids))
+      and ids.has(new.feature)
+      and every id in ids {
+        id == new.feature or follow(spot, before, id, after, known.motion) is none
+      }
+  }
+
+  // The manager isn't asked for nothing. A matched pin waits only if none or two of them reach it.
+  claim if result is :stuck(reason)
+      and changes is some(known)
+      and known.outcome(spot.kind, spot.feature) is some(:became(ids)) {
+    match reason {
+      :vanished => every id in ids { follow(spot, before, id, after, known.motion) is none }
+      :ambiguous => any i in 0..ids.size {
+        follow(spot, before, ids[i], after, known.motion) is not none and any j in 0..i {
+          follow(spot, before, ids[j], after, known.motion) is not none
+        }
+      }
+      :grids_unaligned => false
+    }
+  }
+
   // A pin stays within 500 mm of its wall or door, or inside its room.
   claim if result is :moved(new) { after.has_spot(new) }
 
@@ -36,7 +61,18 @@ pub fn carry(spot: Spot, before: Plan, after: Plan, changes: Changes?) -> Carrie
   }
 
   var found: Spot? = none
-  for id in successors {
+  for done, id in successors {
+    invariant every i in 0..done {
+      follow(spot, before, successors[i], after, known.motion) is none
+        or found?.feature == successors[i]
+    }
+
+    invariant if found is not none {
+      any i in 0..done {
+        follow(spot, before, successors[i], after, known.motion) == found
+      }
+    }
+
     new = follow(spot, before, id, after, known.motion) else continue
     if found is not none { return :stuck(:ambiguous) }
     found = new
@@ -107,7 +143,7 @@ proof fn north_walls_face_east_or_west(wall: Segment, at: Point, new_wall: Segme
 
 // Returns the spot on the new feature `id`, or none if that doesn't reach as far as the pin.
 fn follow(spot: Spot, before: Plan, id: Name, after: Plan, motion: Motion) -> Spot? {
-  claim if result is some(new) { after.has_spot(new) }
+  claim if result is some(new) { new.feature == id and after.has_spot(new) }
   claim if result is some(new) { stays_with(spot, before, new, after, motion.turn) }
 
   at = try match spot.kind {

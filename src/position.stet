@@ -26,8 +26,13 @@ pub fn Position.is_settled(self, current: Int) -> Bool {
 pub fn Position.advanced(self, before: Plan, after: Plan, changes: Changes?) -> Position {
   claim if @is_waiting() { result == self }
   claim if result.is_waiting() { result.location == @location }
+  claim if not @is_waiting() and result.status is :waiting(reason) {
+    carrying.carry(@location.spot, before, after, changes) == :stuck(reason)
+  }
+
   claim if not result.is_waiting() {
-    result.location.revision == @location.revision + 1
+    result.status is :carried
+      and result.location.revision == @location.revision + 1
       and carrying.carry(@location.spot, before, after, changes) == :moved(result.location.spot)
   }
 
