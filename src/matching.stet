@@ -1,8 +1,8 @@
 // Works out what became of each wall, door and room between two revisions. It goes by shape and
 // position alone, since an identifier may have been changed, or reused for something else.
-import graph { UnionFind }
 import ./alignment { Motion, tolerance }
 import ./geometry { Bounds, Ruler, Segment, Vector }
+import ./pairing { Link }
 import ./plan { Kind, Name, Plan, Room }
 
 // A wall that was only divided up differently has become several new ones.
@@ -36,73 +36,19 @@ pub fn compare(before: Plan, after: Plan) -> Changes? {
   }
 }
 
-// How an old shape lies to a new one. A `nearby` shape is too different to be taken for the same
-// feature, but close enough to cast doubt on a match.
-type Link = apart | nearby | similar | in_place
-
-// Shapes that are linked, directly or through others. `departed` counts the old ones that have
-// nothing in their place, and `arrived` the new ones that are in no old one's place.
-data Group { size: Int = 0, departed: Int = 0, arrived: Int = 0 }
-
-// The new shapes that one old shape is linked to.
-data Partners { in_place: List<Name> = [], similar: Name? = none }
-
-// More shapes than this in one's place are treated as a muddle, and not as its pieces.
-const max_pieces = 100
-
-// If a group has both lost and gained a shape, something in it may have moved, and even a shape
-// that seems to be in place may be its neighbor. That's only clear when there's no neighbor.
-fn decide(partners: Partners, group: Group) -> Outcome {
-  claim if group.departed > 0 and group.arrived > 0 and group.size > 2 { result is :ambiguous }
-
-  if group.departed > 0 and group.arrived > 0 {
-    if group.size == 2 and partners.similar is some(moved) { :became([moved]) } else { :ambiguous }
-  } else if partners.in_place.is_empty() {
-    :vanished
-  } else if partners.in_place.size > max_pieces {
-    :ambiguous
-  } else {
-    :became(partners.in_place)
-  }
-}
-
 data Shape<T> { id: Name, bounds: Bounds, form: T }
 
-// In the UnionFind, the old shapes are numbered first, and then the new.
+fn link_between<T>(shape: Shape<T>, new: Shape<T>, link: fn(T, T) -> Link) -> Link {
+  if shape.bounds.is_near(new.bounds, max_door_move) { link(shape.form, new.form) } else { :apart }
+}
+
 fn pair_up<T>(olds: [Shape<T>], news: [Shape<T>], link: fn(T, T) -> Link) -> Map<Name, Outcome> {
-  var linked = UnionFind(), is_replacement = List.filled(news.size, false)
-  var partners = List.filled(olds.size, Partners {})
-  for i, shape in olds {
-    for j, new in news {
-      if not shape.bounds.is_near(new.bounds, max_door_move) { continue }
-      match link(shape.form, new.form) {
-        :apart => continue
-        :nearby => {}
-        :similar => partners[i].similar = new.id
-        :in_place => {
-          is_replacement[j] = true
-          if partners[i].in_place.size <= max_pieces { partners[i].in_place.push(new.id) }
-        }
-      }
-
-      _ = linked.union(i, olds.size + j)
-    }
-  }
-
-  var groups = List.filled(olds.size + news.size, Group {})
-  for node in 0..groups.size {
-    edit group = groups[linked.find(node)]
-    group.size += 1
-    if node < olds.size and partners[node].in_place.is_empty() { group.departed += 1 }
-    if node >= olds.size and not is_replacement[node - olds.size] { group.arrived += 1 }
-  }
-
-  var outcomes = Map<Name, Outcome>()
-  for i, shape in olds {
-    outcomes[shape.id] = decide(partners[i], groups[linked.find(i)])
-  }
-
-  outcomes
+  found = pairing.outcomes(
+    olds.size,
+    news.map(new => new.id),
+    (i, j) => link_between(olds[i], news[j], link),
+  )
+  Map.of_pairs(List.filled_by(olds.size, i => (olds[i].id, found[i])))
 }
 
 // Beyond these distances, in millimetres, a shape is taken for a new feature.
