@@ -31,8 +31,10 @@
 
 **Matching**
 - The identifiers and names of walls, doors and rooms play no part.
-- A wall is followed up to 500 mm sideways and a door up to 1,000 mm, and either may tilt by 10°. A
-  room has to share half of the larger of its old and new areas.
+- A wall or a door is followed up to 500 mm sideways, and a door up to 1,000 mm in all. Either may
+  tilt by 10°. A wall that has moved has to run beside half of the longer of its old and new
+  lengths, and a room has to share half of the larger of its old and new areas. A quarter of the
+  smaller is enough to make a rival.
 - A feature that has moved is followed only if it has one candidate, for which no other old feature
   competes. The nearer of two is never picked.
 - A feature that has stayed in place keeps its pins when a neighbor is added or removed, but not when

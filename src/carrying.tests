@@ -134,3 +134,33 @@ test "a pin that's past the end of a wall is drawn in as that end creeps back" {
     floor = next
   }
 }
+
+test "a pin is ambiguous within 20 mm of a joint, and has vanished from 20 mm into a gap" {
+  var after = two_rooms()
+  after.walls["south"] = segment(0, 0, 5_000, 0)
+  after.walls["middle"] = each(segment(6_000, 0, 8_000, 0), segment(8_000, 0, 6_000, 0))
+  after.walls["end"] = segment(8_000, 0, 12_000, 0)
+  y = each(-60, 60)
+  for (x, piece) in [(5_020, "south"), (5_980, "middle"), (7_979, "middle"), (8_021, "end")] {
+    expect carried_to(after, spot(:wall, "south", x, y)) == :moved(spot(:wall, piece, x, y))
+  }
+
+  for x in [5_021, 5_979] {
+    expect carried_to(after, spot(:wall, "south", x, y)) == :stuck(:vanished)
+  }
+
+  for x in [7_980, 8_020] {
+    expect carried_to(after, spot(:wall, "south", x, y)) == :stuck(:ambiguous)
+  }
+}
+
+test "a wall or a room has kept its size if that's changed by up to 20 mm" {
+  (growth, y) = each((20, 1_200), (21, 900), (-20, 1_200), (-21, 900))
+  var after = two_rooms()
+  after.walls["partition"] = segment(4_000, 300, 4_000, 6_300 + growth)
+  after.rooms["office"] = rectangle(0, 300, 4_000, 6_300 + growth)
+  for (kind, feature) in [(Kind.wall, "partition"), (Kind.room, "office")] {
+    expect carried_to(after, spot(kind, feature, 3_940, 900))
+      == :moved(spot(kind, feature, 3_940, y))
+  }
+}
