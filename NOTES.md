@@ -38,10 +38,12 @@
 - A feature that has moved is followed only if it has one candidate, for which no other old feature
   competes. The nearer of two is never picked.
 - A feature that has stayed in place keeps its pins when a neighbor is added or removed, but not when
-  both happen. A room is in place if it shares 80% of the larger area, so a more even split or
-  merger is ambiguous.
+  both happen. A wall or a door is in place to within 20 mm sideways, and a door may also slide by
+  200 mm, or by a third of its width if that's less. A room is in place if it shares 80% of the
+  larger area, so a more even split or merger is ambiguous.
 - A wall that's cut into pieces, up to 100, or joined to others along its line, keeps its pins. A pin
-  in a new gap has vanished, and one within 20 mm of a joint is ambiguous.
+  in a new gap has vanished, and one within 20 mm of a joint is ambiguous. One that's past an end
+  goes with that end.
 - A pin moves with a wall or a room that has kept its size, and keeps its share of a door's width.
   Otherwise it stays level on its wall, or stays put in its room.
 

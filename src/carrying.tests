@@ -1,4 +1,7 @@
-import ./samples { Sheet, is_near, point, rectangle, redrawn, segment, spot, two_rooms }
+import ./samples {
+  Sheet, is_near, level, name, point, rectangle, redrawn, segment, spot, two_rooms, with_rooms,
+  with_segments,
+}
 
 fn carried(from: Spot, before: Plan, after: Plan) -> Carried {
   carry(from, before, after, matching.compare(before, after))
@@ -162,5 +165,122 @@ test "a wall or a room has kept its size if that's changed by up to 20 mm" {
   for (kind, feature) in [(Kind.wall, "partition"), (Kind.room, "office")] {
     expect carried_to(after, spot(kind, feature, 3_940, 900))
       == :moved(spot(kind, feature, 3_940, y))
+  }
+}
+
+// The tests below know which feature is which, and the code has to work it out or say that it
+// can't. Their numbers are coarse, so that one feature often lands just where another was.
+type Digit = Int where 0 <= it <= 9
+
+data SlidDoor { width: Digit, gap: Digit, new_gap: Digit }
+
+test "however doors slide along a wall, no pin ends up on another" (
+  doors: [SlidDoor; 3],
+  degrees: u16,
+) {
+  var olds = List<Segment>(), news = List<Segment>(), x = 0, new_x = 0
+  for door in doors {
+    width = 100 + 100 * door.width
+    x += 10 * door.gap * door.gap
+    new_x = (new_x + 10 * door.new_gap * door.new_gap).clamp(x - 990, x + 990)
+    olds.push(level(x, x + width))
+    news.push(level(new_x, new_x + width))
+    x += width
+    new_x += width
+  }
+
+  (before, after) = (with_segments(:door, olds), Sheet { degrees }.draw(with_segments(:door, news)))
+  for i, door in olds {
+    match carried(spot(:door, name(i), door.from.x + 50, 40), before, after) {
+      :moved(new) => expect new.feature == name(i)
+      :stuck(reason) => expect reason is :ambiguous and olds != news
+    }
+  }
+}
+
+test "a hatch that's halfway between two old ones could be either" {
+  before = with_segments(:door, [level(0, 300), level(300, 600)])
+  after = with_segments(:door, [level(150, 450), level(900, 1_200)][..each(1, 2)])
+  expect carried(spot(:door, "0", 100, 40), before, after) == :stuck(:ambiguous)
+  expect carried(spot(:door, "1", 400, 40), before, after) == :stuck(:ambiguous)
+}
+
+data MovedWall { start: Digit, length: Digit, gap: Digit, new_gap: Digit }
+
+test "when unequal walls move by unequal amounts, no pin ends up on another" (
+  walls: [MovedWall; 4],
+  degrees: u16,
+) {
+  var olds = List<Segment>(), news = List<Segment>(), y = 0, new_y = 0
+  for wall in walls {
+    (from, to) = (500 * wall.start, 500 * (wall.start + wall.length + 1))
+    y += 120 + 120 * wall.gap
+    new_y = (new_y + 120 + 120 * wall.new_gap).clamp(y - 480, y + 480)
+    olds.push(level(from, to, y))
+    news.push(level(from, to, new_y))
+  }
+
+  (before, after) = (with_segments(:wall, olds), Sheet { degrees }.draw(with_segments(:wall, news)))
+  for i, wall in olds {
+    has_rival = news.count(new => (new.from.y - wall.from.y).abs() <= 500) > 1
+      or olds.count(other => (news[i].from.y - other.from.y).abs() <= 500) > 1
+    match carried(spot(:wall, name(i), wall.from.x + 250, wall.from.y + 40), before, after) {
+      :moved(new) => expect new.feature == name(i) and after.walls[name(i)].side(new.at) == :left
+      :stuck(reason) => expect reason is :ambiguous and has_rival and olds != news
+    }
+  }
+}
+
+// Divides a floor of 11 m at whole metres.
+fn divided_at(cuts: [Digit]) -> List<(Int, Int)> {
+  sides = Set.of(cuts.map(cut => 1_000 + 1_000 * cut) + [0, 11_000]).keys().sorted()
+  List.filled_by(sides.size - 1, i => (sides[i], sides[i + 1]))
+}
+
+fn width(room: (Int, Int)) -> Int { room.1 - room.0 }
+fn overlap(a: (Int, Int), b: (Int, Int)) -> Int { min(a.1, b.1) - max(a.0, b.0) }
+fn are_rivals(a: (Int, Int), b: (Int, Int)) -> Bool { 4 * overlap(a, b) >= min(width(a), width(b)) }
+
+test "however rooms are split and merged, a pin goes only to a clear heir" (
+  cuts: [Digit; 3],
+  new_cuts: [Digit; 3],
+) {
+  (olds, news) = (divided_at(cuts), divided_at(new_cuts))
+  for x in 500..11_000 by 1_000 {
+    i = olds.partition_point(room => room.1 < x)
+    heirs = news.filter(new => {
+      larger = max(width(olds[i]), width(new))
+      is_alone = news.count(it => are_rivals(olds[i], it)) == 1
+        and olds.count(it => are_rivals(it, new)) == 1
+      5 * overlap(olds[i], new) >= 4 * larger or (is_alone and 2 * overlap(olds[i], new) >= larger)
+    })
+
+    match carried(spot(:room, name(i), x, 900), with_rooms(olds), with_rooms(news)) {
+      :moved(new) => expect heirs is [heir] and news.find(heir) == new.feature.to_int()
+      :stuck(_) => expect not news.has(olds[i])
+    }
+  }
+}
+
+type Nudge = Int where -30 <= it <= 30
+
+test "wherever a wall is cut, a pin near a cut goes to the only piece within 20 mm" (
+  cuts: [Digit; 4],
+  removed: Digit,
+  nudge: Nudge,
+) {
+  var pieces = divided_at(cuts)
+  if removed < pieces.size { _ = pieces.remove(removed) }
+  before = with_segments(:wall, [level(0, 11_000)])
+  after = redrawn(with_segments(:wall, pieces.map(((from, to)) => level(from, to))))
+  for x in nudge..=11_000 + nudge by 1_000 {
+    // A pin that's past an end goes with that end.
+    near = pieces.filter(((from, to)) => from - 20 <= x.clamp(0, 11_000) <= to + 20)
+    match carried(spot(:wall, "0", x, 60), before, after) {
+      :moved(new) => expect near is [(from, to)]
+        and after.walls[new.feature] == level(to, from)
+        and new.at == point(x, 60)
+      :stuck(reason) => expect (reason, near.size) is (:vanished, 0) | (:ambiguous, 2)
+    }
   }
 }

@@ -55,10 +55,10 @@ fn pair_up<T>(olds: [Shape<T>], news: [Shape<T>], link: fn(T, T) -> Link) -> Map
 pub const max_wall_move: F64 = 500
 const max_door_move: F64 = 1_000
 
-// No two doors are this close, so one that has moved less is still in its place.
+// A door that has slid no further than this is still in its place, unless it's narrow.
 const door_tolerance: F64 = 200
 
-// The sine of 10 degrees.
+// The sine of 10 degrees, rounded up.
 const max_tilt: F64 = 0.174
 
 fn rulers(segments: Map<Name, Segment>, motion: Motion) -> List<Shape<Ruler>> {
@@ -89,7 +89,10 @@ fn link_doors(door: Ruler, new: Ruler) -> Link {
 
   (distance, gap) = ((new.middle() - door.middle()).length(), door.across(new.middle()).abs())
   if distance > max_door_move or gap > max_wall_move { return :apart }
-  if distance <= door_tolerance and gap <= tolerance { :in_place } else { :similar }
+
+  // Under half a width, so that a door can't be in the place of two that stand side by side.
+  slack = min(door_tolerance, min(door.length, new.length) / 3)
+  if distance <= slack and gap <= tolerance { :in_place } else { :similar }
 }
 
 data Region { corners: List<Vector>, area: F64 }

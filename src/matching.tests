@@ -1,4 +1,6 @@
-import ./samples { Sheet, point, rectangle, redrawn, segment, two_rooms }
+import ./samples {
+  Sheet, level, name, point, rectangle, redrawn, segment, two_rooms, with_rooms, with_segments,
+}
 
 fn outcome_of(kind: Kind, feature: Name, before: Plan, after: Plan) -> Outcome? {
   compare(before, after)?.outcome(kind, feature)
@@ -11,8 +13,6 @@ fn walls_at(xs: [Int]) -> Plan {
     walls: Map.of_pairs(xs.map(x => (name(x), segment(x, 0, x, 6_000)))),
   }
 }
-
-fn name(x: Int) -> Name { "{x}" }
 
 // What becomes of the wall at x = 4,000.
 fn fate(before: [Int], after: [Int]) -> Outcome? {
@@ -122,13 +122,6 @@ test "a wall is followed into as many as 100 pieces" {
     == if count == 100 { :became(after.walls.keys()) } else { :ambiguous }
 }
 
-// A floor with nothing but these walls, or these doors, which are named by their order.
-fn with_segments(kind: Kind, segments: [Segment]) -> Plan {
-  named = Map.of_pairs(List.filled_by(segments.size, i => (name(i), segments[i])))
-  grid = two_rooms().grid
-  if kind is :door { Plan { grid, doors: named } } else { Plan { grid, walls: named } }
-}
-
 // A quarter turn rounds nothing, so an edge is in the same place on each of these sheets.
 fn first_outcome(kind: Kind, before: Plan, after: Plan) -> Outcome? {
   outcome = outcome_of(kind, "0", before, after)
@@ -142,8 +135,6 @@ fn first_outcome(kind: Kind, before: Plan, after: Plan) -> Outcome? {
 fn fate_of(kind: Kind, before: [Segment], after: [Segment]) -> Outcome? {
   first_outcome(kind, with_segments(kind, before), with_segments(kind, after))
 }
-
-fn level(from: Int, to: Int, y: Int = 0) -> Segment { segment(from, y, to, y) }
 
 test "a wall or a door may tilt by 10 degrees either way, and no more" {
   (kind, sign) = (each(Kind.wall, Kind.door), each(-1, 1))
@@ -195,10 +186,10 @@ test "a door is in place to within 200 mm along its wall, and 20 mm across it" {
   expect fate_of(:door, before, [level(0, 900, 21), added]) == :ambiguous
 }
 
-// A floor with nothing but rooms of equal depth, each given by its west and east sides.
-fn with_rooms(sides: [(Int, Int)]) -> Plan {
-  rooms = List.filled_by(sides.size, i => (name(i), rectangle(sides[i].0, 0, sides[i].1, 6_000)))
-  Plan { grid: two_rooms().grid, rooms: Map.of_pairs(rooms) }
+test "a narrow door is in place to within a third of its width" {
+  (before, added) = ([level(0, 300)], level(-400, -100))
+  expect fate_of(:door, before, [level(100, 400), added]) == :became(["0"])
+  expect fate_of(:door, before, [level(101, 401), added]) == :ambiguous
 }
 
 fn room_fate(before: [(Int, Int)], after: [(Int, Int)]) -> Outcome? {

@@ -46,6 +46,23 @@ pub fn two_rooms(partition_x: Int = 4_000) -> Plan {
   }
 }
 
+pub fn name(x: Int) -> Name { "{x}" }
+
+pub fn level(from: Int, to: Int, y: Int = 0) -> Segment { segment(from, y, to, y) }
+
+// A floor with nothing but these walls, or these doors, which are named by their order.
+pub fn with_segments(kind: Kind, segments: [Segment]) -> Plan {
+  named = Map.of_pairs(List.filled_by(segments.size, i => (name(i), segments[i])))
+  grid = two_rooms().grid
+  if kind is :door { Plan { grid, doors: named } } else { Plan { grid, walls: named } }
+}
+
+// A floor with nothing but rooms of equal depth, each given by its west and east sides.
+pub fn with_rooms(sides: [(Int, Int)]) -> Plan {
+  rooms = List.filled_by(sides.size, i => (name(i), rectangle(sides[i].0, 0, sides[i].1, 6_000)))
+  Plan { grid: two_rooms().grid, rooms: Map.of_pairs(rooms) }
+}
+
 // A way to put the same floor on another sheet: turned about the origin, and then shifted.
 pub data Sheet { degrees: Int = 0, x: Int = 0, y: Int = 0 }
 
