@@ -71,9 +71,11 @@ pub fn align(before: Plan, after: Plan) -> Motion? {
   if favorites.get(1) is some((_, rival)) and not is_clearly_better(misses, rival) { return none }
   if not best.suits_labels and 2 * misses > shapes.samples.size { return none }
 
-  if best.fit.is_same_grid { return best.fit.motion }
+  // It takes two lines each way to show that a drawing hasn't been turned around or mirrored.
+  is_oriented = first.lines.size > 1 and second.lines.size > 1
+  if best.fit.is_same_grid and is_oriented { return best.fit.motion }
 
-  // Lines came or went, so labels may have moved along. No other fit may suit the shapes better.
+  // The labels may have moved along, or say too little. No other fit may suit the shapes better.
   if fits.any(fit => shapes.misses(fit.motion) < misses) { return none }
 
   // Nor may a mirror image, which isn't followed, since it would swap each wall's sides.

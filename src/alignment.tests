@@ -101,15 +101,41 @@ fn upside_down(lines: Map<Name, Segment>, y: Int) -> Map<Name, Segment> {
   Map.of_pairs(lines.map((id, it) => (id, segment(it.from.x, y - it.from.y, it.to.x, y - it.to.y))))
 }
 
-test "there's no alignment with a mirror image, which would swap the north and south walls" {
-  var floor = Plan { ..two_rooms(), rooms: Map(), doors: each(Map(), two_rooms().doors) }
-  floor.grid["1.5"] = segment(-1_000, 3_000, 13_000, 3_000)
-  y = each(0, 6_000)
-  mirrored = Plan {
+fn mirrored(floor: Plan, y: Int) -> Plan {
+  Plan {
     grid: upside_down(floor.grid, y),
     walls: upside_down(floor.walls, y),
     doors: upside_down(floor.doors, y),
   }
+}
 
-  expect align(floor, mirrored) is none
+test "there's no alignment with a mirror image, which would swap the north and south walls" {
+  var floor = Plan { ..two_rooms(), rooms: Map(), doors: each(Map(), two_rooms().doors) }
+  floor.grid["1.5"] = segment(-1_000, 3_000, 13_000, 3_000)
+  expect align(floor, mirrored(floor, each(0, 6_000))) is none
+}
+
+// Keeps the grid lines whose labels are letters of `labels`.
+fn with_lines(labels: Str) -> Plan {
+  var floor = Plan { ..two_rooms(), rooms: Map() }
+  floor.grid.retain((label, _) => labels.contains(label))
+  floor
+}
+
+// One line can't say which of its sides is which, so such a grid fits over itself when it's
+// flipped.
+test "a wall's sides aren't swapped when a drawing is turned around its only crossing" {
+  floor = with_lines("B1")
+  expect align(floor, Sheet { degrees: 180, x: 12_000 }.draw(floor)) is none
+}
+
+test "a wall's sides aren't swapped when a drawing is mirrored in its only line that way" {
+  floor = with_lines(each("B1", "AB1", "ABC1"))
+  expect align(floor, mirrored(floor, each(0, 777))) is none
+}
+
+test "a sparse grid is still followed, on any sheet" (degrees: u16) {
+  floor = with_lines(each("B1", "AB1", "ABC1", "A12"))
+  after = Plan { ..floor, walls: two_rooms(4_300).walls }
+  expect finds(floor, after, Sheet {}) and finds(floor, after, Sheet { degrees, x: 777, y: 555 })
 }
