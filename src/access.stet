@@ -2,6 +2,7 @@
 import error
 import server/http { SignedIn }
 import server/private_rows { Private, Reader }
+import ./history
 import ./position { Position }
 import ./state { Revision, Role, State }
 
@@ -44,6 +45,8 @@ pub fn Viewer.open<T>(self, row: Private<T>) -> read T {
 pub fn Viewer.people(self, state: State) -> List<(Text, Role)> { state.people(@reader) }
 
 pub fn Viewer.revision(self, state: State, floor: Str, number: Int) -> Revision? {
+  claim identical(result, history.find(state.revisions, @site(), floor, number))
+
   @open(try state.revisions.get((@site(), floor, number)))
 }
 

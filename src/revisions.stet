@@ -7,7 +7,8 @@ import server/verbs { Verbs }
 import ./access { Viewer }
 import ./matching
 import ./plan { Name, Plan }
-import ./state { database, Revision, State }
+import ./state { database, ItemKey, Revision, State }
+import ./history
 
 const max_floors = 500
 const max_revisions = 200
@@ -98,16 +99,43 @@ fn publish(
 
     revision = Revision { plan: drawing, changes, published_at: tx.now }
     state.revisions.insert((site, floor, number), Private(site, revision))
-    if previous is some(before) { carry_pins(edit state, viewer, floor, before, revision) }
+    if number > 1 { carry_pins(edit state, viewer, floor, number) }
     http.json_of(201, summary(state, viewer, floor, number, revision))
   })
 }
 
-fn carry_pins(edit state: State, viewer: Viewer, floor: Str, before: Revision, after: Revision) {
-  for (key, row) in state.positions.all().under((viewer.site(), floor)).to_list() {
+fn carry_pins(edit state: State, viewer: Viewer, floor: Str, number: Number) {
+  claim are_moved_rightly(old state, state)
+
+  before = viewer.revision(state, floor, number - 1) else panic("revisions have no gaps")
+  after = viewer.revision(state, floor, number) else panic("it was just saved")
+  rows = state.positions.all().under((viewer.site(), floor)).to_list()
+  prove every (key, row) in rows { identical(state.positions.row(key), some(row)) }
+  for (key, row) in rows {
+    invariant are_moved_rightly(old state, state)
+
+    prove key.0 == viewer.site() and key.1 == floor
     was = viewer.open(row)
     if was.is_waiting() { continue }
-    state.positions.put(key, Private(key.0, was.advanced(before.plan, after.plan, after.changes)))
+    if was.location.revision != number - 1 { panic("a pin was left behind") }
+    now = was.advanced(before.plan, after.plan, after.changes)
+    prove history.next(state.revisions, key.0, key.1, was) == now
+    moved = Private(key.0, now)
+    prove identical((old state).positions.row(key), some(row))
+    prove history.is_right_move(state.revisions, key, row, moved)
+    state.positions.put(key, moved)
+  }
+}
+
+spec fn are_moved_rightly(before: State, after: State) -> Bool {
+  every key: ItemKey {
+    identical(before.positions.row(key), after.positions.row(key))
+      or history.is_right_move(
+        after.revisions,
+        key,
+        before.positions.row(key),
+        after.positions.row(key),
+      )
   }
 }
 

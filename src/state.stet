@@ -3,6 +3,7 @@ import json { Json }
 import server/private_rows { Private, Reader }
 import server/saved_state { Tx }
 import server/store
+import ./history
 import ./matching { Changes }
 import ./plan { Name, Plan }
 import ./position { Location, Position }
@@ -44,6 +45,8 @@ pub RevisionIndexes is store.Indexes<RevisionKey, Private<Revision>> {
     if key.2 == 1 { @floors.add(key.0) }
   }
 }
+
+pub type Revisions = store.Table<RevisionKey, Private<Revision>, store.InMemory, RevisionIndexes>
 
 // A site, a floor and the id that a tablet chose.
 pub type ItemKey = (Text, Text, Text)
@@ -169,6 +172,28 @@ pub State is saved_state.Stored {
     })
 
     tx.guard_rule("a manager places a waiting pin, and a revision moves others", moves_are_allowed)
+
+    origins_are_real = pins.all_changes(before.pins, (key, _, row) => {
+      history.has_real_origin(revisions, key, row)
+    })
+
+    kept_origins = tx.keeps_rule("a pin starts at a feature of a saved plan", origins_are_real)
+    proved require kept_origins
+
+    spots_are_real = positions.all_changes(before.positions, ((site, floor, _), _, row) => {
+      now = row?.read(private_rows.read_as(site)) else return false
+      now.is_waiting() or history.is_on_plan(revisions, site, floor, now.location)
+    })
+
+    tx.guard_rule("a pin that isn't waiting is at its feature", spots_are_real)
+
+    // This is what makes the claims on `carry` true of the pins that are saved.
+    spots_are_carried = positions.all_changes(before.positions, (key, old_row, row) => {
+      history.is_right_move(revisions, key, old_row, row)
+    })
+
+    kept_spots = tx.keeps_rule("a pin moves only by hand, or with its feature", spots_are_carried)
+    proved require kept_spots
 
     none_left_behind = revisions.all_changes(before.revisions, ((site, floor, number), _, _) => {
       positions.all().under((site, floor)).values().all(row => {

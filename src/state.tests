@@ -1,5 +1,7 @@
 // These tests break each rule in `State.rules` on purpose. The routes never do, so nothing else
 // would notice if a rule were weakened or removed.
+import ./matching
+import ./plan { Spot }
 import ./position { Status }
 import ./samples { spot, two_rooms }
 
@@ -21,12 +23,17 @@ fn is_allowed(user: Str, make_edit: fn(edit State)) -> Bool {
   tx.broken_rule is none
 }
 
-fn on(revision: Int) -> Location { Location { revision, spot: spot(:room, "office", 9, 9) } }
+// The partition moves 100 mm east at each revision, and the pins are on its east face.
+fn plan_at(revision: Int) -> Plan { two_rooms(4_000 + 100 * revision) }
+fn at(x: Int) -> Spot { spot(:wall, "partition", x, 900) }
+fn on(revision: Int) -> Location { Location { revision, spot: at(4_060 + 100 * revision) } }
 
-fn State.put_revision(edit self, number: Int) {
+fn State.put_revision(edit self, number: Int, is_aligned: Bool = true) {
   revision = Revision {
-    plan: Frozen.of(two_rooms()),
-    changes: Frozen.of(none),
+    plan: Frozen.of(plan_at(number)),
+    changes: Frozen.of(
+      if is_aligned { matching.compare(plan_at(number - 1), plan_at(number)) } else { none }
+    ),
     published_at: Moment.epoch(),
   }
 
@@ -39,7 +46,12 @@ fn State.put_pin(edit self, id: Str, revision: Int) {
 }
 
 fn State.put_position(edit self, id: Str, revision: Int, status: Status) {
-  @positions.put(("s", "f", id), Private("s", Position { location: on(revision), status }))
+  @put_spot(id, revision, on(revision).spot, status)
+}
+
+fn State.put_spot(edit self, id: Str, revision: Int, place: Spot, status: Status) {
+  location = Location { revision, spot: place }
+  @positions.put(("s", "f", id), Private("s", Position { location, status }))
 }
 
 fn State.put_note(edit self, id: Str, pin: Name, text: NoteText) {
@@ -99,6 +111,47 @@ test "only a manager takes a pin out of the queue, and nobody moves a carried on
   expect not is_allowed("manager", state => state.put_position("waiting", 2, :carried))
   expect not is_allowed("manager", state => state.put_position("carried", 2, :placed_by_hand))
   expect not is_allowed("manager", state => state.put_position("carried", 2, :as_pinned))
+}
+
+test "a carried pin isn't saved on the other face, further along or on another wall" {
+  (place, is_right) = each(
+    (at(4_360), true),
+    (at(4_240), false),
+    (spot(:wall, "partition", 4_360, 901), false),
+    (spot(:wall, "west", 60, 900), false),
+  )
+  expect is_right == is_allowed("architect", state => {
+    state.put_revision(3)
+    state.put_spot("carried", 3, place, :carried)
+  })
+}
+
+test "a pin waits just when it can't be carried, where it was, and for the true reason" {
+  is_aligned = each(true, false)
+  revision = each(2, 3)
+  status = each(Status.carried, Status.waiting(:grids_unaligned), Status.waiting(:vanished))
+  is_right =
+    (is_aligned, revision, status) is (true, 3, :carried) | (false, 2, :waiting(:grids_unaligned))
+  expect is_right == is_allowed("architect", state => {
+    state.put_revision(3, is_aligned)
+    state.put_position("carried", revision, status)
+  })
+}
+
+test "a pin isn't made or placed away from its feature, or on a centre line" {
+  place = each(at(4_701), at(4_200), spot(:door, "partition", 4_260, 900))
+  expect not is_allowed("manager", state => state.put_spot("waiting", 2, place, :placed_by_hand))
+  expect not is_allowed("crew", state => {
+    state.put_pin("new", 1)
+    state.put_spot("new", 2, place, :carried)
+  })
+}
+
+test "a pin's origin is on a plan that was published" {
+  expect not is_allowed("crew", state => {
+    state.put_pin("new", 3)
+    state.put_position("new", 3, :waiting(:vanished))
+  })
 }
 
 test "a note is added to a pin by one of the site's people, and then stays as it is" {

@@ -8,9 +8,10 @@ import server/private_rows { Private }
 import server/saved_state { Tx }
 import server/verbs { Verbs }
 import ./access { Viewer }
+import ./history
 import ./plan { Name, Spot }
 import ./position { Location, Position }
-import ./state { database, Note, NoteText, Pin, State, Title }
+import ./state { database, ItemKey, Note, NoteText, Pin, State, Title }
 
 // For each floor.
 const max_pins = 5_000
@@ -54,13 +55,8 @@ fn sync(
   database.write(request, caller, (state, tx) => {
     viewer = access.viewer_for(state, caller, site, :report)
     revision = viewer.current_revision(state, floor)
-    var receipts = Receipts { revision, pins: [], notes: [] }
-    for new in batch.pins {
-      receipts.pins.push(Receipt {
-        id: new.id,
-        result: add_pin(edit state, tx, viewer, floor, new),
-      })
-    }
+    pins = add_pins(edit state, tx, viewer, floor, batch.pins)
+    var receipts = Receipts { revision, pins, notes: [] }
 
     // Notes come second, since they may be on the pins above. If one of those was refused because
     // its id is taken, its notes mustn't end up on the other pin that has that id.
@@ -79,7 +75,35 @@ fn sync(
   })
 }
 
+fn add_pins(
+  edit state: State,
+  tx: Tx,
+  viewer: Viewer,
+  floor: Name,
+  pins: [NewPin],
+) -> List<Receipt> {
+  claim are_added_rightly(old state, state)
+
+  var receipts = List<Receipt>()
+  for new in pins {
+    invariant are_added_rightly(old state, state)
+
+    receipts.push(Receipt { id: new.id, result: add_pin(edit state, tx, viewer, floor, new) })
+  }
+
+  receipts
+}
+
+spec fn are_added_rightly(before: State, after: State) -> Bool {
+  every key: ItemKey {
+    identical(before.pins.row(key), after.pins.row(key))
+      or history.has_real_origin(after.revisions, key, after.pins.row(key))
+  }
+}
+
 fn add_pin(edit state: State, tx: Tx, viewer: Viewer, floor: Name, new: NewPin) -> Result {
+  claim are_added_rightly(old state, state)
+
   (site, origin) = (viewer.site(), Location { revision: new.revision, spot: new.spot })
   if state.pins.get((site, floor, new.id)) is some(row) {
     pin = viewer.open(row)
@@ -98,6 +122,7 @@ fn add_pin(edit state: State, tx: Tx, viewer: Viewer, floor: Name, new: NewPin) 
 
   if state.pins.count_under((site, floor)) >= max_pins { return :floor_full }
 
+  prove history.is_on_plan(state.revisions, site, floor, origin)
   pin = Pin { origin, title: new.title, trade: new.trade, author: author(tx), synced_at: tx.now }
   state.pins.insert((site, floor, new.id), Private(site, pin))
   state.positions.insert(
