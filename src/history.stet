@@ -2,7 +2,7 @@
 // this, so no route may use it.
 import server/private_rows { Private }
 import ./position { Location, Position }
-import ./state { ItemKey, Pin, Revision, Revisions }
+import ./state { ItemKey, Pin, Revision, Revisions, State }
 
 pub fn find(revisions: Revisions, site: Str, floor: Str, number: Int) -> Revision? {
   (try revisions.get((site, floor, number))).read(private_rows.read_as(site))
@@ -35,4 +35,46 @@ pub fn is_right_move(
   was = old_row?.read(private_rows.read_as(key.0)) else return true
   now = row?.read(private_rows.read_as(key.0)) else return false
   now.status is :placed_by_hand or next(revisions, key.0, key.1, was) == now
+}
+
+// Where a pin would be at revision `number`, had it been synced before any later plan came out, and
+// then been moved only by those.
+pub spec fn on_time(
+  revisions: Revisions,
+  site: Str,
+  floor: Str,
+  origin: Location,
+  number: Int,
+) -> Position? {
+  decreases max(number - origin.revision, 0)
+
+  if number <= origin.revision { return Position { location: origin, status: :as_pinned } }
+  was = try on_time(revisions, site, floor, origin, number - 1)
+  if was.is_waiting() { return was }
+  if next(revisions, site, floor, was) returns now { return now }
+  none
+}
+
+pub spec fn current(revisions: Revisions, site: Str, floor: Str) -> Int {
+  revisions.count_in(:under((site, floor)))
+}
+
+pub spec fn is_caught_up(
+  revisions: Revisions,
+  key: ItemKey,
+  pin_row: Private<Pin>?,
+  row: Private<Position>?,
+) -> Bool {
+  pin = pin_row?.read(private_rows.read_as(key.0)) else return false
+  now = row?.read(private_rows.read_as(key.0)) else return false
+  on_time(revisions, key.0, key.1, pin.origin, current(revisions, key.0, key.1)) == now
+}
+
+// Each pin that a change adds is where it would have been had it come on time.
+pub spec fn are_caught_up(before: State, after: State) -> Bool {
+  every key: ItemKey {
+    if before.pins.row(key) is none and after.pins.row(key) is not none {
+      is_caught_up(after.revisions, key, after.pins.row(key), after.positions.row(key))
+    }
+  }
 }

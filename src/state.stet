@@ -195,6 +195,11 @@ pub State is saved_state.Stored {
     kept_spots = tx.keeps_rule("a pin moves only by hand, or with its feature", spots_are_carried)
     proved require kept_spots
 
+    // This is only proved, since testing it would take each late pin through every revision twice.
+    if not tx.skips_proof {
+      proved require history.are_caught_up(before, after)
+    }
+
     none_left_behind = revisions.all_changes(before.revisions, ((site, floor, number), _, _) => {
       positions.all().under((site, floor)).values().all(row => {
         row.read(private_rows.read_as(site))?.is_settled(number) == true

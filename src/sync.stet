@@ -94,10 +94,14 @@ fn add_pins(
   receipts
 }
 
+// The pins that were there are left alone, and each new one is brought up to date from a real spot.
 spec fn are_added_rightly(before: State, after: State) -> Bool {
   every key: ItemKey {
-    identical(before.pins.row(key), after.pins.row(key))
-      or history.has_real_origin(after.revisions, key, after.pins.row(key))
+    (pin, now) = (after.pins.row(key), after.positions.row(key))
+    (identical(pin, before.pins.row(key)) and identical(now, before.positions.row(key)))
+      or (before.pins.row(key) is none
+        and history.has_real_origin(after.revisions, key, pin)
+        and history.is_caught_up(after.revisions, key, pin, now))
   }
 }
 
@@ -124,21 +128,33 @@ fn add_pin(edit state: State, tx: Tx, viewer: Viewer, floor: Name, new: NewPin) 
 
   prove history.is_on_plan(state.revisions, site, floor, origin)
   pin = Pin { origin, title: new.title, trade: new.trade, author: author(tx), synced_at: tx.now }
-  state.pins.insert((site, floor, new.id), Private(site, pin))
-  state.positions.insert(
-    (site, floor, new.id),
-    Private(site, caught_up(state, viewer, floor, origin)),
-  )
+  now = caught_up(state, viewer, floor, origin)
+  key: ItemKey = (site, floor, new.id)
+  state.pins.insert(key, Private(site, pin))
+  state.positions.insert(key, Private(site, now))
+  prove history.has_real_origin(state.revisions, key, state.pins.row(key))
+  prove history.is_caught_up(state.revisions, key, state.pins.row(key), state.positions.row(key))
   :saved
 }
 
 // Takes a new pin through each revision that came out while its tablet was offline.
 fn caught_up(state: State, viewer: Viewer, floor: Name, origin: Location) -> Position {
+  spec current = history.current(state.revisions, viewer.site(), floor)
+  claim history.on_time(state.revisions, viewer.site(), floor, origin, current) == result
+
   var now = Position { location: origin, status: :as_pinned }
   var before = viewer.revision(state, floor, origin.revision) else panic("the origin was checked")
-  while not now.is_waiting() {
-    after = viewer.revision(state, floor, now.location.revision + 1) else break
+  for number in origin.revision..state.current_revision(viewer.site(), floor) {
+    invariant history.on_time(state.revisions, viewer.site(), floor, origin, number) == now
+    invariant now.is_waiting()
+      or (now.location.revision == number
+        and identical(history.find(state.revisions, viewer.site(), floor, number), some(before)))
+
+    if now.is_waiting() { continue }
+    after = viewer.revision(state, floor, number + 1) else panic("revisions have no gaps")
+    spec was = now
     now = now.advanced(before.plan, after.plan, after.changes)
+    prove history.next(state.revisions, viewer.site(), floor, was) == now
     before = after
   }
 

@@ -1,7 +1,9 @@
 import tasks
-import server/scenarios { power_loss, start }
-import ./clients { SentNote, SentPin, crack, location, with_floor }
-import ./samples { Sheet, redrawn, spot, two_rooms }
+import server/scenarios { Reply, power_loss, start }
+import ./clients { SentNote, SentPin, crack, location, new_team, with_floor }
+import ./main
+import ./plan { Plan }
+import ./samples { Sheet, rectangle, redrawn, segment, spot, two_rooms }
 
 test "a pin follows its wall through each revision, and keeps its origin" with scenarios {
   with_floor(team => {
@@ -33,6 +35,106 @@ test "a pin whose wall has gone waits, even if a wall comes back there" with sce
       expect pin.text_at("reason") == "vanished" and not pin.contains("current")
       expect pin.json_at("last_known") == location(2, spot(:wall, "partition", 4_260, 900))
     }
+  })
+}
+
+type Alteration = unaltered | wall_doubled | wall_cut | door_removed | room_split | grid_replaced
+type Stride = Int where 0 <= it <= 3
+data Issue { alteration: Alteration, stride: Stride, degrees: u16, is_redrawn: Bool }
+
+fn Issue.partition_x(self) -> Int { 4_000 + 250 * @stride }
+fn Issue.sheet(self) -> Sheet { Sheet { degrees: @degrees, x: 777 * @stride } }
+
+fn Issue.drawing(self) -> Plan {
+  x = @partition_x()
+  var floor = two_rooms(x)
+  match @alteration {
+    :unaltered => {}
+    :wall_doubled => floor.walls["second"] = segment(x + 200, 0, x + 200, 6_000)
+    :wall_cut => {
+      floor.walls["partition"] = segment(x, 0, x, 900)
+      floor.walls["rest"] = segment(x, 900, x, 6_000)
+    }
+    :door_removed => floor.doors = Map()
+    :room_split => {
+      floor.rooms["office"] = rectangle(0, 0, x, 3_000)
+      floor.rooms["store"] = rectangle(0, 3_000, x, 6_000)
+    }
+    :grid_replaced => floor.grid =
+      Map.of_pairs([("A", segment(0, 0, 5_000, 5_000)), ("1", segment(0, 0, 5_000, 0))])
+  }
+
+  @sheet().draw(if @is_redrawn { redrawn(floor) } else { floor })
+}
+
+// A pin on the partition's east face, one in the office, and one on any door.
+fn Issue.pins(self, revision: Int, prefix: Str) -> List<SentPin> {
+  var spots: List<Spot> = [
+    spot(:wall, "partition", @partition_x() + 60, 900),
+    spot(:room, "office", 900, 900),
+  ]
+  if @alteration is not :door_removed { spots.push(spot(:door, "entry", 1_300, 40)) }
+  spots.map(it => {
+    at = @sheet().place(it.at)
+    feature = if @is_redrawn { "{it.feature}'" } else { "{it.feature}" }
+    SentPin {
+      id: "{prefix}-{revision}-{it.kind.name}",
+      revision,
+      spot: spot(it.kind, feature, at.x, at.y),
+    }
+  })
+}
+
+data Whereabouts is Json {
+  origin: Location,
+  status: Text,
+  current: Location?,
+  last_known: Location?,
+  reason: Text?,
+}
+
+fn whereabouts(reply: Reply) -> Whereabouts { json.decode<Whereabouts>(reply.body) }
+
+test "whatever was published, a late pin ends up where an early one did" (issues: [Issue; 4])
+    with scenarios {
+  set_time_limit(5m)
+  scenarios.run(main.main, () => {
+    team = new_team()
+    for i, issue in issues {
+      expect team.publish(i + 1, issue.drawing()).status() == 201
+      expect team.send_pins(issue.pins(i + 1, "early")).status() == 200
+    }
+
+    // The late pins are carried by what was read back from the disk.
+    power_loss()
+    start([])
+    for i, issue in issues {
+      for sent in issue.pins(i + 1, "late") {
+        expect team.send_pin(sent) == "saved"
+        late = whereabouts(team.pin(sent.id))
+        expect late == whereabouts(team.pin(sent.id.replace("late", "early")))
+        expect late.origin == Location { revision: i + 1, spot: sent.spot }
+
+        // Each partition runs north, unless it's redrawn, and east is then to the right.
+        if sent.spot.kind is :wall and late.current is some(now) {
+          expect issues[3].drawing().walls[now.spot.feature].side(now.spot.at)
+            == if issues[3].is_redrawn { :left } else { :right }
+        }
+      }
+    }
+  })
+}
+
+test "a revision moves only its own floor's pins" with scenarios {
+  with_floor(team => {
+    other = "{team.path}/floors/L1"
+    expect team.send_pin(crack("a")) == "saved"
+    for number in 1..=2 {
+      drawing = json.encode(two_rooms(4_000 + 100 * number))
+      expect team.architect.put("{other}/revisions/{number}", drawing).int_at("pins_placed") == 0
+    }
+
+    expect team.pin("a").json_at("current") == location(1, crack("a").spot)
   })
 }
 
