@@ -27,6 +27,14 @@ pub fn viewer_for(state: State, caller: SignedIn<Text>, site: Str, action: Actio
   claim if succeeds and action is :place | :manage_people { result.role is :manager }
   claim if succeeds and action is :publish { result.role is not :crew }
 
+  // Nobody is refused what their role allows.
+  claim if state.role(site, caller.id) is some(given)
+      and (given is :manager
+        or action is :look | :report
+        or (given is :architect and action is :publish)) {
+    succeeds
+  }
+
   role = error.found(state.role(site, caller.id))
   if not may(role, action) {
     fail error.forbidden("your role can't do that", code: "not_allowed")

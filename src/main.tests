@@ -1,10 +1,14 @@
 // These tests run the real server on a simulated network, disk and clock.
+import json
 import tasks
 import server/access_test { Customer }
 import server/request_search
 import server/scenarios { anonymous }
+import server/two_worlds
 import ./clients { SentNote, SentPin, add_person, location, new_team, sign_up }
+import ./plan { Plan }
 import ./samples { segment, spot, two_rooms }
+import ./geometry
 
 fn with_server(scene: fn()) { scenarios.run(main, scene) }
 
@@ -95,6 +99,43 @@ test "each route keeps sites apart" with scenarios {
     :shared_input("PUT /sites/:site/people/:name", "name"),
     :shared_input("DELETE /sites/:site/people/:name", "name"),
   ])
+}
+
+// Bo used to be on Ann's site, and has a floor of the same name. Every word and number in the scene
+// is tried in each part of each path, so it uses as few as it can.
+test "an outsider can't tell that a site has a new plan, pin or note" with scenarios {
+  set_time_limit(5m)
+  is_plan = each(true, false)
+  lines: Map<plan.Name, geometry.Segment> =
+    Map.of_pairs([("1", segment(1, 1, 2, 1)), ("2", segment(1, 1, 1, 2))])
+  drawing = json.encode(Plan { grid: lines, walls: lines })
+  pins: List<SentPin> = [SentPin { id: "1", spot: spot(:wall, "1", 2, 2), title: "1", trade: "1" }]
+  notes: List<SentNote> = [SentNote { id: "1", pin: "1", text: "1" }]
+  batch = json.object().put("pins", pins).put("notes", notes).finish()
+  two_worlds.run(with_server, worlds => {
+    (ann, bo) = (sign_up("ann"), sign_up("bo"))
+    hers = "/sites/{ann.post("/sites", `{"name":"1"}`).text_at("id")}"
+    his = "/sites/{bo.post("/sites", `{"name":"1"}`).text_at("id")}"
+    expect ann.put("{hers}/people/bo", `{"role":"manager"}`).status() == 204
+    expect ann.delete("{hers}/people/bo").status() == 204
+    if not is_plan {
+      expect ann.put("{hers}/floors/1/revisions/1", drawing).status() == 201
+    }
+
+    _ = worlds.secretly(owner: ann, outsiders: [bo], () => {
+      if is_plan {
+        ann.put("{hers}/floors/1/revisions/1", drawing)
+      } else {
+        ann.post("{hers}/floors/1/sync", batch)
+      }
+    })
+
+    expect bo.put("{hers}/floors/1/pins/1/current", location(1, pins[0].spot)).status() == 404
+    for (site, statuses) in [(hers, (404, 404)), (his, (201, 200))] {
+      expect bo.put("{site}/floors/1/revisions/1", drawing).status() == statuses.0
+      expect bo.post("{site}/floors/1/sync", batch).status() == statuses.1
+    }
+  })
 }
 
 // This fails if a generated request breaks a rule in state.stet, causes a panic or gets a 500.
