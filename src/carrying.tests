@@ -138,6 +138,11 @@ test "a pin that's past the end of a wall is drawn in as that end creeps back" {
   }
 }
 
+test "a pin that an earlier version let drift is drawn in by its next carry" {
+  expect carried_to(two_rooms(), spot(:wall, "partition", 3_498, 6_600))
+    == :moved(spot(:wall, "partition", 3_501, 6_499))
+}
+
 test "a pin is ambiguous within 20 mm of a joint, and has vanished from 20 mm into a gap" {
   var after = two_rooms()
   after.walls["south"] = segment(0, 0, 5_000, 0)

@@ -51,3 +51,23 @@ test "two skylines share the lower of each pair of columns" (
   shared = shared_area(skyline(a, 0, degrees), skyline(b, 100, degrees).reversed())
   expect (shared - F64(expected)).abs() < 1
 }
+
+type Small = Int where 0 <= it <= 6
+
+// The claims about rooms take `contains` at its word, so this judges it another way.
+test "a triangle contains the points that are inside all of its edges" (
+  xs: [Small; 3],
+  ys: [Small; 3],
+) {
+  corners = List.filled_by(3, i => point(xs[i], ys[i]))
+  for x in -1..=7 {
+    for y in -1..=7 {
+      // The point is moved a little to the right, and far less upward, to take it off any edge.
+      turns = edges(corners).map(((a, b)) => {
+        (b.x - a.x) * (10_000 * (y - a.y) + 1) - (b.y - a.y) * (10_000 * (x - a.x) + 100)
+      })
+
+      expect contains(corners, point(x, y)) == (turns.all(it => it > 0) or turns.all(it => it < 0))
+    }
+  }
+}

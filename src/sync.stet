@@ -108,6 +108,16 @@ spec fn are_added_rightly(before: State, after: State) -> Bool {
 fn add_pin(edit state: State, tx: Tx, viewer: Viewer, floor: Name, new: NewPin) -> Result {
   claim are_added_rightly(old state, state)
 
+  // A tablet forgets what's acknowledged, so that has to be stored just as it was sent.
+  claim if result is :saved | :already_saved {
+    state.pins.row((viewer.site(), floor, new.id))?.read(private_rows.read_as(viewer.site()))
+        is some(pin)
+      and pin.origin.revision == new.revision
+      and pin.origin.spot == new.spot
+      and pin.title == new.title
+      and pin.trade == new.trade
+  }
+
   (site, origin) = (viewer.site(), Location { revision: new.revision, spot: new.spot })
   if state.pins.get((site, floor, new.id)) is some(row) {
     pin = viewer.open(row)
@@ -162,6 +172,14 @@ fn caught_up(state: State, viewer: Viewer, floor: Name, origin: Location) -> Pos
 }
 
 fn add_note(edit state: State, tx: Tx, viewer: Viewer, floor: Name, new: NewNote) -> Result {
+  claim if result is :saved | :already_saved {
+    state.notes.row((viewer.site(), floor, new.id))?.read(private_rows.read_as(viewer.site()))
+        is some(note)
+      and note.pin == new.pin
+      and note.text == new.text
+      and note.written_at == new.written_at
+  }
+
   site = viewer.site()
   if state.notes.get((site, floor, new.id)) is some(row) {
     note = viewer.open(row)
