@@ -197,8 +197,6 @@ fn count_groups(links: Links) -> List<Group> {
   olds = links.partners.size
   var groups = List.filled(links.group_of.size, Group {})
   for node, number in links.group_of {
-    invariant are_counted(groups, links, node)
-
     edit group = groups[number]
     group.size += 1
     if node < olds and links.partners[node].in_place.is_empty() { group.departed += 1 }

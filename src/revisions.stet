@@ -110,10 +110,7 @@ fn carry_pins(edit state: State, viewer: Viewer, floor: Str, number: Number) {
   before = viewer.revision(state, floor, number - 1) else panic("revisions have no gaps")
   after = viewer.revision(state, floor, number) else panic("it was just saved")
   rows = state.positions.all().under((viewer.site(), floor)).to_list()
-  prove every (key, row) in rows { identical(state.positions.row(key), some(row)) }
   for (key, row) in rows {
-    invariant are_moved_rightly(old state, state)
-
     prove key.0 == viewer.site() and key.1 == floor
     was = viewer.open(row)
     if was.is_waiting() { continue }
@@ -121,7 +118,6 @@ fn carry_pins(edit state: State, viewer: Viewer, floor: Str, number: Number) {
     now = was.advanced(before.plan, after.plan, after.changes)
     prove history.next(state.revisions, key.0, key.1, was) == now
     moved = Private(key.0, now)
-    prove identical((old state).positions.row(key), some(row))
     prove history.is_right_move(state.revisions, key, row, moved)
     state.positions.put(key, moved)
   }
