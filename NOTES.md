@@ -9,6 +9,9 @@
   can say that the work is done.
 - **A wrong match.** The spec has the manager place only the pins that couldn't be carried, so a pin
   that was carried can't be moved by hand. Should it be?
+- **Sparse grids.** With only one grid line in some direction, only the shapes can show that a drawing
+  was mirrored in it, so a floor that's symmetric about it would have its sides swapped. Should a
+  grid need two lines each way?
 
 ## Rules that must always hold
 1. A pin on a wall stays on the same side of that wall.
@@ -27,7 +30,8 @@
 - A drawing may be shifted and turned by any amount. One that's scaled or mirrored isn't followed.
 - Grids are aligned by their two largest families of parallel lines, at least half of each of which
   has to remain. Labels and unchanged coordinates count first, and shapes break a tie. If they
-  disagree or can't decide, the revision is still published, and every pin on the floor waits.
+  disagree or can't decide, the revision is still published, and every pin on the floor waits. An
+  unchanged grid overrules the shapes only if it has at least two lines each way.
 
 **Matching**
 - The identifiers and names of walls, doors and rooms play no part.

@@ -72,28 +72,55 @@ An error is `{error, message}`.
 
 ## What's proved, and what isn't
 
-**Proved**
-- A pin that's carried is on the same side of the wall or door that it was matched to, whichever end
-  that's drawn from, or is inside the room that it was matched to. This is checked exactly on every
-  carry, and the proof is that no pin gets past the check. It takes the alignment's word for how
-  the drawing was turned.
-- A pin isn't carried if its feature is found to be ambiguous or gone, or the grids don't align, and
-  a revision never moves a waiting pin. In a group of three or more neighboring shapes, where one
-  has left its place and another has arrived, each is found ambiguous. Finding those groups is only
-  tested.
-- No route changes or removes a saved pin's original revision and coordinates, a note or a plan.
-- A site's plans, pins and notes can only be read for one of its people. Permission to place pins or
-  change people is only given to a manager, and to publish, only to a manager or an architect. That
-  each route asks for the right permission is tested.
+**Proved about matching.** These start from how each old shape lies to each new one: in its place,
+similar, nearby or apart. Measuring that, and filing each answer under its feature, is only tested.
+- A feature that has moved is matched only if it has one candidate, which is similar, and no other
+  old feature competes for it. Any other that's matched gets just the shapes that are in its place.
+- A feature that seems to be in place is ambiguous if a neighbor that has left could have taken that
+  place, and it could itself be a shape that has arrived. That the doubt spreads further along a row
+  is only tested.
+
+**Proved about carrying a pin**
+- A pin goes only to a feature that its own was matched to, and only if no other of those has a place
+  for it. If just one has, it's carried. Finding that place, as at a joint, is only tested.
+- A carried pin is on the same side of that wall or door, whichever end it's drawn from, and is at
+  most 500 mm from its line or past an end. A room's pin is inside that room. This is checked exactly
+  on every carry, and the proof is that no pin gets past the check. It takes the alignment's word
+  for how the drawing was turned, and what counts as inside an outline is only tested.
+- A pin waits, with that reason, if its feature is found to be ambiguous or gone, or the grids don't
+  align. A revision never moves a waiting pin.
+
+**Proved about what's saved,** taking the store's word for how its tables work
+- No route changes or removes a saved pin's original revision and coordinates, a note or a plan. A
+  new pin's origin is at a feature of a saved plan.
+- Unless a route marks a saved pin as placed by hand, it can only carry it to the next revision, as
+  above, by the plans and the match that are saved. That the saved match is the one for those plans
+  is only tested.
+- Each new pin is saved where those same steps would have taken it, had it come on time and never
+  been placed by hand.
+- When a pin or a note is found to be `saved` or `already_saved`, it's in the tables as it was sent.
+  Putting that result in the reply is only tested.
+
+**Proved about access**
+- The contents of a site's plans, pins and notes can only be read for one of its people. Permission
+  to place pins or change people is given to just the managers, to publish, to just managers and
+  architects, and to look and sync, to all of its people.
 
 **Checked on every change to the data,** which is refused otherwise
-- Each pin is on its floor's current revision, or is waiting. Only a manager ends the wait.
+- Each pin is on its floor's current revision, or is waiting. Only a manager ends the wait, or places
+  a pin by hand.
+- A pin that's added, carried or placed is at its feature, unless it's waiting. One that an earlier
+  version carried past the 500 mm stays there until its next carry.
 - Only a site's people add its pins and notes, and each role changes only what it may.
 
 **Only tested**
-- That the grids are aligned rightly, that the right feature is matched, that a pin which can be
-  carried is, and that it's listed under the right room.
-- That a late pin ends up where an early one did, and the order of merged notes.
+- That the grids are aligned rightly, that the right feature is matched, that a clear match is made,
+  and that a pin is listed under the right room. The matching's distances, angles and shares are
+  tested at their edges, and competing walls, doors, rooms and joints on generated plans. None of
+  the plans is a real drawing.
+- That each route asks for the right permission, and that no reply tells an outsider whether a site
+  has a plan, a pin or a note.
+- The order of merged notes.
 - That nothing acknowledged is lost or saved twice, through simulated crashes, power cuts, disk
   faults and races.
 - The largest plans, batches and floors, which test/largest.py sends to the built server.
