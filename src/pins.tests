@@ -74,3 +74,18 @@ test "a pin that's placed as a revision arrives is carried, or still waits" with
     }
   })
 }
+
+fn expect_placeable(team: Team, id: Str) {
+  escaped = id.percent_encode()
+  body = location(2, spot(:wall, "second", 4_260, 900))
+  expect team.manager.put("{team.floor()}/pins/{escaped}/current", body).status() == 200
+  expect team.pin(escaped).text_at("id") == id
+}
+
+test "a pin whose id has a slash can be placed" with scenarios {
+  with_floor(team => {
+    expect team.send_pin(crack("L12/007")) == "saved"
+    expect team.publish(2, doubled()).int_at("pins_waiting") == 1
+    expect_placeable(team, "L12/007")
+  })
+}
