@@ -89,3 +89,24 @@ test "a pin whose id has a slash can be placed" with scenarios {
     expect_placeable(team, "L12/007")
   })
 }
+
+const id_parts: [Text] = ["/", "\\", ".", "..", ";", "%2e", " ", "?", "#", "é"]
+
+test "whatever a pin's id is, the pin is either refused or can be placed" with scenarios {
+  set_time_limit(5m)
+  first = each(id_parts)
+  pairs = id_parts.map(part => first + part)
+  ids = pairs + pairs.flat_map(pair => id_parts.map(part => pair + part)) + [first]
+  with_floor(team => {
+    receipts = team.send_pins(ids.map(id => crack(id)))
+    expect team.publish(2, doubled()).status() == 201
+    for i, id in ids {
+      result = receipts.text_at("pins.{i}.result")
+      if result == "saved" {
+        expect_placeable(team, id)
+      } else {
+        expect result == "bad_id" and id.contains(".")
+      }
+    }
+  })
+}
