@@ -62,9 +62,11 @@ Whoever creates a site is its first `manager`, and can add others as `manager`, 
 | `PUT FLOOR/pins/:id/current` | manager | Places a waiting pin at `{revision, spot}` |
 
 A sync can be sent again safely. It gives each item a `result`, which is `saved` or `already_saved`,
-or else why it was refused: `id_taken`, `floor_full`, `unknown_pin`, `unknown_revision`,
+or else why it was refused: `id_taken`, `bad_id`, `floor_full`, `unknown_pin`, `unknown_revision`,
 `unknown_feature`, `off_feature` or `on_centre_line`. A tablet should keep what was refused. Ids are
-the tablet's own, and have to be unique on their floor, so use UUIDs.
+the tablet's own, and have to be unique on their floor, so use UUIDs. In a path, percent-encode a
+pin's id, slashes and all. It's a `bad_id` if it's `.` or `..`, or has one of those as a part that's
+set off by `/`, `\` or `;`.
 
 A pin's `status` is `as_pinned`, `carried`, `placed_by_hand` or `waiting`. A waiting pin has
 `last_known` in place of `current`, and a `reason`: `vanished`, `ambiguous` or `grids_unaligned`.

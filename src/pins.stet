@@ -2,7 +2,7 @@
 import error
 import format
 import json { Json }
-import server/http { Request, Response, SignedIn }
+import server/http { Request, Response, SignedIn, WithSlashes }
 import server/private_rows { Private }
 import server/verbs { Verbs }
 import ./access { Viewer }
@@ -13,9 +13,9 @@ import ./position { Location, Position }
 import ./state { database, State }
 
 pub fn add_routes(edit router: http.Router<Text>) {
-  router.read("GET /sites/:site/floors/:floor/pins/:id", show)
+  router.read("GET /sites/:site/floors/:floor/pins/:id*", show)
   router.read("GET /sites/:site/floors/:floor/waiting", list_waiting)
-  router.write("PUT /sites/:site/floors/:floor/pins/:id/current", place)
+  router.write("PUT /sites/:site/floors/:floor/pins/:id*/current", place)
 }
 
 pub type StatusView = as_pinned | carried | placed_by_hand | waiting
@@ -70,12 +70,12 @@ fn show(
   request: Request,
   site: Str,
   floor: Name,
-  id: Name,
+  id: WithSlashes,
 ) -> PinWithNotes {
   database.read(request, state => {
     viewer = access.viewer_for(state, caller, site, :look)
-    pin = error.found(view(state, viewer, floor, id))
-    PinWithNotes { pin: format.Flat(pin), notes: notes.merged(state, viewer, floor, [id]) }
+    pin = error.found(view(state, viewer, floor, id.text))
+    PinWithNotes { pin: format.Flat(pin), notes: notes.merged(state, viewer, floor, [id.text]) }
   })
 }
 
@@ -96,12 +96,12 @@ fn place(
   request: Request,
   site: Str,
   floor: Name,
-  id: Name,
+  id: WithSlashes,
   location: Location,
 ) -> Response {
   database.write(request, caller, (state, _) => {
     viewer = access.viewer_for(state, caller, site, :place)
-    if not error.found(viewer.position(state, floor, id)).can_be_placed() {
+    if not error.found(viewer.position(state, floor, id.text)).can_be_placed() {
       fail error.conflict("that pin doesn't need placing", code: "not_waiting")
     }
 
@@ -113,12 +113,12 @@ fn place(
     revision = viewer.revision(state, floor, current) else panic("revisions have no gaps")
     if revision.plan.problem_with(location.spot) is some(problem) { fail refusal(problem) }
 
-    state.positions.put((site, floor, id), Private(site, Position {
+    state.positions.put((site, floor, id.text), Private(site, Position {
       location,
       status: :placed_by_hand,
     }))
 
-    http.json_of(200, view(state, viewer, floor, id) else panic("every position has a pin"))
+    http.json_of(200, view(state, viewer, floor, id.text) else panic("every position has a pin"))
   })
 }
 

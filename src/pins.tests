@@ -96,7 +96,8 @@ test "whatever a pin's id is, the pin is either refused or can be placed" with s
   set_time_limit(5m)
   first = each(id_parts)
   pairs = id_parts.map(part => first + part)
-  ids = pairs + pairs.flat_map(pair => id_parts.map(part => pair + part)) + [first]
+  triples = pairs.flat_map(pair => id_parts.map(part => pair + part))
+  ids = Set.of(pairs + triples + [first]).keys()
   with_floor(team => {
     receipts = team.send_pins(ids.map(id => crack(id)))
     expect team.publish(2, doubled()).status() == 201

@@ -35,6 +35,7 @@ type Result =
   | saved
   | already_saved
   | id_taken
+  | bad_id
   | floor_full
   | unknown_pin
   | unknown_revision
@@ -125,6 +126,8 @@ fn add_pin(edit state: State, tx: Tx, viewer: Viewer, floor: Name, new: NewPin) 
     return if is_same { :already_saved } else { :id_taken }
   }
 
+  if has_dot_segment(new.id) { return :bad_id }
+
   drawn_on = viewer.revision(state, floor, new.revision) else return :unknown_revision
   if drawn_on.plan.problem_with(new.spot) is some(problem) {
     return match problem {
@@ -146,6 +149,11 @@ fn add_pin(edit state: State, tx: Tx, viewer: Viewer, floor: Name, new: NewPin) 
   prove history.is_caught_up(state.revisions, key, state.pins.row(key), state.positions.row(key))
   :saved
 }
+
+// The manager names a pin in a path, where `.` and `..` are refused however they're escaped.
+fn has_dot_segment(id: Str) -> Bool { id.split_in(path_separators).any(part => part is "." | "..") }
+
+const path_separators = ascii_set("/\\;")
 
 // Takes a new pin through each revision that came out while its tablet was offline.
 fn caught_up(state: State, viewer: Viewer, floor: Name, origin: Location) -> Position {
