@@ -139,3 +139,8 @@ test "a sparse grid is still followed, on any sheet" (degrees: u16) {
   after = Plan { ..floor, walls: two_rooms(4_300).walls }
   expect finds(floor, after, Sheet {}) and finds(floor, after, Sheet { degrees, x: 777, y: 555 })
 }
+
+test "there's no alignment if the grid is moved over a building that hasn't" {
+  after = Plan { ..two_rooms(), grid: Sheet { x: 4_000 }.draw(two_rooms()).grid }
+  expect align(two_rooms(), after) is none
+}
