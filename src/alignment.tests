@@ -144,3 +144,24 @@ test "there's no alignment if the grid is moved over a building that hasn't" {
   after = Plan { ..two_rooms(), grid: Sheet { x: 4_000 }.draw(two_rooms()).grid }
   expect align(two_rooms(), after) is none
 }
+
+type Metres = Int where -12 <= it <= 12
+
+test "wherever the grid is put, a building that has stayed put isn't taken to have moved" (
+  x: Metres,
+  y: Metres,
+  degrees: u16,
+) {
+  sheet = Sheet { degrees: each(0, degrees), x: 1_000 * x, y: each(0, 1_000 * y) }
+  after = Plan { ..two_rooms(), grid: sheet.draw(two_rooms()).grid }
+  motion = align(two_rooms(), after) else return
+  for _, wall in after.walls {
+    expect (motion.apply(wall.from.vector()) - wall.from.vector()).length() <= 500
+  }
+}
+
+test "a grid may be moved by itself as far as a wall is followed" {
+  x = each(500, 501)
+  after = Plan { ..two_rooms(), grid: Sheet { x }.draw(two_rooms()).grid }
+  expect (align(two_rooms(), after) is none) == (x == 501)
+}
