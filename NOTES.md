@@ -31,7 +31,8 @@
 - Grids are aligned by their two largest families of parallel lines, at least half of each of which
   has to remain. Labels and unchanged coordinates count first, and shapes break a tie. If they
   disagree or can't decide, the revision is still published, and every pin on the floor waits. An
-  unchanged grid overrules the shapes only if it has at least two lines each way.
+  unchanged grid overrules the shapes only if it has at least two lines each way, and not if it has
+  moved by over 500 mm while more of them have kept their coordinates than have moved with it.
 
 **Matching**
 - The identifiers and names of walls, doors and rooms play no part.

@@ -7,6 +7,7 @@
 import vectors { vec2 }
 import ./geometry { Point, Ruler, Segment, Vector, left_of }
 import ./grid { Family }
+import ./matching { max_wall_move }
 import ./plan { Plan }
 
 const billion = 1_000_000_000
@@ -58,7 +59,7 @@ pub fn align(before: Plan, after: Plan) -> Motion? {
   options = fits.map(fit => Option {
     fit,
     suits_labels: fit.namesakes == most_namesakes and 2 * fit.namesakes > shared_labels,
-    suits_coordinates: fit.lines == most_lines and stays_put(fit.motion, before),
+    suits_coordinates: fit.lines == most_lines and stays_within(tolerance, fit.motion, before),
   })
 
   // The shapes choose among the options that have the most other evidence, and must do so clearly.
@@ -70,6 +71,10 @@ pub fn align(before: Plan, after: Plan) -> Motion? {
   (best, misses) = favorites[0]
   if favorites.get(1) is some((_, rival)) and not is_clearly_better(misses, rival) { return none }
   if not best.suits_labels and 2 * misses > shapes.samples.size { return none }
+
+  // The grid may have been moved by itself. Over a short way, each wall would still find its own.
+  is_far = not stays_within(max_wall_move, best.fit.motion, before)
+  if is_far and shapes.count_changed(after) < misses { return none }
 
   // It takes two lines each way to show that a drawing hasn't been turned around or mirrored.
   is_oriented = first.lines.size > 1 and second.lines.size > 1
@@ -104,9 +109,9 @@ data Option { fit: Fit, suits_labels: Bool, suits_coordinates: Bool }
 
 fn Option.evidence(self) -> Int { [@suits_labels, @suits_coordinates].count(suits => suits) }
 
-fn stays_put(motion: Motion, drawing: Plan) -> Bool {
+fn stays_within(distance: F64, motion: Motion, drawing: Plan) -> Bool {
   drawing.grid.all((_, line) => [line.from, line.to].all(end => {
-    (motion.apply(end.vector()) - end.vector()).length() <= tolerance
+    (motion.apply(end.vector()) - end.vector()).length() <= distance
   }))
 }
 
@@ -200,6 +205,12 @@ fn Landmarks.new(before: Plan, after: Plan) -> Landmarks {
 
 fn Landmarks.misses(self, motion: Motion) -> Int {
   @samples.count(sample => not @squares.has(square_of(motion.apply(sample))))
+}
+
+// Counts the samples whose coordinates no new shape has.
+fn Landmarks.count_changed(self, after: Plan) -> Int {
+  kept = Set.of(middles(after).map(middle => (whole(middle.x), whole(middle.y))))
+  @samples.count(sample => not kept.has((whole(sample.x), whole(sample.y))))
 }
 
 fn square_of(at: Vector) -> (Int, Int) { (whole(at.x / square_size), whole(at.y / square_size)) }
