@@ -1,5 +1,5 @@
 import ./plan { Name }
-import ./samples { Sheet, is_near, point, redrawn, segment, two_rooms }
+import ./samples { Sheet, is_near, point, redrawn, segment, two_rooms, with_segments }
 
 // Whether the alignment takes the floor's far corners where the sheet does.
 fn finds(before: Plan, after: Plan, sheet: Sheet) -> Bool {
@@ -164,4 +164,25 @@ test "a grid may be moved by itself as far as a wall is followed" {
   x = each(500, 501)
   after = Plan { ..two_rooms(), grid: Sheet { x }.draw(two_rooms()).grid }
   expect (align(two_rooms(), after) is none) == (x == 501)
+}
+
+fn enlarged(lines: Map<Name, Segment>, percent: Int) -> Map<Name, Segment> {
+  Map.of_pairs(lines.map((id, it) => {
+    ends = [it.from, it.to].map(end => point(end.x * percent / 100, end.y * percent / 100))
+    (id, Segment { from: ends[0], to: ends[1] })
+  }))
+}
+
+fn scaled(floor: Plan, percent: Int) -> Plan {
+  Plan {
+    grid: enlarged(floor.grid, percent),
+    walls: enlarged(floor.walls, percent),
+    doors: enlarged(floor.doors, percent),
+  }
+}
+
+test "there's no alignment with a sparse grid at twice the scale" {
+  walls = [2_000, 4_000, 7_000, 9_000, 11_000].map(x => segment(x, 0, x, 6_000))
+  floor = Plan { ..with_segments(:wall, walls), grid: with_lines("AB1").grid }
+  expect align(floor, scaled(floor, 200)) is none
 }
