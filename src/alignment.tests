@@ -186,3 +186,9 @@ test "there's no alignment with a sparse grid at twice the scale" {
   floor = Plan { ..with_segments(:wall, walls), grid: with_lines("AB1").grid }
   expect align(floor, scaled(floor, 200)) is none
 }
+
+test "no grid is aligned with the same drawing at another scale" {
+  floor = with_lines(each("A", "B", "AB", "AC", "BC", "ABC") + each("1", "2", "12"))
+  after = scaled(floor, each(10, 50, 150, 200, 1_000, 2_540))
+  expect align(floor, each(Sheet {}, Sheet { degrees: 30, x: 777 }).draw(after)) is none
+}
