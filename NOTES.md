@@ -33,6 +33,7 @@
   disagree or can't decide, the revision is still published, and every pin on the floor waits. An
   unchanged grid overrules the shapes only if it has at least two lines each way, and not if it has
   moved by over 500 mm while more of them have kept their coordinates than have moved with it.
+  Unless three lines fit by their labels, half of the shapes have to fit too.
 
 **Matching**
 - The identifiers and names of walls, doors and rooms play no part.

@@ -70,7 +70,10 @@ pub fn align(before: Plan, after: Plan) -> Motion? {
     .sorted_by(it => it.1)
   (best, misses) = favorites[0]
   if favorites.get(1) is some((_, rival)) and not is_clearly_better(misses, rival) { return none }
-  if not best.suits_labels and 2 * misses > shapes.samples.size { return none }
+
+  // One labeled crossing fits at any scale, so it takes a third line to do without the shapes.
+  is_vouched_for = best.suits_labels and best.fit.namesakes > 2
+  if not is_vouched_for and 2 * misses > shapes.samples.size { return none }
 
   // The grid may have been moved by itself. Over a short way, each wall would still find its own.
   is_far = not stays_within(max_wall_move, best.fit.motion, before)
