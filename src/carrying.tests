@@ -289,3 +289,33 @@ test "wherever a wall is cut, a pin near a cut goes to the only piece within 20 
     }
   }
 }
+
+// Four bays of 6 m, with a wall every 3 m. One bay is widened, which takes all that's east of it
+// along, and new walls fill the space.
+fn widened(bay: Int, growth: Int) -> Plan {
+  var floor = Plan { grid: Map.of_pairs([("S", level(0, 24_000)), ("N", level(0, 24_000, 6_000))]) }
+  for i in 0..=8 {
+    x = 3_000 * i + if i > 2 * bay + 1 { growth } else { 0 }
+    if i % 2 == 0 { floor.grid[name(i)] = segment(x, 0, x, 6_000) }
+    floor.add_office(name(i), x)
+  }
+
+  for i in 0..growth / 3_000 {
+    floor.add_office(name(10 + i), 6_000 * (bay + 1) + 3_000 * i)
+  }
+
+  floor
+}
+
+fn Plan.add_office(edit self, id: Name, x: Int) {
+  @walls[id] = segment(x, 0, x, 6_000)
+  @doors[id] = segment(x, 500, x, 1_400)
+  @rooms[id] = rectangle(x, 0, x + 1_000, 6_000)
+}
+
+test "when a bay is widened, a pin on the west wall isn't taken to the next one" {
+  (before, after) = (widened(1, 0), widened(1, 3_000))
+  expect carried(spot(:wall, "0", -60, 900), before, after) == :stuck(:ambiguous)
+  expect carried(spot(:wall, "4", 12_060, 900), before, after)
+    == :moved(spot(:wall, "4", 15_060, 900))
+}
