@@ -319,3 +319,44 @@ test "when a bay is widened, a pin on the west wall isn't taken to the next one"
   expect carried(spot(:wall, "4", 12_060, 900), before, after)
     == :moved(spot(:wall, "4", 15_060, 900))
 }
+
+test "however a bay is widened or narrowed, no pin ends up on another feature" {
+  (bay, growth) = (each(0..4), each(-2_000, -400, 400, 1_000, 2_700, 3_000, 6_000, 9_000))
+  before = Sheet { degrees: each(0, 90) }
+  (floor, after) = (
+    before.draw(widened(bay, 0)),
+    each(before, Sheet { degrees: 30, x: 777 }).draw(widened(bay, growth)),
+  )
+  changes = matching.compare(floor, after)
+  for i in 0..=8 {
+    for kind in Kind.all {
+      pin = Spot { kind, feature: name(i), at: before.place(point(3_000 * i + 60, 900)) }
+      match carry(pin, floor, after, changes) {
+        :moved(new) => expect new.feature == name(i)
+        :stuck(_) => expect growth.abs() > 500
+      }
+    }
+  }
+}
+
+test "a line that's only added, removed or lettered again leaves its bays' pins alone" {
+  fewer = widened(0, 0)
+  var more = widened(0, 0)
+  for label, x in Map.of_pairs([(4, 9_000), (6, 12_000), (8, 18_000), (10, 24_000)]) {
+    more.grid[name(label)] = segment(x, 0, x, 6_000)
+  }
+
+  pin = spot(:wall, "5", 15_060, 900)
+  expect carried(pin, fewer, more) == :moved(pin) and carried(pin, more, fewer) == :moved(pin)
+}
+
+test "a grid line casts doubt on the bays beside it once it has moved by over 500 mm" {
+  x = each(12_500, 12_501)
+  var after = widened(0, 0)
+  after.grid["4"] = segment(x, 0, x, 6_000)
+  for i in 0..=8 {
+    pin = spot(:wall, name(i), 3_000 * i + 60, 900)
+    expect carried(pin, widened(0, 0), after)
+      == if x == 12_501 and 2 < i < 6 { :stuck(:ambiguous) } else { :moved(pin) }
+  }
+}
