@@ -34,6 +34,9 @@
   unchanged grid overrules the shapes only if it has at least two lines each way, and not if it has
   moved by over 500 mm while more of them have kept their coordinates than have moved with it.
   Unless three lines fit by their labels, half of the shapes have to fit too.
+- If a line of those families has moved over 500 mm against the rest, as when a bay is widened,
+  nothing is matched that reaches into the bays on either side of it. Labels that have only moved
+  along, because a line was added or removed, don't count.
 
 **Matching**
 - The identifiers and names of walls, doors and rooms play no part.

@@ -30,13 +30,12 @@ fn whole(number: F64) -> Int {
   number.round().to_int() else panic("plans are of limited size")
 }
 
-fn Turn.apply(self, vector: Vector) -> Vector {
+pub fn Turn.apply(self, vector: Vector) -> Vector {
   vector * (F64(@cos) / F64(billion)) + left_of(vector) * (F64(@sin) / F64(billion))
 }
 
-pub fn Motion.apply(self, vector: Vector) -> Vector {
-  @turn.apply(vector) + vec2(F64(@shift_x), F64(@shift_y))
-}
+pub fn Motion.shift(self) -> Vector { vec2(F64(@shift_x), F64(@shift_y)) }
+pub fn Motion.apply(self, vector: Vector) -> Vector { @turn.apply(vector) + @shift() }
 
 pub fn Motion.ruler(self, segment: Segment) -> Ruler {
   Ruler { start, direction, length } = segment.ruler()
@@ -113,7 +112,7 @@ data Option { fit: Fit, suits_labels: Bool, suits_coordinates: Bool }
 fn Option.evidence(self) -> Int { [@suits_labels, @suits_coordinates].count(suits => suits) }
 
 fn stays_within(distance: F64, motion: Motion, drawing: Plan) -> Bool {
-  drawing.grid.all((_, line) => [line.from, line.to].all(end => {
+  drawing.grid.all((_, line) => line.ends().all(end => {
     (motion.apply(end.vector()) - end.vector()).length() <= distance
   }))
 }

@@ -10,6 +10,8 @@ pub data Point is Json { x: Millimetres, y: Millimetres }
 
 pub data Segment is Json { from: Point, to: Point } where from != to, "needs two different ends"
 
+pub fn Segment.ends(self) -> [Point; 2] { [@from, @to] }
+
 pub type Vector = Vec2<F64>
 
 pub fn Point.vector(self) -> Vector { vec2(F64(@x), F64(@y)) }

@@ -1,6 +1,7 @@
 // Works out what became of each wall, door and room between two revisions. It goes by shape and
 // position alone, since an identifier may have been changed, or reused for something else.
 import ./alignment { Motion, tolerance }
+import ./bays
 import ./geometry { Bounds, Ruler, Segment, Vector }
 import ./pairing { Link }
 import ./plan { Kind, Name, Plan, Room }
@@ -28,11 +29,26 @@ pub fn Changes.outcome(self, kind: Kind, feature: Name) -> Outcome? {
 pub fn compare(before: Plan, after: Plan) -> Changes? {
   motion = try alignment.align(before, after)
   still = alignment.no_motion
-  Changes {
+  var changes = Changes {
     motion,
     walls: pair_up(rulers(before.walls, motion), rulers(after.walls, still), link_walls),
     doors: pair_up(rulers(before.doors, motion), rulers(after.doors, still), link_doors),
     rooms: pair_up(regions(before.rooms, motion), regions(after.rooms, still), link_rooms),
+  }
+
+  for bay in bays.altered(before, after, motion) {
+    doubt(edit changes.walls, id => bay.meets(before.walls[id].ends()))
+    doubt(edit changes.doors, id => bay.meets(before.doors[id].ends()))
+    doubt(edit changes.rooms, id => bay.meets(before.rooms[id].outline))
+  }
+
+  changes
+}
+
+// Takes back the match of each feature that's in doubt.
+fn doubt(edit outcomes: Map<Name, Outcome>, is_in_doubt: fn(Name) -> Bool) {
+  for id, edit outcome in outcomes {
+    if outcome is :became(_) and is_in_doubt(id) { outcome = :ambiguous }
   }
 }
 
