@@ -214,3 +214,14 @@ test "a room survives a split or a merger if it shares 80% of the larger area" {
   expect room_fate(whole, uneven) == :became(["0"]) and room_fate(uneven, whole) == :became(["0"])
   expect room_fate(whole, closer) == :ambiguous and room_fate(closer, whole) == :ambiguous
 }
+
+// A revision saves each of these names, and a pin is tried on each of its own feature's.
+fn successor_counts(outcomes: Map<Name, Outcome>) -> List<Int> {
+  outcomes.map((_, outcome) => if outcome is :became(ids) { ids.size } else { 0 })
+}
+
+test "a wall that's drawn 100 times over doesn't have 10,000 matches" {
+  pile = with_segments(:wall, List.filled(100, level(0, 900)))
+  changes = compare(pile, pile) else panic("the grids are the same")
+  expect successor_counts(changes.walls).sum() == 0
+}
