@@ -53,6 +53,9 @@
 - A wall that's cut into pieces, up to 100, or joined to others along its line, keeps its pins. A pin
   in a new gap has vanished, and one within 20 mm of a joint is ambiguous. One that's past an end
   goes with that end.
+- Where two shapes are drawn over each other, a pin that's on both is ambiguous, even if the revision
+  changes nothing. So are all the pins of a door or a room with over two shapes in its place, and
+  those of such a wall on a plan whose walls are piled up.
 - A pin moves with a wall or a room that has kept its size, and keeps its share of a door's width.
   Otherwise it stays level on its wall, or stays put in its room.
 

@@ -36,19 +36,30 @@ pub fn compare(before: Plan, after: Plan) -> Changes? {
     rooms: pair_up(regions(before.rooms, motion), regions(after.rooms, still), link_rooms),
   }
 
+  drop_piles(edit changes, before.walls.size + after.walls.size)
   for bay in bays.altered(before, after, motion) {
-    doubt(edit changes.walls, id => bay.meets(before.walls[id].ends()))
-    doubt(edit changes.doors, id => bay.meets(before.doors[id].ends()))
-    doubt(edit changes.rooms, id => bay.meets(before.rooms[id].outline))
+    doubt(edit changes.walls, (id, _) => bay.meets(before.walls[id].ends()))
+    doubt(edit changes.doors, (id, _) => bay.meets(before.doors[id].ends()))
+    doubt(edit changes.rooms, (id, _) => bay.meets(before.rooms[id].outline))
   }
 
   changes
 }
 
+// Shapes that are drawn over each other could each have many successors, which all have to be saved
+// and tried for each pin. Only a wall has pieces, and cutting and joining walls makes fewer matches
+// than there are walls on the two plans.
+fn drop_piles(edit changes: Changes, wall_count: Int) {
+  matches = changes.walls.map((_, it) => if it is :became(ids) { ids.size } else { 0 }).sum()
+  if matches > 2 * wall_count { doubt(edit changes.walls, (_, ids) => ids.size > 2) }
+  doubt(edit changes.doors, (_, ids) => ids.size > 2)
+  doubt(edit changes.rooms, (_, ids) => ids.size > 2)
+}
+
 // Takes back the match of each feature that's in doubt.
-fn doubt(edit outcomes: Map<Name, Outcome>, is_in_doubt: fn(Name) -> Bool) {
+fn doubt(edit outcomes: Map<Name, Outcome>, is_in_doubt: fn(Name, [Name]) -> Bool) {
   for id, edit outcome in outcomes {
-    if outcome is :became(_) and is_in_doubt(id) { outcome = :ambiguous }
+    if outcome is :became(successors) and is_in_doubt(id, successors) { outcome = :ambiguous }
   }
 }
 
