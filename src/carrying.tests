@@ -360,3 +360,15 @@ test "a grid line casts doubt on the bays beside it once it has moved by over 50
       == if x == 12_501 and 2 < i < 6 { :stuck(:ambiguous) } else { :moved(pin) }
   }
 }
+
+test "when part of a double wall is set back by a leaf, the lining's pin isn't left on the other" {
+  before = with_segments(:wall, [level(4_000, 8_000, 200), level(0, 12_000)])
+  after = with_segments(:wall, [
+    level(4_000, 8_000, 400),
+    level(4_000, 8_000, 200),
+    level(0, 4_000),
+    level(8_000, 12_000),
+  ])
+  expect carried(spot(:wall, "0", 6_000, 260), before, after) == :stuck(:ambiguous)
+  expect carried(spot(:wall, "1", 900, 60), before, after) == :moved(spot(:wall, "2", 900, 60))
+}
