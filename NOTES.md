@@ -50,6 +50,8 @@
   both happen. A wall or a door is in place to within 20 mm sideways, and a door may also slide by
   200 mm, or by a third of its width if that's less. A room is in place if it shares 80% of the
   larger area, so a more even split or merger is ambiguous.
+- That goes for parts of walls too. A wall is ambiguous if it stands in a row, each within 500 mm of
+  the next, between a stretch that has gone and one that's new.
 - A wall that's cut into pieces, up to 100, or joined to others along its line, keeps its pins. A pin
   in a new gap has vanished, and one within 20 mm of a joint is ambiguous. One that's past an end
   goes with that end.

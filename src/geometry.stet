@@ -70,6 +70,17 @@ pub fn Ruler.at(self, along: F64, across: F64) -> Vector {
   @start + @direction * along + left_of(@direction) * across
 }
 
+// Where along this ruler the other starts and stops running beside it. If it never does, the second
+// distance is no more than the first.
+pub fn Ruler.span_beside(self, other: Ruler) -> (F64, F64) {
+  (a, b) = (@along(other.start), @along(other.end()))
+  (max(min(a, b), 0), min(max(a, b), @length))
+}
+
+pub fn Ruler.part(self, span: (F64, F64)) -> Ruler {
+  Ruler { start: @at(span.0, 0), direction: @direction, length: span.1 - span.0 }
+}
+
 pub fn left_of(direction: Vector) -> Vector { vec2(-direction.y, direction.x) }
 
 // The smallest upright rectangle around some points.

@@ -5,6 +5,7 @@ import ./bays
 import ./geometry { Bounds, Ruler, Segment, Vector }
 import ./pairing { Link }
 import ./plan { Kind, Name, Plan, Room }
+import ./wall_rows
 
 // A wall that was only divided up differently has become several new ones.
 pub type Outcome = became(List<Name>) | vanished | ambiguous
@@ -37,6 +38,10 @@ pub fn compare(before: Plan, after: Plan) -> Changes? {
   }
 
   drop_piles(edit changes, before.walls.size + after.walls.size)
+
+  displaced = wall_rows.displaced(before, after, motion, changes.walls)
+  doubt(edit changes.walls, (id, _) => displaced.has(id))
+
   for bay in bays.altered(before, after, motion) {
     doubt(edit changes.walls, (id, _) => bay.meets(before.walls[id].ends()))
     doubt(edit changes.doors, (id, _) => bay.meets(before.doors[id].ends()))
@@ -86,7 +91,7 @@ const max_door_move: F64 = 1_000
 const door_tolerance: F64 = 200
 
 // The sine of 10 degrees, rounded up.
-const max_tilt: F64 = 0.174
+pub const max_tilt: F64 = 0.174
 
 fn rulers(segments: Map<Name, Segment>, motion: Motion) -> List<Shape<Ruler>> {
   segments.map((id, segment) => {
@@ -99,8 +104,7 @@ fn rulers(segments: Map<Name, Segment>, motion: Motion) -> List<Shape<Ruler>> {
 fn link_walls(wall: Ruler, new: Ruler) -> Link {
   if wall.direction.cross(new.direction).abs() > max_tilt { return :apart }
 
-  (a, b) = (wall.along(new.start), wall.along(new.end()))
-  (first, last) = (max(min(a, b), 0), min(max(a, b), wall.length))
+  (first, last) = wall.span_beside(new)
   (stretch, shorter) = (last - first, min(wall.length, new.length))
   if stretch <= min(tolerance, shorter / 2) { return :apart }
 
