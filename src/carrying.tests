@@ -409,3 +409,15 @@ test "a wall keeps its pins if no neighbor that has left could have pushed it al
   expect carried(pin, before, with_segments(:wall, [level(0, 12_000), shortened, added]))
     == :moved(pin)
 }
+
+fn with_room(corners: [(Int, Int)]) -> Plan {
+  room = Room { outline: corners.map(((x, y)) => point(1_000 * x, 1_000 * y)) }
+  Plan { grid: two_rooms().grid, rooms: Map.of_pairs([("r", room)]) }
+}
+
+test "a pin stays put when its room's alcove goes to the other side" {
+  before = with_room([(-1, 0), (4, 0), (4, 6), (0, 6), (0, 1), (-1, 1)])
+  after = with_room([(0, 0), (5, 0), (5, 1), (4, 1), (4, 6), (0, 6)])
+  pin = spot(:room, "r", 2_000, 3_000)
+  expect carried(pin, before, after) == :moved(pin)
+}
