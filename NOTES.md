@@ -59,7 +59,8 @@
   changes nothing. So are all the pins of a door or a room with over two shapes in its place, and
   those of such a wall on a plan whose walls are piled up.
 - A pin moves with a wall or a room that has kept its size, and keeps its share of a door's width.
-  Otherwise it stays level on its wall, or stays put in its room.
+  Otherwise it stays level on its wall, or stays put in its room. A room's size is measured along the
+  sheet's axes and its diagonals. A wall that has slid over 500 mm along itself leaves its pins level.
 
 **Pins and notes**
 - A pin on a wall or a door has to be within 500 mm of it, and off its centre line, so that it has a

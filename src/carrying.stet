@@ -2,8 +2,9 @@
 //
 // Floats propose each new spot, and an exact test in whole numbers then accepts or refuses it.
 import json { Json }
+import vectors { vec2 }
 import ./alignment { Motion, Turn, tolerance }
-import ./geometry { Bounds, Point, Ruler, Segment }
+import ./geometry { Bounds, Point, Ruler, Segment, Vector }
 import ./matching { Changes }
 import ./plan { Kind, Name, Plan, Room, Spot }
 
@@ -212,11 +213,28 @@ fn foot_on(new: Ruler, kind: Kind, aligned: Ruler, foot: F64) -> F64 {
 fn inside(at: Point, room: Room, new: Room, motion: Motion) -> Point? {
   claim if result is some(new_at) { geometry.contains(new.outline, new_at) }
 
-  bounds = Bounds.around(room.corners().map(corner => motion.apply(corner)))
-  new_bounds = Bounds.around(new.corners())
-  (shift, far_shift) = (new_bounds.low - bounds.low, new_bounds.high - bounds.high)
-  aligned = motion.apply(at.vector())
-  is_whole = (far_shift - shift).length() <= tolerance
-  new_at = try geometry.nearest_point(if is_whole { aligned + shift } else { aligned })
+  var aligned = motion.apply(at.vector())
+  corners = room.outline.map(corner => motion.apply(corner.vector()))
+  if shift_of(corners, new.corners()) is some(shift) { aligned += shift }
+  new_at = try geometry.nearest_point(aligned)
   if geometry.contains(new.outline, new_at) { new_at } else { none }
+}
+
+// Returns how far an outline has moved, or none if it has been reshaped. Different shapes can fill
+// the same upright box, so they're also measured along its diagonals.
+fn shift_of(corners: [Vector], new_corners: [Vector]) -> Vector? {
+  (bounds, new_bounds) = (Bounds.around(corners), Bounds.around(new_corners))
+  (shift, far_shift) = (new_bounds.low - bounds.low, new_bounds.high - bounds.high)
+  is_whole = (far_shift - shift).length() <= tolerance and diagonals.all(way => {
+    growth = extent(new_corners, way) - extent(corners, way) - way.dot(shift)
+    growth.abs() <= tolerance * way.length()
+  })
+
+  if is_whole { shift } else { none }
+}
+
+const diagonals: [Vector] = [vec2(1, 1), vec2(1, -1), vec2(-1, 1), vec2(-1, -1)]
+
+fn extent(corners: [Vector], way: Vector) -> F64 {
+  corners.map(corner => way.dot(corner)).max() else panic("an outline has corners")
 }
