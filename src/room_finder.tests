@@ -21,3 +21,10 @@ test "of two rooms that overlap, a wall's pin is in the smaller" {
   expect room_in(floor, spot(:wall, "partition", 4_060, 900)) == "booth"
   expect room_in(floor, spot(:room, "hall", 4_060, 900)) == "hall"
 }
+
+test "a pin on the inner face of a booth's wall is in the booth" {
+  var floor = two_rooms()
+  floor.walls["side"] = samples.segment(8_000, 1_000, 8_000, 3_000)
+  floor.rooms["booth"] = rectangle(6_050, 1_050, 7_950, 2_950)
+  expect room_in(floor, spot(:wall, "side", 7_950, 2_000)) == "booth"
+}
