@@ -68,8 +68,9 @@
   500 mm is drawn in to 499.
 - A waiting pin goes on waiting through later revisions. The manager can place it on any feature of
   the current one, and can correct that until the next.
-- A wall's or a door's pin is listed under the smallest room on its side, up to 500 mm from the line.
-  Rooms with no pins aren't listed.
+- A wall's or a door's pin is listed under the smallest room that it's in, or else the first on its
+  side, up to 500 mm from the line. If that room is on both sides of the wall, a smaller one inside it
+  comes first, if it's within those 500 mm. Rooms with no pins aren't listed.
 - Notes are ordered by the tablet's `written_at`, and then by id. The author is whoever synced them.
 - If a pin's id is taken, the notes on it in the same batch are refused.
 

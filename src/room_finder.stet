@@ -25,28 +25,33 @@ pub fn RoomFinder.room_of(self, spot: Spot, drawing: Plan) -> Name? {
   }
 }
 
-// Outlines often follow a wall's face, which leaves a pin near its centre line in no room. So this
-// also looks further out, at these distances from the line.
+// Outlines often follow a wall's face, which leaves a pin near its centre line outside its room. So
+// this also looks further out, at these distances from the line.
 const probes: [F64] = [150, 300, F64(plan.max_pin_offset)]
 
 fn RoomFinder.room_beside(self, segment: Segment, at: Point) -> Name? {
-  if @room_at(at) is some(room) { return room }
-
   ruler = segment.ruler()
   (along, across) = (ruler.along(at.vector()), ruler.across(at.vector()))
-  for distance in probes {
-    if distance <= across.abs() { continue }
-    offset = if segment.side(at) == :left { distance } else { -distance }
-    probe = try geometry.nearest_point(ruler.at(along, offset))
-    if @room_at(probe) is some(room) { return room }
+  side: F64 = if segment.side(at) == :left { 1 } else { -1 }
+  behind = geometry.nearest_point(ruler.at(along, -side * probes[0]))
+  further = probes
+    .filter(distance => distance > across.abs())
+    .filter_map(distance => geometry.nearest_point(ruler.at(along, side * distance)))
+
+  var found: read Entry? = none
+  for point in [at] + further {
+    if found is some(outer) and not outer.contains(point) { break }
+    room = @rooms.first_where(it => it.contains(point)) else continue
+    found = room
+
+    // If this room is on both sides of the wall, that may be the wall of a booth inside it.
+    if not (behind is some(back) and room.contains(back)) { break }
   }
 
-  none
+  found?.id
 }
 
-fn RoomFinder.room_at(self, at: Point) -> Name? {
-  here = Bounds { low: at.vector(), high: at.vector() }
-  @rooms.first_where(
-    room => room.bounds.is_near(here, 0) and geometry.contains(room.outline, at)
-  )?.id
+fn Entry.contains(self, at: Point) -> Bool {
+  @bounds.is_near(Bounds { low: at.vector(), high: at.vector() }, 0)
+    and geometry.contains(@outline, at)
 }
