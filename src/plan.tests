@@ -63,3 +63,9 @@ test "a grid needs lines that cross" {
   floor.grid.retain((label, _) => label is "A" | "B")
   expect floor.validate() fails error.Error { status: 400, .. }
 }
+
+test "an outline can't cross itself at a corner" {
+  corners = [(0, 0), (2, 2), (6, 6), (6, -2), (2, 2), (0, 4)]
+  bow_tie = with_outline(corners.map(((x, y)) => point(1_000 * x, 1_000 * y)))
+  expect bow_tie.validate() fails error.Error { status: 400, .. }
+}
