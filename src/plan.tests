@@ -69,3 +69,44 @@ test "an outline can't cross itself at a corner" {
   bow_tie = with_outline(corners.map(((x, y)) => point(1_000 * x, 1_000 * y)))
   expect bow_tie.validate() fails error.Error { status: 400, .. }
 }
+
+type Step = Int where 0 <= it <= 4
+
+// The outline goes along the lines of a chessboard, so the test can count how often it goes around
+// each square.
+test "an outline that's accepted goes around each part of its room once, the same way" (
+  xs: [Step; 4],
+  ys: [Step; 4],
+) {
+  far = each(0, 999_000_000)
+  var corners = List<Point>(), windings = Set<Int>()
+  for i in 0..4 {
+    for y in [ys[i], ys[(i + 1) % 4]] { corners.push(point(far + 1_000 * xs[i], far + 1_000 * y)) }
+  }
+
+  for x in 0..4 {
+    for y in 0..4 {
+      var winding = 0
+      for i in 0..4 {
+        if xs[i] > x and ys[i] <= y < ys[(i + 1) % 4] { winding += 1 }
+        if xs[i] > x and ys[(i + 1) % 4] <= y < ys[i] { winding -= 1 }
+      }
+
+      if winding != 0 { windings.add(winding) }
+    }
+  }
+
+  if windings.keys() is [1] | [-1] and not geometry.crosses_itself(corners) {
+    with_outline(corners).validate()
+  } else {
+    expect with_outline(corners).validate() fails error.Error { status: 400, .. }
+  }
+}
+
+test "an outline may touch itself, to go around a core, but not be traced twice" (degrees: u16) {
+  sheet = samples.Sheet { degrees, x: each(0, 999_000_000), y: each(0, -999_000_000) }
+  corners = [(0, 0), (9, 0), (9, 9), (0, 9), (0, 0), (3, 3), (3, 6), (6, 6), (6, 3), (3, 3)]
+  ring = corners.map(((x, y)) => sheet.place(point(5_000 * x, 5_000 * y)))
+  with_outline(ring).validate()
+  expect with_outline(ring + ring).validate() fails error.Error { status: 400, .. }
+}
