@@ -137,6 +137,12 @@ pub fn crosses_itself(outline: [Point]) -> Bool {
   false
 }
 
+// An outline can also cross itself at a corner, or along an edge. It then goes around some part
+// twice or backward, and so shares more with itself than its area. The margin is for rounding.
+pub fn winds_once(outline: [Vector]) -> Bool {
+  shared_area(outline, outline) <= 1.000_001 * area(outline) + 1
+}
+
 pub fn area(outline: [Vector]) -> F64 {
   // Measuring from a corner keeps the products small, however far away the origin is.
   base = outline.first() else return 0

@@ -40,7 +40,10 @@ pub fn Plan.validate(self) {
   if grid.main_pair(grid.families(@grid)) is none { fail invalid("grid", "needs lines that cross") }
 
   for id, room in @rooms {
-    if geometry.crosses_itself(room.outline) { fail invalid("rooms.{id}", "crosses itself") }
+    if geometry.crosses_itself(room.outline) or not geometry.winds_once(room.corners()) {
+      fail invalid("rooms.{id}", "crosses itself")
+    }
+
     if room.area() == 0 { fail invalid("rooms.{id}", "has no area") }
   }
 }
