@@ -221,3 +221,10 @@ test "a note is never overwritten, or put on the wrong pin" with scenarios {
       and team.pin("a").text_at("notes.0.text") == "Seen"
   })
 }
+
+test "a note can't be dated after the year 9999" with scenarios {
+  with_floor(team => {
+    note = SentNote { id: "n", pin: "a", written_at: "9999-12-31T23:59:59-05:00" }
+    expect team.send_notes([note], [crack("a")]).status() == 400
+  })
+}
