@@ -228,3 +228,21 @@ test "a note can't be dated after the year 9999" with scenarios {
     expect team.send_notes([note], [crack("a")]).status() == 400
   })
 }
+
+test "any date that's accepted is shown in a form that can be sent again" with scenarios {
+  with_floor(team => {
+    for i, day in ["0000-01-01T00:00:00", "1969-12-31T23:59:59.9", "9999-12-31T23:59:59.999999"] {
+      for j, zone in ["Z", "+00:01", "-00:01", "+23:59", "-23:59"] {
+        id = "{i}-{j}"
+        note = SentNote { id, pin: id, written_at: "{day}{zone}" }
+        reply = team.send_notes([note], [crack(id)])
+        if (i == 0 and zone.starts_with("+")) or (i == 2 and zone.starts_with("-")) {
+          expect reply.status() == 400
+        } else {
+          shown = SentNote { ..note, written_at: team.pin(id).text_at("notes.0.written_at") }
+          expect team.send_notes([shown]).text_at("notes.0.result") == "already_saved"
+        }
+      }
+    }
+  })
+}
