@@ -73,6 +73,7 @@
   side, up to 500 mm from the line. If that room is on both sides of the wall, a smaller one inside it
   comes first, if it's within those 500 mm. Rooms with no pins aren't listed.
 - Notes are ordered by the tablet's `written_at`, and then by id. The author is whoever synced them.
+  The time has to be in the years 0000 to 9999 in UTC, and is otherwise taken on trust.
 - If a pin's id is taken, the notes on it in the same batch are refused.
 
 **People and limits**

@@ -66,7 +66,8 @@ or else why it was refused: `id_taken`, `bad_id`, `floor_full`, `unknown_pin`, `
 `unknown_feature`, `off_feature` or `on_centre_line`. A tablet should keep what was refused. Ids are
 the tablet's own, and have to be unique on their floor, so use UUIDs. In a path, percent-encode a
 pin's id, slashes and all. It's a `bad_id` if it's `.` or `..`, or has one of those as a part that's
-set off by `/`, `\` or `;`.
+set off by `/`, `\` or `;`. A malformed item, such as one with an empty title, gets a 400 that names
+its `field`, and then none of the batch is saved.
 
 A pin's `status` is `as_pinned`, `carried`, `placed_by_hand` or `waiting`. A waiting pin has
 `last_known` in place of `current`, and a `reason`: `vanished`, `ambiguous` or `grids_unaligned`.

@@ -1,7 +1,8 @@
 // The route by which a tablet sends what it recorded offline.
 //
 // The tablet chooses each item's id, so it can send a batch again until it hears back. Each item is
-// saved or refused by itself, so that a bad one doesn't hold up the rest.
+// saved or refused by itself, so that a bad one doesn't hold up the rest. But one that doesn't fit
+// its type gets a 400 for the whole batch.
 import json { Json }
 import server/http { Request, Response, SignedIn }
 import server/private_rows { Private }
@@ -26,7 +27,12 @@ pub fn add_routes(edit router: http.Router<Text>) {
 data NewPin { id: Name, title: Title, trade: Name, revision: Int, spot: Spot }
 type NewPins = List<NewPin> where it.size <= 200, "can have 200 pins"
 
-data NewNote { id: Name, pin: Name, text: NoteText, written_at: Moment }
+// Replies are in UTC, and RFC 3339 has four digits for a year.
+type WrittenAt = Moment
+  where -62_167_219_200_000_000 <= it.micros() < 253_402_300_800_000_000,
+    "must be in the years 0000 to 9999"
+
+data NewNote { id: Name, pin: Name, text: NoteText, written_at: WrittenAt }
 type NewNotes = List<NewNote> where it.size <= 500, "can have 500 notes"
 
 data Batch is Json { pins: NewPins = [], notes: NewNotes = [] }
