@@ -192,3 +192,8 @@ test "no grid is aligned with the same drawing at another scale" {
   after = scaled(floor, each(10, 50, 150, 200, 1_000, 2_540))
   expect align(floor, each(Sheet {}, Sheet { degrees: 30, x: 777 }).draw(after)) is none
 }
+
+test "a grid that's labeled from its other corner doesn't turn the building around" {
+  after = relabeled(two_rooms(), ["C", "B", "A", "2", "1"])
+  expect align(two_rooms(), Sheet { x: 777 }.draw(after)) is none
+}
