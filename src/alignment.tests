@@ -197,3 +197,20 @@ test "a grid that's labeled from its other corner doesn't turn the building arou
   after = relabeled(two_rooms(), ["C", "B", "A", "2", "1"])
   expect align(two_rooms(), Sheet { x: 777 }.draw(after)) is none
 }
+
+test "however the labels are shuffled, an unchanged floor is aligned rightly or not at all" {
+  labels = each("ABC", "ACB", "BAC", "BCA", "CAB", "CBA") + each("12", "21")
+  floor = Plan { ..two_rooms(), rooms: Map() }
+  after = relabeled(floor, labels.char_list().map(letter => label_of(letter)))
+  sheet = each(Sheet {}, Sheet { x: 6_000 }, Sheet { degrees: 33 }, Sheet { degrees: 180 })
+  expect finds(floor, after, sheet) or align(floor, sheet.draw(after)) is none
+}
+
+fn label_of(letter: Char) -> Name { "{letter}" }
+
+test "a mirror image isn't followed because its labels were reversed too" {
+  var floor = Plan { ..two_rooms(), rooms: Map() }
+  floor.doors["back"] = segment(9_000, 0, 9_900, 0)
+  labels = each("CBA12", "ABC21").char_list().map(letter => label_of(letter))
+  expect align(floor, relabeled(mirrored(floor, 0), labels)) is none
+}
