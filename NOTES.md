@@ -31,11 +31,12 @@
 - A drawing may be shifted and turned by any amount. One that's scaled or mirrored isn't followed.
 - Grids are aligned by their two largest families of parallel lines, at least half of each of which
   has to remain. Labels and unchanged coordinates count first, and shapes break a tie. If they
-  disagree or can't decide, the revision is still published, and every pin on the floor waits. An
-  unchanged grid overrules the shapes only if it has at least two lines each way, and not if it has
-  moved by over 500 mm while more of them have kept their coordinates than have moved with it.
-  Unless three lines fit by their labels, half of the shapes have to fit too.
-- If a line of those families has moved over 500 mm against the rest, as when a bay is widened,
+  disagree or can't decide, the revision is still published, and every pin on the floor waits. Unless
+  three lines fit by their labels, half of the shapes have to fit too.
+- An unchanged grid overrules the shapes only if it has at least two lines each way. On a new sheet,
+  it doesn't if they clearly suit another way of laying the whole grid over itself. Nor does it if it
+  has moved by over 500 mm, and more shapes have kept their coordinates than have moved with it.
+- If a line of those two families has moved over 500 mm against the rest, as when a bay is widened,
   nothing is matched that reaches into the bays on either side of it. Labels that have only moved
   along, because a line was added or removed, don't count.
 

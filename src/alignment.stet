@@ -78,16 +78,25 @@ pub fn align(before: Plan, after: Plan) -> Motion? {
   is_far = not stays_within(max_wall_move, best.fit.motion, before)
   if is_far and shapes.count_changed(after) < misses { return none }
 
+  mirrored_shapes = Landmarks { samples: shapes.samples.map(mirror), squares: shapes.squares }
+  mirrored_fits = grid_fits(mirror_family(first), mirror_family(second), new_families)
+
   // It takes two lines each way to show that a drawing hasn't been turned around or mirrored.
   is_oriented = first.lines.size > 1 and second.lines.size > 1
-  if best.fit.is_same_grid and is_oriented { return best.fit.motion }
+  if best.fit.is_same_grid and is_oriented {
+    if best.suits_coordinates { return best.fit.motion }
+
+    // An even grid that's labeled again from another corner also looks like the same one, moved.
+    is_relabeled = shapes.clearly_prefer(fits, best.fit, misses)
+      or mirrored_shapes.clearly_prefer(mirrored_fits, best.fit, misses)
+    return if is_relabeled { none } else { best.fit.motion }
+  }
 
   // The labels may have moved along, or say too little. No other fit may suit the shapes better.
   if fits.any(fit => shapes.misses(fit.motion) < misses) { return none }
 
   // Nor may a mirror image, which isn't followed, since it would swap each wall's sides.
-  mirrored_shapes = Landmarks { samples: shapes.samples.map(mirror), squares: shapes.squares }
-  for fit in grid_fits(mirror_family(first), mirror_family(second), new_families) {
+  for fit in mirrored_fits {
     rival = mirrored_shapes.misses(fit.motion)
     suits_labels_better = fit.namesakes > best.fit.namesakes
     if rival < misses or (suits_labels_better and not is_clearly_better(misses, rival)) {
@@ -207,6 +216,11 @@ fn Landmarks.new(before: Plan, after: Plan) -> Landmarks {
 
 fn Landmarks.misses(self, motion: Motion) -> Int {
   @samples.count(sample => not @squares.has(square_of(motion.apply(sample))))
+}
+
+// Whether a rival fits as many lines as `best` does, and has clearly fewer than its `misses`.
+fn Landmarks.clearly_prefer(self, rivals: [Fit], best: Fit, misses: Int) -> Bool {
+  rivals.any(fit => fit.lines >= best.lines and is_clearly_better(@misses(fit.motion), misses))
 }
 
 // Counts the samples whose coordinates no new shape has.

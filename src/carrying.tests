@@ -211,6 +211,27 @@ test "a hatch that's halfway between two old ones could be either" {
   expect carried(spot(:door, "1", 400, 40), before, after) == :stuck(:ambiguous)
 }
 
+// This grid fits over itself in only one way, even if the walls come to look like their mirror
+// image.
+fn on_uneven_grid(walls: [Segment]) -> Plan {
+  var floor = with_segments(:wall, walls)
+  floor.grid["A.2"] = segment(1_000, 0, 1_000, 6_000)
+  floor.grid["1.2"] = level(0, 12_000, 1_000)
+  floor
+}
+
+test "walls that move into their mirror image are followed if the grid rules a mirror out" {
+  (olds, news) = (
+    [level(0, 900, 2_750), level(3_000, 3_900, 2_750)],
+    [level(0, 900, 3_240), level(3_000, 3_900, 3_240)],
+  )
+  (pin, sheet) = (spot(:wall, "0", 100, 2_800), Sheet { x: 777 })
+  expect carried(pin, with_segments(:wall, olds), sheet.draw(with_segments(:wall, news)))
+    == :stuck(:grids_unaligned)
+  expect carried(pin, on_uneven_grid(olds), sheet.draw(on_uneven_grid(news)))
+    == :moved(spot(:wall, "0", 877, 3_290))
+}
+
 data MovedWall { start: Digit, length: Digit, gap: Digit, new_gap: Digit }
 
 test "when unequal walls move by unequal amounts, no pin ends up on another" (
@@ -226,7 +247,7 @@ test "when unequal walls move by unequal amounts, no pin ends up on another" (
     news.push(level(from, to, new_y))
   }
 
-  (before, after) = (with_segments(:wall, olds), Sheet { degrees }.draw(with_segments(:wall, news)))
+  (before, after) = (on_uneven_grid(olds), Sheet { degrees }.draw(on_uneven_grid(news)))
   for i, wall in olds {
     has_rival = news.count(new => (new.from.y - wall.from.y).abs() <= 500) > 1
       or olds.count(other => (news[i].from.y - other.from.y).abs() <= 500) > 1
