@@ -8,10 +8,23 @@
 - **Fixed defects.** The spec doesn't say that a pin is ever closed or removed, so none is. A note
   can say that the work is done.
 - **A wrong match.** The spec has the manager place only the pins that couldn't be carried, so a pin
-  that was carried can't be moved by hand. Should it be?
-- **Sparse grids.** With only one grid line in some direction, only the shapes can show that a drawing
-  was mirrored in it, so a floor that's symmetric about it would have its sides swapped. Should a
-  grid need two lines each way?
+  that was carried can't be moved by hand. Should it be? The next four questions are each a way that
+  one can still be carried wrongly, and nothing can then put it right.
+- **Sparse grids.** With only one grid line in some direction, only the shapes' middles can show that
+  a drawing was mirrored in it. If those are symmetric about it, the floor's sides are swapped, even if
+  its walls differ in length. Should a grid need two lines each way?
+- **Turned or relabeled?** An even grid that's labeled from another corner looks like one that was
+  turned or mirrored. The pins go to the opposite walls if the floor is nearly symmetric, or if the
+  sheet was turned too, so that every label is back in its place. A mirror image of a symmetric floor
+  also goes unnoticed if its labels have changed. Should the architect say how a sheet was moved?
+- **A bay that's inserted or cut out.** In an even grid, that looks like a bay at the end and some new
+  labels, so the pins beyond it can land a bay away. Should they wait whenever labels move along?
+- **What moves with what.** Each shape is matched by itself. A door is followed to a parallel wall
+  within 500 mm, whatever its width, even if its own wall has stayed. A piece of a long wall takes its
+  pins along if both its joints move equally. Should the first wait, and the second stay level?
+- **Who may use it.** Anyone who can reach the service can make an account, and the limits below let
+  one account fill the store, which stops every site's writes. Any manager can add any account to a
+  site, which only a manager can undo. Should joining take an invitation, or an account have a quota?
 
 ## Rules that must always hold
 1. A pin on a wall stays on the same side of that wall.

@@ -82,6 +82,9 @@ similar, nearby or apart. Measuring that, and filing each answer under its featu
 - A feature that seems to be in place is ambiguous if a neighbor that has left could have taken that
   place, and it could itself be a shape that has arrived. That the doubt spreads further along a row
   is only tested.
+- In both of those, a wall has moved or left only if none of it is still in its place. Matches are
+  afterward taken back where part of a row has moved, a bay has changed its width or shapes are piled
+  up, and that's only tested.
 
 **Proved about carrying a pin**
 - A pin goes only to a feature that its own was matched to, and only if no other of those has a place
@@ -119,11 +122,13 @@ similar, nearby or apart. Measuring that, and filing each answer under its featu
 **Only tested**
 - That the grids are aligned rightly, that the right feature is matched, that a clear match is made,
   and that a pin is listed under the right room. The matching's distances, angles and shares are
-  tested at their edges, and competing walls, doors, rooms and joints on generated plans. None of
-  the plans is a real drawing.
+  tested at their edges, and competing walls, doors, rooms and joints on generated plans, as are
+  moved, scaled and relabeled grids. None of the plans is a real drawing, and NOTES.md's open
+  questions name some that are known to be matched wrongly.
 - That each route asks for the right permission, and that no reply tells an outsider whether a site
   has a plan, a pin or a note.
-- The order of merged notes.
+- The order of merged notes, that each pin that's accepted can be named in a path, and that an outline
+  that crosses itself is refused.
 - That nothing acknowledged is lost or saved twice, through simulated crashes, power cuts, disk
   faults and races.
 - The largest plans, batches and floors, which test/largest.py sends to the built server.

@@ -37,6 +37,7 @@ pub fn compare(before: Plan, after: Plan) -> Changes? {
     rooms: pair_up(regions(before.rooms, motion), regions(after.rooms, still), link_rooms),
   }
 
+  // This comes first, since it bounds the work of the rest.
   drop_piles(edit changes, before.walls.size + after.walls.size)
 
   displaced = wall_rows.displaced(before, after, motion, changes.walls)
