@@ -1,4 +1,3 @@
-import arrays
 import ./samples {
   Sheet, is_near, level, name, point, rectangle, redrawn, segment, spot, two_rooms, with_rooms,
   with_segments,
@@ -448,11 +447,9 @@ test "on any sheet, a pin moves with a room that has slid, and not with one that
   sheet = Sheet { degrees: 15 * each(0..12) }
   before = sheet.draw(with_room([(0, 0), (9, 0), (9, 9), (0, 9)]))
   pin = Spot { kind: :room, feature: "r", at: sheet.place(point(3_000, 4_000)) }
-  for number in 0..81 {
-    [west, south, east, north] = arrays.map([1, 3, 9, 27], digit => number / digit % 3 - 1)
-    after = with_room([(west, south), (9 + east, south), (9 + east, 9 + north), (west, 9 + north)])
-    (x, y) = if west == east and south == north { (west, south) } else { (0, 0) }
-    expect carried(pin, before, sheet.draw(after)) is :moved(new)
-      and is_near(new.at, sheet.place(point(3_000 + 1_000 * x, 4_000 + 1_000 * y)), 2)
-  }
+  (west, south, east, north) = (each(-1..=1), each(-1..=1), each(-1..=1), each(-1..=1))
+  after = with_room([(west, south), (9 + east, south), (9 + east, 9 + north), (west, 9 + north)])
+  (x, y) = if west == east and south == north { (west, south) } else { (0, 0) }
+  expect carried(pin, before, sheet.draw(after)) is :moved(new)
+    and is_near(new.at, sheet.place(point(3_000 + 1_000 * x, 4_000 + 1_000 * y)), 2)
 }
