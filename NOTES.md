@@ -1,43 +1,23 @@
 # Notes
 
 ## Open questions about the spec
-- **Doors.** The spec has pins follow doors, but lists only grid lines, walls and rooms as a plan's
-  contents. Here a plan may also have doors, each a segment across its opening.
-- **"Merged notes"** is read as one timeline for each room, of every tablet's notes on that room's
-  pins. No note overwrites another.
-- **Fixed defects.** The spec doesn't say that a pin is ever closed or removed, so none is. A note
-  can say that the work is done.
-- **A wrong match.** The spec has the manager place only the pins that couldn't be carried, so a pin
-  that was carried can't be moved by hand. Should it be? The next four questions are each a way that
-  one can still be carried wrongly, and nothing can then put it right.
-- **Sparse grids.** With only one grid line in some direction, only the shapes' middles can show that
-  a drawing was mirrored in it. If those are symmetric about it, the floor's sides are swapped, even if
-  its walls differ in length. Should a grid need two lines each way?
-- **Turned or relabeled?** An even grid that's labeled from another corner looks like one that was
-  turned or mirrored. The pins go to the opposite walls if the floor is nearly symmetric, or if the
-  sheet was turned too, so that every label is back in its place. A mirror image of a symmetric floor
-  also goes unnoticed if its labels have changed. Should the architect say how a sheet was moved?
-- **A bay that's inserted or cut out.** In an even grid, that looks like a bay at the end and some new
-  labels, so the pins beyond it can land a bay away. Should they wait whenever labels move along?
-- **What moves with what.** Each shape is matched by itself. A door is followed to a parallel wall
-  within 500 mm, whatever its width, even if its own wall has stayed. A piece of a long wall takes its
-  pins along if both its joints move equally. Should the first wait, and the second stay level?
-- **Who may use it.** Anyone who can reach the service can make an account, and the limits below let
-  one account fill the store, which stops every site's writes. Any manager can add any account to a
-  site, which only a manager can undo. Should joining take an invitation, or an account have a quota?
+None.
 
 ## Rules that must always hold
-1. A pin on a wall stays on the same side of that wall.
+1. A pin stays on its own wall or door, on the same side, or else it waits.
 2. The service never guesses. If a match is ambiguous or the feature has gone, the pin waits until
    the site manager places it.
-3. A pin keeps the revision and the coordinates that it was first given, however often it's carried.
-4. Nothing that a tablet has synced is lost, changed or saved twice.
+3. A pin keeps the revision and the coordinates that it was first given, however often it's carried
+   or placed. Only a manager moves one by hand.
+4. Nothing that a tablet has synced is lost, changed or saved twice. Whatever an earlier version
+   saved can still be read, and its floor revised.
 5. No pin is left behind on an old plan. Each is on the current revision or in the manager's queue,
    and one that's synced late ends up where it would have been had it come on time.
 6. Only a site's people see its plans and pins, and each does only what their role allows.
 
 ## Other rules
 **Plans**
+- A plan may have doors, each a segment across its opening.
 - A published revision can't be replaced. Sending the same plan again gets 200, and another gets 409.
 - A grid needs lines that cross at about 15° or more, and a room's outline can't cross itself.
   It may touch itself, as it does to go around a core.
@@ -81,11 +61,13 @@
 - A pin on a wall or a door has to be within 500 mm of it, and off its centre line, so that it has a
   side. A pin in a room has to be inside its outline. One that a carry would leave just beyond the
   500 mm is drawn in to 499.
-- A waiting pin goes on waiting through later revisions. The manager can place it on any feature of
-  the current one, and can correct that until the next.
+- A waiting pin goes on waiting through later revisions. The manager can place any pin, whatever its
+  status, on any feature of the current one. It keeps its notes, and is carried on from there.
+- No pin is closed or removed. A note can say that the work is done.
 - A wall's or a door's pin is listed under the smallest room that it's in, or else the first on its
   side, up to 500 mm from the line. If that room is on both sides of the wall, a smaller one inside it
   comes first, if it's within those 500 mm. Rooms with no pins aren't listed.
+- Each room has one timeline, of every tablet's notes on its pins, and no note overwrites another.
 - Notes are ordered by the tablet's `written_at`, and then by id. The author is whoever synced them.
   The time has to be in the years 0000 to 9999 in UTC, and is otherwise taken on trust.
 - If a pin's id is taken, the notes on it in the same batch are refused.

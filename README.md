@@ -4,7 +4,16 @@ An HTTP service that carries builders' pinned notes from old floor plans to revi
 architect publishes a revision, it aligns the two grids, matches the walls, doors and rooms by shape
 and position, and moves each pin with its feature. A pin whose feature has vanished, or could be
 more than one thing, waits for the site manager. Tablets can sync pins and notes that were made
-offline on any earlier revision. [NOTES.md](NOTES.md) has the rules, and the open questions.
+offline on any earlier revision. [NOTES.md](NOTES.md) has the rules.
+
+## Before you rely on it
+
+- **Keep each grid label on its line.** A grid that's labeled again from another corner, or through
+  an inserted bay, can be misread, and its pins then go to the wrong walls. If you haven't kept the
+  labels on their lines, check the pins after you publish.
+- **Only the contractor's own people should be able to reach the service.** Anyone who can reach it
+  can sign up, and there's no quota, so one account can fill the store. That stops every site's
+  writes.
 
 ## Running it
 
@@ -123,8 +132,8 @@ similar, nearby or apart. Measuring that, and filing each answer under its featu
 - That the grids are aligned rightly, that the right feature is matched, that a clear match is made,
   and that a pin is listed under the right room. The matching's distances, angles and shares are
   tested at their edges, and competing walls, doors, rooms and joints on generated plans, as are
-  moved, scaled and relabeled grids. None of the plans is a real drawing, and NOTES.md's open
-  questions name some that are known to be matched wrongly.
+  moved, scaled and relabeled grids. None of the plans is a real drawing, and a relabeled grid can
+  still be misread, as it says above.
 - That each route asks for the right permission, and that no reply tells an outsider whether a site
   has a plan, a pin or a note.
 - The order of merged notes, that each pin that's accepted can be named in a path, and that an outline
