@@ -1,6 +1,6 @@
 import ./samples {
-  Sheet, is_near, level, name, point, rectangle, redrawn, segment, spot, two_rooms, with_rooms,
-  with_segments,
+  Sheet, is_near, level, name, point, rectangle, redrawn, segment, spot, tower, two_rooms,
+  with_rooms, with_segments,
 }
 
 fn carried(from: Spot, before: Plan, after: Plan) -> Carried {
@@ -452,4 +452,16 @@ test "on any sheet, a pin moves with a room that has slid, and not with one that
   (x, y) = if west == east and south == north { (west, south) } else { (0, 0) }
   expect carried(pin, before, sheet.draw(after)) is :moved(new)
     and is_near(new.at, sheet.place(point(3_000 + 1_000 * x, 4_000 + 1_000 * y)), 2)
+}
+
+test "a corridor wall's pins stay put when the partitions between its pieces move" {
+  before = tower([level(0, 3_000), level(3_000, 6_000), level(6_000, 9_000)])
+  after = tower([level(0, 3_300), level(3_300, 6_300), level(6_300, 9_000)])
+  (x, piece) = each((4_500, 1), (3_100, 0), (5_900, 1))
+  expect carried(spot(:wall, "1", x, 60), before, after) == :moved(spot(:wall, name(piece), x, 60))
+}
+
+test "a wall that stands alone takes its pins along" {
+  (before, after) = (tower([level(3_000, 6_000)]), tower([level(3_300, 6_300)]))
+  expect carried(spot(:wall, "0", 4_500, 60), before, after) == :moved(spot(:wall, "0", 4_800, 60))
 }

@@ -50,11 +50,30 @@ pub fn name(x: Int) -> Name { "{x}" }
 
 pub fn level(from: Int, to: Int, y: Int = 0) -> Segment { segment(from, y, to, y) }
 
+fn numbered(segments: [Segment]) -> Map<Name, Segment> {
+  Map.of_pairs(List.filled_by(segments.size, i => (name(i), segments[i])))
+}
+
 // A floor with nothing but these walls, or these doors, which are named by their order.
 pub fn with_segments(kind: Kind, segments: [Segment]) -> Plan {
-  named = Map.of_pairs(List.filled_by(segments.size, i => (name(i), segments[i])))
-  grid = two_rooms().grid
+  (grid, named) = (two_rooms().grid, numbered(segments))
   if kind is :door { Plan { grid, doors: named } } else { Plan { grid, walls: named } }
+}
+
+// A grid whose north-south lines are at these x, and whose east-west lines are at these y.
+pub fn grid_at(xs: [(Name, Int)], ys: [(Name, Int)]) -> Map<Name, Segment> {
+  Map.of_pairs(
+    xs.map(((label, x)) => (label, segment(x, 0, x, 14_000)))
+      + ys.map(((label, y)) => (label, level(0, 27_000, y)))
+  )
+}
+
+pub const tower_xs: [(Name, Int)] = [("A", 0), ("B", 9_000), ("C", 18_000), ("D", 27_000)]
+pub const tower_ys: [(Name, Int)] = [("1", 0), ("2", 7_000), ("3", 14_000)]
+
+// A floor of three bays by two, whose walls and doors are named by their order.
+pub fn tower(walls: [Segment], doors: [Segment] = []) -> Plan {
+  Plan { grid: grid_at(tower_xs, tower_ys), walls: numbered(walls), doors: numbered(doors) }
 }
 
 // A floor with nothing but rooms of equal depth, each given by its west and east sides.
