@@ -465,3 +465,73 @@ test "a wall that stands alone takes its pins along" {
   (before, after) = (tower([level(3_000, 6_000)]), tower([level(3_300, 6_300)]))
   expect carried(spot(:wall, "0", 4_500, 60), before, after) == :moved(spot(:wall, "0", 4_800, 60))
 }
+
+type Slip = Int where -1 <= it <= 1
+data Piece { length: Digit, slip: Slip, is_reversed: Bool }
+
+// The wall starts at x = 0, and the far end of each piece slips by `step` either way, or not at
+// all.
+fn in_pieces(pieces: [Piece], step: Int) -> List<Segment> {
+  var walls = List<Segment>(), from = 0, x = 0
+  for piece in pieces {
+    x += 1_000 + 300 * piece.length
+    to = x + step * piece.slip
+    walls.push(if piece.is_reversed { level(to, from) } else { level(from, to) })
+    from = to
+  }
+
+  walls
+}
+
+test "however a wall's joints move, its pins stay where they are in the building" (
+  pieces: [Piece; 4],
+  step: Digit,
+  degrees: u16,
+  new_degrees: u16,
+) {
+  (olds, news) = (in_pieces(pieces, 0), in_pieces(pieces, 50 * step))
+  (sheet, new_sheet) = (Sheet { degrees }, Sheet { degrees: new_degrees, x: 777 })
+  (before, after) = (sheet.draw(on_uneven_grid(olds)), new_sheet.draw(on_uneven_grid(news)))
+  changes = matching.compare(before, after)
+  for i, wall in olds {
+    // Each joint is at a multiple of 50 mm, so no pin is within 20 mm of one.
+    for x in min(wall.from.x, wall.to.x) + 25..max(wall.from.x, wall.to.x) by 250 {
+      pin = Spot { kind: :wall, feature: name(i), at: sheet.place(point(x, 60)) }
+      piece = news.find_where(it => (it.from.x < x) != (it.to.x < x))
+      match carry(pin, before, after, changes) {
+        :moved(new) =>
+          expect new.feature.to_int() == piece and is_near(new.at, new_sheet.place(point(x, 60)), 3)
+        :stuck(reason) => expect reason is :vanished and piece is none
+      }
+    }
+  }
+}
+
+test "a wall is a piece of a longer one if it meets another in line, to within 20 mm each way" {
+  (neighbor, is_joined) = each(
+    (level(6_020, 9_000, 20), true),
+    (level(9_000, 5_980, -20), true),
+    (level(0, 2_980), true),
+    (level(3_020, 0), true),
+    (level(6_021, 9_000), false),
+    (level(5_979, 9_000), false),
+    (level(0, 2_979), false),
+    (level(6_000, 9_000, 21), false),
+    (segment(6_000, 0, 9_000, 21), false),
+    (segment(6_000, 0, 6_000, 3_000), false),
+    (segment(6_000, 0, 6_000, 15), false),
+  )
+
+  // The neighbor isn't on the new plan, since it's the old one that counts.
+  (before, after) = (tower([level(3_000, 6_000), neighbor]), tower([level(3_010, 6_010)]))
+  expect carried(spot(:wall, "0", 4_500, 60), before, after)
+    == :moved(spot(:wall, "0", if is_joined { 4_500 } else { 4_510 }, 60))
+}
+
+test "a short piece is in line with a long one, however its ends were rounded" {
+  sheet = Sheet { degrees: each(0..45) }
+  before = sheet.draw(tower([level(0, 300), level(300, 27_000)]))
+  after = sheet.draw(tower([level(100, 400), level(400, 27_000)]))
+  pin = Spot { kind: :wall, feature: "0", at: sheet.place(point(200, 60)) }
+  expect carried(pin, before, after) is :moved(new) and is_near(new.at, pin.at, 2)
+}
