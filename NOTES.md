@@ -56,6 +56,8 @@ None.
 - A pin moves with a wall or a room that has kept its size, and keeps its share of a door's width.
   Otherwise it stays level on its wall, or stays put in its room. A room's size is measured along the
   sheet's axes and its diagonals. A wall that has slid over 500 mm along itself leaves its pins level.
+- So does a wall that, on the old plan, meets another on its own line end to end. Their ends may be
+  20 mm apart or overlap by that, and the shorter has to be within 20 mm of the longer's line.
 
 **Pins and notes**
 - A pin on a wall or a door has to be within 500 mm of it, and off its centre line, so that it has a
@@ -63,6 +65,8 @@ None.
   500 mm is drawn in to 499.
 - A waiting pin goes on waiting through later revisions. The manager can place any pin, whatever its
   status, on any feature of the current one. It keeps its notes, and is carried on from there.
+- A late pin crosses each revision by the match that was saved when it was published, even if the
+  rules for matching have changed since.
 - No pin is closed or removed. A note can say that the work is done.
 - A wall's or a door's pin is listed under the smallest room that it's in, or else the first on its
   side, up to 500 mm from the line. If that room is on both sides of the wall, a smaller one inside it

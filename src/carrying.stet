@@ -27,7 +27,7 @@ pub fn carry(spot: Spot, before: Plan, after: Plan, changes: Changes?) -> Carrie
       and known.outcome(spot.kind, spot.feature) is some(:became(ids))
       and ids.has(new.feature)
       and every id in ids {
-        id == new.feature or follow(spot, before, id, after, known.motion) is none
+        id == new.feature or follow(spot, before, id, after, known) is none
       }
   }
 
@@ -36,11 +36,10 @@ pub fn carry(spot: Spot, before: Plan, after: Plan, changes: Changes?) -> Carrie
       and changes is some(known)
       and known.outcome(spot.kind, spot.feature) is some(:became(ids)) {
     match reason {
-      :vanished => every id in ids { follow(spot, before, id, after, known.motion) is none }
+      :vanished => every id in ids { follow(spot, before, id, after, known) is none }
       :ambiguous => any i in 0..ids.size {
-        follow(spot, before, ids[i], after, known.motion) is not none and any j in 0..i {
-          follow(spot, before, ids[j], after, known.motion) is not none
-        }
+        follow(spot, before, ids[i], after, known) is not none
+          and any j in 0..i { follow(spot, before, ids[j], after, known) is not none }
       }
       :grids_unaligned => false
     }
@@ -64,17 +63,14 @@ pub fn carry(spot: Spot, before: Plan, after: Plan, changes: Changes?) -> Carrie
   var found: Spot? = none
   for done, id in successors {
     invariant every i in 0..done {
-      follow(spot, before, successors[i], after, known.motion) is none
-        or found?.feature == successors[i]
+      follow(spot, before, successors[i], after, known) is none or found?.feature == successors[i]
     }
 
     invariant if found is not none {
-      any i in 0..done {
-        follow(spot, before, successors[i], after, known.motion) == found
-      }
+      any i in 0..done { follow(spot, before, successors[i], after, known) == found }
     }
 
-    new = follow(spot, before, id, after, known.motion) else continue
+    new = follow(spot, before, id, after, known) else continue
     if found is not none { return :stuck(:ambiguous) }
     found = new
   }
@@ -143,26 +139,28 @@ proof fn north_walls_face_east_or_west(wall: Segment, at: Point, new_wall: Segme
 }
 
 // Returns the spot on the new feature `id`, or none if that doesn't reach as far as the pin.
-fn follow(spot: Spot, before: Plan, id: Name, after: Plan, motion: Motion) -> Spot? {
+fn follow(spot: Spot, before: Plan, id: Name, after: Plan, changes: Changes) -> Spot? {
   claim if result is some(new) { new.feature == id and after.has_spot(new) }
-  claim if result is some(new) { stays_with(spot, before, new, after, motion.turn) }
+  claim if result is some(new) { stays_with(spot, before, new, after, changes.motion.turn) }
 
   at = try match spot.kind {
-    :wall => beside(spot, before.walls[spot.feature], after.walls[id], motion)
-    :door => beside(spot, before.doors[spot.feature], after.doors[id], motion)
-    :room => inside(spot.at, before.rooms[spot.feature], after.rooms[id], motion)
+    :wall => beside(spot, before.walls[spot.feature], after.walls[id], changes)
+    :door => beside(spot, before.doors[spot.feature], after.doors[id], changes)
+    :room => inside(spot.at, before.rooms[spot.feature], after.rooms[id], changes.motion)
   }
 
   Spot { kind: spot.kind, feature: id, at }
 }
 
-fn beside(spot: Spot, segment: Segment, new: Segment, motion: Motion) -> Point? {
+fn beside(spot: Spot, segment: Segment, new: Segment, changes: Changes) -> Point? {
   claim if result is some(at) { plan.is_beside(new, at) }
-  claim if result is some(at) { faces_same_way(segment, spot.at, new, at, motion.turn) }
+  claim if result is some(at) {
+    faces_same_way(segment, spot.at, new, at, changes.motion.turn)
+  }
 
-  agreement = agreement_of(segment, new, motion.turn)
+  agreement = agreement_of(segment, new, changes.motion.turn)
   oriented = if agreement > 0 { new } else { Segment { from: new.to, to: new.from } }
-  at = try propose_beside(spot, segment, oriented, motion)
+  at = try propose_beside(spot, segment, oriented, changes)
   if plan.problem_beside(new, at) is not none { return none }
 
   side = try segment.side(spot.at)
@@ -177,13 +175,13 @@ fn agreement_of(segment: Segment, new: Segment, turn: Turn) -> i128 {
   (turn.cos * x - turn.sin * y) * new_x + (turn.sin * x + turn.cos * y) * new_y
 }
 
-fn propose_beside(spot: Spot, segment: Segment, new_segment: Segment, motion: Motion) -> Point? {
+fn propose_beside(spot: Spot, segment: Segment, new_segment: Segment, changes: Changes) -> Point? {
   (ruler, new) = (segment.ruler(), new_segment.ruler())
   (along, across) = (ruler.along(spot.at.vector()), ruler.across(spot.at.vector()))
 
   // A pin that's past an end goes with that end.
   foot = along.clamp(0, ruler.length)
-  new_foot = foot_on(new, spot.kind, motion.ruler(segment), foot)
+  new_foot = foot_on(new, spot, changes.motion.ruler(segment), foot, changes.joined)
   if not (-tolerance <= new_foot <= new.length + tolerance) { return none }
 
   // Rounding moves a point by under a millimetre, so from this far out it can't cross the line.
@@ -199,13 +197,15 @@ fn propose_beside(spot: Spot, segment: Segment, new_segment: Segment, motion: Mo
   )
 }
 
-// A pin keeps its share of a door's width, and slides with a wall that has moved in one piece. On a
-// wall that was cut or extended, it stays level with where it was.
-fn foot_on(new: Ruler, kind: Kind, aligned: Ruler, foot: F64) -> F64 {
-  if kind is :door { return foot / aligned.length * new.length }
+// A pin keeps its share of a door's width, and slides with a lone wall that has moved in one piece.
+// On a wall that was cut or extended, or that's a piece of a longer one, it stays level with where
+// it was.
+fn foot_on(new: Ruler, spot: Spot, aligned: Ruler, foot: F64, joined: Set<Name>) -> F64 {
+  if spot.kind is :door { return foot / aligned.length * new.length }
 
   is_whole = (new.length - aligned.length).abs() <= tolerance
     and new.along(aligned.start).abs() <= matching.max_wall_move
+    and not joined.has(spot.feature)
   if is_whole { foot } else { new.along(aligned.at(foot, 0)) }
 }
 

@@ -16,6 +16,9 @@ pub data Changes {
   walls: Map<Name, Outcome>,
   doors: Map<Name, Outcome>,
   rooms: Map<Name, Outcome>,
+  // The matched walls that, on the old plan, are pieces of a longer one. Earlier versions saved
+  // none.
+  joined: Set<Name> = Set(),
 }
 
 pub fn Changes.outcome(self, kind: Kind, feature: Name) -> Outcome? {
@@ -49,7 +52,39 @@ pub fn compare(before: Plan, after: Plan) -> Changes? {
     doubt(edit changes.rooms, (id, _) => bay.meets(before.rooms[id].outline))
   }
 
+  changes.joined = joined(before.walls, changes.walls)
   changes
+}
+
+// Returns each matched wall that meets another on its own line, end to end.
+fn joined(walls: Map<Name, Segment>, outcomes: Map<Name, Outcome>) -> Set<Name> {
+  shapes = rulers(walls, alignment.no_motion)
+  var found = Set<Name>()
+  for wall in shapes {
+    if outcomes[wall.id] is :became(_) and shapes.any(other => {
+      wall.bounds.is_near(other.bounds, 2 * tolerance)
+        and other.id != wall.id
+        and are_end_to_end(wall.form, other.form)
+    }) {
+      found.add(wall.id)
+    }
+  }
+
+  found
+}
+
+fn are_end_to_end(wall: Ruler, other: Ruler) -> Bool {
+  (a, b) = (wall.along(other.start), wall.along(other.end()))
+  (max(a, b).abs() <= tolerance or (min(a, b) - wall.length).abs() <= tolerance)
+    and are_in_line(wall, other)
+}
+
+// It's measured from the longer one's line, which rounding has bent the least.
+fn are_in_line(a: Ruler, b: Ruler) -> Bool {
+  (long, short) = if a.length >= b.length { (a, b) } else { (b, a) }
+  long.direction.cross(short.direction).abs() <= max_tilt
+    and long.across(short.start).abs() <= tolerance
+    and long.across(short.end()).abs() <= tolerance
 }
 
 // Shapes that are drawn over each other could each have many successors, which all have to be saved
