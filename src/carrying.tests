@@ -535,3 +535,15 @@ test "a short piece is in line with a long one, however its ends were rounded" {
   pin = Spot { kind: :wall, feature: "0", at: sheet.place(point(200, 60)) }
   expect carried(pin, before, after) is :moved(new) and is_near(new.at, pin.at, 2)
 }
+
+test "a door's pin doesn't go to a hatch in the wall behind" {
+  walls = [level(0, 9_000), level(0, 9_000, 400)]
+  (before, after) = (tower(walls, [level(1_000, 1_900)]), tower(walls, [level(1_200, 1_600, 400)]))
+  expect carried(spot(:door, "0", 1_400, 40), before, after) == :stuck(:ambiguous)
+}
+
+test "a door's pin moves sideways with the door's wall" {
+  before = tower([level(0, 9_000)], [level(1_000, 1_900)])
+  after = tower([level(0, 9_000, 400)], [level(1_000, 1_900, 400)])
+  expect carried(spot(:door, "0", 1_400, 40), before, after) == :moved(spot(:door, "0", 1_400, 440))
+}
