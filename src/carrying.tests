@@ -212,8 +212,8 @@ test "a hatch that's halfway between two old ones could be either" {
 
 // This grid fits over itself in only one way, even if the walls come to look like their mirror
 // image.
-fn on_uneven_grid(walls: [Segment]) -> Plan {
-  var floor = with_segments(:wall, walls)
+fn on_uneven_grid(walls: [Segment], doors: [Segment] = []) -> Plan {
+  var floor = Plan { ..tower(walls, doors), grid: two_rooms().grid }
   floor.grid["A.2"] = segment(1_000, 0, 1_000, 6_000)
   floor.grid["1.2"] = level(0, 12_000, 1_000)
   floor
@@ -546,4 +546,37 @@ test "a door's pin moves sideways with the door's wall" {
   before = tower([level(0, 9_000)], [level(1_000, 1_900)])
   after = tower([level(0, 9_000, 400)], [level(1_000, 1_900, 400)])
   expect carried(spot(:door, "0", 1_400, 40), before, after) == :moved(spot(:door, "0", 1_400, 440))
+}
+
+type Framing = through | cut_around | on_one_side
+
+// A wall on the line `y`, with an opening from x = 3,000 to 3,900.
+fn framed(framing: Framing, y: Int) -> List<Segment> {
+  match framing {
+    :through => [level(0, 9_000, y)]
+    :cut_around => [level(0, 3_000, y), level(9_000, 3_900, y)]
+    :on_one_side => [level(3_900, 4_200, y)]
+  }
+}
+
+// The door's wall stays. The opening on the new plan is in that wall, or else in one behind it,
+// which may be new.
+test "however a door is framed, its pin never goes to an opening in another wall" (
+  framings: [Framing; 2],
+  spacing: Spacing,
+  slide: Move,
+  degrees: u16,
+  new_degrees: u16,
+) {
+  behind = spacing * each(-1, 1)
+  (was_there, y) = (each(true, false), each(behind, 0))
+  (own, other) = (framed(framings[0], 0), framed(framings[1], behind))
+  (sheet, new_sheet) = (Sheet { degrees }, Sheet { degrees: new_degrees, x: 777 })
+  before = on_uneven_grid(if was_there { own + other } else { own }, [level(3_000, 3_900)])
+  after = on_uneven_grid(own + other, [level(3_000 + slide, 3_900 + slide, y)])
+  pin = Spot { kind: :door, feature: "0", at: sheet.place(point(3_400, 40)) }
+  match carried(pin, sheet.draw(before), new_sheet.draw(redrawn(after))) {
+    :moved(new) => expect y == 0 and is_near(new.at, new_sheet.place(point(3_400 + slide, 40)), 3)
+    :stuck(reason) => expect y == behind and reason is :ambiguous
+  }
 }

@@ -1,5 +1,5 @@
 import ./samples {
-  Sheet, level, name, point, rectangle, redrawn, segment, two_rooms, with_rooms, with_segments,
+  Sheet, level, name, point, rectangle, redrawn, segment, tower, two_rooms, with_rooms, with_segments,
 }
 
 fn outcome_of(kind: Kind, feature: Name, before: Plan, after: Plan) -> Outcome? {
@@ -190,6 +190,35 @@ test "a narrow door is in place to within a third of its width" {
   (before, added) = ([level(0, 300)], level(-400, -100))
   expect fate_of(:door, before, [level(100, 400), added]) == :became(["0"])
   expect fate_of(:door, before, [level(101, 401), added]) == :ambiguous
+}
+
+// What becomes of a door on y = 0, from x = 1,000 to 1,900, that's then drawn on the line `y`.
+fn door_fate(walls: [Segment], new_walls: [Segment], y: Int = 400) -> Outcome? {
+  before = tower(walls, [level(1_000, 1_900)])
+  first_outcome(:door, before, tower(new_walls, [level(1_000, 1_900, y)]))
+}
+
+test "a door may stray 20 mm from a wall that has stayed" {
+  (walls, sign) = ([level(0, 9_000)], each(-1, 1))
+  expect door_fate(walls, walls, 20 * sign) == :became(["0"])
+  expect door_fate(walls, walls, 21 * sign) == :ambiguous
+}
+
+test "a door's wall is one on its line that it overlaps or touches, to within 20 mm" {
+  own = each(level(0, 9_000, 20), level(0, 980), level(9_000, 1_920), level(1_200, 1_300, -20))
+  expect door_fate([own], [own]) == :ambiguous
+  for other in [level(0, 9_000, 21), level(0, 979), level(9_000, 1_921), segment(990, 0, 990, 900)] {
+    expect door_fate([other], [other]) == :became(["0"])
+  }
+}
+
+test "a door's wall has stayed if any of it is in its place, even if it can't be matched" {
+  wall = level(0, 9_000)
+  expect door_fate([wall], [level(0, 9_000, 20)]) == :ambiguous
+  expect door_fate([wall], [level(0, 9_000, 21)]) == :became(["0"])
+  expect door_fate([wall], []) == :became(["0"])
+  expect door_fate([wall], [level(0, 3_000, 400), level(3_000, 9_000)]) == :ambiguous
+  expect door_fate([wall, level(0, 9_000, -200)], [wall, level(0, 9_000, 400)]) == :ambiguous
 }
 
 fn room_fate(before: [(Int, Int)], after: [(Int, Int)]) -> Outcome? {
