@@ -47,6 +47,8 @@ None.
   larger area, so a more even split or merger is ambiguous.
 - That goes for parts of walls too. A wall is ambiguous if it stands in a row, each within 500 mm of
   the next, between a stretch that has gone and one that's new.
+- A door whose middle has moved over 20 mm sideways is ambiguous if any part of its wall is still in
+  place. That's any wall on its old line that it overlapped or touched, both to within 20 mm.
 - A wall that's cut into pieces, up to 100, or joined to others along its line, keeps its pins. A pin
   in a new gap has vanished, and one within 20 mm of a joint is ambiguous. One that's past an end
   goes with that end.

@@ -33,9 +33,10 @@ pub fn Changes.outcome(self, kind: Kind, feature: Name) -> Outcome? {
 pub fn compare(before: Plan, after: Plan) -> Changes? {
   motion = try alignment.align(before, after)
   still = alignment.no_motion
+  (walls, new_walls) = (rulers(before.walls, motion), rulers(after.walls, still))
   var changes = Changes {
     motion,
-    walls: pair_up(rulers(before.walls, motion), rulers(after.walls, still), link_walls),
+    walls: pair_up(walls, new_walls, link_walls),
     doors: pair_up(rulers(before.doors, motion), rulers(after.doors, still), link_doors),
     rooms: pair_up(regions(before.rooms, motion), regions(after.rooms, still), link_rooms),
   }
@@ -46,6 +47,9 @@ pub fn compare(before: Plan, after: Plan) -> Changes? {
   displaced = wall_rows.displaced(before, after, motion, changes.walls)
   doubt(edit changes.walls, (id, _) => displaced.has(id))
 
+  strayed = out_of_their_walls(moved_sideways(before, after, changes), walls, new_walls)
+  doubt(edit changes.doors, (id, _) => strayed.has(id))
+
   for bay in bays.altered(before, after, motion) {
     doubt(edit changes.walls, (id, _) => bay.meets(before.walls[id].ends()))
     doubt(edit changes.doors, (id, _) => bay.meets(before.doors[id].ends()))
@@ -54,6 +58,37 @@ pub fn compare(before: Plan, after: Plan) -> Changes? {
 
   changes.joined = joined(before.walls, changes.walls)
   changes
+}
+
+// Returns the old doors whose matches aren't on their own lines.
+fn moved_sideways(before: Plan, after: Plan, changes: Changes) -> List<Shape<Ruler>> {
+  rulers(before.doors, changes.motion).filter(door => {
+    changes.doors[door.id] is :became(ids)
+      and ids.any(id => sideways_move(door.form, after.doors[id].ruler()) > tolerance)
+  })
+}
+
+// Returns those of the doors that stood in a wall that's still in its place. Whether that wall
+// could be matched doesn't matter.
+fn out_of_their_walls(
+  doors: [Shape<Ruler>],
+  walls: [Shape<Ruler>],
+  new_walls: [Shape<Ruler>],
+) -> Set<Name> {
+  stayed = walls.filter(wall => {
+    doors.any(door => stands_in(door, wall))
+      and new_walls.any(new => link_between(wall, new, link_walls) is :in_place)
+  })
+
+  Set.of(doors.filter(door => stayed.any(wall => stands_in(door, wall))).map(door => door.id))
+}
+
+// A wall may be drawn through its door, or only up to it.
+fn stands_in(door: Shape<Ruler>, wall: Shape<Ruler>) -> Bool {
+  if not door.bounds.is_near(wall.bounds, 2 * tolerance) { return false }
+
+  (first, last) = wall.form.span_beside(door.form)
+  last - first >= -tolerance and are_in_line(door.form, wall.form)
 }
 
 // Returns each matched wall that meets another on its own line, end to end.
@@ -154,13 +189,15 @@ fn link_walls(wall: Ruler, new: Ruler) -> Link {
 fn link_doors(door: Ruler, new: Ruler) -> Link {
   if door.direction.cross(new.direction).abs() > max_tilt { return :apart }
 
-  (distance, gap) = ((new.middle() - door.middle()).length(), door.across(new.middle()).abs())
+  (distance, gap) = ((new.middle() - door.middle()).length(), sideways_move(door, new))
   if distance > max_door_move or gap > max_wall_move { return :apart }
 
   // Under half a width, so that a door can't be in the place of two that stand side by side.
   slack = min(door_tolerance, min(door.length, new.length) / 3)
   if distance <= slack and gap <= tolerance { :in_place } else { :similar }
 }
+
+fn sideways_move(door: Ruler, new: Ruler) -> F64 { door.across(new.middle()).abs() }
 
 data Region { corners: List<Vector>, area: F64 }
 

@@ -1,5 +1,6 @@
 import ./samples {
-  Sheet, level, name, point, rectangle, redrawn, segment, tower, two_rooms, with_rooms, with_segments,
+  Sheet, level, name, point, rectangle, redrawn, segment, tower, two_rooms, with_rooms,
+  with_segments,
 }
 
 fn outcome_of(kind: Kind, feature: Name, before: Plan, after: Plan) -> Outcome? {
@@ -207,7 +208,12 @@ test "a door may stray 20 mm from a wall that has stayed" {
 test "a door's wall is one on its line that it overlaps or touches, to within 20 mm" {
   own = each(level(0, 9_000, 20), level(0, 980), level(9_000, 1_920), level(1_200, 1_300, -20))
   expect door_fate([own], [own]) == :ambiguous
-  for other in [level(0, 9_000, 21), level(0, 979), level(9_000, 1_921), segment(990, 0, 990, 900)] {
+  for other in [
+    level(0, 9_000, 21),
+    level(0, 979),
+    level(9_000, 1_921),
+    segment(990, 0, 990, 900),
+  ] {
     expect door_fate([other], [other]) == :became(["0"])
   }
 }
