@@ -1,7 +1,9 @@
 import ./carrying { Carried }
 import ./geometry { Segment }
 import ./plan { Kind, Name, Spot }
-import ./samples { Sheet, grid_at, level, name, point, segment, spot, tower, tower_xs, tower_ys }
+import ./samples {
+  Sheet, grid_at, level, name, point, rectangle, segment, spot, tower, tower_xs, tower_ys,
+}
 
 fn carried(from: Spot, before: Plan, after: Plan) -> Carried {
   carrying.carry(from, before, after, matching.compare(before, after))
@@ -29,4 +31,81 @@ test "a line that's added within the building moves labels along, and no pins" {
   i = each(1..=3)
   pin = spot(:wall, name(i), office_xs[i] + 60, 900)
   expect carried(pin, offices(tower_xs, office_xs), offices(lines, office_xs)) == :moved(pin)
+}
+
+// A row of equal bays, each of which is named by the line on its west. Each has the same office.
+fn row_of(bays: [Name]) -> Plan {
+  labels: List<Name> = bays + ["end"]
+  lines: List<(Name, Int)> = List.filled_by(labels.size, i => (labels[i], 6_000 * i))
+  var floor = Plan { grid: grid_at(lines, [("1", 0), ("2", 7_000), ("3", 9_000)]) }
+  for i, id in bays {
+    x = 6_000 * i + 2_000
+    floor.walls[id] = segment(x, 0, x, 6_000)
+    floor.doors[id] = segment(x, 500, x, 1_400)
+    floor.rooms[id] = rectangle(x, 0, x + 1_000, 6_000)
+  }
+
+  floor
+}
+
+// Grids are aligned by their largest families, so these lines decide which of those the row's is.
+fn with_more_lines(take floor: Plan, ways: Int) -> Plan {
+  var fuller = floor
+  for i in 0..9 {
+    at = 10_000 + 1_000 * i * i
+    if ways >= 1 { fuller.grid["level {i}"] = level(0, 27_000, at) }
+    if ways >= 2 {
+      fuller.grid["slant {i}"] = segment(0, at, 20_000, at + 20_000)
+    }
+  }
+
+  fuller
+}
+
+test "wherever bays are inserted or cut out, no pin ends up in another bay" {
+  few: List<Name> = ["A", "B", "C", "D"]
+  added: List<Name> = each(["new"], ["new", "newer"])
+  at = each(1..=4)
+  more = few[..at] + added + few[at..]
+  (olds, news) = each((few, more), (more, few))
+  ways = each(0..=2)
+
+  // Either end of the building may be the one that keeps its coordinates.
+  sheet =
+    each(Sheet {}, Sheet { x: 6_000 * (olds.size - news.size) }, Sheet { degrees: 30, x: 777 })
+  before = with_more_lines(row_of(olds), ways)
+  after = sheet.draw(with_more_lines(row_of(news), ways))
+  changes = matching.compare(before, after)
+  for i, id in olds {
+    for kind in Kind.all {
+      carry = carrying.carry(spot(kind, id, 6_000 * i + 2_060, 900), before, after, changes)
+      if carry is :moved(new) { expect new.feature == id }
+    }
+  }
+}
+
+// Returns the x of each wall that's in doubt once the grid has these lines. No wall moves.
+fn doubted(lines: [(Name, Int)]) -> List<Int> {
+  xs = [-4_000, 4_000, 9_000, 13_000, 22_000, 31_000]
+  (before, after) = (offices(tower_xs, xs), offices(lines, xs))
+  changes = matching.compare(before, after) else panic("most lines are where they were")
+  xs.filter(x => changes.walls.get(name(xs.find(x) else -1)) == :ambiguous)
+}
+
+test "labels that move along cast doubt once the grid's width has changed by over 500 mm" {
+  growth = each(500, 501, -500, -501)
+  expect doubted([("A", 0), ("X", 9_000), ("B", 18_000), ("C", 27_000 + growth)])
+    == if growth.abs() > 500 { [4_000, 9_000, 13_000, 22_000, 31_000] } else { [] }
+}
+
+test "the doubt reaches the nearest label that stayed, past any line that has lost its label" {
+  expect doubted([("A", 0), ("X", 9_000), ("Y", 18_000), ("C", 27_000), ("D", 36_000)])
+    == [4_000, 9_000, 13_000, 22_000, 31_000]
+  expect doubted([("A", -9_000), ("X", 0), ("B", 9_000), ("C", 18_000), ("D", 27_000)])
+    == [-4_000, 4_000]
+}
+
+test "a bay that's added at the end casts no doubt, even if every label moves along" {
+  expect doubted(tower_xs + [("E", 36_000)]) == []
+  expect doubted([("A", -9_000), ("B", 0), ("C", 9_000), ("D", 18_000), ("E", 27_000)]) == []
 }
