@@ -32,6 +32,10 @@ None.
 - If a line of those two families has moved over 500 mm against the rest, as when a bay is widened,
   nothing is matched that reaches into the bays on either side of it. Labels that have only moved
   along, because a line was added or removed, don't count.
+- They do count, in any family, if another label has stayed within 500 mm of its place, and the
+  distance between the outermost lines has changed by over 500 mm, as when a bay is inserted or cut
+  out. Then nothing is matched that reaches between a moved label's old line and the nearest label
+  that stayed, or the plan's edge, on either side.
 
 **Matching**
 - The identifiers and names of walls, doors and rooms play no part.

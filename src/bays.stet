@@ -1,7 +1,7 @@
 // Finds the parts of a floor that an alignment doesn't speak for.
 //
-// When a bay is widened, the lines on one side of it move and the rest don't. An alignment follows
-// one lot, and what stands by the others may or may not have gone along with them.
+// When a bay is widened, inserted or cut out, the lines on one side of it move and the rest don't.
+// An alignment follows one lot, and what stands by the others may or may not have gone along.
 import ./alignment { Motion, tolerance }
 import ./geometry { Point, Vector, left_of }
 import ./grid { Family }
@@ -19,41 +19,73 @@ pub fn Bay.meets(self, corners: [Point]) -> Bool {
 
 // Returns the bays around each line that has moved. `motion` is the alignment of the two plans.
 pub fn altered(before: Plan, after: Plan, motion: Motion) -> List<Bay> {
-  (first, second) = grid.main_pair(grid.families(before.grid)) else panic("the grids were aligned")
-  new_families = grid.families(after.grid)
-  altered_in(first, new_families, motion) + altered_in(second, new_families, motion)
+  (families, new_families) = (grid.families(before.grid), grid.families(after.grid))
+  (first, second) = grid.main_pair(families) else panic("the grids were aligned")
+  main = [first, second].filter_map(family => places_of(family, new_families, motion))
+  all = families.filter_map(family => places_of(family, new_families, motion))
+  main.flat_map(places => places.widened()) + all.flat_map(places => places.inserted())
 }
 
-fn altered_in(family: Family, new_families: [Family], motion: Motion) -> List<Bay> {
+// Where one family's labels are on each plan, as distances from the old plan's origin.
+data Places { sideways: Vector, olds: Map<Text, F64>, news: Map<Text, F64> }
+
+// Returns none if the new plan has no such family.
+fn places_of(family: Family, new_families: [Family], motion: Motion) -> Places? {
   (sideways, direction) = (left_of(family.direction), motion.turn.apply(family.direction))
-  new_family = new_families.first_where(it => grid.are_parallel(it.direction, direction))
-    else panic("the grids were aligned")
-
-  // Each line's place is its distance from the old plan's origin.
-  olds = Map.of(family.lines, line => (line.label, sideways.dot(line.middle)))
-  news = Map.of(new_family.lines, line => {
-    (line.label, left_of(direction).dot(line.middle - motion.shift()))
-  })
-
-  (old_places, new_places) = (olds.values(), news.values())
-  var strays = List<Stray>(), steady = List<F64>()
-  for label, from in olds {
-    if news.get(label) is some(to) and not is_among(from, [to]) {
-      strays.push(Stray { from, to })
-    } else if is_among(from, new_places) {
-      steady.push(from)
-    }
+  new_family = try new_families.first_where(it => grid.are_parallel(it.direction, direction))
+  Places {
+    sideways,
+    olds: Map.of(family.lines, line => (line.label, sideways.dot(line.middle))),
+    news: Map.of(new_family.lines, line => {
+      (line.label, left_of(direction).dot(line.middle - motion.shift()))
+    }),
   }
+}
+
+// The bays around lines that have moved to where there were none.
+fn Places.widened(self) -> List<Bay> {
+  (old_places, new_places, strays) = (@olds.values(), @news.values(), @strays())
 
   // Labels also move along when a line is added or removed, but that doesn't do both of these.
   has_left_a_place = strays.any(stray => not is_among(stray.from, new_places))
   has_taken_a_new_one = strays.any(stray => not is_among(stray.to, old_places))
   if not (has_left_a_place and has_taken_a_new_one) { return [] }
 
-  strays.map(stray => Bay {
-    sideways,
+  @around_strays(@olds.filter_map((label, from) => {
+    candidates = if @news.get(label) is some(to) { [to] } else { new_places }
+    if is_among(from, candidates) { some(from) } else { none }
+  }))
+}
+
+// In an even grid, the lines beyond a bay that's inserted or cut out land in each other's places.
+// Then only their labels show that they've moved, and only the grid's width that it wasn't just
+// lettered again.
+fn Places.inserted(self) -> List<Bay> {
+  stayed = @olds.filter_map((label, from) => {
+    if is_among(from, [try @news.get(label)]) { some(from) } else { none }
+  })
+
+  growth = width(@news.values()) - width(@olds.values())
+  if stayed.is_empty() or growth.abs() <= max_wall_move { [] } else { @around_strays(stayed) }
+}
+
+fn width(places: [F64]) -> F64 {
+  (places.max() else panic("a family has lines")) - (places.min() else panic("a family has lines"))
+}
+
+// Each bay reaches to the nearest steady place on either side, or else to the plan's edge.
+fn Places.around_strays(self, steady: [F64]) -> List<Bay> {
+  @strays().map(stray => Bay {
+    sideways: @sideways,
     low: steady.filter(place => place < stray.from).max() else -F64.infinity(),
     high: steady.filter(place => place > stray.from).min() else F64.infinity(),
+  })
+}
+
+fn Places.strays(self) -> List<Stray> {
+  @olds.filter_map((label, from) => {
+    to = try @news.get(label)
+    if is_among(from, [to]) { none } else { some(Stray { from, to }) }
   })
 }
 

@@ -1,5 +1,4 @@
 import ./carrying { Carried }
-import ./geometry { Segment }
 import ./plan { Kind, Name, Spot }
 import ./samples {
   Sheet, grid_at, level, name, point, rectangle, segment, spot, tower, tower_xs, tower_ys,
