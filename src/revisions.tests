@@ -2,7 +2,7 @@ import tasks
 import server/scenarios { kill, start }
 import ./clients { new_team }
 import ./main
-import ./samples { two_rooms }
+import ./samples { grid_at, segment, tower, two_rooms }
 
 test "revisions are added in order, never replaced, and outlast a crash" with scenarios {
   scenarios.run(main.main, () => {
@@ -40,5 +40,26 @@ test "of two different plans sent at once as the same revision, one is refused" 
     })
 
     expect statuses.sorted() == [201, 409]
+  })
+}
+
+// If this is mirrored about x = 0, each wall's middle lands on the other's.
+fn long_and_short(xs: [(Name, Int)], ys: [(Name, Int)]) -> Plan {
+  walls = [segment(-4_000, 0, -4_000, 6_000), segment(4_000, 2_000, 4_000, 4_000)]
+  Plan { ..tower(walls), grid: grid_at(xs, ys) }
+}
+
+test "a floor isn't created until its grid has two lines each way" with scenarios {
+  scenarios.run(main.main, () => {
+    team = new_team()
+    xs: List<(Name, Int)> = [("A", 0), ("B", 9_000)]
+    for count in 1..=2 {
+      refused = team.publish(1, long_and_short(xs[..count], [("1", 0)]))
+      expect refused.status() == 400
+      expect refused.text_at("error") == "bad_plan" and refused.text_at("field") == "grid"
+      expect team.crew.get("{team.path}/floors").int_at("floors.size") == 0
+    }
+
+    expect team.publish(1, long_and_short(xs, [("1", 0), ("2", 7_000)])).status() == 201
   })
 }
