@@ -1,5 +1,7 @@
 import ./plan { Name }
-import ./samples { Sheet, is_near, point, redrawn, segment, two_rooms, with_segments }
+import ./samples {
+  Sheet, grid_at, is_near, point, redrawn, segment, tower, two_rooms, with_segments,
+}
 
 // Whether the alignment takes the floor's far corners where the sheet does.
 fn finds(before: Plan, after: Plan, sheet: Sheet) -> Bool {
@@ -213,4 +215,25 @@ test "a mirror image isn't followed because its labels were reversed too" {
   floor.doors["back"] = segment(9_000, 0, 9_900, 0)
   labels = each("CBA12", "ABC21").char_list().map(letter => label_of(letter))
   expect align(floor, relabeled(mirrored(floor, 0), labels)) is none
+}
+
+fn is_accepted(floor: Plan) -> Bool {
+  floor.validate() catch _ { return false }
+  true
+}
+
+// The walls' middles are symmetric about y = 0, so only the grid can give the mirror away.
+test "whatever grid is accepted, a mirror image of its floor isn't aligned" {
+  ys: List<Int> = each([0], [0, 0], [-10, 10], [0, 21], [0, 7_000], [-7_000, 7_000], [0, 0, 7_000])
+  xs: List<Int> = each([0], [0, 20], [0, 9_000], [0, 9_000, 18_000])
+  lines = grid_at(
+    List.filled_by(xs.size, i => (label_of("ABC".char_list()[i]), xs[i])),
+    List.filled_by(ys.size, i => (label_of("123".char_list()[i]), ys[i])),
+  )
+
+  walls = [segment(0, -4_000, 6_000, -4_000), segment(2_000, 4_000, 4_000, 4_000)]
+  floor = Plan { ..tower(walls), grid: lines }
+  sheet = Sheet { degrees: each(0, 90) }
+  after = each(sheet, Sheet { degrees: 180, x: 777 }).draw(mirrored(floor, 0))
+  if is_accepted(sheet.draw(floor)) { expect align(sheet.draw(floor), after) is none }
 }

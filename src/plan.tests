@@ -1,4 +1,4 @@
-import ./samples { point, segment, spot, two_rooms }
+import ./samples { grid_at, point, segment, spot, two_rooms }
 
 fn with_outline(take outline: Outline) -> Plan {
   Plan { grid: two_rooms().grid, rooms: Map.of_pairs([("r", Room { outline })]) }
@@ -61,6 +61,27 @@ test "a spot is judged at the ends of the range" {
 test "a grid needs lines that cross" {
   var floor = two_rooms()
   floor.grid.retain((label, _) => label is "A" | "B")
+  expect floor.validate() fails error.Error { status: 400, .. }
+}
+
+test "each of the families that align a plan needs two lines that are over 20 mm apart" {
+  gap = each(0, 20, 21)
+  close: List<(Name, Int)> = [("A", 0), ("B", gap)]
+  far: List<(Name, Int)> = [("1", 0), ("2", 7_000)]
+  floor = Plan { grid: each(grid_at(close, far), grid_at(far, close)) }
+  if gap > 20 {
+    floor.validate()
+  } else {
+    expect floor.validate() fails error.Error { status: 400, .. }
+  }
+}
+
+test "a smaller family doesn't make up for one that aligns the plan, or count against it" {
+  var floor = two_rooms()
+  floor.grid["slant"] = segment(0, 0, 6_000, 6_000)
+  floor.validate()
+
+  for label in ["again", "once more"] { floor.grid[label] = segment(0, 0, 6_000, 6_000) }
   expect floor.validate() fails error.Error { status: 400, .. }
 }
 
