@@ -21,6 +21,9 @@ None.
 - A published revision can't be replaced. Sending the same plan again gets 200, and another gets 409.
 - A grid needs lines that cross at about 15° or more, and a room's outline can't cross itself.
   It may touch itself, as it does to go around a core.
+- A new plan needs two lines, over 20 mm apart, in each of the two families that align it, or it gets
+  400 `bad_plan`. A sparser one that's already saved takes pins, is aligned to the next, and gets 200
+  if it's sent again under its own number.
 - A drawing may be shifted and turned by any amount. One that's scaled or mirrored isn't followed.
 - Grids are aligned by their two largest families of parallel lines, at least half of each of which
   has to remain. Labels and unchanged coordinates count first, and shapes break a tie. If they

@@ -31,7 +31,9 @@ floor=/sites/$(api POST /sites '{"name":"North Tower"}' | field id)/floors/L12
 
 plan() { echo '{
   "grid":  {"A": {"from":{"x":0,"y":0}, "to":{"x":0,"y":6000}},
-            "1": {"from":{"x":0,"y":0}, "to":{"x":9000,"y":0}}},
+            "B": {"from":{"x":9000,"y":0}, "to":{"x":9000,"y":6000}},
+            "1": {"from":{"x":0,"y":0}, "to":{"x":9000,"y":0}},
+            "2": {"from":{"x":0,"y":6000}, "to":{"x":9000,"y":6000}}},
   "walls": {"'$1'": {"from":{"x":'$2',"y":0}, "to":{"x":'$2',"y":6000}}},
   "doors": {"D1": {"from":{"x":1000,"y":0}, "to":{"x":1900,"y":0}}},
   "rooms": {"12.01": {"name":"Office", "outline":

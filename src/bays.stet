@@ -26,8 +26,9 @@ pub fn altered(before: Plan, after: Plan, motion: Motion) -> List<Bay> {
   main.flat_map(places => places.widened()) + all.flat_map(places => places.inserted())
 }
 
-// Where one family's labels are on each plan, as distances from the old plan's origin.
-data Places { sideways: Vector, olds: Map<Text, F64>, news: Map<Text, F64> }
+// Where one family's labels are on each plan, as distances from the old plan's origin. `growth` is
+// how much wider the family has become.
+data Places { sideways: Vector, olds: Map<Text, F64>, news: Map<Text, F64>, growth: F64 }
 
 // Returns none if the new plan has no such family.
 fn places_of(family: Family, new_families: [Family], motion: Motion) -> Places? {
@@ -39,6 +40,7 @@ fn places_of(family: Family, new_families: [Family], motion: Motion) -> Places? 
     news: Map.of(new_family.lines, line => {
       (line.label, left_of(direction).dot(line.middle - motion.shift()))
     }),
+    growth: new_family.width() - family.width(),
   }
 }
 
@@ -65,12 +67,7 @@ fn Places.inserted(self) -> List<Bay> {
     if is_among(from, [try @news.get(label)]) { some(from) } else { none }
   })
 
-  growth = width(@news.values()) - width(@olds.values())
-  if stayed.is_empty() or growth.abs() <= max_wall_move { [] } else { @around_strays(stayed) }
-}
-
-fn width(places: [F64]) -> F64 {
-  (places.max() else panic("a family has lines")) - (places.min() else panic("a family has lines"))
+  if stayed.is_empty() or @growth.abs() <= max_wall_move { [] } else { @around_strays(stayed) }
 }
 
 // Each bay reaches to the nearest steady place on either side, or else to the plan's edge.

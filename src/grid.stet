@@ -1,10 +1,16 @@
 // A plan's grid lines, sorted into families of parallel lines.
-import ./geometry { Segment, Vector }
+import ./geometry { Segment, Vector, left_of }
 
 pub data Line { label: Text, middle: Vector }
 
 // `direction` is that of the longest line, which rounding has bent the least.
 pub data Family { direction: Vector, lines: List<Line> }
+
+// The distance between the outermost lines.
+pub fn Family.width(self) -> F64 {
+  places = @lines.map(line => left_of(@direction).dot(line.middle))
+  (places.max() else panic("a family has lines")) - (places.min() else panic("a family has lines"))
+}
 
 // To within about a tenth of a degree.
 pub fn are_parallel(a: Vector, b: Vector) -> Bool { a.cross(b).abs() <= 0.002 }

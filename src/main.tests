@@ -108,7 +108,10 @@ test "an outsider can't tell that a site has a new plan, pin or note" with scena
   is_plan = each(true, false)
   lines: Map<plan.Name, geometry.Segment> =
     Map.of_pairs([("1", segment(1, 1, 2, 1)), ("2", segment(1, 1, 1, 2))])
-  drawing = json.encode(Plan { grid: lines, walls: lines })
+  var grid = copy lines
+  grid["22"] = segment(1, 22, 2, 22)
+  grid["x"] = segment(22, 1, 22, 2)
+  drawing = json.encode(Plan { grid, walls: lines })
   pins: List<SentPin> = [SentPin { id: "1", spot: spot(:wall, "1", 2, 2), title: "1", trade: "1" }]
   notes: List<SentNote> = [SentNote { id: "1", pin: "1", text: "1" }]
   batch = json.object().put("pins", pins).put("notes", notes).finish()

@@ -1,9 +1,8 @@
 import tasks
 import server/scenarios { Reply }
 import ./clients { Team, crack, location, with_floor }
-import ./geometry
 import ./plan { Plan }
-import ./samples { segment, spot, two_rooms }
+import ./samples { segment, skewed_grid, spot, two_rooms }
 
 // The partition is replaced by two walls, which are equally close to where it was.
 fn doubled() -> Plan {
@@ -48,9 +47,8 @@ test "the manager places an ambiguous pin, and it's carried from there" with sce
 test "every pin waits if the grids don't align" with scenarios {
   with_floor(team => {
     expect team.send_pin(crack("a")) == "saved"
-    skewed: Map<Name, geometry.Segment> =
-      Map.of_pairs([("A", segment(0, 0, 5_000, 5_000)), ("1", segment(0, 0, 5_000, 0))])
-    expect team.publish(2, Plan { ..two_rooms(), grid: skewed }).json_at("is_aligned") == "false"
+    skewed = Plan { ..two_rooms(), grid: skewed_grid() }
+    expect team.publish(2, skewed).json_at("is_aligned") == "false"
     expect team.pin("a").text_at("reason") == "grids_unaligned"
   })
 }

@@ -1,6 +1,7 @@
 // One revision of a floor's drawing, and the spots on it that a pin can describe.
 import error
 import json { Json }
+import ./alignment { tolerance }
 import ./geometry { Point, Segment }
 import ./grid
 
@@ -37,7 +38,13 @@ pub fn Plan.validate(self) {
     fail invalid("rooms", "can have {max_corners} corners in all")
   }
 
-  if grid.main_pair(grid.families(@grid)) is none { fail invalid("grid", "needs lines that cross") }
+  (first, second) =
+    grid.main_pair(grid.families(@grid)) else fail invalid("grid", "needs lines that cross")
+
+  // One line can't say which of its sides is which, so a mirror image would look the same.
+  if first.width() <= tolerance or second.width() <= tolerance {
+    fail invalid("grid", "needs two lines each way that are over 20 mm apart")
+  }
 
   for id, room in @rooms {
     if geometry.crosses_itself(room.outline) or not geometry.winds_once(room.corners()) {

@@ -68,8 +68,9 @@ fn publish(
   number: Number,
   body: http.Later<Plan>,
 ) -> Response {
-  previous = database.read(request, state => {
-    access.viewer_for(state, caller, site, :publish).revision(state, floor, number - 1)
+  (previous, saved) = database.read(request, state => {
+    viewer = access.viewer_for(state, caller, site, :publish)
+    (viewer.revision(state, floor, number - 1), viewer.revision(state, floor, number))
   })
 
   drawing = Frozen.of(body.read())
@@ -78,7 +79,9 @@ fn publish(
   // Comparing is slow, so it's done before the change. A revision never changes, so the answer is
   // still right if this one turns out to be the next.
   changes = request.compute(() => {
-    drawing.validate()
+    // An earlier version may have saved a plan that would now be refused, and it can be sent again.
+    is_resent = saved is some(same) and same.plan.value == drawing.value
+    if not is_resent { drawing.validate() }
     Frozen.of(if previous is some(it) { matching.compare(it.plan, drawing) } else { none })
   })
 

@@ -1,8 +1,10 @@
 import tasks
+import server/rules
+import server/saved_state
 import server/scenarios { kill, start }
-import ./clients { new_team }
+import ./clients { crack, location, new_team }
 import ./main
-import ./samples { grid_at, segment, tower, two_rooms }
+import ./samples { grid_at, segment, spot, tower, two_rooms }
 
 test "revisions are added in order, never replaced, and outlast a crash" with scenarios {
   scenarios.run(main.main, () => {
@@ -61,5 +63,57 @@ test "a floor isn't created until its grid has two lines each way" with scenario
     }
 
     expect team.publish(1, long_and_short(xs, [("1", 0), ("2", 7_000)])).status() == 201
+  })
+}
+
+fn sparse() -> Plan {
+  Plan { ..two_rooms(), grid: grid_at([("A", 0)], [("1", 0)]) }
+}
+
+// Gives the only site a sparse floor, as an earlier version would have saved it.
+fn save_sparse_floor() {
+  var opened = database.open()
+  operator = opened.operator()
+  with saved_state.Store = edit opened {
+    database.change(rules.no_caller(), (state, tx) => {
+      site = state.sites.all().keys()[0]
+      people = state.people(private_rows.read_as(site))
+      tx.act_for(operator, people.filter(it => it.1 is :architect)[0].0)
+      first = Revision { plan: Frozen.of(sparse()), changes: Frozen.of(none), published_at: tx.now }
+      state.revisions.insert((site, "L12", 1), Private(site, first))
+    })
+
+    database.close()
+  }
+}
+
+fn main_on_old_data() -> u8 {
+  if Env.get("SPARSE") is not none {
+    save_sparse_floor() catch _ { panic("the old floor wasn't saved") }
+  }
+
+  main.main()
+}
+
+test "a sparse plan that's already saved can be read, sent again, pinned and revised"
+    with scenarios {
+  scenarios.run(main_on_old_data, () => {
+    team = new_team()
+    kill()
+    start(["SPARSE=1"])
+    expect team.crew.get("{team.floor()}/revisions/1").json_at("plan") == json.encode(sparse())
+    expect team.publish(1, sparse()).status() == 200
+    expect team.send_pin(crack("early")) == "saved"
+
+    // It's a new plan if it's changed, or sent as the next revision.
+    expect team.publish(1, Plan { ..sparse(), doors: Map() }).text_at("error") == "bad_plan"
+    expect team.publish(2, sparse()).text_at("error") == "bad_plan"
+
+    expect team.publish(2, two_rooms(4_300)).status() == 201
+    expect team.publish(1, sparse()).status() == 200
+    expect team.send_pin(crack("late")) == "saved"
+    for id in ["early", "late"] {
+      expect team.pin(id).json_at("current") == location(2, spot(:wall, "partition", 4_360, 900))
+    }
   })
 }

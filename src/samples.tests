@@ -71,6 +71,16 @@ pub fn grid_at(xs: [(Name, Int)], ys: [(Name, Int)]) -> Map<Name, Segment> {
 pub const tower_xs: [(Name, Int)] = [("A", 0), ("B", 9_000), ("C", 18_000), ("D", 27_000)]
 pub const tower_ys: [(Name, Int)] = [("1", 0), ("2", 7_000), ("3", 14_000)]
 
+// No other sample's grid can be laid over this one.
+pub fn skewed_grid() -> Map<Name, Segment> {
+  Map.of_pairs([
+    ("A", segment(0, 0, 5_000, 5_000)),
+    ("B", segment(5_000, 0, 10_000, 5_000)),
+    ("1", level(0, 5_000)),
+    ("2", level(0, 5_000, 5_000)),
+  ])
+}
+
 // A floor of three bays by two, whose walls and doors are named by their order.
 pub fn tower(walls: [Segment], doors: [Segment] = []) -> Plan {
   Plan { grid: grid_at(tower_xs, tower_ys), walls: numbered(walls), doors: numbered(doors) }

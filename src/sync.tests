@@ -3,7 +3,7 @@ import server/scenarios { Reply, power_loss, start }
 import ./clients { SentNote, SentPin, crack, location, new_team, with_floor }
 import ./main
 import ./plan { Plan }
-import ./samples { Sheet, rectangle, redrawn, segment, spot, two_rooms }
+import ./samples { Sheet, rectangle, redrawn, segment, skewed_grid, spot, two_rooms }
 
 test "a pin follows its wall through each revision, and keeps its origin" with scenarios {
   with_floor(team => {
@@ -60,8 +60,7 @@ fn Issue.drawing(self) -> Plan {
       floor.rooms["office"] = rectangle(0, 0, x, 3_000)
       floor.rooms["store"] = rectangle(0, 3_000, x, 6_000)
     }
-    :grid_replaced => floor.grid =
-      Map.of_pairs([("A", segment(0, 0, 5_000, 5_000)), ("1", segment(0, 0, 5_000, 0))])
+    :grid_replaced => floor.grid = skewed_grid()
   }
 
   @sheet().draw(if @is_redrawn { redrawn(floor) } else { floor })
