@@ -3,8 +3,8 @@
 An HTTP service that carries builders' pinned notes from old floor plans to revised ones. When an
 architect publishes a revision, it aligns the two grids, matches the walls, doors and rooms by shape
 and position, and moves each pin with its feature. A pin whose feature has vanished, or could be
-more than one thing, waits for the site manager. Tablets can sync pins and notes that were made
-offline on any earlier revision. [NOTES.md](NOTES.md) has the rules.
+more than one thing, waits for the site manager, who can also correct any other pin. Tablets can sync
+pins and notes that were made offline on any earlier revision. [NOTES.md](NOTES.md) has the rules.
 
 ## Before you rely on it
 
@@ -70,7 +70,7 @@ Whoever creates a site is its first `manager`, and can add others as `manager`, 
 | `GET FLOOR/rooms?trade=` | the site's people | Pins and merged notes for each of the `rooms`, and for those `outside` or `waiting` |
 | `GET FLOOR/pins/:id` | the site's people | One pin, with its notes |
 | `GET FLOOR/waiting` | the site's people | The pins that need placing |
-| `PUT FLOOR/pins/:id/current` | manager | Places a waiting pin at `{revision, spot}` |
+| `PUT FLOOR/pins/:id/current` | manager | Places any pin at `{revision, spot}`, on the current revision |
 
 A sync can be sent again safely. It gives each item a `result`, which is `saved` or `already_saved`,
 or else why it was refused: `id_taken`, `bad_id`, `floor_full`, `unknown_pin`, `unknown_revision`,

@@ -101,9 +101,7 @@ fn place(
 ) -> Response {
   database.write(request, caller, (state, _) => {
     viewer = access.viewer_for(state, caller, site, :place)
-    if not error.found(viewer.position(state, floor, id.text)).can_be_placed() {
-      fail error.conflict("that pin doesn't need placing", code: "not_waiting")
-    }
+    _ = error.found(viewer.position(state, floor, id.text))
 
     current = viewer.current_revision(state, floor)
     if location.revision != current {

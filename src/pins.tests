@@ -1,8 +1,10 @@
 import tasks
 import server/scenarios { Reply }
-import ./clients { Team, crack, location, with_floor }
+import ./clients { SentNote, SentPin, Team, crack, location, new_team, with_floor }
+import ./geometry { Segment }
+import ./main
 import ./plan { Plan }
-import ./samples { segment, skewed_grid, spot, two_rooms }
+import ./samples { segment, skewed_grid, spot, tower, two_rooms }
 
 // The partition is replaced by two walls, which are equally close to where it was.
 fn doubled() -> Plan {
@@ -40,7 +42,71 @@ test "the manager places an ambiguous pin, and it's carried from there" with sce
     expect team.publish(3, two_rooms(4_200)).int_at("pins_placed") == 1
     expect team.pin("a").json_at("current") == location(3, spot(:wall, "partition", 4_260, 900))
     expect team.pin("a").json_at("origin") == location(1, spot(:wall, "partition", 4_060, 900))
-    expect place_on_second(team, 3, 4_260).text_at("error") == "not_waiting"
+    expect place_on_second(team, 3, 4_260).text_at("error") == "unknown_feature"
+  })
+}
+
+fn w_and_v(w: Int, v: Int) -> Plan {
+  walls: Map<Name, Segment> =
+    Map.of_pairs([("w", segment(w, 0, w, 6_000)), ("v", segment(v, 0, v, 6_000))])
+  Plan { ..tower([]), walls }
+}
+
+test "the manager corrects a carried pin, which keeps its origin and its note" with scenarios {
+  scenarios.run(main.main, () => {
+    team = new_team()
+    sent = SentPin { id: "a", spot: spot(:wall, "w", 4_060, 900) }
+    expect team.publish(1, w_and_v(4_000, 8_000)).status() == 201
+    expect team.send_notes([SentNote { id: "n", pin: "a" }], [sent]).status() == 200
+    expect team.publish(2, w_and_v(4_300, 8_000)).status() == 201
+    expect team.pin("a").text_at("status") == "carried"
+
+    (path, on_v) = ("{team.floor()}/pins/a/current", spot(:wall, "v", 8_060, 900))
+    for person in [team.crew, team.architect] {
+      expect person.put(path, location(2, on_v)).status() == 403
+    }
+
+    stale = team.manager.put(path, location(1, on_v))
+    expect stale.status() == 409 and stale.text_at("error") == "not_current_revision"
+    expect team.pin("a").json_at("current") == location(2, spot(:wall, "w", 4_360, 900))
+    placed = team.manager.put(path, location(2, on_v))
+    expect placed.status() == 200 and placed.text_at("status") == "placed_by_hand"
+
+    expect team.publish(3, w_and_v(4_300, 8_200)).status() == 201
+    pin = team.pin("a")
+    expect pin.text_at("status") == "carried" and pin.text_at("notes.0.id") == "n"
+    expect pin.json_at("current") == location(3, spot(:wall, "v", 8_260, 900))
+    expect pin.json_at("origin") == location(1, sent.spot)
+    expect team.send_pin(sent) == "already_saved" and team.pin("a").body == pin.body
+  })
+}
+
+test "a pin that has never been carried can be placed too, but not one that doesn't exist"
+    with scenarios {
+  with_floor(team => {
+    body = location(1, spot(:room, "hall", 6_000, 900))
+    expect team.manager.put("{team.floor()}/pins/a/current", body).status() == 404
+    expect team.send_pin(crack("a")) == "saved"
+    placed = team.manager.put("{team.floor()}/pins/a/current", body)
+    expect placed.text_at("status") == "placed_by_hand" and placed.json_at("current") == body
+    expect placed.json_at("origin") == location(1, crack("a").spot)
+  })
+}
+
+test "a pin that's corrected as a revision arrives is carried from where it then was"
+    with scenarios {
+  with_floor(team => {
+    expect team.send_pin(crack("a")) == "saved"
+    other_face = location(1, spot(:wall, "partition", 3_940, 900))
+    statuses = simulate(only: [], () => tasks.map_index(3, i => match i {
+      0 => team.manager.put("{team.floor()}/pins/a/current", other_face).status()
+      1 => team.publish(2, two_rooms(4_300)).status()
+      else => team.send_pins([crack("a")]).status()
+    }))
+
+    expect statuses is [200 | 409, 201, 200]
+    x = if statuses[0] == 200 { 4_240 } else { 4_360 }
+    expect team.pin("a").json_at("current") == location(2, spot(:wall, "partition", x, 900))
   })
 }
 

@@ -13,9 +13,6 @@ pub data Position { location: Location, status: Status }
 
 pub fn Position.is_waiting(self) -> Bool { @status is :waiting(_) }
 
-// A manager can correct their own slip, until the next revision carries the pin on.
-pub fn Position.can_be_placed(self) -> Bool { @status is :waiting(_) | :placed_by_hand }
-
 // Whether the pin is on the current revision, or else in the manager's queue.
 pub fn Position.is_settled(self, current: Int) -> Bool {
   @is_waiting() or @location.revision == current

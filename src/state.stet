@@ -165,13 +165,13 @@ pub State is saved_state.Stored {
 
       was = old_row?.read(private_rows.read_as(site)) else return true
       if now.status is :placed_by_hand {
-        was.can_be_placed() and before.role(site, tx.user_id) == :manager
+        before.role(site, tx.user_id) == :manager
       } else {
         not was.is_waiting() and was.location.revision < current
       }
     })
 
-    tx.guard_rule("a manager places a waiting pin, and a revision moves others", moves_are_allowed)
+    tx.guard_rule("only a manager or a revision moves a pin", moves_are_allowed)
 
     origins_are_real = pins.all_changes(before.pins, (key, _, row) => {
       history.has_real_origin(revisions, key, row)

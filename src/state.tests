@@ -104,12 +104,17 @@ test "a pin keeps its origin, and is never removed" {
   expect not is_allowed("manager", state => state.positions.remove(("s", "f", "carried")))
 }
 
-test "only a manager takes a pin out of the queue, and nobody moves a carried one by hand" {
+test "only a manager takes a pin out of the queue, or moves one by hand" {
   expect is_allowed("manager", state => state.put_position("waiting", 2, :placed_by_hand))
   expect not is_allowed("manager", state => state.put_position("waiting", 1, :placed_by_hand))
   expect not is_allowed("architect", state => state.put_position("waiting", 2, :placed_by_hand))
   expect not is_allowed("manager", state => state.put_position("waiting", 2, :carried))
-  expect not is_allowed("manager", state => state.put_position("carried", 2, :placed_by_hand))
+  expect not is_allowed("manager", state => state.put_position("carried", 1, :placed_by_hand))
+  for role in Role.all {
+    expect is_allowed(role.name, state => state.put_position("carried", 2, :placed_by_hand))
+      == (role is :manager)
+  }
+
   expect not is_allowed("manager", state => state.put_position("carried", 2, :as_pinned))
 }
 
