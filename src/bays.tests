@@ -108,3 +108,51 @@ test "a bay that's added at the end casts no doubt, even if every label moves al
   expect doubted(tower_xs + [("E", 36_000)]) == []
   expect doubted([("A", -9_000), ("B", 0), ("C", 9_000), ("D", 18_000), ("E", 27_000)]) == []
 }
+
+test "the pins beside an east-west line that has moved wait" {
+  before = tower([0, 3_000, 11_000, 14_000].map(y => level(0, 27_000, y)))
+  var after = tower([0, 3_000, 14_000, 17_000].map(y => level(0, 27_000, y)))
+  after.grid["3"] = level(0, 27_000, 17_000)
+  near = spot(:wall, "1", 3_000, 3_060)
+  expect carried(near, before, after) == :moved(near)
+  expect carried(spot(:wall, "3", 3_000, 14_060), before, after) == :stuck(:ambiguous)
+}
+
+// An inner line leaves the grid's width as it was, so this can't pass for an inserted bay.
+test "whichever line moves, on any sheet, just the pins in the bays beside it wait" {
+  (label, step) = (each(tower([]).grid.keys()), each(-1_500, 1_500))
+  var floor = tower([]), corners = List<(Int, Int)>()
+  for x in [3_000, 12_000, 21_000] {
+    for y in [2_000, 9_000] {
+      floor.walls[name(corners.size)] = level(x, x + 2_000, y)
+      corners.push((x, y))
+    }
+  }
+
+  line = floor.grid[label]
+  is_level = line.from.y == line.to.y
+  var revised = copy floor
+  revised.grid[label] = if is_level {
+    level(0, 27_000, line.from.y + step)
+  } else {
+    upright(line.from.x + step)
+  }
+
+  sheet = Sheet { degrees: each(0, 90) }
+  (before, after) = (sheet.draw(floor), each(sheet, Sheet { degrees: 30, y: 777 }).draw(revised))
+  for i, (x, y) in corners {
+    is_beside = if is_level {
+      (y - line.from.y).abs() < 7_000
+    } else {
+      (x - line.from.x).abs() < 9_000
+    }
+
+    pin = Spot { kind: :wall, feature: name(i), at: sheet.place(point(x + 500, y + 60)) }
+    match carried(pin, before, after) {
+      :moved(new) => expect new.feature == name(i) and not is_beside
+      :stuck(reason) => expect reason is :ambiguous and is_beside
+    }
+  }
+}
+
+fn upright(x: Int) -> geometry.Segment { segment(x, 0, x, 14_000) }
