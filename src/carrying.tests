@@ -422,6 +422,22 @@ test "however a row's walls are divided, none gets another's pin when they move 
   }
 }
 
+test "a row that has partly moved is ambiguous on any sheet" (x: i16, y: i16, degrees: u16) {
+  before = tower([level(0, 9_000), level(0, 9_000, 300)])
+  after = tower([level(0, 6_000), level(0, 9_000, 300), level(6_000, 9_000, 600)])
+  (sheet, new_sheet) = each(
+    (Sheet {}, Sheet { y: 5_000 }),
+    (Sheet { degrees: 90 }, Sheet { degrees: 90, x: 5_000 }),
+    (Sheet { x: y, y: x }, Sheet { degrees, x, y }),
+  )
+  pin = Spot { kind: :wall, feature: "1", at: sheet.place(point(7_500, 340)) }
+  expect carried(pin, sheet.draw(before), new_sheet.draw(after)) == :stuck(:ambiguous)
+
+  // The sheet alone casts no doubt on the row.
+  expect carried(pin, sheet.draw(before), new_sheet.draw(before)) is :moved(new)
+    and new.feature == "1"
+}
+
 test "a wall keeps its pins if no neighbor that has left could have pushed it along" {
   before = with_segments(:wall, [level(0, 12_000), level(0, 4_000, -200)])
   shortened = level(0, 2_000, -200)
