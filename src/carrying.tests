@@ -459,6 +459,43 @@ test "a pin stays put when its room's alcove goes to the other side" {
   expect carried(pin, before, after) == :moved(pin)
 }
 
+test "a pin stays put in a room that has moved and lost its south-west corner" {
+  corners = [(1_300, 300), (6_300, 300), (6_300, 6_300), (300, 6_300), (300, 1_300)]
+  var before = tower([]), after = tower([])
+  before.rooms["r"] = rectangle(0, 0, 6_000, 6_000)
+  after.rooms["r"] = Room { outline: corners.map(((x, y)) => point(x, y)) }
+  pin = spot(:room, "r", 3_000, 3_000)
+  expect carried(pin, before, after) == :moved(pin)
+}
+
+// Each corner of a square is left alone, or has a metre cut off it.
+fn with_corners_cut(cuts: [Bool], x: Int, y: Int) -> Plan {
+  square = [(0, 0), (9, 0), (9, 9), (0, 9)]
+  var corners = List<(Int, Int)>()
+  for i, (at_x, at_y) in square {
+    towards: List<Int> = if cuts[i] { [(i + 3) % 4, (i + 1) % 4] } else { [i] }
+    for (to_x, to_y) in towards.map(j => square[j]) {
+      corners.push((x + at_x + (to_x - at_x).sign(), y + at_y + (to_y - at_y).sign()))
+    }
+  }
+
+  with_room(corners)
+}
+
+test "whichever corner of a room is cut off or filled in, its pins stay put" {
+  (corner, is_filled) = (each(0..4), each(false, true))
+  others = each(false, true)
+  cuts = List.filled_by(4, i => if i == corner { is_filled } else { others })
+  new_cuts = List.filled_by(4, i => if i == corner { not is_filled } else { others })
+  (x, y) = each((1, 0), (0, -1), (-1, 1))
+  sheet = Sheet { degrees: each(0, 30, 90) }
+  (before, pin) = (with_corners_cut(cuts, 0, 0), spot(:room, "r", 4_000, 5_000))
+  expect carried(pin, before, sheet.draw(with_corners_cut(new_cuts, x, y))) is :moved(new)
+    and is_near(new.at, sheet.place(pin.at), 2)
+  expect carried(pin, before, sheet.draw(with_corners_cut(cuts, x, y))) is :moved(slid)
+    and is_near(slid.at, sheet.place(point(4_000 + 1_000 * x, 5_000 + 1_000 * y)), 2)
+}
+
 test "on any sheet, a pin moves with a room that has slid, and not with one that's reshaped" {
   sheet = Sheet { degrees: 15 * each(0..12) }
   before = sheet.draw(with_room([(0, 0), (9, 0), (9, 9), (0, 9)]))
