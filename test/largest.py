@@ -143,6 +143,24 @@ def pile_up(floor):
     assert len(call("GET", f"{floor}/waiting", label="longest queue")["pins"]) == 5000
 
 
+def set_back(floor):
+    """Every door leaves its wall. The walls slant, so that each is in the box around every other."""
+    at = sheet(45)
+    walls = {f"{n}": line(at, 0, 1200 * n, 9_000_000, 1200 * n) for n in range(5000)}
+    for number, y in ((1, 0), (2, 300)):
+        doors = {f"{n}": line(at, 4_500_000, 2400 * n + y, 4_500_900, 2400 * n + y) for n in range(2000)}
+        plan = {"grid": grid(at), "walls": walls, "doors": doors}
+        reply = call("PUT", f"{floor}/revisions/{number}", plan, 201, "set-back doors")
+        if number == 1:
+            pins = [pin(f"d{n}", "door", f"{n}", at(4_500_400, 2400 * n + 40)) for n in range(2000)]
+            pins += [pin(f"w{n}", "wall", f"{n}", at(900, 1200 * n + 60)) for n in range(3000)]
+            sync(floor, "pins", pins, 200, None)
+    assert (reply["pins_placed"], reply["pins_waiting"]) == (3000, 2000), reply
+    spot = {"kind": "wall", "feature": "7", "at": at(900, 8460)}
+    placed = call("PUT", f"{floor}/pins/w0/current", {"revision": 2, "spot": spot}, label="correcting a pin")
+    assert placed["status"] == "placed_by_hand" and placed["current"]["spot"] == spot, placed
+
+
 def catch_up(floor):
     """A tablet comes back after 199 revisions, which keep cutting a wall up and joining it again."""
     at = sheet()
@@ -168,6 +186,7 @@ try:
     server = start()
     check_floor(f"{floors}/full")
     pile_up(f"{floors}/pile")
+    set_back(f"{floors}/doors")
     catch_up(f"{floors}/late")
     server.terminate()
     assert server.wait(20) == 0, "the server didn't stop cleanly"
