@@ -1,6 +1,6 @@
 import ./plan { Name }
 import ./samples {
-  Sheet, grid_at, is_near, point, redrawn, segment, tower, two_rooms, with_segments,
+  Sheet, grid_at, is_near, point, redrawn, segment, tower, tower_xs, two_rooms, with_segments,
 }
 
 // Whether the alignment takes the floor's far corners where the sheet does.
@@ -236,4 +236,15 @@ test "whatever grid is accepted, a mirror image of its floor isn't aligned" {
   sheet = Sheet { degrees: each(0, 90) }
   after = each(sheet, Sheet { degrees: 180, x: 777 }).draw(mirrored(floor, 0))
   if is_accepted(sheet.draw(floor)) { expect align(sheet.draw(floor), after) is none }
+}
+
+// The walls' middles are symmetric about y = 0, and so are these lines.
+fn on_close_lines(gap: Int) -> Plan {
+  walls = [segment(0, -4_000, 6_000, -4_000), segment(2_000, 4_000, 4_000, 4_000)]
+  Plan { ..tower(walls), grid: grid_at(tower_xs, [("1", -gap), ("2", 0), ("3", gap)]) }
+}
+
+test "a mirror image isn't aligned because its lines are each within 20 mm of the next" {
+  floor = on_close_lines(15)
+  expect is_accepted(floor) and align(floor, mirrored(floor, 0)) is none
 }
