@@ -248,3 +248,11 @@ test "a mirror image isn't aligned because its lines are each within 20 mm of th
   floor = on_close_lines(15)
   expect is_accepted(floor) and align(floor, mirrored(floor, 0)) is none
 }
+
+test "however close an accepted grid's lines are, it's aligned with itself and not its mirror" {
+  floor = on_close_lines(each(0..=45))
+  if not is_accepted(floor) { return }
+
+  sheet = each(Sheet {}, Sheet { degrees: 90, x: 777 })
+  expect finds(floor, floor, sheet) and align(floor, sheet.draw(mirrored(floor, 0))) is none
+}
