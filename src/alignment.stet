@@ -181,9 +181,14 @@ fn slides(before: Family, after: Family, turn: Turn) -> List<Slide> {
     start = end
     if 2 * run.size < before.lines.size { continue }
 
-    namesakes = run.count(gap => gap.is_namesake)
+    // Lines that are each close to the next fall in one run, even if their order is reversed.
+    (distance, is_blurred) = (run[run.size / 2].distance, run.size > before.lines.size)
+    namesakes = run.count(gap => {
+      gap.is_namesake and not (is_blurred and (gap.distance - distance).abs() > tolerance)
+    })
+
     found.push(Slide {
-      distance: run[run.size / 2].distance,
+      distance,
       lines: run.size,
       namesakes,
       is_same_family: namesakes == before.lines.size and namesakes == after.lines.size,
