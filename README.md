@@ -3,8 +3,9 @@
 An HTTP service that carries builders' pinned notes from old floor plans to revised ones. When an
 architect publishes a revision, it aligns the two grids, matches the walls, doors and rooms by shape
 and position, and moves each pin with its feature. A pin whose feature has vanished, or could be
-more than one thing, waits for the site manager, who can also correct any other pin. Tablets can sync
-pins and notes that were made offline on any earlier revision. [NOTES.md](NOTES.md) has the rules.
+more than one thing, waits for the site manager, who can also correct any other pin. Tablets can
+sync pins and notes that were made offline on any earlier revision. [NOTES.md](NOTES.md) has the
+rules.
 
 ## Before you rely on it
 
@@ -72,6 +73,8 @@ Whoever creates a site is its first `manager`, and can add others as `manager`, 
 | `GET FLOOR/waiting` | the site's people | The pins that need placing |
 | `PUT FLOOR/pins/:id/current` | manager | Places any pin at `{revision, spot}`, on the current revision |
 
+A new plan's grid needs two lines each way, over 20 mm apart, or it gets 400 `bad_plan`.
+
 A sync can be sent again safely. It gives each item a `result`, which is `saved` or `already_saved`,
 or else why it was refused: `id_taken`, `bad_id`, `floor_full`, `unknown_pin`, `unknown_revision`,
 `unknown_feature`, `off_feature` or `on_centre_line`. A tablet should keep what was refused. Ids are
@@ -94,12 +97,13 @@ similar, nearby or apart. Measuring that, and filing each answer under its featu
   place, and it could itself be a shape that has arrived. That the doubt spreads further along a row
   is only tested.
 - In both of those, a wall has moved or left only if none of it is still in its place. Matches are
-  afterward taken back where part of a row has moved, a bay has changed its width or shapes are piled
-  up, and that's only tested.
+  afterward taken back where part of a row has moved, a door has left a wall that stayed, a bay was
+  widened, inserted or cut out, or shapes are piled up, and that's only tested.
 
 **Proved about carrying a pin**
 - A pin goes only to a feature that its own was matched to, and only if no other of those has a place
-  for it. If just one has, it's carried. Finding that place, as at a joint, is only tested.
+  for it. If just one has, it's carried. Finding that place, as at a joint, is only tested, and so is
+  whether the pin slides with its wall or stays level.
 - A carried pin is on the same side of that wall or door, whichever end it's drawn from, and is at
   most 500 mm from its line or past an end. A room's pin is inside that room. This is checked exactly
   on every carry, and the proof is that no pin gets past the check. It takes the alignment's word
@@ -138,6 +142,8 @@ similar, nearby or apart. Measuring that, and filing each answer under its featu
   still be misread, as it says above.
 - That each route asks for the right permission, and that no reply tells an outsider whether a site
   has a plan, a pin or a note.
+- That a new plan with a sparse grid is refused, and that one that's already saved can still be read,
+  resent, pinned and revised.
 - The order of merged notes, that each pin that's accepted can be named in a path, and that an outline
   that crosses itself is refused.
 - That nothing acknowledged is lost or saved twice, through simulated crashes, power cuts, disk

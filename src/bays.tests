@@ -1,4 +1,5 @@
 import ./carrying { Carried }
+import ./geometry { Segment }
 import ./plan { Kind, Name, Spot }
 import ./samples {
   Sheet, grid_at, level, name, point, rectangle, segment, spot, tower, tower_xs, tower_ys,
@@ -155,4 +156,4 @@ test "whichever line moves, on any sheet, just the pins in the bays beside it wa
   }
 }
 
-fn upright(x: Int) -> geometry.Segment { segment(x, 0, x, 14_000) }
+fn upright(x: Int) -> Segment { segment(x, 0, x, 14_000) }

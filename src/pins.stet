@@ -1,4 +1,4 @@
-// The routes for single pins, and for the site manager's queue of those that need placing.
+// The routes for reading and placing single pins, and for the site manager's queue.
 import error
 import format
 import json { Json }
