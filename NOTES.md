@@ -1,7 +1,9 @@
 # Notes
 
 ## Open questions about the spec
-None.
+- Should there be a way to reopen a defect once a limit is reached? A pin that's closed after its
+  20th reopening stays closed for good, and a floor with 20,000 marks can't change any stage. Both
+  are as specified. The tablet is told `pin_full` or `floor_full`, and can only add a new pin.
 
 ## Rules that must always hold
 1. A pin stays on its own wall or door, on the same side, or else it waits.
@@ -14,6 +16,9 @@ None.
 5. No pin is left behind on an old plan. Each is on the current revision or in the manager's queue,
    and one that's synced late ends up where it would have been had it come on time.
 6. Only a site's people see its plans and pins, and each does only what their role allows.
+7. A defect is closed only if a manager or an architect signed it off knowing of every saved
+   reopening. The same saved marks give the same stage, in whatever order they came.
+8. A pin that's reopened is just where it would be had it never been closed.
 
 ## Other rules
 **Plans**
@@ -76,20 +81,35 @@ None.
   status, on any feature of the current one. It keeps its notes, and is carried on from there.
 - A late pin crosses each revision by the match that was saved when it was published, even if the
   rules for matching have changed since.
-- No pin is closed or removed. A note can say that the work is done.
+- No pin is removed. A closed one is carried, or waits, like any other. It takes notes, can be placed
+  and counts toward its floor's limit, and none of that changes its stage.
 - A wall's or a door's pin is listed under the smallest room that it's in, or else the first on its
   side, up to 500 mm from the line. If that room is on both sides of the wall, a smaller one inside it
   comes first, if it's within those 500 mm. Rooms with no pins aren't listed.
 - Each room has one timeline, of every tablet's notes on its pins, and no note overwrites another.
 - Notes are ordered by the tablet's `written_at`, and then by id. The author is whoever synced them.
   The time has to be in the years 0000 to 9999 in UTC, and is otherwise taken on trust.
-- If a pin's id is taken, the notes on it in the same batch are refused.
+- If a pin's id is taken, the notes and marks on it in the same batch get `unknown_pin`, even those
+  that are already saved.
+
+**Marks and stages**
+- A mark is `fixed`, `closed` or `open`, which is a reopening. Any can follow any other. It names no
+  revision, and never moves a pin or ends its wait.
+- Its id, author and time are as for a note, but its id need only differ from the floor's other marks.
+- Its `seen` is taken on trust, and may name marks that haven't arrived. Order and repeats mean
+  nothing, so only different ids count toward its limit, and it's shown sorted, each id once.
+- A mark gets the first result that applies: `already_saved` or `id_taken`, `unknown_pin`,
+  `not_allowed`, `pin_full`, `floor_full`, `saved`. So anyone may resend a saved sign-off.
+- The role that counts is the sender's when the mark is saved. A later change of role undoes nothing.
+- An empty `?stage=` gets 400, though an empty `?trade=` filters nothing.
+- Text is sorted by its bytes.
 
 **People and limits**
 - Anyone can make an account, and a manager can add any account to a site. A site always has a
   manager. Strangers to a site get 404.
 - An account can create 100 sites. A site has up to 5,000 people and 500 floors, and a floor up to
-  200 revisions, 5,000 pins and 20,000 notes. A sync has up to 200 pins and 500 notes.
+  200 revisions, 5,000 pins, 20,000 notes and 20,000 marks. A pin has up to 20 reopenings, and a
+  mark's `seen` up to 20 ids. A sync has up to 200 pins, 500 notes and 500 marks.
 - A plan has up to 100 grid lines, 5,000 walls, 2,000 doors and 10,000 room corners, with 500 to a
   room. Coordinates are within 1,000 km of the origin.
 - An identifier has up to 64 bytes, a title 200 and a note 2,000.
