@@ -6,13 +6,13 @@ import ./history
 import ./position { Position }
 import ./state { Revision, Role, State }
 
-pub type Action = look | report | publish | place | manage_people
+pub type Action = look | report | sign_off | publish | place | manage_people
 
 table may(role: Role, action: Action) -> Bool {
-  :manager   | _                => true
-  _          | :look or :report => true
-  :architect | :publish         => true
-  _          | _                => false
+  :manager   | _                     => true
+  _          | :look or :report      => true
+  :architect | :sign_off or :publish => true
+  _          | _                     => false
 }
 
 // One of a site's people, who has been allowed an action there.
@@ -44,6 +44,12 @@ pub fn viewer_for(state: State, caller: SignedIn<Text>, site: Str, action: Actio
 }
 
 pub fn Viewer.site(self) -> Str { @reader.owner }
+
+pub fn Viewer.may_sign_off(self) -> Bool {
+  claim result == (@role is :manager | :architect)
+
+  may(@role, :sign_off)
+}
 
 // The row has to have been found under the viewer's site.
 pub fn Viewer.open<T>(self, row: Private<T>) -> read T {

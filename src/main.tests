@@ -6,6 +6,7 @@ import server/request_search
 import server/scenarios { anonymous }
 import server/two_worlds
 import ./clients { SentNote, SentPin, add_person, location, new_team, sign_up }
+import ./inspection { SentMark }
 import ./plan { Plan }
 import ./samples { segment, spot, two_rooms }
 import ./geometry
@@ -70,6 +71,13 @@ fn set_up_customer(name: Str) -> Customer {
   ]
   note = SentNote { id: "n1", pin: "p3", text: "{name}'s note" }
   expect team.send_notes([note], pins).text_at("notes.0.result") == "saved"
+  sent: List<SentMark> = [
+    SentMark { id: "o1", pin: "p3", stage: "open" },
+    SentMark { id: "f1", pin: "p3", stage: "fixed", seen: ["o1", "{name}'s reopening"] },
+    SentMark { id: "c1", pin: "p3", stage: "closed" },
+  ]
+  marked = team.architect.post("{team.floor()}/sync", json.object().put("marks", sent).finish())
+  expect marked.text_at("marks.2.result") == "saved"
   expect team.publish(2, two_rooms(5_000)).status() == 201
   places = [
     spot(:wall, "partition", 5_060, 900),
@@ -103,7 +111,7 @@ test "each route keeps sites apart" with scenarios {
 
 // Bo used to be on Ann's site, and has a floor of the same name. Every word and number in the scene
 // is tried in each part of each path, so it uses as few as it can.
-test "an outsider can't tell that a site has a new plan, pin or note" with scenarios {
+test "an outsider can't tell that a site has a new plan, pin, note or mark" with scenarios {
   set_time_limit(5m)
   is_plan = each(true, false)
   lines: Map<plan.Name, geometry.Segment> =
@@ -114,7 +122,10 @@ test "an outsider can't tell that a site has a new plan, pin or note" with scena
   drawing = json.encode(Plan { grid, walls: lines })
   pins: List<SentPin> = [SentPin { id: "1", spot: spot(:wall, "1", 2, 2), title: "1", trade: "1" }]
   notes: List<SentNote> = [SentNote { id: "1", pin: "1", text: "1" }]
-  batch = json.object().put("pins", pins).put("notes", notes).finish()
+  marks: List<SentMark> = [
+    SentMark { id: "1", pin: "1", stage: "closed", written_at: notes[0].written_at },
+  ]
+  batch = json.object().put("pins", pins).put("notes", notes).put("marks", marks).finish()
   two_worlds.run(with_server, worlds => {
     (ann, bo) = (sign_up("ann"), sign_up("bo"))
     hers = "/sites/{ann.post("/sites", `{"name":"1"}`).text_at("id")}"

@@ -5,7 +5,7 @@ import ./alignment { tolerance }
 import ./geometry { Point, Segment }
 import ./grid
 
-// A grid line's label, or the identifier of a floor, a feature, a pin, a note or a trade.
+// A grid line's label, or the identifier of a floor, a feature, a pin, a note, a mark or a trade.
 pub type Name = Text
   where 1 <= it.size <= 64 and is_printable(it), "must be 1 to 64 printable bytes"
 

@@ -72,6 +72,24 @@ pub NoteIndexes is store.Indexes<ItemKey, Private<Note>> {
   }
 }
 
+pub type Stage = open | fixed | closed
+pub Stage is Json
+
+// What someone said of a pin's stage. One that says `open` is a reopening, and `seen` has the ids
+// of the reopenings that its writer knew of.
+pub data Mark { pin: Name, stage: Stage, seen: Set<Name>, author: Text, written_at: Moment }
+
+// `reopened_pin` has just the reopenings, so that they can be counted without reading the rest.
+pub data MarkIndexes { pin: store.Index<ItemKey>, reopened_pin: store.Index<ItemKey> }
+
+pub MarkIndexes is store.Indexes<ItemKey, Private<Mark>> {
+  fn add_keys(edit self, key: ItemKey, row: Private<Mark>) {
+    mark = row.read_for_index(@pin)
+    @pin.add((key.0, key.1, mark.pin))
+    if mark.stage is :open { @reopened_pin.add((key.0, key.1, mark.pin)) }
+  }
+}
+
 // The owner of every Private row is its site.
 pub type State {
   pub sites: store.Table<Text, Private<Site>, store.InMemory, SiteIndexes> = store.Table(),
@@ -83,6 +101,7 @@ pub type State {
   pub pins: store.Table<ItemKey, Private<Pin>> = store.Table(),
   pub positions: store.Table<ItemKey, Private<Position>> = store.Table(),
   pub notes: store.Table<ItemKey, Private<Note>, store.InMemory, NoteIndexes> = store.Table(),
+  pub marks: store.Table<ItemKey, Private<Mark>, store.InMemory, MarkIndexes> = store.Table(),
 }
 
 pub State is store.Tables
@@ -118,7 +137,7 @@ pub State is saved_state.Stored {
 
   fn rules(before: State, after: State, edit tx: Tx) {
     // A new table won't compile until it's listed here.
-    State { sites, roles, revisions, pins, positions, notes } = after
+    State { sites, roles, revisions, pins, positions, notes, marks } = after
 
     sites_are_fixed = sites.all_old_rows(before.sites, _ => false)
     tx.guard_rule("a site is never changed or removed", sites_are_fixed)
@@ -218,5 +237,23 @@ pub State is saved_state.Stored {
     })
 
     tx.guard_rule("a site's people add its notes, each to a pin", noted_by_people)
+
+    marks_are_fixed = marks.all_old_rows(before.marks, _ => false)
+    kept_marks = tx.keeps_rule("a mark is never changed or removed", marks_are_fixed)
+    proved require kept_marks
+
+    marked_by_people = marks.all_changes(before.marks, ((site, floor, _), _, row) => {
+      mark = row?.read(private_rows.read_as(site)) else return false
+      before.role(site, tx.user_id) is not none and pins.has((site, floor, mark.pin))
+    })
+
+    tx.guard_rule("a site's people add its marks, each to a pin", marked_by_people)
+
+    closed_by_inspectors = marks.all_changes(before.marks, ((site, _, _), _, row) => {
+      row?.read(private_rows.read_as(site))?.stage != :closed
+        or before.role(site, tx.user_id) is some(:manager | :architect)
+    })
+
+    tx.guard_rule("only a manager or an architect signs a defect off", closed_by_inspectors)
   }
 }

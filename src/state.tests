@@ -6,7 +6,7 @@ import ./position { Status }
 import ./samples { spot, two_rooms }
 
 // Returns whether the rules let `user` make this edit. The floor starts at revision 2, with a
-// carried pin that has a note, and a waiting pin.
+// carried pin that has a note and a mark, and a waiting pin.
 fn is_allowed(user: Str, make_edit: fn(edit State)) -> Bool {
   var before = State {}
   before.sites.put("s", Private("s", Site { name: "Tower", founder: "manager" }))
@@ -16,6 +16,7 @@ fn is_allowed(user: Str, make_edit: fn(edit State)) -> Bool {
   before.put_position("carried", 2, :carried)
   before.put_position("waiting", 1, :waiting(:ambiguous))
   before.put_note("n", "carried", "Seen")
+  before.put_mark("o", "carried", :open)
 
   var after = copy before, tx = saved_state.fake_tx(user, Moment.epoch())
   make_edit(edit after)
@@ -61,6 +62,11 @@ fn State.put_note(edit self, id: Str, pin: Name, text: NoteText) {
     author: "a",
     written_at: Moment.epoch(),
   }))
+}
+
+fn State.put_mark(edit self, id: Str, pin: Name, stage: Stage, owner: Str = "s") {
+  mark = Mark { pin, stage, seen: Set(), author: "a", written_at: Moment.epoch() }
+  @marks.put(("s", "f", id), Private(owner, mark))
 }
 
 fn State.publish(edit self, number: Int) {
@@ -165,4 +171,19 @@ test "a note is added to a pin by one of the site's people, and then stays as it
   expect not is_allowed("crew", state => state.put_note("m", "nothing", "Fixed"))
   expect not is_allowed("crew", state => state.put_note("n", "carried", "Fixed"))
   expect not is_allowed("manager", state => state.notes.remove(("s", "f", "n")))
+}
+
+test "a mark is added to a pin by one of the site's people, and then stays as it is" {
+  expect is_allowed("crew", state => state.put_mark("m", "waiting", :fixed))
+  expect not is_allowed("stranger", state => state.put_mark("m", "waiting", :fixed))
+  expect not is_allowed("crew", state => state.put_mark("m", "waiting", :fixed, owner: "other"))
+  expect not is_allowed("crew", state => state.put_mark("m", "nothing", :fixed))
+  expect not is_allowed("manager", state => state.put_mark("o", "carried", :fixed))
+  expect not is_allowed("manager", state => state.marks.remove(("s", "f", "o")))
+}
+
+test "crew can add any mark but a sign-off" {
+  (role, stage) = (each(Role.all), each(Stage.all))
+  expect is_allowed(role.name, state => state.put_mark("m", "carried", stage))
+    == ((role, stage) is not (:crew, :closed))
 }

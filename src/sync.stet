@@ -12,11 +12,15 @@ import ./access { Viewer }
 import ./history
 import ./plan { Name, Spot }
 import ./position { Location, Position }
-import ./state { database, ItemKey, Note, NoteText, Pin, State, Title }
+import ./state { database, ItemKey, Mark, Note, NoteText, Pin, Stage, State, Title }
 
 // For each floor.
 const max_pins = 5_000
 const max_notes = 20_000
+const max_marks = 20_000
+
+// For each pin. A mark's `seen` has room for them all, so any pin can be closed.
+const max_reopenings = 20
 
 pub fn add_routes(edit router: http.Router<Text>) {
   router.with(http.Options { max_body: 4 << 20, cpu: 2s }, group => {
@@ -35,13 +39,21 @@ type WrittenAt = Moment
 data NewNote { id: Name, pin: Name, text: NoteText, written_at: WrittenAt }
 type NewNotes = List<NewNote> where it.size <= 500, "can have 500 notes"
 
-data Batch is Json { pins: NewPins = [], notes: NewNotes = [] }
+// Repeats mean nothing, so they don't count.
+type Seen = List<Name> where Set.of(it).size <= max_reopenings, "can have 20 different ids"
+
+data NewMark { id: Name, pin: Name, stage: Stage, seen: Seen = [], written_at: WrittenAt }
+type NewMarks = List<NewMark> where it.size <= 500, "can have 500 marks"
+
+data Batch is Json { pins: NewPins = [], notes: NewNotes = [], marks: NewMarks = [] }
 
 type Result =
   | saved
   | already_saved
   | id_taken
   | bad_id
+  | not_allowed
+  | pin_full
   | floor_full
   | unknown_pin
   | unknown_revision
@@ -50,7 +62,13 @@ type Result =
   | on_centre_line
 
 data Receipt { id: Text, result: Result }
-data Receipts is Json { revision: Int, pins: List<Receipt>, notes: List<Receipt> }
+
+data Receipts is Json {
+  revision: Int,
+  pins: List<Receipt>,
+  notes: List<Receipt>,
+  marks: List<Receipt>,
+}
 
 fn sync(
   caller: SignedIn<Text>,
@@ -63,10 +81,10 @@ fn sync(
     viewer = access.viewer_for(state, caller, site, :report)
     revision = viewer.current_revision(state, floor)
     pins = add_pins(edit state, tx, viewer, floor, batch.pins)
-    var receipts = Receipts { revision, pins, notes: [] }
+    var receipts = Receipts { revision, pins, notes: [], marks: [] }
 
-    // Notes come second, since they may be on the pins above. If one of those was refused because
-    // its id is taken, its notes mustn't end up on the other pin that has that id.
+    // Notes and marks come second, since they may be on the pins above. If one of those was refused
+    // because its id is taken, they mustn't end up on the other pin that has that id.
     clashes = receipts.pins.filter(it => it.result is :id_taken).map(it => it.id)
     for new in batch.notes {
       result: Result = if clashes.has(new.pin) {
@@ -76,6 +94,16 @@ fn sync(
       }
 
       receipts.notes.push(Receipt { id: new.id, result })
+    }
+
+    for new in batch.marks {
+      result: Result = if clashes.has(new.pin) {
+        :unknown_pin
+      } else {
+        add_mark(edit state, tx, viewer, floor, new)
+      }
+
+      receipts.marks.push(Receipt { id: new.id, result })
     }
 
     http.json_of(200, receipts)
@@ -206,6 +234,49 @@ fn add_note(edit state: State, tx: Tx, viewer: Viewer, floor: Name, new: NewNote
 
   note = Note { pin: new.pin, text: new.text, author: author(tx), written_at: new.written_at }
   state.notes.insert((site, floor, new.id), Private(site, note))
+  :saved
+}
+
+fn add_mark(edit state: State, tx: Tx, viewer: Viewer, floor: Name, new: NewMark) -> Result {
+  claim if result is :saved | :already_saved {
+    state.marks.row((viewer.site(), floor, new.id))?.read(private_rows.read_as(viewer.site()))
+        is some(mark)
+      and mark.pin == new.pin
+      and mark.stage == new.stage
+      and mark.written_at == new.written_at
+      and every id: Name { mark.seen.has(id) == new.seen.has(id) }
+  }
+
+  claim if result is not :saved { identical(state.marks, old state.marks) }
+
+  (site, seen) = (viewer.site(), Set.of(new.seen))
+  if state.marks.get((site, floor, new.id)) is some(row) {
+    mark = viewer.open(row)
+    is_same = mark.pin == new.pin
+      and mark.stage == new.stage
+      and mark.seen == seen
+      and mark.written_at == new.written_at
+    return if is_same { :already_saved } else { :id_taken }
+  }
+
+  pin: ItemKey = (site, floor, new.pin)
+  if not state.pins.has(pin) { return :unknown_pin }
+  if new.stage is :closed and not viewer.may_sign_off() { return :not_allowed }
+  if new.stage is :open and state.marks.count_by(it => it.reopened_pin, pin) >= max_reopenings {
+    return :pin_full
+  }
+
+  if state.marks.count_under((site, floor)) >= max_marks { return :floor_full }
+
+  mark = Mark {
+    pin: new.pin,
+    stage: new.stage,
+    seen,
+    author: author(tx),
+    written_at: new.written_at,
+  }
+
+  state.marks.insert((site, floor, new.id), Private(site, mark))
   :saved
 }
 

@@ -1,6 +1,9 @@
 import tasks
 import server/scenarios { Reply, power_loss, start }
 import ./clients { SentNote, SentPin, crack, location, new_team, with_floor }
+import ./inspection {
+  SentBatch, SentMark, column, fix, numbered_ids, on_w, one_room, reopening, sign_off, with_site,
+}
 import ./main
 import ./plan { Plan }
 import ./samples { Sheet, rectangle, redrawn, segment, skewed_grid, spot, two_rooms }
@@ -243,5 +246,76 @@ test "any date that's accepted is shown in a form that can be sent again" with s
         }
       }
     }
+  })
+}
+
+test "a mark is saved once, and never overwritten" with scenarios {
+  with_site(site => {
+    mark = sign_off("c1").having_seen(["o2", "o1"])
+    expect site.mark(site.ann, [mark, mark]) == ["saved", "already_saved"]
+
+    power_loss()
+    start([])
+    others: List<SentMark> = [
+      SentMark { ..mark, pin: "q" },
+      SentMark { ..mark, pin: "zz" },
+      SentMark { ..mark, stage: "fixed" },
+      mark.at("08:01"),
+      mark.having_seen(["o1"]),
+      mark.having_seen(["o1", "o3"]),
+      mark.having_seen(["o1", "o2", "o3"]),
+    ]
+    for other in others { expect site.mark(site.bob, [other]) == ["id_taken"] }
+    expect site.mark(site.bob, [mark.having_seen(["o1", "o2", "o1"])]) == ["already_saved"]
+    expect site.mark(site.bob, [fix("f"), fix("f").having_seen([])]) == ["saved", "already_saved"]
+
+    clash = SentBatch { pins: [SentPin { ..on_w("p"), title: "Another" }], marks: [mark, fix("g")] }
+    expect column(site.sync(site.ann, clash), "marks", "result") == ["unknown_pin", "unknown_pin"]
+  })
+}
+
+test "a sign-off from crew is refused by itself, and doesn't use up its id" with scenarios {
+  with_site(site => {
+    expect site.mark(site.bob, [sign_off("a"), sign_off("a", "zz"), fix("a"), reopening("n1")])
+      == ["not_allowed", "unknown_pin", "saved", "saved"]
+    expect site.mark(site.art, [sign_off("b")]) == ["saved"]
+  })
+}
+
+test "only a pin's own reopenings count toward its 20" with scenarios {
+  with_site(site => {
+    expect site.mark(site.ann, [fix("f1"), sign_off("c1"), reopening("q1", "q")])
+      == ["saved", "saved", "saved"]
+    for id in numbered_ids("o", 20) { expect site.mark(site.cal, [reopening(id)]) == ["saved"] }
+    expect site.mark(site.cal, [reopening("x"), reopening("o0"), reopening("x", "q"), fix("f2")])
+      == ["pin_full", "already_saved", "saved", "saved"]
+
+    expect site.publish(1, one_room(), "L10").status() == 201
+    upstairs = SentBatch { pins: [on_w("p")], marks: [reopening("o0")] }
+    expect site.sync(site.cal, upstairs, "L10").json_at("marks") == `[{"id":"o0","result":"saved"}]`
+  })
+}
+
+test "a batch with a malformed mark, or too many, saves nothing" with scenarios {
+  with_site(site => {
+    malformed: List<List<SentMark>> = [
+      numbered_ids("m", 500).map(id => fix(id)),
+      [fix("m").having_seen(numbered_ids("o", 21))],
+      [fix("m").having_seen([""])],
+      [SentMark { id: "m", stage: "done" }],
+      [SentMark { id: "m", stage: "all" }],
+      [SentMark { ..fix("m"), written_at: "9999-12-31T23:59:59-05:00" }],
+      [fix("")],
+      [fix("m".repeat(65))],
+    ]
+    for marks in malformed {
+      batch = SentBatch { pins: [on_w("r")], marks: [fix("good")] + marks }
+      expect site.sync(site.bob, batch).status() == 400
+    }
+
+    expect site.get("pins/r").status() == 404
+    twice = numbered_ids("o", 20) + numbered_ids("o", 20)
+    most = numbered_ids("m", 499).map(id => fix(id)) + [fix("good").having_seen(twice)]
+    expect site.mark(site.bob, most).count(result => result == "saved") == 500
   })
 }
