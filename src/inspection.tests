@@ -101,6 +101,8 @@ pub fn Inspection.mark(
 // Reads one of L1's routes, as crew.
 pub fn Inspection.get(self, route: Str) -> Reply { @bob.get("{@path}/floors/L1/{route}") }
 
+pub fn Inspection.stage(self, pin: Str) -> Text { @get("pins/{pin}").text_at("stage") }
+
 // Returns one field of each item in a reply's list.
 pub fn column(reply: Reply, list: Str, field: Str = "id") -> List<Text> {
   List.filled_by(reply.int_at("{list}.size"), i => reply.text_at("{list}.{i}.{field}"))

@@ -7,10 +7,11 @@ import server/private_rows { Private }
 import server/verbs { Verbs }
 import ./access { Viewer }
 import ./carrying { Reason }
+import ./marks { MarkView }
 import ./notes { NoteView }
 import ./plan { Name, SpotProblem }
 import ./position { Location, Position }
-import ./state { database, State }
+import ./state { database, Stage, State }
 
 pub fn add_routes(edit router: http.Router<Text>) {
   router.read("GET /sites/:site/floors/:floor/pins/:id*", show)
@@ -33,6 +34,8 @@ pub data PinView is Json {
   current: Location?,
   last_known: Location?,
   reason: Reason?,
+  stage: Stage,
+  reopenings: List<Text>,
 }
 
 pub fn view(state: State, viewer: Viewer, floor: Str, id: Str) -> PinView? {
@@ -54,6 +57,8 @@ pub fn view(state: State, viewer: Viewer, floor: Str, id: Str) -> PinView? {
     current: if now.is_waiting() { none } else { now.location },
     last_known: if now.is_waiting() { now.location } else { none },
     reason: if now.status is :waiting(reason) { reason } else { none },
+    stage: marks.stage(state, viewer, floor, id),
+    reopenings: marks.reopenings(state, viewer, floor, id),
   }
 }
 
@@ -63,7 +68,7 @@ pub fn view_all(state: State, viewer: Viewer, floor: Str) -> List<PinView> {
   keys.map(key => view(state, viewer, floor, key.2) else panic("the key was just read"))
 }
 
-data PinWithNotes is Json { pin: format.Flat<PinView>, notes: List<NoteView> }
+data WholePin is Json { pin: format.Flat<PinView>, notes: List<NoteView>, marks: List<MarkView> }
 
 fn show(
   caller: SignedIn<Text>,
@@ -71,11 +76,15 @@ fn show(
   site: Str,
   floor: Name,
   id: WithSlashes,
-) -> PinWithNotes {
+) -> WholePin {
   database.read(request, state => {
     viewer = access.viewer_for(state, caller, site, :look)
     pin = error.found(view(state, viewer, floor, id.text))
-    PinWithNotes { pin: format.Flat(pin), notes: notes.merged(state, viewer, floor, [id.text]) }
+    WholePin {
+      pin: format.Flat(pin),
+      notes: notes.merged(state, viewer, floor, [id.text]),
+      marks: marks.timeline(state, viewer, floor, id.text),
+    }
   })
 }
 

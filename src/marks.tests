@@ -1,0 +1,110 @@
+import server/scenarios { power_loss, start }
+import ./clients { SentNote, SentPin, location }
+import ./inspection {
+  SentBatch, column, fix, numbered_ids, on_w, one_room, reopening, sign_off, with_site,
+}
+import ./samples { spot }
+
+test "a reopening outweighs the marks that hadn't seen it, whatever the order or the clocks"
+    with scenarios {
+  order = each([0, 1, 2], [0, 2, 1], [1, 0, 2], [1, 2, 0], [2, 0, 1], [2, 1, 0])
+  with_site(site => {
+    expect site.stage("p") == "open"
+    senders = [site.bob, site.ann, site.cal]
+    sent = [fix("f1").at("09:00"), sign_off("c1").at("11:00"), reopening("o1").at("10:00")]
+    for i in order { expect site.mark(senders[i], [sent[i]]) == ["saved"] }
+
+    pin = site.get("pins/p")
+    expect pin.text_at("stage") == "open" and pin.json_at("reopenings") == `["o1"]`
+    expect column(pin, "marks") == ["f1", "o1", "c1"]
+    expect column(pin, "marks", "is_stale") == ["true", "false", "true"]
+    expect column(pin, "marks", "author") == ["bob", "cal", "ann"]
+
+    expect site.mark(site.bob, [fix("f2").having_seen(["o1"])]) == ["saved"]
+    expect site.stage("p") == "fixed"
+    expect site.mark(site.ann, [sign_off("c2").having_seen(["o1"]).at("08:00")]) == ["saved"]
+    expect site.stage("p") == "closed"
+    expect site.mark(site.bob, [fix("f3").having_seen(["o1"]).at("12:00")]) == ["saved"]
+    expect site.stage("p") == "closed" and site.stage("q") == "open"
+  })
+}
+
+test "a sign-off may name reopenings that haven't arrived, but can't be given more" with scenarios {
+  with_site(site => {
+    c1 = sign_off("c1").having_seen(["o2", "o1"])
+    expect site.mark(site.ann, [c1]) == ["saved"] and site.stage("p") == "closed"
+    expect site.mark(site.cal, [reopening("o2"), reopening("o1")]) == ["saved", "saved"]
+    expect site.stage("p") == "closed"
+    expect site.mark(site.cal, [reopening("o10")]) == ["saved"] and site.stage("p") == "open"
+
+    expect site.mark(site.ann, [c1.having_seen(["o1", "o2"])]) == ["already_saved"]
+    expect site.mark(site.ann, [c1.having_seen(["o1", "o2", "o10"])]) == ["id_taken"]
+    pin = site.get("pins/p")
+    expect pin.text_at("stage") == "open" and pin.json_at("reopenings") == `["o1","o10","o2"]`
+    expect pin.json_at("marks.0")
+      == `{"id":"c1","pin":"p","stage":"closed","seen":["o1","o2"],"author":"ann",`
+        + `"written_at":"2027-03-01T08:00:00.000Z","is_stale":true}`
+  })
+}
+
+test "a mark can come with its pin, and a sign-off outlasts its author's role" with scenarios {
+  with_site(site => {
+    batch = SentBatch {
+      pins: [on_w("r"), SentPin { ..on_w("p"), title: "Another" }],
+      marks: [fix("m1", "r"), sign_off("m2", "q"), fix("m3"), sign_off("m4", "zz"), fix("n1", "q")],
+    }
+
+    expect column(site.sync(site.bob, batch), "marks", "result")
+      == ["saved", "not_allowed", "unknown_pin", "unknown_pin", "saved"]
+    expect site.stage("p") == "open" and site.stage("q") == "fixed" and site.stage("r") == "fixed"
+
+    expect site.mark(site.art, [sign_off("m2", "q")]) == ["saved"]
+    expect site.ann.put("{site.path}/people/art", `{"role":"crew"}`).status() == 204
+    expect site.mark(site.art, [sign_off("m2", "q"), sign_off("m5")])
+      == ["already_saved", "not_allowed"]
+    expect site.stage("q") == "closed" and site.stage("p") == "open"
+  })
+}
+
+test "a closed pin takes notes, and can be placed and sent again, and stays closed" with scenarios {
+  with_site(site => {
+    expect site.mark(site.ann, [sign_off("c1")]) == ["saved"]
+    noted = site.sync(site.bob, SentBatch { notes: [SentNote { id: "n2", pin: "p" }] })
+    expect noted.text_at("notes.0.result") == "saved"
+    place = location(1, spot(:wall, "v", 7_940, 2_000))
+    placed = site.ann.put("{site.path}/floors/L1/pins/p/current", place)
+    expect placed.status() == 200 and placed.text_at("stage") == "closed"
+    expect site.sync(site.bob, SentBatch { pins: [on_w("p")] }).text_at("pins.0.result")
+      == "already_saved"
+
+    power_loss()
+    start([])
+    pin = site.get("pins/p")
+    expect pin.text_at("stage") == "closed" and pin.text_at("status") == "placed_by_hand"
+    expect column(pin, "notes") == ["n1", "n2"] and column(pin, "marks", "author") == ["ann"]
+  })
+}
+
+test "a pin with 20 reopenings can still be closed" with scenarios {
+  with_site(site => {
+    ids = numbered_ids("o", 21)
+    results = site.mark(site.cal, ids.map(id => reopening(id)))
+    expect results[..20].all(result => result == "saved") and results[20] == "pin_full"
+    expect site.mark(site.ann, [sign_off("c1").having_seen(ids[..20])]) == ["saved"]
+    expect site.stage("p") == "closed"
+  })
+}
+
+test "marks don't reach a pin of the same id on another floor" with scenarios {
+  with_site(site => {
+    expect site.publish(1, one_room(), "L10").status() == 201
+    upstairs = SentBatch {
+      pins: [on_w("p")],
+      marks: [reopening("o"), sign_off("m").having_seen(["o"])],
+    }
+
+    expect column(site.sync(site.ann, upstairs, "L10"), "marks", "result") == ["saved", "saved"]
+    expect site.mark(site.bob, [fix("m")]) == ["saved"] and site.stage("p") == "fixed"
+    expect column(site.get("pins/p"), "marks") == ["m"]
+  })
+}
