@@ -29,6 +29,13 @@ pub fn one_room(w: Int = 4_000) -> Plan {
   }
 }
 
+// Wall w and R's west side have moved 300 mm east, and wall v has gone.
+pub fn without_v() -> Plan {
+  var floor = one_room(4_300)
+  floor.walls.retain((id, _) => id != "v")
+  floor
+}
+
 pub fn on_w(id: Str) -> SentPin { SentPin { id, spot: spot(:wall, "w", 4_060, 900) } }
 
 pub fn on_v(id: Str) -> SentPin {

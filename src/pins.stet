@@ -62,10 +62,27 @@ pub fn view(state: State, viewer: Viewer, floor: Str, id: Str) -> PinView? {
   }
 }
 
-// Returns every pin on the floor, in the order of their ids.
-pub fn view_all(state: State, viewer: Viewer, floor: Str) -> List<PinView> {
+pub type StageChoice = open | fixed | closed | all
+
+// An empty `?stage=` is refused, like any other that isn't one of the choices.
+pub data Stages { stage: StageChoice? }
+pub Stages is http.Query { null_is_none = false }
+
+table is_listed(choice: StageChoice?, stage: Stage) -> Bool {
+  none          | :open or :fixed => true
+  some(:open)   | :open           => true
+  some(:fixed)  | :fixed          => true
+  some(:closed) | :closed         => true
+  some(:all)    | _               => true
+  _             | _               => false
+}
+
+// Returns the floor's pins that are at these stages, in the order of their ids.
+pub fn view_all(state: State, viewer: Viewer, floor: Str, stages: Stages) -> List<PinView> {
   keys = state.pins.all().under((viewer.site(), floor)).keys()
-  keys.map(key => view(state, viewer, floor, key.2) else panic("the key was just read"))
+  var pins = keys.map(key => view(state, viewer, floor, key.2) else panic("the key was just read"))
+  pins.retain(pin => is_listed(stages.stage, pin.stage))
+  pins
 }
 
 data WholePin is Json { pin: format.Flat<PinView>, notes: List<NoteView>, marks: List<MarkView> }
@@ -90,12 +107,18 @@ fn show(
 
 data Queue is Json { revision: Int, pins: List<PinView> }
 
-fn list_waiting(caller: SignedIn<Text>, request: Request, site: Str, floor: Name) -> Queue {
+fn list_waiting(
+  caller: SignedIn<Text>,
+  request: Request,
+  site: Str,
+  floor: Name,
+  stages: Stages,
+) -> Queue {
   database.read(request, state => {
     viewer = access.viewer_for(state, caller, site, :look)
     Queue {
       revision: viewer.current_revision(state, floor),
-      pins: view_all(state, viewer, floor).filter(pin => pin.status is :waiting),
+      pins: view_all(state, viewer, floor, stages).filter(pin => pin.status is :waiting),
     }
   })
 }

@@ -6,7 +6,7 @@ import server/http { Request, Response, SignedIn }
 import server/verbs { Verbs }
 import ./access { Viewer }
 import ./notes { NoteView }
-import ./pins { PinView }
+import ./pins { PinView, Stages }
 import ./plan { Name }
 import ./room_finder { RoomFinder }
 import ./state { database, State }
@@ -31,22 +31,30 @@ fn list(
   site: Str,
   floor: Name,
   wanted: Wanted,
+  stages: Stages,
 ) -> Response {
   // A full floor takes a while to encode, so that's done in the read, where it holds nobody up.
   body = database.read(request, state => {
-    json.encode(floor_view(state, access.viewer_for(state, caller, site, :look), floor, wanted))
+    viewer = access.viewer_for(state, caller, site, :look)
+    json.encode(floor_view(state, viewer, floor, wanted, stages))
   })
 
   http.json(200, body)
 }
 
-fn floor_view(state: State, viewer: Viewer, floor: Name, wanted: Wanted) -> FloorView {
+fn floor_view(
+  state: State,
+  viewer: Viewer,
+  floor: Name,
+  wanted: Wanted,
+  stages: Stages,
+) -> FloorView {
   number = viewer.current_revision(state, floor)
   revision = viewer.revision(state, floor, number) else panic("revisions have no gaps")
   finder = RoomFinder(revision.plan)
 
   var by_room = Map<Name, List<PinView>>(), outside = List<PinView>(), waiting = List<PinView>()
-  for pin in pins.view_all(state, viewer, floor) {
+  for pin in pins.view_all(state, viewer, floor, stages) {
     if wanted.trade is some(trade) and pin.trade != trade { continue }
     match pin.current {
       none => waiting.push(pin)

@@ -1,5 +1,6 @@
 import server/scenarios { Reply }
 import ./clients { SentNote, SentPin, crack, with_floor }
+import ./inspection { SentBatch, fix, on_v, on_w, one_room, sign_off, with_site, without_v }
 import ./plan { Plan }
 import ./samples { redrawn, spot, two_rooms }
 
@@ -38,5 +39,75 @@ test "a trade gets its pins under the current rooms, with each room's notes merg
     electrical = team.crew.get("{team.floor()}/rooms?trade=electrical")
     expect ids(electrical, "rooms") == ["hall'"] and ids(electrical, "rooms.0.pins") == ["lamp"]
     expect ids(electrical, "rooms.0.notes") == ["second"] and ids(electrical, "waiting.pins") == []
+  })
+}
+
+test "a fixed pin is still listed, and a closed one only when it's asked for" with scenarios {
+  with_site(site => {
+    expect site.mark(site.bob, [fix("f1")]) == ["saved"]
+    expect site.stage("p") == "fixed" and site.get("pins/p").json_at("reopenings") == "[]"
+    expect ids(site.get("rooms"), "rooms.0.pins") == ["p", "q"]
+    expect site.get("rooms").text_at("rooms.0.pins.0.stage") == "fixed"
+    expect ids(site.get("rooms?stage=fixed"), "rooms.0.pins") == ["p"]
+    expect ids(site.get("rooms?stage=open"), "rooms.0.pins") == ["q"]
+
+    expect site.mark(site.art, [sign_off("c1")]) == ["saved"]
+    usual = site.get("rooms")
+    expect ids(usual, "rooms.0.pins") == ["q"] and ids(usual, "rooms.0.notes") == []
+    expect ids(site.get("rooms?trade=drywall"), "rooms") == []
+    closed = site.get("rooms?trade=drywall&stage=closed")
+    expect ids(closed, "rooms.0.pins") == ["p"] and ids(closed, "rooms.0.notes") == ["n1"]
+    expect ids(site.get("rooms?trade=paint&stage=closed"), "rooms") == []
+    expect ids(site.get("rooms?stage=all"), "rooms.0.pins") == ["p", "q"]
+  })
+}
+
+test "both lists refuse any other stage, even an empty one" with scenarios {
+  with_site(site => {
+    for route in ["rooms", "waiting"] {
+      for stage in ["done", "", "Open", "open,fixed", "open&stage=done"] {
+        expect site.get("{route}?stage={stage}").status() == 400
+      }
+    }
+
+    expect ids(site.get("rooms?trade="), "rooms.0.pins") == ["p", "q"]
+  })
+}
+
+test "the stage chooses among pins in rooms, outside them and waiting, and their notes"
+    with scenarios {
+  with_site(site => {
+    expect site.publish(1, one_room(), "L2").status() == 201
+    outside = SentPin { id: "outside", spot: spot(:wall, "w", 3_940, 900) }
+    places = [on_w("rooms.0"), outside, on_v("waiting")]
+    for place in places {
+      names = ["closed", "fixed", "open"].map(stage => "{place.id}-{stage}")
+      batch = SentBatch {
+        pins: names.map(id => SentPin { ..place, id }),
+        notes: names.map(id => SentNote { id, pin: id }),
+        marks: [sign_off(names[0], names[0]), fix(names[1], names[1])],
+      }
+
+      expect site.sync(site.ann, batch, "L2").status() == 200
+    }
+
+    expect site.publish(2, without_v(), "L2").status() == 201
+    cases: List<(Text, List<Text>)> = [
+      ("", ["fixed", "open"]),
+      ("?stage=open", ["open"]),
+      ("?stage=fixed", ["fixed"]),
+      ("?stage=closed", ["closed"]),
+      ("?stage=all", ["closed", "fixed", "open"]),
+    ]
+    for (query, stages) in cases {
+      reply = site.bob.get("{site.path}/floors/L2/rooms{query}")
+      for place in places {
+        listed = stages.map(stage => "{place.id}-{stage}")
+        expect ids(reply, "{place.id}.pins") == listed and ids(reply, "{place.id}.notes") == listed
+      }
+
+      queue = site.bob.get("{site.path}/floors/L2/waiting{query}")
+      expect queue.json_at("pins") == reply.json_at("waiting.pins")
+    }
   })
 }
