@@ -5,6 +5,7 @@ import server/http { Request, Response, SignedIn }
 import server/private_rows { Private }
 import server/verbs { Verbs }
 import ./access { Viewer }
+import ./marks
 import ./matching
 import ./plan { Name, Plan }
 import ./state { database, ItemKey, Revision, State }
@@ -55,8 +56,14 @@ fn show(
 
 type Number = Int where it >= 1
 
-// The counts are of the floor's pins as they are now.
-data Published is Json { revision: Int, is_aligned: Bool, pins_placed: Int, pins_waiting: Int }
+// The counts are of the floor's pins as they are now. A closed pin counts only as closed.
+data Published is Json {
+  revision: Int,
+  is_aligned: Bool,
+  pins_placed: Int,
+  pins_waiting: Int,
+  pins_closed: Int,
+}
 
 // The caller gives the number, so two architects can't both revise the same plan unawares, and a
 // request can be repeated safely.
@@ -139,13 +146,15 @@ spec fn are_moved_rightly(before: State, after: State) -> Bool {
 }
 
 fn summary(state: State, viewer: Viewer, floor: Str, number: Int, revision: Revision) -> Published {
-  rows = state.positions.all().under((viewer.site(), floor)).values()
-  waiting = rows.count(row => viewer.open(row).is_waiting())
+  rows = state.positions.all().under((viewer.site(), floor)).to_list()
+  unclosed = rows.filter(((key, _)) => marks.stage(state, viewer, floor, key.2) is not :closed)
+  waiting = unclosed.count(((_, row)) => viewer.open(row).is_waiting())
   Published {
     revision: number,
     is_aligned: number == 1 or revision.changes.value is not none,
-    pins_placed: rows.size - waiting,
+    pins_placed: unclosed.size - waiting,
     pins_waiting: waiting,
+    pins_closed: rows.size - unclosed.size,
   }
 }
 

@@ -1,8 +1,9 @@
 import tasks
 import server/rules
 import server/saved_state
-import server/scenarios { kill, start }
+import server/scenarios { Reply, kill, start }
 import ./clients { crack, location, new_team }
+import ./inspection { column, fix, on_w, reopening, sign_off, with_site, without_v }
 import ./main
 import ./samples { grid_at, segment, spot, tower, two_rooms }
 
@@ -115,5 +116,33 @@ test "a sparse plan that's already saved can be read, sent again, pinned and rev
     for id in ["early", "late"] {
       expect team.pin(id).json_at("current") == location(2, spot(:wall, "partition", 4_360, 900))
     }
+  })
+}
+
+fn counts(reply: Reply) -> (Int, Int, Int) {
+  (reply.int_at("pins_placed"), reply.int_at("pins_waiting"), reply.int_at("pins_closed"))
+}
+
+test "closed pins are counted apart, but are carried or wait like the rest" with scenarios {
+  with_site(site => {
+    expect site.mark(site.ann, [sign_off("c1"), sign_off("c2", "q")]) == ["saved", "saved"]
+    expect counts(site.publish(2, without_v())) == (0, 0, 2)
+    expect column(site.get("waiting"), "pins") == []
+    expect column(site.get("waiting?stage=closed"), "pins") == ["q"]
+
+    expect site.mark(site.cal, [reopening("o1"), reopening("o2", "q")]) == ["saved", "saved"]
+    listed = site.get("rooms")
+    expect column(listed, "rooms") == ["R"] and column(listed, "rooms.0.pins") == ["p"]
+    expect column(listed, "rooms.0.notes") == ["n1"]
+    expect listed.text_at("rooms.0.pins.0.status") == "carried"
+    expect listed.json_at("rooms.0.pins.0.current") == location(2, spot(:wall, "w", 4_360, 900))
+    expect listed.json_at("rooms.0.pins.0.origin") == location(1, on_w("p").spot)
+    queue = site.get("waiting")
+    expect column(queue, "pins") == ["q"] and queue.text_at("pins.0.reason") == "vanished"
+
+    again = site.publish(2, without_v())
+    expect again.status() == 200 and counts(again) == (1, 1, 0)
+    fixes = site.mark(site.bob, [fix("f1").having_seen(["o1"]), fix("f2", "q").having_seen(["o2"])])
+    expect fixes == ["saved", "saved"] and counts(site.publish(2, without_v())) == (1, 1, 0)
   })
 }
