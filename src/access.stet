@@ -58,6 +58,11 @@ pub fn Viewer.open<T>(self, row: Private<T>) -> read T {
 
 pub fn Viewer.people(self, state: State) -> List<(Text, Role)> { state.people(@reader) }
 
+// Returns the names of the floors that have a plan, sorted.
+pub fn Viewer.floors(self, state: State) -> List<Text> {
+  state.revisions.all_with_key(it => it.floors, @site()).keys().map(key => key.1)
+}
+
 pub fn Viewer.revision(self, state: State, floor: Str, number: Int) -> Revision? {
   claim identical(result, history.find(state.revisions, @site(), floor, number))
 

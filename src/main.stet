@@ -12,6 +12,7 @@ import server/saved_state
 import ./access
 import ./accounts
 import ./pins
+import ./progress
 import ./revisions
 import ./rooms
 import ./sites
@@ -29,6 +30,7 @@ fn add_routes(edit router: http.Router<Text>) {
   sync.add_routes(edit router)
   pins.add_routes(edit router)
   rooms.add_routes(edit router)
+  progress.add_routes(edit router)
   router.health("/healthz", () => true)
 }
 

@@ -66,7 +66,12 @@ fn set_up_customer(name: Str) -> Customer {
   expect team.publish(1, first).status() == 201
   pins: List<SentPin> = [
     SentPin { id: "p1", spot: spot(:wall, "partition", 4_060, 900), title: "{name}'s crack" },
-    SentPin { id: "p2", spot: spot(:wall, "partition", 3_940, 900), title: "{name}'s dent" },
+    SentPin {
+      id: "p2",
+      spot: spot(:wall, "partition", 3_940, 900),
+      title: "{name}'s dent",
+      trade: "{name}'s painters",
+    },
     SentPin { id: "p3", spot: spot(:room, "office", 900, 900), title: "{name}'s stain" },
   ]
   note = SentNote { id: "n1", pin: "p3", text: "{name}'s note" }

@@ -28,11 +28,8 @@ data FloorList is Json { floors: List<FloorView> }
 fn list_floors(caller: SignedIn<Text>, request: Request, site: Str) -> FloorList {
   database.read(request, state => {
     viewer = access.viewer_for(state, caller, site, :look)
-    firsts = state.revisions.all_with_key(it => it.floors, viewer.site()).keys()
-    floors = firsts.map(((_, floor, _)) => FloorView {
-      floor,
-      revision: state.current_revision(site, floor),
-    })
+    floors = viewer.floors(state)
+      .map(floor => FloorView { floor, revision: state.current_revision(site, floor) })
 
     FloorList { floors }
   })
