@@ -1,7 +1,8 @@
+import tasks
 import server/scenarios { power_loss, start }
 import ./clients { SentNote, SentPin, location }
 import ./inspection {
-  SentBatch, column, fix, numbered_ids, on_w, one_room, reopening, sign_off, with_site,
+  SentBatch, SentMark, column, fix, numbered_ids, on_w, one_room, reopening, sign_off, with_site,
 }
 import ./samples { spot }
 
@@ -106,5 +107,92 @@ test "marks don't reach a pin of the same id on another floor" with scenarios {
     expect column(site.sync(site.ann, upstairs, "L10"), "marks", "result") == ["saved", "saved"]
     expect site.mark(site.bob, [fix("m")]) == ["saved"] and site.stage("p") == "fixed"
     expect column(site.get("pins/p"), "marks") == ["m"]
+  })
+}
+
+// A mark's id is its place in the list, and `has_seen` says which of those ids it names.
+data Draft {
+  is_on_q: Bool,
+  stage: Stage,
+  is_by_crew: Bool,
+  has_seen: [Bool; 6],
+  hour: u8,
+  turn: u8,
+}
+
+fn Draft.pin(self) -> Text {
+  if @is_on_q { "q" } else { "p" }
+}
+
+fn Draft.is_refused(self) -> Bool { @is_by_crew and @stage is :closed }
+
+fn expected_stage(drafts: [Draft], pin: Str) -> Stage {
+  var said = List<Stage>()
+  for draft in drafts {
+    var counts = draft.pin() == pin and not draft.is_refused()
+    for i, other in drafts {
+      if other.pin() == pin and other.stage is :open and not draft.has_seen[i] { counts = false }
+    }
+
+    if counts { said.push(draft.stage) }
+  }
+
+  if said.has(:closed) { :closed } else if said.has(:fixed) { :fixed } else { :open }
+}
+
+test "any marks, in any order, give the stage that a plain model does" (drafts: [Draft; 6])
+    with scenarios {
+  set_time_limit(5m)
+  with_site(site => {
+    places = List.filled_by(drafts.size, i => i)
+    for i in places.sorted_by(it => drafts[it].turn) {
+      draft = drafts[i]
+      seen = places.filter(it => draft.has_seen[it]).map(it => "{it}")
+      sent = SentMark { id: "{i}", pin: draft.pin(), stage: draft.stage.name, seen }
+      sender = if draft.is_by_crew { site.bob } else { site.art }
+      expect site.mark(sender, [sent.at("0{draft.hour % 10}:00")])[0]
+        == if draft.is_refused() { "not_allowed" } else { "saved" }
+    }
+
+    for pin in ["p", "q"] { expect site.stage(pin) == expected_stage(drafts, pin).name }
+  })
+}
+
+test "of two tablets that send a pin's 20th reopening at once, one is refused" with scenarios {
+  with_site(site => {
+    _ = site.mark(site.cal, numbered_ids("o", 19).map(id => reopening(id)))
+    senders = [site.bob, site.cal]
+    results = simulate(
+      only: [],
+      () => tasks.map_index(2, i => site.mark(senders[i], [reopening("last{i}")])[0]),
+    )
+    expect results.sorted() == ["pin_full", "saved"]
+    expect site.get("pins/p").int_at("reopenings.size") == 20
+  })
+}
+
+// Three tablets sync while an architect publishes, amid crashes, power cuts and disk faults.
+test "whatever fails, an acknowledged mark is kept, once" with scenarios {
+  set_time_limit(5m)
+  with_site(site => {
+    senders = [site.ann, site.bob, site.cal]
+    sent = [sign_off("c1"), fix("f1").having_seen(["o1"]), reopening("o1")]
+    replies = simulate(() => tasks.map_index(4, i => {
+      if i == 3 {
+        site.publish(2, one_room(4_300))
+      } else {
+        site.sync(senders[i], SentBatch { marks: [sent[i]] })
+      }
+    }))
+
+    for i, mark in sent {
+      result = site.mark(senders[i], [mark])[0]
+      expect result == "already_saved" or (result == "saved" and replies[i].end is not :status(200))
+    }
+
+    expect site.publish(2, one_room(4_300)).int_at("pins_placed") == 2
+    pin = site.get("pins/p")
+    expect column(pin, "marks") == ["c1", "f1", "o1"] and pin.text_at("stage") == "fixed"
+    expect pin.json_at("current") == location(2, spot(:wall, "w", 4_360, 900))
   })
 }

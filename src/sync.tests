@@ -127,6 +127,35 @@ test "whatever was published, a late pin ends up where an early one did" (issues
   })
 }
 
+test "whatever was published, a reopened pin is where one that stayed open is" (issues: [Issue; 3])
+    with scenarios {
+  set_time_limit(5m)
+  scenarios.run(main.main, () => {
+    team = new_team()
+    route = "{team.floor()}/sync"
+    var closed = List<Text>()
+    for i, issue in issues {
+      expect team.publish(i + 1, issue.drawing()).int_at("pins_closed") == closed.size
+      pins = issue.pins(i + 1, "closed")
+      batch = SentBatch {
+        pins: pins + issue.pins(i + 1, "open"),
+        marks: pins.map(pin => sign_off(pin.id, pin.id)),
+      }
+
+      expect team.manager.post(route, json.encode(batch)).status() == 200
+      closed += pins.map(pin => pin.id)
+    }
+
+    reopened = SentBatch { marks: closed.map(id => reopening("re{id}", id)) }
+    expect team.crew.post(route, json.encode(reopened)).status() == 200
+    for id in closed {
+      pin = team.pin(id)
+      expect pin.text_at("stage") == "open"
+      expect whereabouts(pin) == whereabouts(team.pin(id.replace("closed", "open")))
+    }
+  })
+}
+
 test "a revision moves only its own floor's pins" with scenarios {
   with_floor(team => {
     other = "{team.path}/floors/L1"
