@@ -14,8 +14,15 @@ import ./position { Location, Position }
 import ./state { database, Stage, State }
 
 pub fn add_routes(edit router: http.Router<Text>) {
-  router.read("GET /sites/:site/floors/:floor/pins/:id*", show)
-  router.read("GET /sites/:site/floors/:floor/waiting", list_waiting)
+  // One pin may have all of its floor's notes and marks, which come to 140 MB of JSON.
+  router.with(http.Options { slow: :finish, memory: 512 << 20 }, group => {
+    group.read("GET /sites/:site/floors/:floor/pins/:id*", show)
+  })
+
+  router.with(http.Options { slow: :finish }, group => {
+    group.read("GET /sites/:site/floors/:floor/waiting", list_waiting)
+  })
+
   router.write("PUT /sites/:site/floors/:floor/pins/:id*/current", place)
 }
 
@@ -93,16 +100,19 @@ fn show(
   site: Str,
   floor: Name,
   id: WithSlashes,
-) -> WholePin {
-  database.read(request, state => {
+) -> Response {
+  // It's encoded in the read, where a long reply holds nobody up.
+  body = database.read(request, state => {
     viewer = access.viewer_for(state, caller, site, :look)
     pin = error.found(view(state, viewer, floor, id.text))
-    WholePin {
+    json.encode(WholePin {
       pin: format.Flat(pin),
       notes: notes.merged(state, viewer, floor, [id.text]),
       marks: marks.timeline(state, viewer, floor, id.text),
-    }
+    })
   })
+
+  http.json(200, body)
 }
 
 data Queue is Json { revision: Int, pins: List<PinView> }

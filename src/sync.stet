@@ -23,7 +23,7 @@ const max_marks = 20_000
 const max_reopenings = 20
 
 pub fn add_routes(edit router: http.Router<Text>) {
-  router.with(http.Options { max_body: 4 << 20, cpu: 2s }, group => {
+  router.with(http.Options { max_body: 8 << 20, cpu: 2s }, group => {
     group.write("POST /sites/:site/floors/:floor/sync", sync)
   })
 }

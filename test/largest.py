@@ -9,6 +9,7 @@ import os
 import subprocess
 import time
 import urllib.error
+import urllib.parse
 import urllib.request
 
 token = ""
@@ -176,10 +177,65 @@ def catch_up(floor):
         assert current["revision"] == 200 and current["spot"]["at"] == at(x, y), current
 
 
+def long_id(prefix, n):
+    """An identifier of 64 bytes, which takes nearly twice that in JSON."""
+    return '"' * 58 + f"{prefix}{n:05}"
+
+
+REOPENINGS = [long_id("o", n) for n in range(20)]
+
+
+def mark(name, on, stage):
+    return {"id": name, "pin": on, "stage": stage, "seen": REOPENINGS, "written_at": "2027-01-07T08:00:00Z"}
+
+
+def mark_up(site, name, marked):
+    """Fills a floor with pins, and spreads 20,000 of the largest marks over the first `marked`."""
+    floor, at = f"{site}/floors/{name}", sheet()
+    plan = {"grid": grid(at, count=3), "walls": {"w": line(at, 0, 0, 9000, 0)}}
+    call("PUT", f"{floor}/revisions/1", plan, 201)
+    pins = [pin(long_id("p", n), "wall", "w", at(n, 60)) for n in range(5000)]
+    first = pins[0]["id"]
+    marks = [mark(it, first, "open") for it in REOPENINGS]
+    marks += [mark(long_id("f", n), pins[n * marked // 19_979]["id"], "fixed") for n in range(19_979)]
+    marks += [mark("c", pins[-1]["id"], "closed")]
+    notes = [
+        {"id": long_id("n", n), "pin": first, "text": "é" * 1000, "written_at": "2027-01-07T08:00:00Z"}
+        for n in range(500)
+    ]
+    batch = {"pins": pins[:200], "notes": notes, "marks": marks[:500]}
+    reply = call("POST", f"{floor}/sync", batch, label="largest batch")
+    assert [it["result"] for key in batch for it in reply[key]] == ["saved"] * 1200
+    sync(floor, "pins", pins[200:], 200, None)
+    sync(floor, "marks", marks[500:], 500, "500 marks")
+
+    over = [marks[0], mark("x", "x", "fixed"), mark("x", first, "open"), mark("x", first, "fixed")]
+    full = call("POST", f"{floor}/sync", {"pins": [pins[0] | {"id": "x"}], "marks": over})
+    assert full["pins"][0]["result"] == "floor_full", "a closed pin still counts"
+    assert [it["result"] for it in full["marks"]] == ["already_saved", "unknown_pin", "pin_full", "floor_full"]
+
+    reply = call("PUT", f"{floor}/revisions/2", plan | {"walls": {}}, 201, f"revising {marked} marked")
+    assert (reply["pins_placed"], reply["pins_waiting"], reply["pins_closed"]) == (0, 4999, 1), reply
+    assert len(call("GET", f"{floor}/waiting", label="their queue")["pins"]) == 4999
+    assert len(call("GET", f"{floor}/rooms?stage=all", label="their rooms")["waiting"]["pins"]) == 5000
+    row = {"floor": name, "trade": "drywall", "open": 4999 - marked, "fixed": marked, "closed": 1, "waiting": 4999}
+    assert row in call("GET", f"{site}/progress", label="progress")["rows"]
+
+    path = f"{floor}/pins/{urllib.parse.quote(first)}"
+    call("PUT", f"{floor}/revisions/3", plan, 201)
+    placed = call("PUT", f"{path}/current", {"revision": 3, "spot": pins[0]["spot"]}, label="placing the first")
+    assert placed["stage"] == "fixed" and placed["reopenings"] == REOPENINGS
+    if marked == 1:
+        sync(floor, "notes", [notes[0] | {"id": f"{n}", "text": '"' * 2000} for n in range(19_500)], 500, None)
+    shown = call("GET", path, label="reading the first")["marks"]
+    assert [it["id"] for it in shown] == sorted(it["id"] for it in marks if it["pin"] == first)
+
+
 server = start()
 try:
     token = call("POST", "/join", {"name": "ann", "password": "a long password"})["token"]
-    floors = f"/sites/{call('POST', '/sites', {'name': 'Tower'}, 201)['id']}/floors"
+    site = f"/sites/{call('POST', '/sites', {'name': 'Tower'}, 201)['id']}"
+    floors = f"{site}/floors"
     fill_floor(f"{floors}/full")
     server.kill()
     server.wait()
@@ -188,6 +244,8 @@ try:
     pile_up(f"{floors}/pile")
     set_back(f"{floors}/doors")
     catch_up(f"{floors}/late")
+    mark_up(site, "spread", 4000)
+    mark_up(site, "heaped", 1)
     server.terminate()
     assert server.wait(20) == 0, "the server didn't stop cleanly"
 finally:
