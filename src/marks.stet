@@ -13,6 +13,8 @@ pub fn reopenings(state: State, viewer: Viewer, floor: Str, pin: Str) -> List<Te
   }
 
   keys = state.marks.all_with_key(it => it.reopened_pin, (viewer.site(), floor, pin)).keys()
+
+  // The index misses none of them.
   prove every id: Text {
     if reopens(state, viewer.site(), floor, pin, id) { keys.has((viewer.site(), floor, id)) }
   } by {
@@ -60,6 +62,8 @@ pub fn stage(state: State, viewer: Viewer, floor: Str, pin: Str) -> Stage {
   reopened = reopenings(state, viewer, floor, pin)
   var furthest = Stage.open
   rows = state.marks.all_with_key(it => it.pin, (viewer.site(), floor, pin)).to_list()
+
+  // The index misses none of the pin's marks.
   prove every id: Text {
     if saved_mark(state, site, floor, id) is some(mark) and mark.pin == pin {
       rows.map(row => row.0).has((site, floor, id))

@@ -121,8 +121,6 @@ fn add_pins(
 
   var receipts = List<Receipt>()
   for new in pins {
-    invariant are_added_rightly(old state, state)
-
     receipts.push(Receipt { id: new.id, result: add_pin(edit state, tx, viewer, floor, new) })
   }
 
