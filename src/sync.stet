@@ -39,8 +39,19 @@ type WrittenAt = Moment
 data NewNote { id: Name, pin: Name, text: NoteText, written_at: WrittenAt }
 type NewNotes = List<NewNote> where it.size <= 500, "can have 500 notes"
 
-// Repeats mean nothing, so they don't count.
-type Seen = List<Name> where Set.of(it).size <= max_reopenings, "can have 20 different ids"
+type Seen = List<Name> where fits_in_seen(it), "can have 20 different ids"
+
+// Repeats mean nothing, so they don't count. This stops early, since the list may fill a whole
+// body.
+fn fits_in_seen(ids: [Name]) -> Bool {
+  var different = Set<Name>()
+  for id in ids {
+    different.add(id)
+    if different.size > max_reopenings { return false }
+  }
+
+  true
+}
 
 data NewMark { id: Name, pin: Name, stage: Stage, seen: Seen = [], written_at: WrittenAt }
 type NewMarks = List<NewMark> where it.size <= 500, "can have 500 marks"
