@@ -4,8 +4,8 @@ An HTTP service that carries builders' pinned notes from old floor plans to revi
 architect publishes a revision, it aligns the two grids, matches the walls, doors and rooms by shape
 and position, and moves each pin with its feature. A pin whose feature has vanished, or could be
 more than one thing, waits for the site manager, who can also correct any other pin. Tablets can
-sync pins and notes that were made offline on any earlier revision. [NOTES.md](NOTES.md) has the
-rules.
+sync pins and notes that were made offline on any earlier revision, and marks that say a defect is
+fixed, signed off or still there. [NOTES.md](NOTES.md) has the rules.
 
 ## Before you rely on it
 
@@ -65,27 +65,42 @@ Whoever creates a site is its first `manager`, and can add others as `manager`, 
 | `GET /sites/:site/people` | the site's people | Names and roles |
 | `PUT`, `DELETE /sites/:site/people/:name` | manager | Gives an account a `{role}`, or removes it |
 | `GET /sites/:site/floors` | the site's people | Each floor's current revision |
+| `GET /sites/:site/progress` | the site's people | `rows` of `{floor, trade, open, fixed, closed, waiting}`, by floor and trade |
 | `PUT FLOOR/revisions/:number` | architect, manager | Publishes the next plan, from 1, and carries the pins |
 | `GET FLOOR/revisions/:number` | the site's people | A plan |
-| `POST FLOOR/sync` | the site's people | Saves a tablet's `pins` and `notes` |
-| `GET FLOOR/rooms?trade=` | the site's people | Pins and merged notes for each of the `rooms`, and for those `outside` or `waiting` |
-| `GET FLOOR/pins/:id` | the site's people | One pin, with its notes |
-| `GET FLOOR/waiting` | the site's people | The pins that need placing |
+| `POST FLOOR/sync` | the site's people | Saves a tablet's `pins`, `notes` and `marks` |
+| `GET FLOOR/rooms?trade=&stage=` | the site's people | Pins and merged notes for each of the `rooms`, and for those `outside` or `waiting` |
+| `GET FLOOR/pins/:id` | the site's people | One pin at any stage, with its notes and marks |
+| `GET FLOOR/waiting?stage=` | the site's people | The pins that need placing |
 | `PUT FLOOR/pins/:id/current` | manager | Places any pin at `{revision, spot}`, on the current revision |
 
 A new plan's grid needs two lines each way, over 20 mm apart, or it gets 400 `bad_plan`.
 
 A sync can be sent again safely. It gives each item a `result`, which is `saved` or `already_saved`,
-or else why it was refused: `id_taken`, `bad_id`, `floor_full`, `unknown_pin`, `unknown_revision`,
-`unknown_feature`, `off_feature` or `on_centre_line`. A tablet should keep what was refused. Ids are
-the tablet's own, and have to be unique on their floor, so use UUIDs. In a path, percent-encode a
-pin's id, slashes and all. It's a `bad_id` if it's `.` or `..`, or has one of those as a part that's
-set off by `/`, `\` or `;`. A malformed item, such as one with an empty title, gets a 400 that names
-its `field`, and then none of the batch is saved.
+or else why it was refused: `id_taken`, `bad_id`, `not_allowed`, `pin_full`, `floor_full`,
+`unknown_pin`, `unknown_revision`, `unknown_feature`, `off_feature` or `on_centre_line`. A tablet
+should keep what was refused. Ids are the tablet's own, and have to be unique on their floor, so use
+UUIDs. In a path, percent-encode a pin's id, slashes and all. It's a `bad_id` if it's `.` or `..`,
+or has one of those as a part that's set off by `/`, `\` or `;`. A malformed item, such as one with
+an empty title, gets a 400 that names its `field`, and then none of the batch is saved.
 
 A pin's `status` is `as_pinned`, `carried`, `placed_by_hand` or `waiting`. A waiting pin has
 `last_known` in place of `current`, and a `reason`: `vanished`, `ambiguous` or `grids_unaligned`.
 An error is `{error, message}`.
+
+## Fixing, signing off and reopening
+
+A mark is `{id, pin, stage, seen, written_at}`. Its `stage` is `fixed`, `closed` (signed off, by a
+manager or an architect) or `open` (a reopening). Every pin is shown with its own `stage`, and the
+ids of its `reopenings`. A tablet puts those that it knows of, including its own, in `seen`.
+
+A `fixed` or `closed` mark `is_stale` unless its `seen` names every saved reopening of its pin.
+Leaving those out, a pin is `closed` if any mark closes it, else `fixed` if any says so, else `open`.
+Clocks play no part.
+
+The rooms and waiting routes leave out closed pins and their notes. Give `?stage=` as `open`,
+`fixed` or `closed` for just those, or `all`. A publish counts closed pins in `pins_closed`, not in
+`pins_placed` or `pins_waiting`. Nor does progress count them as `waiting`.
 
 ## What's proved, and what isn't
 
@@ -111,28 +126,36 @@ similar, nearby or apart. Measuring that, and filing each answer under its featu
 - A pin waits, with that reason, if its feature is found to be ambiguous or gone, or the grids don't
   align. A revision never moves a waiting pin.
 
+**Proved about stages,** taking the store's word for how its tables and indexes work
+- A pin is found to be closed just if a saved sign-off of it names every saved reopening of it, and
+  otherwise fixed just if a saved fix does. So the order of syncing and the clocks make no difference.
+  The reopenings that are found are just its saved ones. Using those answers in replies, lists and
+  counts is only tested, and so is the `is_stale` that's shown.
+
 **Proved about what's saved,** taking the store's word for how its tables work
-- No route changes or removes a saved pin's original revision and coordinates, a note or a plan. A
-  new pin's origin is at a feature of a saved plan.
+- No route changes or removes a saved pin's original revision and coordinates, a note, a mark or a
+  plan. A new pin's origin is at a feature of a saved plan.
 - Unless a route marks a saved pin as placed by hand, it can only carry it to the next revision, as
   above, by the plans and the match that are saved. That the saved match is the one for those plans
   is only tested.
 - Each new pin is saved where those same steps would have taken it, had it come on time and never
   been placed by hand.
-- When a pin or a note is found to be `saved` or `already_saved`, it's in the tables as it was sent.
-  Putting that result in the reply is only tested.
+- When a pin, a note or a mark is found to be `saved` or `already_saved`, it's in the tables as it
+  was sent. A mark with any result but `saved` changes no marks. Which result an item should get, and
+  putting it in the reply, are only tested.
 
 **Proved about access**
-- The contents of a site's plans, pins and notes can only be read for one of its people. Permission
-  to place pins or change people is given to just the managers, to publish, to just managers and
-  architects, and to look and sync, to all of its people.
+- The contents of a site's plans, pins, notes and marks can only be read for one of its people.
+  Permission to place pins or change people is given to just the managers, to publish or sign off, to
+  just managers and architects, and to look and sync, to all of its people.
 
 **Checked on every change to the data,** which is refused otherwise
 - Each pin is on its floor's current revision, or is waiting. Only a manager ends the wait, or places
   a pin by hand.
 - A pin that's added, carried or placed is at its feature, unless it's waiting. One that an earlier
   version carried past the 500 mm stays there until its next carry.
-- Only a site's people add its pins and notes, and each role changes only what it may.
+- Only a site's people add its pins, notes and marks, and each role changes only what it may. So a
+  sign-off is saved only from a manager or an architect.
 
 **Only tested**
 - That the grids are aligned rightly, that the right feature is matched, that a clear match is made,
@@ -141,11 +164,12 @@ similar, nearby or apart. Measuring that, and filing each answer under its featu
   moved, scaled and relabeled grids. None of the plans is a real drawing, and a relabeled grid can
   still be misread, as it says above.
 - That each route asks for the right permission, and that no reply tells an outsider whether a site
-  has a plan, a pin or a note.
+  has a plan, a pin, a note or a mark.
+- That a reopened pin is where one that stayed open is, through generated revisions.
 - That a new plan with a sparse grid is refused, and that one that's already saved can still be read,
   resent, pinned and revised.
-- The order of merged notes, that each pin that's accepted can be named in a path, and that an outline
-  that crosses itself is refused.
+- The order of notes, marks, reopenings and progress rows, that each pin that's accepted can be named
+  in a path, and that an outline that crosses itself is refused.
 - That nothing acknowledged is lost or saved twice, through simulated crashes, power cuts, disk
   faults and races.
 - The largest plans, batches and floors, which test/largest.py sends to the built server.
