@@ -1,24 +1,27 @@
 # Notes
 
 ## Open questions about the spec
-- Should there be a way to reopen a defect once a limit is reached? A pin that's closed after its
-  20th reopening stays closed for good, and a floor with 20,000 marks can't change any stage. Both
-  are as specified. The tablet is told `pin_full` or `floor_full`, and can only add a new pin.
+- Should putting pins back skip the ones that it would move to the other face, or to another wall?
+  The ticket asks only for the same identifier and point, but a wall that has moved 100 mm can have
+  passed its pin. Rule 1 is kept, so such a pin goes on waiting, and can be placed by itself.
 
 ## Rules that must always hold
 1. A pin stays on its own wall or door, on the same side, or else it waits.
 2. The service never guesses. If a match is ambiguous or the feature has gone, the pin waits until
-   the site manager places it.
+   the site manager places it or puts it back.
 3. A pin keeps the revision and the coordinates that it was first given, however often it's carried
    or placed. Only a manager moves one by hand.
 4. Nothing that a tablet has synced is lost, changed or saved twice. Whatever an earlier version
    saved can still be read, and its floor revised.
 5. No pin is left behind on an old plan. Each is on the current revision or in the manager's queue,
-   and one that's synced late ends up where it would have been had it come on time.
+   and one that's synced late ends up where it would have been had it come on time, and never been
+   placed or put back.
 6. Only a site's people see its plans and pins, and each does only what their role allows.
 7. A defect is closed only if a manager or an architect signed it off knowing of every saved
    reopening. The same saved marks give the same stage, in whatever order they came.
 8. A pin that's reopened is just where it would be had it never been closed.
+9. Putting pins back changes only waiting pins, and never their origin, notes, marks or stage. It's
+   saved whole or not at all, and doing it again straight away changes nothing.
 
 ## Other rules
 **Plans**
@@ -91,6 +94,13 @@
   The time has to be in the years 0000 to 9999 in UTC, and is otherwise taken on trust.
 - If a pin's id is taken, the notes and marks on it in the same batch get `unknown_pin`, even those
   that are already saved.
+
+**Putting pins back**
+- The manager can put back all of a floor's waiting pins, whatever their reason or stage. Each goes
+  to its last known kind, feature identifier and point, on the current revision, and then counts as
+  placed by hand. The point isn't adjusted, even if the feature or the whole drawing has moved.
+- A pin goes on waiting, unchanged, if the plan has no such feature or the point isn't at it.
+- So does a wall's or a door's pin that would be on the other side, or on another wall or door.
 
 **Marks and stages**
 - A mark is `fixed`, `closed` or `open`, which is a reopening. Any can follow any other. It names no
