@@ -42,7 +42,9 @@ pub fn on_v(id: Str) -> SentPin {
   SentPin { id, spot: spot(:wall, "v", 7_940, 900), trade: "paint" }
 }
 
-pub fn with_site(scene: fn(Inspection)) {
+pub fn with_site(scene: fn(Inspection)) { with_first_plan(one_room(), scene) }
+
+pub fn with_first_plan(first: Plan, scene: fn(Inspection)) {
   scenarios.run(main.main, () => {
     ann = sign_up("ann")
     path = "/sites/{ann.post("/sites", `{"name":"Tower"}`).text_at("id")}"
@@ -54,7 +56,7 @@ pub fn with_site(scene: fn(Inspection)) {
       cal: add_person(ann, path, "cal", "crew"),
     }
 
-    expect site.publish(1, one_room()).status() == 201
+    expect site.publish(1, first).status() == 201
     batch = SentBatch { pins: [on_w("p"), on_v("q")], notes: [SentNote { id: "n1", pin: "p" }] }
     expect site.sync(site.bob, batch).text_at("notes.0.result") == "saved"
     scene(site)

@@ -13,6 +13,7 @@ import ./access
 import ./accounts
 import ./pins
 import ./progress
+import ./put_back
 import ./revisions
 import ./rooms
 import ./sites
@@ -29,6 +30,7 @@ fn add_routes(edit router: http.Router<Text>) {
   revisions.add_routes(edit router)
   sync.add_routes(edit router)
   pins.add_routes(edit router)
+  put_back.add_routes(edit router)
   rooms.add_routes(edit router)
   progress.add_routes(edit router)
   router.health("/healthz", () => true)

@@ -73,6 +73,7 @@ fn set_up_customer(name: Str) -> Customer {
       trade: "{name}'s painters",
     },
     SentPin { id: "p3", spot: spot(:room, "office", 900, 900), title: "{name}'s stain" },
+    SentPin { id: "p4", spot: spot(:door, "back", 9_400, 200), title: "{name}'s hinge" },
   ]
   note = SentNote { id: "n1", pin: "p3", text: "{name}'s note" }
   expect team.send_notes([note], pins).text_at("notes.0.result") == "saved"
@@ -83,7 +84,11 @@ fn set_up_customer(name: Str) -> Customer {
   ]
   marked = team.architect.post("{team.floor()}/sync", json.object().put("marks", sent).finish())
   expect marked.text_at("marks.2.result") == "saved"
-  expect team.publish(2, two_rooms(5_000)).status() == 201
+  var second = two_rooms(5_000)
+  second.doors["back"] = segment(9_000, 100, 9_900, 100)
+  expect team.publish(2, second).status() == 201
+  restored = team.manager.post("{team.floor()}/waiting/put-back", `{"revision":2}`)
+  expect restored.json_at("put_back") == `["p4"]`
   places = [
     spot(:wall, "partition", 5_060, 900),
     spot(:door, "entry", 1_300, 40),
@@ -99,6 +104,8 @@ fn set_up_customer(name: Str) -> Customer {
     refused: [
       (team.architect, "PUT DELETE /sites/:site/people/* /sites/:site/floors/:floor/pins/*"),
       (team.crew, "PUT DELETE /sites/:site/*"),
+      (team.architect, "POST /sites/:site/floors/:floor/waiting/put-back"),
+      (team.crew, "POST /sites/:site/floors/:floor/waiting/put-back"),
     ],
   }
 }
@@ -153,6 +160,7 @@ test "an outsider can't tell that a site has a new plan, pin, note or mark" with
     for (site, statuses) in [(hers, (404, 404)), (his, (201, 200))] {
       expect bo.put("{site}/floors/1/revisions/1", drawing).status() == statuses.0
       expect bo.post("{site}/floors/1/sync", batch).status() == statuses.1
+      expect bo.post("{site}/floors/1/waiting/put-back", `{"revision":1}`).status() == statuses.1
     }
   })
 }

@@ -145,12 +145,8 @@ fn place(
     viewer = access.viewer_for(state, caller, site, :place)
     _ = error.found(viewer.position(state, floor, id.text))
 
-    current = viewer.current_revision(state, floor)
-    if location.revision != current {
-      fail error.conflict("the floor is at revision {current}", code: "not_current_revision")
-    }
-
-    revision = viewer.revision(state, floor, current) else panic("revisions have no gaps")
+    check_is_current(state, viewer, floor, location.revision)
+    revision = viewer.revision(state, floor, location.revision) else panic("revisions have no gaps")
     if revision.plan.problem_with(location.spot) is some(problem) { fail refusal(problem) }
 
     state.positions.put((site, floor, id.text), Private(site, Position {
@@ -160,6 +156,14 @@ fn place(
 
     http.json_of(200, view(state, viewer, floor, id.text) else panic("every position has a pin"))
   })
+}
+
+// Fails with 409 if the manager was looking at another revision, or 404 if the floor has none.
+pub fn check_is_current(state: State, viewer: Viewer, floor: Str, number: Int) {
+  current = viewer.current_revision(state, floor)
+  if number != current {
+    fail error.conflict("the floor is at revision {current}", code: "not_current_revision")
+  }
 }
 
 fn refusal(problem: SpotProblem) -> error.Error {

@@ -1,0 +1,197 @@
+import server/scenarios { Reply, kill, start }
+import ./clients { SentPin, location, sign_up }
+import ./geometry { Segment }
+import ./inspection {
+  Inspection, SentBatch, column, fix, on_v, on_w, one_room, reopening, sign_off,
+}
+import ./plan { Plan }
+import ./samples { segment, spot }
+
+fn with_door(w: Int = 4_000) -> Plan {
+  Plan { ..one_room(w), doors: Map.of_pairs([("d", segment(5_000, 0, 5_900, 0))]) }
+}
+
+fn without_walls() -> Plan { Plan { ..with_door(), walls: Map() } }
+
+// The walls, the door and the room are where they were, but the grids don't align.
+fn with_wide_grid() -> Plan {
+  var floor = with_door()
+  floor.grid["B"] = segment(18_000, 0, 18_000, 6_000)
+  floor.grid["2"] = segment(0, 12_000, 9_000, 12_000)
+  floor
+}
+
+// Redraws one wall, or leaves it out.
+fn with_wall(id: Name, wall: Segment?) -> Plan {
+  var floor = with_door()
+  floor.walls.retain((other, _) => other != id)
+  if wall is some(it) { floor.walls[id] = it }
+  floor
+}
+
+fn north(x: Int) -> Segment { segment(x, 0, x, 6_000) }
+
+fn four_pins() -> List<SentPin> {
+  [
+    SentPin { id: "k", spot: spot(:door, "d", 5_400, 60) },
+    on_w("p"),
+    on_v("q"),
+    SentPin { id: "r", spot: spot(:room, "R", 6_000, 3_000) },
+  ]
+}
+
+fn with_four_pins(scene: fn(Inspection)) {
+  inspection.with_first_plan(with_door(), site => {
+    expect site.sync(site.bob, SentBatch { pins: four_pins() }).status() == 200
+    scene(site)
+  })
+}
+
+// Publishes revisions 2 and 3.
+fn Inspection.revise(self, bad: Plan = without_walls(), corrected: Plan = with_door()) {
+  expect @publish(2, bad).status() == 201 and @publish(3, corrected).status() == 201
+}
+
+fn Inspection.route(self, floor: Str = "L1") -> Text { "{@path}/floors/{floor}/waiting/put-back" }
+
+fn Inspection.put_back(self, revision: Int = 3) -> Reply {
+  @ann.post(@route(), json.encode(Onto { revision }))
+}
+
+fn report(take put_back: List<Text>, take still_waiting: List<Text>, revision: Int = 3) -> Text {
+  json.encode(Report { revision, put_back, still_waiting })
+}
+
+fn Inspection.queue(self) -> List<Text> { column(@get("waiting?stage=all"), "pins") }
+
+fn Inspection.expect_put_back(self, sent: SentPin) {
+  pin = @get("pins/{sent.id}")
+  expect pin.text_at("status") == "placed_by_hand"
+  expect pin.json_at("current") == location(3, sent.spot)
+  expect pin.json_at("origin") == location(1, sent.spot)
+}
+
+test "pins are put back once their walls are, and are carried on from there" with scenarios {
+  with_four_pins(site => {
+    site.revise()
+    expect site.queue() == ["p", "q"]
+    expect site.put_back().body == `{"revision":3,"put_back":["p","q"],"still_waiting":[]}`
+    expect site.queue().is_empty()
+
+    rooms = site.get("rooms")
+    expect column(rooms, "rooms") == ["R"] and column(rooms, "rooms.0.notes") == ["n1"]
+    expect column(rooms, "rooms.0.pins") == ["k", "p", "q", "r"]
+    expect column(rooms, "rooms.0.pins", "status")
+      == ["carried", "placed_by_hand", "placed_by_hand", "carried"]
+    site.expect_put_back(on_w("p"))
+
+    expect site.put_back().body == report([], []) and site.get("rooms").body == rooms.body
+
+    expect site.publish(4, with_door(4_300)).status() == 201
+    expect site.get("pins/p").text_at("status") == "carried"
+    expect site.get("pins/p").json_at("current") == location(4, spot(:wall, "w", 4_360, 900))
+  })
+}
+
+test "pins of every kind are put back, and outlast a restart" with scenarios {
+  bad = each(Plan { grid: with_door().grid }, with_wide_grid())
+  with_four_pins(site => {
+    site.revise(bad)
+    expect site.put_back().body == report(["k", "p", "q", "r"], [])
+    kill()
+    start([])
+    for pin in four_pins() { site.expect_put_back(pin) }
+  })
+}
+
+test "a pin whose wall has gone, or isn't at its point, waits as it did" with scenarios {
+  corrected = with_wall("v", each(none, some(north(8_700)), some(north(7_940))))
+  with_four_pins(site => {
+    site.revise(corrected: corrected)
+    was = site.get("pins/q")
+    expect site.put_back().body == report(["p"], ["q"])
+    expect site.put_back().body == report([], ["q"])
+    expect site.get("pins/q").body == was.body and was.text_at("reason") == "vanished"
+    expect was.json_at("last_known") == location(1, on_v("q").spot)
+  })
+}
+
+test "a pin is put back at any stage, and keeps it" with scenarios {
+  with_four_pins(site => {
+    expect site.mark(site.ann, [sign_off("c1")]) == ["saved"]
+    expect site.mark(site.bob, [fix("f1", "q")]) == ["saved"]
+    site.revise()
+    expect site.put_back().body == report(["p", "q"], [])
+    expect site.stage("p") == "closed" and site.stage("q") == "fixed"
+
+    expect site.mark(site.bob, [reopening("o1")]) == ["saved"]
+    rooms = site.get("rooms")
+    expect column(rooms, "rooms") == ["R"] and column(rooms, "rooms.0.notes") == ["n1"]
+    expect rooms.text_at("rooms.0.pins.1.id") == "p"
+    expect rooms.json_at("rooms.0.pins.1.current") == location(3, on_w("p").spot)
+  })
+}
+
+test "only a manager puts pins back, and only on the current revision" with scenarios {
+  with_four_pins(site => {
+    site.revise()
+    body = `{"revision":3}`
+    for person in [site.art, site.bob] {
+      refused = person.post(site.route(), body)
+      expect refused.status() == 403 and refused.text_at("error") == "not_allowed"
+    }
+
+    expect sign_up("eve").post(site.route(), body).status() == 404
+    for revision in [2, 4, 0, -1] {
+      stale = site.put_back(revision)
+      expect stale.status() == 409 and stale.text_at("error") == "not_current_revision"
+    }
+
+    expect site.ann.post(site.route(), `{}`).status() == 400
+    expect site.ann.post(site.route("L9"), body).status() == 404
+    expect site.queue() == ["p", "q"]
+  })
+}
+
+test "a pin that was placed stays there, and a late one waits for the next call" with scenarios {
+  with_four_pins(site => {
+    site.revise()
+    elsewhere = location(3, spot(:wall, "v", 7_940, 2_000))
+    expect site.ann.put("{site.path}/floors/L1/pins/p/current", elsewhere).status() == 200
+    expect site.put_back().body == report(["q"], [])
+    expect site.get("pins/p").json_at("current") == elsewhere
+
+    late = SentPin { id: "s", spot: spot(:wall, "w", 4_060, 3_000) }
+    receipts = site.sync(site.bob, SentBatch { pins: [on_v("q"), late] })
+    expect column(receipts, "pins", "result") == ["already_saved", "saved"]
+    expect site.queue() == ["s"]
+    expect site.put_back().body == report(["s"], [])
+    site.expect_put_back(late)
+  })
+}
+
+test "a pin goes back to where it was last known, and not to its origin" with scenarios {
+  with_four_pins(site => {
+    site.revise(with_door(4_300), Plan { ..with_door(4_300), walls: Map() })
+    expect site.publish(4, with_door(4_300)).status() == 201
+    expect site.put_back(4).body == report(["p", "q"], [], 4)
+    expect site.get("pins/p").json_at("current") == location(4, spot(:wall, "w", 4_360, 900))
+  })
+}
+
+test "the lists are in the order of their bytes, and have closed pins, but no other floor's"
+    with scenarios {
+  with_four_pins(site => {
+    pins = ["é", "p2", "p10", "p 1", "Z"].flat_map(id => [on_w(id), on_v("{id}!")])
+    expect site.sync(site.ann, SentBatch { pins, marks: [sign_off("c1", "q")] }).status() == 200
+    expect site.publish(1, with_door(), "L10").status() == 201
+    expect site.sync(site.bob, SentBatch { pins: [on_w("p")] }, "L10").status() == 200
+    expect site.publish(2, without_walls(), "L10").status() == 201
+    expect site.publish(3, with_door(), "L10").status() == 201
+
+    site.revise(corrected: with_wall("v", none))
+    expect site.put_back().body
+      == report(["Z", "p", "p 1", "p10", "p2", "é"], ["Z!", "p 1!", "p10!", "p2!", "q", "é!"])
+    expect column(site.bob.get("{site.path}/floors/L10/waiting"), "pins") == ["p"]
+  })
+}
