@@ -167,6 +167,13 @@ fn beside(spot: Spot, segment: Segment, new: Segment, changes: Changes) -> Point
   if agreement != 0 and oriented.side(at) == side { at } else { none }
 }
 
+// Whether a point that stays put is on the same side of `new` as it was of `segment`.
+pub fn is_same_side(at: Point, segment: Segment, new: Segment, turn: Turn) -> Bool {
+  agreement = agreement_of(segment, new, turn)
+  (side, new_side) = (segment.side(at) else return false, new.side(at) else return false)
+  if side == new_side { agreement > 0 } else { agreement < 0 }
+}
+
 // Is positive if the two run the same way, once the first is turned, and negative if they're
 // opposed.
 fn agreement_of(segment: Segment, new: Segment, turn: Turn) -> i128 {

@@ -5,13 +5,17 @@ import server/http { Request, Response, SignedIn }
 import server/private_rows { Private }
 import server/verbs { Verbs }
 import ./access { Viewer }
+import ./alignment { Turn }
 import ./pins
-import ./plan { Name }
+import ./plan { Name, Plan }
 import ./position { Location, Position }
+import ./restoring
 import ./state { database, State }
 
 pub fn add_routes(edit router: http.Router<Text>) {
-  router.write("POST /sites/:site/floors/:floor/waiting/put-back", put_back)
+  router.with(http.Options { cpu: 2s }, group => {
+    group.write("POST /sites/:site/floors/:floor/waiting/put-back", put_back)
+  })
 }
 
 data Onto is Json { revision: Int }
@@ -26,22 +30,57 @@ fn put_back(
   floor: Name,
   onto: Onto,
 ) -> Response {
+  // Comparing plans is slow, so it's done before the change. A revision never changes, so the
+  // answers are still right.
+  early = database.read(request, state => {
+    viewer = access.viewer_for(state, caller, site, :place)
+    is_current = onto.revision == viewer.current_revision(state, floor)
+    if is_current { find_turns(state, viewer, floor, onto.revision, Map()) } else { Map() }
+  })
+
   database.write(request, caller, (state, _) => {
     viewer = access.viewer_for(state, caller, site, :place)
     pins.check_is_current(state, viewer, floor, onto.revision)
-    http.json_of(200, put_all_back(edit state, viewer, floor, onto.revision))
+
+    // Some pins may have been synced meanwhile.
+    turns = find_turns(state, viewer, floor, onto.revision, early)
+    http.json_of(200, put_all_back(edit state, viewer, floor, onto.revision, turns))
   })
 }
 
-fn put_all_back(edit state: State, viewer: Viewer, floor: Str, number: Int) -> Report {
-  after = viewer.revision(state, floor, number) else panic("revisions have no gaps")
+// How the drawing has been turned since each revision on which a waiting pin was last known.
+type Turns = Map<Int, Turn>
+
+// Adds those that `found` lacks. `number` is the current revision.
+fn find_turns(state: State, viewer: Viewer, floor: Str, number: Int, take found: Turns) -> Turns {
+  var turns = found
+  after = plan_at(state, viewer, floor, number)
+  for row in state.positions.all().under((viewer.site(), floor)).values() {
+    was = viewer.open(row)
+    if not was.is_waiting() or turns.has(was.location.revision) { continue }
+    before = plan_at(state, viewer, floor, was.location.revision)
+    turns[was.location.revision] = restoring.turn_between(before, after)
+  }
+
+  turns
+}
+
+fn put_all_back(
+  edit state: State,
+  viewer: Viewer,
+  floor: Str,
+  number: Int,
+  turns: Turns,
+) -> Report {
+  after = plan_at(state, viewer, floor, number)
   var report = Report { revision: number, put_back: [], still_waiting: [] }
   rows = state.positions.all().under((viewer.site(), floor)).to_list()
   for (key, row) in rows {
     was = viewer.open(row)
     if not was.is_waiting() { continue }
-    spot = was.location.spot
-    if after.plan.problem_with(spot) is none {
+    Location { revision, spot } = was.location
+    before = plan_at(state, viewer, floor, revision)
+    if restoring.can_go_back(spot, before, after, turns[revision]) {
       now = Position { location: Location { revision: number, spot }, status: :placed_by_hand }
       state.positions.put(key, Private(key.0, now))
       report.put_back.push(key.2)
@@ -51,4 +90,9 @@ fn put_all_back(edit state: State, viewer: Viewer, floor: Str, number: Int) -> R
   }
 
   report
+}
+
+fn plan_at(state: State, viewer: Viewer, floor: Str, number: Int) -> Frozen<Plan> {
+  revision = viewer.revision(state, floor, number) else panic("revisions have no gaps")
+  revision.plan
 }

@@ -4,8 +4,7 @@ import ./geometry { Segment }
 import ./inspection {
   Inspection, SentBatch, column, fix, on_v, on_w, one_room, reopening, sign_off,
 }
-import ./plan { Plan }
-import ./samples { segment, spot }
+import ./samples { Sheet, segment, skewed_grid, spot }
 
 fn with_door(w: Int = 4_000) -> Plan {
   Plan { ..one_room(w), doors: Map.of_pairs([("d", segment(5_000, 0, 5_900, 0))]) }
@@ -13,7 +12,7 @@ fn with_door(w: Int = 4_000) -> Plan {
 
 fn without_walls() -> Plan { Plan { ..with_door(), walls: Map() } }
 
-// The walls, the door and the room are where they were, but the grids don't align.
+// The walls, the door and the room are where they were, but both bays are twice as wide.
 fn with_wide_grid() -> Plan {
   var floor = with_door()
   floor.grid["B"] = segment(18_000, 0, 18_000, 6_000)
@@ -193,5 +192,48 @@ test "the lists are in the order of their bytes, and have closed pins, but no ot
     expect site.put_back().body
       == report(["Z", "p", "p 1", "p10", "p2", "é"], ["Z!", "p 1!", "p10!", "p2!", "q", "é!"])
     expect column(site.bob.get("{site.path}/floors/L10/waiting"), "pins") == ["p"]
+  })
+}
+
+test "a pin goes on waiting if its wall has moved past it, whichever end that's drawn from"
+    with scenarios {
+  (x, is_same_side) = each((3_560, true), (4_059, true), (4_061, false), (4_560, false))
+  corrected = with_wall("w", each(north(x), segment(x, 6_000, x, 0)))
+  with_four_pins(site => {
+    site.revise(corrected: corrected)
+    was = site.get("pins/p").body
+    if is_same_side {
+      expect site.put_back().body == report(["p", "q"], [])
+      site.expect_put_back(on_w("p"))
+    } else {
+      expect site.put_back().body == report(["q"], ["p"]) and site.get("pins/p").body == was
+    }
+  })
+}
+
+test "a pin goes on waiting if its door has moved past it" with scenarios {
+  var corrected = with_door()
+  corrected.doors["d"] = segment(5_000, 100, 5_900, 100)
+  with_four_pins(site => {
+    site.revise(Plan { grid: corrected.grid }, corrected)
+    expect site.put_back().body == report(["p", "q", "r"], ["k"])
+  })
+}
+
+test "a pin goes on waiting if the drawing was turned around, so its point is on the other face"
+    with scenarios {
+  bad = each(Plan { grid: with_door().grid }, Plan { ..with_door(), grid: skewed_grid() })
+  with_four_pins(site => {
+    // Wall w is at the same coordinates.
+    site.revise(bad, Sheet { degrees: 180, x: 8_000, y: 6_000 }.draw(with_door()))
+    expect site.put_back().body == report([], ["k", "p", "q", "r"])
+  })
+}
+
+test "pins are put back on a plan whose grid doesn't align with theirs" with scenarios {
+  with_four_pins(site => {
+    skewed = Plan { ..with_wall("v", north(7_900)), grid: skewed_grid() }
+    expect site.publish(2, skewed).json_at("is_aligned") == "false"
+    expect site.put_back(2).body == report(["k", "p", "r"], ["q"], 2)
   })
 }
