@@ -172,7 +172,7 @@ fn rulers(segments: Map<Name, Segment>, motion: Motion) -> List<Shape<Ruler>> {
 }
 
 // Two walls are compared along the stretch where they run side by side.
-fn link_walls(wall: Ruler, new: Ruler) -> Link {
+pub fn link_walls(wall: Ruler, new: Ruler) -> Link {
   if wall.direction.cross(new.direction).abs() > max_tilt { return :apart }
 
   (first, last) = wall.span_beside(new)
@@ -186,7 +186,7 @@ fn link_walls(wall: Ruler, new: Ruler) -> Link {
 }
 
 // A door may slide along its wall, and move with it.
-fn link_doors(door: Ruler, new: Ruler) -> Link {
+pub fn link_doors(door: Ruler, new: Ruler) -> Link {
   if door.direction.cross(new.direction).abs() > max_tilt { return :apart }
 
   (distance, gap) = ((new.middle() - door.middle()).length(), sideways_move(door, new))

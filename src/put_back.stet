@@ -5,7 +5,7 @@ import server/http { Request, Response, SignedIn }
 import server/private_rows { Private }
 import server/verbs { Verbs }
 import ./access { Viewer }
-import ./alignment { Turn }
+import ./alignment { Motion, Turn }
 import ./pins
 import ./plan { Name, Plan }
 import ./position { Location, Position }
@@ -48,18 +48,24 @@ fn put_back(
   })
 }
 
-// How the drawing has been turned since each revision on which a waiting pin was last known.
-type Turns = Map<Int, Turn>
+// What `restoring.turn_of` gave, for each place where a waiting pin was last known.
+type Turns = Map<Location, Turn?>
 
 // Adds those that `found` lacks. `number` is the current revision.
 fn find_turns(state: State, viewer: Viewer, floor: Str, number: Int, take found: Turns) -> Turns {
-  var turns = found
+  var turns = found, motions = Map<Int, Motion?>()
   after = plan_at(state, viewer, floor, number)
   for row in state.positions.all().under((viewer.site(), floor)).values() {
     was = viewer.open(row)
-    if not was.is_waiting() or turns.has(was.location.revision) { continue }
-    before = plan_at(state, viewer, floor, was.location.revision)
-    turns[was.location.revision] = restoring.turn_between(before, after)
+    if not was.is_waiting() or turns.has(was.location) { continue }
+    Location { revision, spot } = was.location
+    before = plan_at(state, viewer, floor, revision)
+    motion = motions.get_or_insert_by(revision, () => restoring.motion_between(before, after))
+    turns[was.location] = if motion is some(it) {
+      restoring.turn_of(spot, before, after, it)
+    } else {
+      none
+    }
   }
 
   turns
@@ -80,7 +86,7 @@ fn put_all_back(
     if not was.is_waiting() { continue }
     Location { revision, spot } = was.location
     before = plan_at(state, viewer, floor, revision)
-    if restoring.can_go_back(spot, before, after, turns[revision]) {
+    if restoring.can_go_back(spot, before, after, turns[was.location]) {
       now = Position { location: Location { revision: number, spot }, status: :placed_by_hand }
       state.positions.put(key, Private(key.0, now))
       report.put_back.push(key.2)

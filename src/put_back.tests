@@ -237,3 +237,89 @@ test "pins are put back on a plan whose grid doesn't align with theirs" with sce
     expect site.put_back(2).body == report(["k", "p", "r"], ["q"], 2)
   })
 }
+
+test "a pin goes on waiting if its wall's identifier has passed to one that lies another way"
+    with scenarios {
+  (wall, is_own) = each(
+    (segment(0, 1_000, 8_000, 1_000), false),
+    (segment(0, 1_000, 8_000, 1_001), false),
+    (segment(4_000, 900, 4_177, 1_900), false),
+    (segment(4_000, 900, 4_176, 1_900), true),
+  )
+  with_four_pins(site => {
+    site.revise(corrected: with_wall("w", wall))
+    expect site.put_back().body
+      == if is_own { report(["p", "q"], []) } else { report(["q"], ["p"]) }
+  })
+}
+
+// Pin p is 60 mm east of wall w, and 360 mm east of wall u.
+test "a pin goes on waiting if its wall's identifier has passed to a neighbor" with scenarios {
+  cases: List<(List<(Name, Int)>, Bool)> = [
+    ([("w", 4_000), ("u", 3_700)], true),
+    ([("w", 3_900), ("u", 3_700)], true),
+    ([("w", 4_000), ("twin", 4_000)], true),
+    ([("w", 3_700), ("u", 4_000)], false),
+    ([("w", 3_700)], false),
+    ([("w", 3_850), ("renamed", 4_000)], false),
+  ]
+  (walls, is_own) = each(cases)
+  var first = with_door()
+  first.walls["u"] = north(3_700)
+  inspection.with_first_plan(first, site => {
+    site.revise(corrected: Plan { ..first, walls: Map.of(walls, ((id, x)) => (id, north(x))) })
+    expect site.put_back().body
+      == if is_own { report(["p"], ["q"]) } else { report([], ["p", "q"]) }
+  })
+}
+
+test "a pin goes on waiting if its door has swapped identifiers with the next" with scenarios {
+  var first = with_door()
+  first.doors["e"] = segment(5_900, 0, 6_800, 0)
+  doors: Map<Name, Segment> = Map.of_pairs([("d", first.doors["e"]), ("e", first.doors["d"])])
+  inspection.with_first_plan(first, site => {
+    expect site.sync(site.bob, SentBatch { pins: four_pins() }).status() == 200
+    site.revise(Plan { grid: first.grid }, Plan { ..first, doors })
+    expect site.put_back().body == report(["p", "q", "r"], ["k"])
+  })
+}
+
+test "a pin goes on waiting if the sheet has shifted its neighbor under it" with scenarios {
+  shifted = Sheet { x: -4_000 }.draw(with_door())
+  walls: Map<Name, Segment> = Map.of_pairs([("u", shifted.walls["w"]), ("w", shifted.walls["v"])])
+  with_four_pins(site => {
+    site.revise(corrected: Plan { ..shifted, walls })
+    expect site.put_back().body == report([], ["p", "q"])
+  })
+}
+
+test "a wall's pin isn't put back on a mirror image" with scenarios {
+  // It's reflected in wall w.
+  mirrored = Plan {
+    grid: Map.of_pairs([
+      ("A", north(8_000)),
+      ("B", north(-1_000)),
+      ("1", segment(8_000, 0, -1_000, 0)),
+      ("2", segment(8_000, 6_000, -1_000, 6_000)),
+    ]),
+    walls: Map.of_pairs([("w", north(4_000)), ("v", north(0))]),
+    doors: Map.of_pairs([("d", segment(3_000, 0, 2_100, 0))]),
+    rooms: Map.of_pairs([("R", samples.rectangle(0, 0, 4_000, 6_000))]),
+  }
+
+  with_four_pins(site => {
+    site.revise(corrected: mirrored)
+    expect site.put_back().body == report([], ["k", "p", "q", "r"])
+  })
+}
+
+test "the manager can put a pin back on one of two walls that it could have been carried to"
+    with scenarios {
+  var doubled = with_door(3_800)
+  doubled.walls["second"] = north(4_200)
+  with_four_pins(site => {
+    expect site.publish(2, doubled).status() == 201
+    expect site.get("pins/p").text_at("reason") == "ambiguous"
+    expect site.put_back(2).body == report(["p"], [], 2)
+  })
+}
