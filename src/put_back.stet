@@ -13,7 +13,8 @@ import ./restoring
 import ./state { database, State }
 
 pub fn add_routes(edit router: http.Router<Text>) {
-  router.with(http.Options { cpu: 2s }, group => {
+  // Pins may be waiting on 199 plans, and aligning all of the largest can take half a minute.
+  router.with(http.Options { cpu: 2s, time_limit: 2m }, group => {
     group.write("POST /sites/:site/floors/:floor/waiting/put-back", put_back)
   })
 }

@@ -1,3 +1,4 @@
+import tasks
 import server/scenarios { Reply, kill, start }
 import ./clients { SentPin, location, sign_up }
 import ./geometry { Segment }
@@ -321,5 +322,60 @@ test "the manager can put a pin back on one of two walls that it could have been
     expect site.publish(2, doubled).status() == 201
     expect site.get("pins/p").text_at("reason") == "ambiguous"
     expect site.put_back(2).body == report(["p"], [], 2)
+  })
+}
+
+test "two calls at once put each pin back once, and one that's synced meanwhile may wait"
+    with scenarios {
+  with_four_pins(site => {
+    site.revise()
+    late = SentPin { id: "s", spot: spot(:wall, "w", 4_060, 3_000) }
+    replies = simulate(only: [], () => tasks.map_index(3, i => {
+      if i == 2 { site.sync(site.bob, SentBatch { pins: [late] }) } else { site.put_back() }
+    }))
+
+    reports = replies[..2].map(reply => json.decode<Report>(reply.body))
+    expect reports.all(it => it.still_waiting.is_empty())
+    done = reports.flat_map(it => it.put_back).sorted()
+    expect (done, site.queue()) is (["p", "q"], ["s"]) | (["p", "q", "s"], [])
+  })
+}
+
+test "as pins are put back, a placing stands, and a revision carries them or leaves them waiting"
+    with scenarios {
+  with_four_pins(site => {
+    site.revise()
+    elsewhere = location(3, spot(:wall, "v", 7_940, 2_000))
+    statuses = simulate(only: [], () => tasks.map_index(3, i => match i {
+      0 => site.put_back().status()
+      1 => site.ann.put("{site.path}/floors/L1/pins/q/current", elsewhere).status()
+      else => site.publish(4, with_door(4_300)).status()
+    }))
+
+    expect statuses is [200 | 409, 200 | 409, 201]
+    (p, q) = (site.get("pins/p"), site.get("pins/q"))
+    if statuses[0] == 200 {
+      expect p.json_at("current") == location(4, spot(:wall, "w", 4_360, 900))
+    } else {
+      expect p.json_at("last_known") == location(1, on_w("p").spot)
+    }
+
+    match (statuses[0], statuses[1]) {
+      (_, 200) => expect q.json_at("current") == location(4, spot(:wall, "v", 7_940, 2_000))
+      (200, _) => expect q.json_at("current") == location(4, on_v("q").spot)
+      else => expect q.json_at("last_known") == location(1, on_v("q").spot)
+    }
+  })
+}
+
+test "whatever fails, all of the pins are put back or none is" with scenarios {
+  set_time_limit(5m)
+  with_four_pins(site => {
+    site.revise(Plan { grid: with_door().grid })
+    reply = simulate(() => site.put_back())
+    left = site.queue()
+    expect left.is_empty() or (left == ["k", "p", "q", "r"] and reply.end is not :status(200))
+    expect site.put_back().body == report(left, [])
+    for pin in four_pins() { site.expect_put_back(pin) }
   })
 }

@@ -29,7 +29,7 @@ def call(method, path, body=None, status=200, label=None):
     request = urllib.request.Request(os.environ["URL"] + path, data, headers, method=method)
     began = time.monotonic()
     try:
-        reply = urllib.request.urlopen(request, timeout=60)
+        reply = urllib.request.urlopen(request, timeout=150)
     except urllib.error.HTTPError as refusal:
         reply = refusal
     text = reply.read()
@@ -82,6 +82,12 @@ def sync(floor, key, items, size, label):
         batch = {key: items[first:first + size]}
         reply = call("POST", f"{floor}/sync", batch, label=label if first == 0 else None)
         assert all(receipt["result"] == "saved" for receipt in reply[key]), reply[key][:3]
+
+
+def put_back(floor, revision, fitting, others, label):
+    reply = call("POST", f"{floor}/waiting/put-back", {"revision": revision}, label=label)
+    assert reply["put_back"] == sorted(it["id"] for it in fitting), len(reply["put_back"])
+    assert reply["still_waiting"] == sorted(it["id"] for it in others)
 
 
 def fill_floor(floor):
@@ -142,6 +148,7 @@ def pile_up(floor):
             call("GET", f"{floor}/rooms", label="piled-up rooms")
     assert reply["is_aligned"] and reply["pins_waiting"] == 5000, reply
     assert len(call("GET", f"{floor}/waiting", label="longest queue")["pins"]) == 5000
+    put_back(floor, 2, pins, [], "putting piled-up pins back")
 
 
 def set_back(floor):
@@ -189,6 +196,28 @@ def mark(name, on, stage):
     return {"id": name, "pin": on, "stage": stage, "seen": REOPENINGS, "written_at": "2027-01-07T08:00:00Z"}
 
 
+def restore(floor, count):
+    """Puts back a full floor of pins, which were last known on all but one of `count` plans.
+
+    Each plan has a relabeled grid, which is the slowest to align, and lacks the walls of the one
+    before. On the last, every wall has moved a little, so it's compared with all of the others.
+    """
+    at, ways = sheet(), ("west", "south")
+    for number in range(1, count + 1):
+        plan = offices(at, "", 0, f"{number}-")
+        walls = {name: it for name, it in plan["walls"].items() if name.startswith(ways[number % 2])}
+        call("PUT", f"{floor}/revisions/{number}", plan | {"walls": walls}, 201)
+    pins = []
+    for n in range(5000):
+        number, (x, y) = 1 + n % (count - 1), CELLS[n // 2]
+        it = pin(long_id("p", n), "wall", f"{ways[number % 2]}{n // 2}", at(x + 400, y + 400))
+        pins.append(it | {"revision": number})
+    sync(floor, "pins", pins, 200, None)
+    call("PUT", f"{floor}/revisions/{count + 1}", offices(sheet(0, 50, 50), "", 0) | {"grid": grid(at)}, 201)
+    put_back(floor, count + 1, pins, [], f"putting back from {count - 1} plans")
+    put_back(floor, count + 1, [], [], None)
+
+
 def mark_up(site, name, marked):
     """Fills a floor with pins, and spreads 20,000 of the largest marks over the first `marked`."""
     floor, at = f"{site}/floors/{name}", sheet()
@@ -225,6 +254,7 @@ def mark_up(site, name, marked):
     call("PUT", f"{floor}/revisions/3", plan, 201)
     placed = call("PUT", f"{path}/current", {"revision": 3, "spot": pins[0]["spot"]}, label="placing the first")
     assert placed["stage"] == "fixed" and placed["reopenings"] == REOPENINGS
+    put_back(floor, 3, pins[1:], [], "putting the rest back")
     if marked == 1:
         sync(floor, "notes", [notes[0] | {"id": f"{n}", "text": '"' * 2000} for n in range(19_500)], 500, None)
     shown = call("GET", path, label="reading the first")["marks"]
@@ -244,6 +274,7 @@ try:
     pile_up(f"{floors}/pile")
     set_back(f"{floors}/doors")
     catch_up(f"{floors}/late")
+    restore(f"{floors}/back", int(os.environ.get("PLANS", 5)))
     mark_up(site, "spread", 4000)
     mark_up(site, "heaped", 1)
     server.terminate()
