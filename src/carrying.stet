@@ -78,7 +78,7 @@ pub fn carry(spot: Spot, before: Plan, after: Plan, changes: Changes?) -> Carrie
   :moved(found else return :stuck(:vanished))
 }
 
-spec fn stays_with(spot: Spot, before: Plan, new: Spot, after: Plan, turn: Turn) -> Bool {
+pub spec fn stays_with(spot: Spot, before: Plan, new: Spot, after: Plan, turn: Turn) -> Bool {
   new.kind == spot.kind and match spot.kind {
     :wall => before.walls.get(spot.feature) is some(wall)
       and after.walls.get(new.feature) is some(new_wall)
@@ -169,6 +169,8 @@ fn beside(spot: Spot, segment: Segment, new: Segment, changes: Changes) -> Point
 
 // Whether a point that stays put is on the same side of `new` as it was of `segment`.
 pub fn is_same_side(at: Point, segment: Segment, new: Segment, turn: Turn) -> Bool {
+  claim result == faces_same_way(segment, at, new, at, turn)
+
   agreement = agreement_of(segment, new, turn)
   (side, new_side) = (segment.side(at) else return false, new.side(at) else return false)
   if side == new_side { agreement > 0 } else { agreement < 0 }

@@ -6,11 +6,12 @@ import server/private_rows { Private }
 import server/verbs { Verbs }
 import ./access { Viewer }
 import ./alignment { Motion, Turn }
+import ./history
 import ./pins
 import ./plan { Name, Plan }
 import ./position { Location, Position }
 import ./restoring
-import ./state { database, State }
+import ./state { database, ItemKey, State }
 
 pub fn add_routes(edit router: http.Router<Text>) {
   // Pins may be waiting on 199 plans, and aligning all of the largest can take half a minute.
@@ -79,24 +80,121 @@ fn put_all_back(
   number: Int,
   turns: Turns,
 ) -> Report {
+  spec site = viewer.site()
+
+  // No origin, note or mark changes, and so no stage does.
+  claim identical(state.pins, old state.pins)
+  claim identical(state.notes, old state.notes) and identical(state.marks, old state.marks)
+
+  // The pins that are reported as put back are, and every other is left alone.
+  claim every key: ItemKey {
+    if key.0 == site and key.1 == floor and result.put_back.has(key.2) {
+      is_put_back(key, (old state).positions.row(key), state.positions.row(key), number)
+    } else {
+      identical(state.positions.row(key), (old state).positions.row(key))
+    }
+  }
+
+  claim is_right(result, old state, site, floor, number, turns)
+
+  report = sort_out(state, viewer, floor, number, turns)
+  for done, id in report.put_back {
+    invariant every key: ItemKey {
+      if key.0 == site and key.1 == floor and report.put_back[..done].has(key.2) {
+        is_put_back(key, (old state).positions.row(key), state.positions.row(key), number)
+      } else {
+        identical(state.positions.row(key), (old state).positions.row(key))
+      }
+    }
+
+    was = viewer.position(state, floor, id) else panic("the id was just read")
+    location = Location { revision: number, spot: was.location.spot }
+    now = Position { location, status: :placed_by_hand }
+    state.positions.put((viewer.site(), floor, id), Private(viewer.site(), now))
+  }
+
+  report
+}
+
+// Divides the floor's waiting pins into those that can go back and those that can't.
+fn sort_out(state: State, viewer: Viewer, floor: Str, number: Int, turns: Turns) -> Report {
+  spec site = viewer.site()
+  claim is_right(result, state, site, floor, number, turns)
+
   after = plan_at(state, viewer, floor, number)
   var report = Report { revision: number, put_back: [], still_waiting: [] }
   rows = state.positions.all().under((viewer.site(), floor)).to_list()
-  for (key, row) in rows {
+  spec ids = rows.map(row => row.0.2)
+  prove every id: Text {
+    if state.positions.row((site, floor, id)) is not none { ids.has(id) }
+  }
+
+  for done, (key, row) in rows {
+    invariant every id: Text {
+      report.put_back.has(id)
+        == (ids[..done].has(id) and fate(state, (site, floor, id), number, turns) is :goes_back)
+    }
+
+    invariant every id: Text {
+      report.still_waiting.has(id)
+        == (ids[..done].has(id) and fate(state, (site, floor, id), number, turns) is :waits)
+    }
+
+    prove key == (site, floor, ids[done]) and identical(state.positions.row(key), some(row))
     was = viewer.open(row)
+    prove was.is_waiting() == (fate(state, key, number, turns) is not :stays)
     if not was.is_waiting() { continue }
-    Location { revision, spot } = was.location
-    before = plan_at(state, viewer, floor, revision)
-    if restoring.can_go_back(spot, before, after, turns[was.location]) {
-      now = Position { location: Location { revision: number, spot }, status: :placed_by_hand }
-      state.positions.put(key, Private(key.0, now))
+    before = plan_at(state, viewer, floor, was.location.revision)
+    if restoring.can_go_back(was.location.spot, before, after, turns[was.location]) {
+      prove fate(state, key, number, turns) is :goes_back
       report.put_back.push(key.2)
     } else {
+      prove fate(state, key, number, turns) is :waits
       report.still_waiting.push(key.2)
     }
   }
 
   report
+}
+
+spec type Fate = stays | goes_back | waits
+
+// What should happen to the pin with this key. One that isn't waiting stays.
+spec fn fate(state: State, key: ItemKey, number: Int, turns: Turns) -> Fate {
+  was = state.positions.row(key)?.read(private_rows.read_as(key.0)) else return :stays
+  if not was.is_waiting() { return :stays }
+  before = history.find(state.revisions, key.0, key.1, was.location.revision) else return :waits
+  after = history.find(state.revisions, key.0, key.1, number) else return :waits
+  turn = turns.get(was.location) else return :waits
+  if restoring.fits(was.location.spot, before.plan, after.plan, turn) { :goes_back } else { :waits }
+}
+
+spec fn is_right(
+  report: Report,
+  state: State,
+  site: Str,
+  floor: Str,
+  number: Int,
+  turns: Turns,
+) -> Bool {
+  every id: Text {
+    report.put_back.has(id) == (fate(state, (site, floor, id), number, turns) is :goes_back)
+      and report.still_waiting.has(id) == (fate(state, (site, floor, id), number, turns) is :waits)
+  }
+}
+
+// The pin has the spot that it had, on revision `number`, and is placed by hand.
+spec fn is_put_back(
+  key: ItemKey,
+  old_row: Private<Position>?,
+  row: Private<Position>?,
+  number: Int,
+) -> Bool {
+  was = old_row?.read(private_rows.read_as(key.0)) else return false
+  now = row?.read(private_rows.read_as(key.0)) else return false
+  now.status is :placed_by_hand
+    and now.location.revision == number
+    and now.location.spot == was.location.spot
 }
 
 fn plan_at(state: State, viewer: Viewer, floor: Str, number: Int) -> Frozen<Plan> {

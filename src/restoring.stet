@@ -12,6 +12,8 @@ import ./plan { Name, Plan, Spot }
 
 // `spot` is on `before`, and `turn` is what `turn_of` gave for it.
 pub fn can_go_back(spot: Spot, before: Plan, after: Plan, turn: Turn?) -> Bool {
+  claim result == fits(spot, before, after, turn)
+
   if after.problem_with(spot) is not none { return false }
 
   (segment, new) = match spot.kind {
@@ -21,6 +23,13 @@ pub fn can_go_back(spot: Spot, before: Plan, after: Plan, turn: Turn?) -> Bool {
   }
 
   turn is some(known) and carrying.is_same_side(spot.at, segment, new, known)
+}
+
+// The point is at the feature, and on the side of a wall or a door that it was.
+pub spec fn fits(spot: Spot, before: Plan, after: Plan, turn: Turn?) -> Bool {
+  after.has_spot(spot)
+    and (spot.kind is :room
+      or (turn is some(known) and carrying.stays_with(spot, before, spot, after, known)))
 }
 
 // The revisions in between play no part, since one of them was bad. If these two don't align
