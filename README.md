@@ -102,6 +102,16 @@ The rooms and waiting routes leave out closed pins and their notes. Give `?stage
 `fixed` or `closed` for just those, or `all`. A publish counts closed pins in `pins_closed`, not in
 `pins_placed` or `pins_waiting`. Nor does progress count them as `waiting`.
 
+There are two limits, and nothing frees room under either:
+- **A pin can have 20 reopenings,** and another gets `pin_full`. The pin can still be fixed and signed
+  off, but can't then go back to `open`. If the defect is still there, add a new pin for it, and a
+  note on the old one that says so.
+- **A floor can have 20,000 marks,** and another gets `floor_full`. None of its pins can then change
+  stage, not even a new one. It still takes revisions, pins and notes, up to their own limits, so
+  progress can be recorded in notes. To go on marking, publish the plan as revision 1 of a new floor,
+  such as `L12-b`, and sync the unfinished pins to that. Their notes and marks stay with the old
+  floor's pins, which still count in the site's progress.
+
 ## What's proved, and what isn't
 
 **Proved about matching.** These start from how each old shape lies to each new one: in its place,

@@ -196,3 +196,21 @@ test "whatever fails, an acknowledged mark is kept, once" with scenarios {
     expect pin.json_at("current") == location(2, spot(:wall, "w", 4_360, 900))
   })
 }
+
+test "a pin that can't be reopened again still takes notes, and a new pin can stand in for it"
+    with scenarios {
+  with_site(site => {
+    ids = numbered_ids("o", 20)
+    marks = ids.map(id => reopening(id)) + [sign_off("c1").having_seen(ids)]
+    expect site.mark(site.ann, marks).all(result => result == "saved")
+    receipts = site.sync(site.bob, SentBatch {
+      pins: [on_w("p2")],
+      notes: [SentNote { id: "n2", pin: "p" }],
+      marks: [reopening("o20"), fix("f1", "p2"), reopening("o21", "p2")],
+    })
+
+    expect column(receipts, "notes", "result") == ["saved"]
+    expect column(receipts, "marks", "result") == ["pin_full", "saved", "saved"]
+    expect site.stage("p") == "closed" and site.stage("p2") == "open"
+  })
+}
