@@ -73,6 +73,7 @@ Whoever creates a site is its first `manager`, and can add others as `manager`, 
 | `GET FLOOR/pins/:id` | the site's people | One pin at any stage, with its notes and marks |
 | `GET FLOOR/waiting?stage=` | the site's people | The pins that need placing |
 | `PUT FLOOR/pins/:id/current` | manager | Places any pin at `{revision, spot}`, on the current revision |
+| `POST FLOOR/waiting/put-back` | manager | Puts the waiting pins back where they were last known, on the current `{revision}` |
 
 A new plan's grid needs two lines each way, over 20 mm apart, or it gets 400 `bad_plan`.
 
@@ -87,6 +88,21 @@ an empty title, gets a 400 that names its `field`, and then none of the batch is
 A pin's `status` is `as_pinned`, `carried`, `placed_by_hand` or `waiting`. A waiting pin has
 `last_known` in place of `current`, and a `reason`: `vanished`, `ambiguous` or `grids_unaligned`.
 An error is `{error, message}`.
+
+## After a bad revision
+
+Publishing a corrected plan ends no pin's wait. The manager then calls `put-back`, which puts each
+waiting pin at its `last_known` kind, feature id and point, as `placed_by_hand`. The reply is
+`{revision, put_back, still_waiting}`, whose lists are of ids, sorted, and include closed pins. A
+`revision` that isn't the current one gets 409 `not_current_revision`.
+
+A pin goes on waiting if its feature is missing or the point isn't at it. So does one that would be
+on the other side of its wall or door, or on another that has taken over the id. Place those one at
+a time. A pin that's synced later may wait too, so make the call again, which is safe.
+
+**Points aren't adjusted,** so correct the plan on the same sheet. If the drawing has shifted, a pin
+that's put back may be at the wrong place along its wall or in its room, and a room is known only by
+its id.
 
 ## Fixing, signing off and reopening
 
@@ -136,6 +152,15 @@ similar, nearby or apart. Measuring that, and filing each answer under its featu
 - A pin waits, with that reason, if its feature is found to be ambiguous or gone, or the grids don't
   align. A revision never moves a waiting pin.
 
+**Proved about putting pins back,** taking the store's word for how its tables work
+- Just the floor's waiting pins are reported, each as put back or as still waiting. One that's put
+  back has its last known kind, feature id and point, on the revision that was asked for, and is
+  placed by hand. No other pin changes, and no origin, note or mark does.
+- A waiting pin is put back just if its point is at that feature and, for a wall or a door, that's
+  found to be its own and the pin is on the side that it was. Finding whether it's the pin's own, and
+  how the drawing was turned or whether it was mirrored, is only tested. So are the lists' order and
+  that a second call changes nothing.
+
 **Proved about stages,** taking the store's word for how its tables and indexes work
 - A pin is found to be closed just if a saved sign-off of it names every saved reopening of it, and
   otherwise fixed just if a saved fix does. So the order of syncing and the clocks make no difference.
@@ -181,5 +206,6 @@ similar, nearby or apart. Measuring that, and filing each answer under its featu
 - The order of notes, marks, reopenings and progress rows, that each pin that's accepted can be named
   in a path, and that an outline that crosses itself is refused.
 - That nothing acknowledged is lost or saved twice, through simulated crashes, power cuts, disk
-  faults and races.
+  faults and races, and that pins are put back all together or not at all.
 - The largest plans, batches and floors, which test/largest.py sends to the built server.
+  slow/put_back.sh, which the gate doesn't run, adds pins that wait on 198 different plans.
