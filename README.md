@@ -97,12 +97,14 @@ waiting pin at its `last_known` kind, feature id and point, as `placed_by_hand`.
 `revision` that isn't the current one gets 409 `not_current_revision`.
 
 A pin goes on waiting if its feature is missing or the point isn't at it. So does one that would be
-on the other side of its wall or door, or on another that has taken over the id. Place those one at
-a time. A pin that's synced later may wait too, so make the call again, which is safe.
+on the other side of its wall or door, or on another that has taken over the id, as far as the
+service can tell. Place those one at a time. A pin that's synced later may wait too, so make the call
+again, which is safe.
 
-**Points aren't adjusted,** so correct the plan on the same sheet. If the drawing has shifted, a pin
-that's put back may be at the wrong place along its wall or in its room, and a room is known only by
-its id.
+**Points aren't adjusted,** so correct the plan on the same sheet. If the drawing has been shifted,
+turned or mirrored, a pin that's put back may be at the wrong place along its wall or in its room,
+and a room is known only by its id. If it's mirrored and has new grid labels, a pin can go back on
+the other face. If two close walls have swapped ids and also moved, it can go back on the wrong one.
 
 ## Fixing, signing off and reopening
 
@@ -130,21 +132,27 @@ There are two limits, and nothing frees room under either:
 
 ## What's proved, and what isn't
 
-**Proved about matching.** These start from how each old shape lies to each new one: in its place,
-similar, nearby or apart. Measuring that, and filing each answer under its feature, is only tested.
+The proofs take the store's word for how its tables and indexes work. None of them says that the
+grids are aligned rightly, or that a pin ends up on the right feature.
+
+**Proved about matching.** Each old shape is first measured against each new one of its kind, and
+found to be in the same place, similar, nearby or apart. That measuring is only tested, and so is
+saving each match under the right feature.
 - A feature that has moved is matched only if it has one candidate, which is similar, and no other
-  old feature competes for it. Any other that's matched gets just the shapes that are in its place.
-- A feature that seems to be in place is ambiguous if a neighbor that has left could have taken that
-  place, and it could itself be a shape that has arrived. That the doubt spreads further along a row
-  is only tested.
-- In both of those, a wall has moved or left only if none of it is still in its place. Matches are
-  afterward taken back where part of a row has moved, a door has left a wall that stayed, a bay was
-  widened, inserted or cut out, or shapes are piled up, and that's only tested.
+  old feature competes for it. One that hasn't moved can be matched only to what's in its place. A
+  wall counts as moved only if none of it is still in its place.
+- A feature that seems not to have moved is ambiguous if a row may have moved along by one: a close
+  neighbor has left its place, and a new shape has appeared close by. That the doubt spreads further
+  along the row is only tested. A row that has moved too far to be followed isn't noticed.
+- Doors are compared only with doors, so nothing proves that a door's pin stays with the same wall.
+  It can be carried even when that wall is ambiguous or gone.
+- Some matches are afterward taken back: where part of a row has moved, a door has left a wall that
+  stayed, a bay was widened, inserted or cut out, or shapes are piled up. That's only tested.
 
 **Proved about carrying a pin**
-- A pin goes only to a feature that its own was matched to, and only if no other of those has a place
-  for it. If just one has, it's carried. Finding that place, as at a joint, is only tested, and so is
-  whether the pin slides with its wall or stays level.
+- A pin goes only to a feature that its own was matched to. There may be several, as when a wall is
+  cut. It's carried if exactly one has a place for it, and otherwise waits. Finding that place is
+  only tested, including at a joint, and so is whether the pin moves along with its wall or room.
 - A carried pin is on the same side of that wall or door, whichever end it's drawn from, and is at
   most 500 mm from its line or past an end. A room's pin is inside that room. This is checked exactly
   on every carry, and the proof is that no pin gets past the check. It takes the alignment's word
@@ -152,28 +160,32 @@ similar, nearby or apart. Measuring that, and filing each answer under its featu
 - A pin waits, with that reason, if its feature is found to be ambiguous or gone, or the grids don't
   align. A revision never moves a waiting pin.
 
-**Proved about putting pins back,** taking the store's word for how its tables work
-- Just the floor's waiting pins are reported, each as put back or as still waiting. One that's put
-  back has its last known kind, feature id and point, on the revision that was asked for, and is
-  placed by hand. No other pin changes, and no origin, note or mark does.
-- A waiting pin is put back just if its point is at that feature and, for a wall or a door, that's
-  found to be its own and the pin is on the side that it was. Finding whether it's the pin's own, and
-  how the drawing was turned or whether it was mirrored, is only tested. So are the lists' order and
-  that a second call changes nothing.
+**Proved about putting pins back**
+- Each of the floor's waiting pins is reported as put back or as still waiting, and no other pin is.
+  One that's put back has its last known kind, feature id and point, on the revision that was asked
+  for, and is placed by hand. No other pin changes, and no origin, note or mark does.
+- A room's pin is put back exactly when its point is inside the room with that id. A wall's or a
+  door's is put back exactly when its point is at the one with that id, that's judged to be the same
+  wall or door, and the pin is on the same side of it.
+- That judgment is only tested, and so is working out how the drawing was turned, on which the side
+  depends. Both can be wrong: see [After a bad revision](#after-a-bad-revision). The lists' order,
+  and that a second call changes nothing, are also only tested.
 
-**Proved about stages,** taking the store's word for how its tables and indexes work
-- A pin is found to be closed just if a saved sign-off of it names every saved reopening of it, and
-  otherwise fixed just if a saved fix does. So the order of syncing and the clocks make no difference.
-  The reopenings that are found are just its saved ones. Using those answers in replies, lists and
-  counts is only tested, and so is the `is_stale` that's shown.
+**Proved about stages**
+- A pin is `closed` exactly when a saved sign-off names all of its saved reopenings. Otherwise it's
+  `fixed` exactly when a saved fix does. So the same saved marks give the same stage, whatever their
+  order or times. A reopening that's refused, as at a limit, doesn't count.
+- A pin's `reopenings` are all of its saved ones, and no others.
+- Putting those two answers in replies, lists and counts is only tested, and so is the `is_stale`
+  that's shown.
 
-**Proved about what's saved,** taking the store's word for how its tables work
+**Proved about what's saved**
 - No route changes or removes a saved pin's original revision and coordinates, a note, a mark or a
   plan. A new pin's origin is at a feature of a saved plan.
-- Unless a route marks a saved pin as placed by hand, it can only carry it to the next revision, as
-  above, by the plans and the match that are saved. That the saved match is the one for those plans
-  is only tested.
-- Each new pin is saved where those same steps would have taken it, had it come on time and never
+- A saved pin moves only by being placed by hand, which includes being put back, or by being carried
+  to the next revision as above. Carrying uses the match that was saved with that revision. That the
+  right match was saved is only tested.
+- A pin that's synced late is saved where it would have been carried, had it come on time and never
   been placed by hand.
 - When a pin, a note or a mark is found to be `saved` or `already_saved`, it's in the tables as it
   was sent. A mark with any result but `saved` changes no marks. Which result an item should get, and
@@ -181,8 +193,9 @@ similar, nearby or apart. Measuring that, and filing each answer under its featu
 
 **Proved about access**
 - The contents of a site's plans, pins, notes and marks can only be read for one of its people.
-  Permission to place pins or change people is given to just the managers, to publish or sign off, to
-  just managers and architects, and to look and sync, to all of its people.
+- Only managers get permission to place pins or change people. Only managers and architects get
+  permission to publish or sign off. All of a site's people get permission to look and sync. That
+  each route asks for the right permission is only tested.
 
 **Checked on every change to the data,** which is refused otherwise
 - Each pin is on its floor's current revision, or is waiting. Only a manager ends the wait, or places
@@ -198,8 +211,7 @@ similar, nearby or apart. Measuring that, and filing each answer under its featu
   tested at their edges, and competing walls, doors, rooms and joints on generated plans, as are
   moved, scaled and relabeled grids. None of the plans is a real drawing, and a relabeled grid can
   still be misread, as it says above.
-- That each route asks for the right permission, and that no reply tells an outsider whether a site
-  has a plan, a pin, a note or a mark.
+- That no reply tells an outsider whether a site has a plan, a pin, a note or a mark.
 - That a reopened pin is where one that stayed open is, through generated revisions.
 - That a new plan with a sparse grid is refused, and that one that's already saved can still be read,
   resent, pinned and revised.
