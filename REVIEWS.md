@@ -61,3 +61,70 @@ only the grid, and the reply to `put-back` gives no hint of trouble.
 - Seven callers syncing, publishing and putting back at once, with the server killed among them. All
   1,918 acknowledged pins were there once, each in its place or waiting. A data file that's cut short
   and a second server on the same data are refused, and a linked data folder works.
+
+## 2027-01-08, of commit 9b3c9bb
+I looked where the review above didn't, and found three more bugs on the built server. Each puts a
+pin in the wrong room as `carried`, with no warning. The code hasn't changed, so those above stand.
+
+In the first two, the main block has the grid A to E at x = 0, 6000, … 24000, and 1, 2 at y = 0,
+6000. It's filled with 8 by 2 rooms, each 3000 square. Every label stays on its own line.
+
+### Bugs
+**1. Moving an angled wing moves the pins in the main block, which hasn't changed.**
+- Input: the main block also has walls s and n on x = 6000, from y = 0 to 3000 and 3000 to 6000. A
+  wing has its own grid, turned 30° anticlockwise about its origin at (50000, 0). In its coordinates,
+  W1 to W3 are at x = 0, 6000, 12000, and V1, V2 at y = 0, 6000. There's a pin in a room at
+  (7500, 900), and two on s at (6060, 900) and (6060, 2800). Revision 2 slides the wing's lines
+  1500 mm along its own x, and shifts the whole sheet 1000 mm east.
+- Right answer: each pin keeps its feature and moves 1000 mm east, as it does if the wing stays, or
+  else it waits (rule 1). All seven of the main block's lines, and all of its shapes, agree on that.
+- All three also went 3000 mm north. The room's pin went to the next room, at (8500, 3900), and the
+  others to wall n, at (7060, 3900) and (7060, 5800). The reply had `pins_waiting` 0.
+- It doesn't take a new sheet. With the wing slid just 200 mm and nothing else changed, both wall
+  pins went 400 mm north, and the second was then on n and listed in the next room.
+
+**2. An annex that moves with its own grid lines hands its pins to the rooms next door.**
+- Input: north of the main block, lines N1 to N3 are at x = 6000, 12000, 18000, from y = 20000 to
+  24000, so they're in line with B, C and D. Rooms r1 to r4, each 3000 wide, fill that space, and
+  each has a pin at its middle. Revision 2 moves N1 to N3 and the four rooms 3000 mm east.
+- Right answer: all four wait. NOTES.md says that if a line "has moved over 500 mm against the rest
+  … nothing is matched that reaches into the bays on either side of it". No line was added or
+  removed. They do all wait if the annex starts at x = 7000, out of line with B.
+- Only r1's pin waited. Those of r2, r3 and r4 were carried to r1, r2 and r3. On a larger plan, the
+  pins of the annex's walls and doors went to their neighbors too.
+
+**3. A pin slides along a wall that hasn't moved, when the doors in it do.**
+- Input: the grid is A, B at x = 0, 9000 and 1, 2 at y = 0, 6000. A wall on y = 0 is drawn up to its
+  doors, in pieces from x = 0 to 1000, 1900 to 5500 and 6400 to 9000, with a door in each gap. Rooms
+  R1 and R2 lie north of it, and a partition divides them at x = 4500. The middle piece has a pin at
+  (4300, 60), in R1. Revision 2 moves both doors and their gaps 400 mm east, and nothing else.
+- Right answer: it stays at (4300, 60) in R1, as it does if the wall is drawn through the doors, or
+  else it waits. NOTES.md lets a pin move with a wall that has kept its size, but this is one piece
+  of a wall that stayed. The ticket in commit 7eb1ac9 calls that a fault where partitions move.
+- It went to (4700, 60), past the partition, and was listed under R2.
+- Likewise, a wall from y = 1000 to 4000 was extended at both ends and cut, into 600 to 3600 and
+  3600 to 6000. Its pin went from y = 2000 to 1600, though it should have stayed level.
+
+### For the owner to decide
+The documents allow each of these, and I saw each happen.
+- **Should a wing's own grid count, when it isn't one of the two largest families?** A wing at 30°
+  slid 3 m with all of its labeled lines. Its wall, door and room pins were carried to the next
+  office, though the labels showed the move.
+- **Should a pin be put back past the end of a wall that has been cut?** The corrected plan cut w at
+  y = 3000, into w and w2. A pin at (4060, 3400) went back on w, though it's on w2's face. When w
+  alone then moved 300 mm west, the pin went along, to the far side of w2.
+- **Should one mark's `seen` hold up a whole batch?** A tablet that knows of a pin's 20 reopenings
+  makes one more offline, and then a fix. If it names its own too, as README.md says to, that's 21
+  ids. The batch got 400, not `pin_full`, so an unrelated new pin in it wasn't saved either.
+
+### What else I tried, and found right
+- An upgrade from data that a build of b4b827c had saved, before there were marks. Logins, pins and
+  notes were kept, and each floor took marks, late pins, a revision and a put-back. One had a sparse
+  grid, and one had pin ids that are now refused.
+- The slowest put-back, from 198 plans, called three times at once. The calls took about 40 s, and
+  one put back all 5,000 pins and the others none. Meanwhile no other request took over 0.1 s.
+- A site of 60 of the largest floors, with 300,000 pins and 450,000 marks. Its progress was right,
+  and took 0.7 s, before and after a restart.
+- Account names with spaces, accents and URL punctuation, odd floor names, 27 odd pin ids, and trades
+  such as `null` and `M&E`. A leap second, nanoseconds, and the largest and smallest revision numbers.
+- A plan sent again in another order, or as it was read back, and one with a wall's id twice.
