@@ -1,9 +1,7 @@
 # Notes
 
 ## Open questions about the spec
-- Should putting pins back skip the ones that it would move to the other face, or to another wall?
-  The ticket asks only for the same identifier and point, but a wall that has moved 100 mm can have
-  passed its pin. Rule 1 is kept, so such a pin goes on waiting, and can be placed by itself.
+None.
 
 ## Rules that must always hold
 1. A pin stays on its own wall or door, on the same side, or else it waits.

@@ -12,6 +12,13 @@ fixed, signed off or still there. [NOTES.md](NOTES.md) has the rules.
 - **Keep each grid label on its line.** A grid that's labeled again from another corner, or through
   an inserted bay, can be misread, and its pins then go to the wrong walls. If you haven't kept the
   labels on their lines, check the pins after you publish.
+- **A row that moves along by one can look as if it had stayed.** If equal doors, walls or rooms each
+  move into the next one's place, and no grid line goes with them, only the first one's pins may wait.
+  The others are then shown on a neighbor, so check them.
+- **A pin can slide with a piece of wall between two doors.** If a wall is drawn only up to its doors,
+  and two of them move the same way by up to 500 mm, the piece between seems to have moved. Its pins go
+  along, perhaps into the next room. Draw walls through their doors to avoid that. It can also happen
+  if a wall is extended and cut, and a piece is as long as the old wall was.
 - **Only the contractor's own people should be able to reach the service.** Anyone who can reach it
   can sign up, and there's no quota, so one account can fill the store. That stops every site's
   writes.
@@ -85,6 +92,9 @@ UUIDs. In a path, percent-encode a pin's id, slashes and all. It's a `bad_id` if
 or has one of those as a part that's set off by `/`, `\` or `;`. A malformed item, such as one with
 an empty title, gets a 400 that names its `field`, and then none of the batch is saved.
 
+**A clash of pin ids is only caught within a batch.** If a pin gets `id_taken`, don't send its notes
+or marks later under that id. They'd be saved on the other pin, and a sign-off would close it.
+
 A pin's `status` is `as_pinned`, `carried`, `placed_by_hand` or `waiting`. A waiting pin has
 `last_known` in place of `current`, and a `reason`: `vanished`, `ambiguous` or `grids_unaligned`.
 An error is `{error, message}`.
@@ -106,6 +116,10 @@ turned or mirrored, a pin that's put back may be at the wrong place along its wa
 and a room is known only by its id. If it's mirrored and has new grid labels, a pin can go back on
 the other face. If two close walls have swapped ids and also moved, it can go back on the wrong one.
 
+**A pin can go back past a cut.** If the corrected plan cuts a wall in two, a pin goes back on the
+piece that kept the id, even if it's up to 500 mm past that piece's end. It then follows the wrong
+piece, so place such a pin by hand.
+
 ## Fixing, signing off and reopening
 
 A mark is `{id, pin, stage, seen, written_at}`. Its `stage` is `fixed`, `closed` (signed off, by a
@@ -123,7 +137,8 @@ The rooms and waiting routes leave out closed pins and their notes. Give `?stage
 There are two limits, and nothing frees room under either:
 - **A pin can have 20 reopenings,** and another gets `pin_full`. The pin can still be fixed and signed
   off, but can't then go back to `open`. If the defect is still there, add a new pin for it, and a
-  note on the old one that says so.
+  note on the old one that says so. **A 21st id in `seen` gets 400 for the whole batch,** so a tablet
+  that knows of 20 saved reopenings has to leave out any more of its own.
 - **A floor can have 20,000 marks,** and another gets `floor_full`. None of its pins can then change
   stage, not even a new one. It still takes revisions, pins and notes, up to their own limits, so
   progress can be recorded in notes. To go on marking, publish the plan as revision 1 of a new floor,
