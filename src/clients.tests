@@ -6,7 +6,8 @@ import ./plan { Plan, Spot }
 import ./samples { spot, two_rooms }
 
 pub fn sign_up(name: Str) -> TestClient {
-  as_user(name).with_login(anonymous().post("/join", "name={name}&password={name}+password", :form))
+  login = json.object().put("name", name).put("password", "{name} password").finish()
+  as_user(name).with_login(anonymous().post("/join", login))
 }
 
 // A site with a person in each role. `path` is the start of its routes.

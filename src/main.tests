@@ -43,6 +43,30 @@ test "the manager decides who is on a site" with scenarios {
   })
 }
 
+test "someone who's named by an email address can be added to a site" with scenarios {
+  name = each("jo@example.com", "bob@site", "Bob @ Acme")
+  in_path = each(name.percent_encode(), name.replace(" ", "%20"))
+  with_server(() => {
+    (team, person) = (new_team(), sign_up(name))
+    people = "{team.path}/people"
+    expect team.manager.put("{people}/nobody@example.com", `{"role":"crew"}`).status() == 404
+    expect team.manager.put("{people}/{in_path}", `{"role":"crew"}`).status() == 204
+    expect person.get(people).status() == 200
+  })
+}
+
+test "a founder who's named by an email address can be removed" with scenarios {
+  with_server(() => {
+    jo = sign_up("jo@example.com")
+    path = "/sites/{jo.post("/sites", `{"name":"Annex"}`).text_at("id")}"
+    ann = add_person(jo, path, "ann", "manager")
+    expect ann.put("{path}/people/jo@example.com", `{"role":"architect"}`).status() == 204
+    expect jo.get("/sites").text_at("sites.0.role") == "architect"
+    expect ann.delete("{path}/people/jo@example.com").status() == 204
+    expect jo.get("{path}/people").status() == 404
+  })
+}
+
 test "when both managers leave at once, one has to stay" with scenarios {
   with_server(() => {
     team = new_team()
