@@ -67,6 +67,29 @@ test "a founder who's named by an email address can be removed" with scenarios {
   })
 }
 
+const name_parts: [Str] = ["@", "jo", "É", ".com", " ", "/", "\\", ";", "..", "%2F", "+", "?", "#"]
+
+test "whoever can join can be removed by the name that's listed, and added again" with scenarios {
+  (start, end) = each(("jo", "x"), ("", "jo"), ("jo@", ""), ("jo", "@example.com"))
+  with_server(() => {
+    ann = sign_up("ann")
+    for part in name_parts {
+      login = json.object().put("name", "{start}{part}{end}").put("password", "a long one").finish()
+      joined = anonymous().post("/join", login)
+      if joined.status() == 400 and joined.text_at("error") == "bad_name" { continue }
+
+      founder = scenarios.as_user("founder").with_login(joined)
+      people = "/sites/{founder.post("/sites", `{"name":"Annex"}`).text_at("id")}/people"
+      listed = "{people}/{founder.get(people).text_at("people.0.name").percent_encode()}"
+      expect founder.delete(listed).status() == 409
+      expect founder.put("{people}/ann", `{"role":"manager"}`).status() == 204
+      expect ann.delete(listed).status() == 204 and founder.get(people).status() == 404
+      expect ann.put(listed, `{"role":"crew"}`).status() == 204
+      expect founder.get(people).status() == 200
+    }
+  })
+}
+
 test "when both managers leave at once, one has to stay" with scenarios {
   with_server(() => {
     team = new_team()
