@@ -14,7 +14,8 @@ None.
 5. No pin is left behind on an old plan. Each is on the current revision or in the manager's queue,
    and one that's synced late ends up where it would have been had it come on time, and never been
    placed or put back.
-6. Only a site's people see its plans and pins, and each does only what their role allows.
+6. Only a site's people see its plans and pins, and each does only what their role allows. A manager
+   can remove anyone who's listed, except the last manager, and they then can't see the site.
 7. A defect is closed only if a manager or an architect signed it off knowing of every saved
    reopening. The same saved marks give the same stage, in whatever order they came.
 8. A pin that's reopened is just where it would be had it never been closed.

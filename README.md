@@ -19,6 +19,8 @@ fixed, signed off or still there. [NOTES.md](NOTES.md) has the rules.
   and two of them move the same way by up to 500 mm, the piece between seems to have moved. Its pins go
   along, perhaps into the next room. Draw walls through their doors to avoid that. It can also happen
   if a wall is extended and cut, and a piece is as long as the old wall was.
+- **Ask each person which account name is theirs,** before you add them to a site. An email address is
+  only a name here. Nobody confirms it, so someone else may have joined with it.
 - **Only the contractor's own people should be able to reach the service.** Anyone who can reach it
   can sign up, and there's no quota, so one account can fill the store. That stops every site's
   writes.

@@ -63,8 +63,9 @@ fn list_people(caller: SignedIn<Text>, request: Request, site: Str) -> People {
   People { people: people.sorted_by(person => person.name[..]) }
 }
 
+// An email address is only a name here. Nobody confirms it, so `by_name` would never find it.
 fn member_named(tx: Tx, name: Str) -> Text {
-  account = tx.members.by_name(name) else fail error.not_found("nobody has that name")
+  account = tx.members.any_by_name(name) else fail error.not_found("nobody has that name")
   account.id
 }
 
