@@ -117,6 +117,18 @@ fn Sheet.draw_segments(self, segments: Map<Name, Segment>) -> Map<Name, Segment>
   Map.of_pairs(segments.map((id, it) => (id, Segment { from: @place(it.from), to: @place(it.to) })))
 }
 
+pub fn together(parts: [Plan]) -> Plan {
+  var floor = Plan { grid: Map() }
+  for it in parts {
+    for label, line in it.grid { floor.grid[label] = line }
+    for id, wall in it.walls { floor.walls[id] = wall }
+    for id, door in it.doors { floor.doors[id] = door }
+    for id, room in it.rooms { floor.rooms[id] = room }
+  }
+
+  floor
+}
+
 // Gives everything but the grid a new identifier, lists it in the opposite order, and draws it in
 // the opposite direction. None of that changes the building.
 pub fn redrawn(floor: Plan) -> Plan {
