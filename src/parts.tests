@@ -2,7 +2,7 @@
 import ./carrying { Carried }
 import ./matching
 import ./plan { Name, Plan, Spot }
-import ./samples { Sheet, level, name, rectangle, segment, spot, together }
+import ./samples { Sheet, is_near, level, name, rectangle, segment, spot, together }
 
 fn carried(from: Spot, before: Plan, after: Plan) -> Carried {
   carrying.carry(from, before, after, matching.compare(before, after))
@@ -61,5 +61,84 @@ test "a block and its wing are followed onto another sheet" {
   before = together([block(), wing()])
   for i, pin in block_pins() {
     expect carried(pin, before, Sheet { x: 1_000 }.draw(before)) == :moved(block_pins(1_000)[i])
+  }
+}
+
+// A part with a line every 6 m that runs north, and `rows` that run east. It's filled with two rows
+// of rooms, each with a door and its own pieces of wall. Every label and id begins with `prefix`.
+data Part { prefix: Text, columns: Int, rows: Int }
+
+fn Part.width(self) -> Int { 6_000 * (@columns - 1) }
+
+fn Part.corners(self) -> List<(Int, Int)> {
+  List.filled_by(@width() / 1_500, i => (3_000 * (i / 2), 3_000 * (i % 2)))
+}
+
+fn Part.id(self, x: Int, y: Int) -> Name { "{@prefix} {x} {y}" }
+
+fn Part.plan(self) -> Plan {
+  var floor = Plan { grid: Map() }
+  for i in 0..@columns {
+    floor.grid["{@prefix} x{i}"] = segment(6_000 * i, 0, 6_000 * i, 6_000)
+  }
+
+  for i in 0..@rows {
+    floor.grid["{@prefix} y{i}"] = level(0, @width(), 6_000 * i / (@rows - 1))
+  }
+
+  for (x, y) in @corners() {
+    floor.rooms[@id(x, y)] = rectangle(x, y, x + 3_000, y + 3_000)
+    floor.doors[@id(x, y)] = level(x + 500, x + 1_400, y)
+    floor.walls[@id(x, y)] = level(x, x + 3_000, y)
+    floor.walls["{@id(x, y)} west"] = segment(x, y, x, y + 3_000)
+  }
+
+  floor
+}
+
+// A wall has a pin near each end.
+fn Part.pins(self) -> List<Spot> {
+  @corners().flat_map(((x, y)) => [
+    spot(:room, @id(x, y), x + 1_500, y + 1_500),
+    spot(:door, @id(x, y), x + 900, y + 60),
+    spot(:wall, @id(x, y), x + 100, y + 60),
+    spot(:wall, @id(x, y), x + 2_900, y + 60),
+    spot(:wall, "{@id(x, y)} west", x + 60, y + 100),
+    spot(:wall, "{@id(x, y)} west", x + 60, y + 2_900),
+  ])
+}
+
+fn with_new_labels(floor: Plan) -> Plan {
+  Plan { ..floor, grid: Map.of_pairs(floor.grid.map((label, line) => (primed(label), line))) }
+}
+
+fn primed(label: Str) -> Name { "{label}'" }
+
+// Between them, these let any two of the four families be the ones that align the plan.
+type Lines = Int where 2 <= it <= 4
+data Layout { columns: Lines, rows: Lines }
+type Angle = Int where 15 <= it <= 75
+type Steps = Int where -20 <= it <= 20
+
+test "however an angled wing slides, the block's pins stay where they were on it, or wait" (
+  layouts: [Layout; 2],
+  angle: Angle,
+  steps: Steps,
+  degrees: u16,
+) {
+  main = Part { prefix: "block", columns: layouts[0].columns, rows: layouts[0].rows }
+  other = Part { prefix: "wing", columns: layouts[1].columns, rows: layouts[1].rows }
+  (site, step) = (Sheet { degrees: angle, x: 40_000 }, steps * each(15, 300))
+  slid = each(Sheet { x: step }, Sheet { y: step }).draw(other.plan())
+  sheet = each(Sheet {}, Sheet { degrees, x: 1_000 })
+  before = together([main.plan(), site.draw(other.plan())])
+  revised = sheet.draw(together([main.plan(), site.draw(slid)]))
+  after = if each(false, true) { with_new_labels(revised) } else { revised }
+  changes = matching.compare(before, after)
+  for pin in main.pins() {
+    match carrying.carry(pin, before, after, changes) {
+      :moved(new) => expect new.feature == pin.feature and is_near(new.at, sheet.place(pin.at), 25)
+      :stuck(_) => expect step != 0
+    }
   }
 }
