@@ -8,6 +8,7 @@ import vectors { vec2 }
 import ./geometry { Point, Ruler, Segment, Vector, left_of }
 import ./grid { Family }
 import ./matching { max_wall_move }
+import ./overlay { Overlay }
 import ./plan { Plan }
 
 const billion = 1_000_000_000
@@ -42,12 +43,50 @@ pub fn Motion.ruler(self, segment: Segment) -> Ruler {
   Ruler { start: @apply(start), direction: @turn.apply(direction), length }
 }
 
+// Takes a segment of the new plan back to the old one's coordinates.
+pub fn Motion.undo(self, segment: Segment) -> Ruler {
+  Ruler { start, direction, length } = segment.ruler()
+  back = Turn { cos: @turn.cos, sin: -@turn.sin }
+  Ruler { start: back.apply(start - @shift()), direction: back.apply(direction), length }
+}
+
 // Lines that are this close, in millimetres, are in the same place.
 pub const tolerance: F64 = 20
 
 // Returns none unless there's one clear way to lay the old plan over the new.
 pub fn align(before: Plan, after: Plan) -> Motion? {
-  (first, second) = try grid.main_pair(grid.families(before.grid))
+  families = grid.families(before.grid)
+  (first, second) = try grid.main_pair(families)
+  motion = try align_by(first, second, before, after)
+
+  // Those two may be from parts of the floor that have moved apart, and then the motion is right
+  // for neither part. Only the other families can show that.
+  moved = Set.of(Overlay(before, after, motion, tolerance).moved().map(stray => stray.from.label))
+  for family in families {
+    if family == first or family == second { continue }
+
+    kept = family.lines.filter(line => after.grid.has(line.label))
+    if 2 * kept.count(line => moved.has(line.label)) > kept.size { return none }
+    if kept.is_empty() and fits_better_elsewhere(family, after, motion) { return none }
+  }
+
+  motion
+}
+
+// Whether some slide lays two or more of the family's lines on new ones, and more than `motion`
+// does.
+fn fits_better_elsewhere(family: Family, after: Plan, motion: Motion) -> Bool {
+  (direction, new_families) = (motion.turn.apply(family.direction), grid.families(after.grid))
+  new_family =
+    new_families.first_where(it => grid.are_parallel(it.direction, direction)) else return false
+
+  (found, distance) =
+    (slides(family, new_family, motion.turn), left_of(direction).dot(motion.shift()))
+  laid = found.first_where(slide => (slide.distance - distance).abs() <= tolerance)?.lines else 0
+  found.any(slide => slide.lines > max(laid, 1))
+}
+
+fn align_by(first: Family, second: Family, before: Plan, after: Plan) -> Motion? {
   new_families = grid.families(after.grid)
   fits = grid_fits(first, second, new_families)
   shapes = Landmarks(before, after)

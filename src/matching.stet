@@ -115,11 +115,11 @@ fn are_end_to_end(wall: Ruler, other: Ruler) -> Bool {
 }
 
 // It's measured from the longer one's line, which rounding has bent the least.
-fn are_in_line(a: Ruler, b: Ruler) -> Bool {
+pub fn are_in_line(a: Ruler, b: Ruler, slack: F64 = tolerance) -> Bool {
   (long, short) = if a.length >= b.length { (a, b) } else { (b, a) }
   long.direction.cross(short.direction).abs() <= max_tilt
-    and long.across(short.start).abs() <= tolerance
-    and long.across(short.end()).abs() <= tolerance
+    and long.across(short.start).abs() <= slack
+    and long.across(short.end()).abs() <= slack
 }
 
 // Shapes that are drawn over each other could each have many successors, which all have to be saved

@@ -142,3 +142,33 @@ test "however an angled wing slides, the block's pins stay where they were on it
     }
   }
 }
+
+// Four lines each way make the block's the two families that align the plan.
+fn deep_block() -> Plan { block(ys: [0, 2_000, 4_000, 6_000]) }
+
+fn is_aligned(before: Plan, after: Plan) -> Bool { matching.compare(before, after) is not none }
+
+// Its lines are those that align the plan, and the block's lines 1 and 2 are a third family.
+fn slanted() -> Plan {
+  lines = List.filled_by(3, i => (name(10 + i), segment(5_000 * i, 0, 5_000 * i + 4_000, 3_000)))
+  Plan { grid: Map.of_pairs(lines) }
+}
+
+test "a third family may disagree by 20 mm, whether or not it keeps its labels" {
+  north = each(20, 21, -20, -21)
+  revised = together([block(ys: [north, 6_000 + north]), slanted()])
+  after = if each(false, true) { with_new_labels(revised) } else { revised }
+  expect is_aligned(together([block(), slanted()]), after) == (north.abs() == 20)
+}
+
+test "a family that's turned disagrees too" {
+  after = together([deep_block(), Sheet { degrees: 1 }.draw(wing())])
+  expect not is_aligned(together([deep_block(), wing()]), after)
+}
+
+test "a family doesn't disagree because a line is added, removed, renamed or moved by itself" {
+  ys: List<Int> = each([0, 3_000, 6_000], [-6_000, 0, 6_000], [6_000], [0, 6_300], [])
+  revised = together([block(ys: ys), slanted()])
+  after = if each(false, true) { with_new_labels(revised) } else { revised }
+  expect is_aligned(together([block(), slanted()]), after)
+}
