@@ -2,7 +2,7 @@
 import ./carrying { Carried }
 import ./matching
 import ./plan { Name, Plan, Spot }
-import ./samples { Sheet, is_near, level, name, rectangle, segment, spot, together }
+import ./samples { Sheet, is_near, level, name, rectangle, segment, spot, together, with_rooms }
 
 fn carried(from: Spot, before: Plan, after: Plan) -> Carried {
   carrying.carry(from, before, after, matching.compare(before, after))
@@ -171,4 +171,50 @@ test "a family doesn't disagree because a line is added, removed, renamed or mov
   revised = together([block(ys: ys), slanted()])
   after = if each(false, true) { with_new_labels(revised) } else { revised }
   expect is_aligned(together([block(), slanted()]), after)
+}
+
+// Its lines are in line with the block's B, C and D, until it moves east.
+fn annex(east: Int = 0) -> Plan {
+  var floor = Plan { grid: Map() }
+  for i in 0..3 {
+    floor.grid["N{i + 1}"] = segment(6_000 * i, 0, 6_000 * i, 4_000)
+  }
+
+  for i in 0..4 {
+    floor.rooms["r{i + 1}"] = rectangle(3_000 * i, 0, 3_000 * i + 3_000, 4_000)
+  }
+
+  Sheet { x: 6_000 + east, y: 20_000 }.draw(floor)
+}
+
+fn annex_pins(east: Int = 0) -> List<Spot> {
+  List.filled_by(4, i => spot(:room, "r{i + 1}", 7_500 + 3_000 * i + east, 22_000))
+}
+
+test "an annex that moves with its grid lines doesn't hand its pins to the rooms next door" {
+  (before, after) = (together([block(), annex()]), together([block(), annex(each(3_000, 6_000))]))
+  expect annex_pins().all(pin => carried(pin, before, after) is :stuck(_))
+}
+
+test "lettering the block again moves no pin, in the block or the annex" {
+  relettered = block(xs: [0, 6_000, 9_000, 12_000, 18_000, 24_000])
+  for pin in block_pins() + annex_pins() {
+    expect carried(pin, together([block(), annex()]), together([relettered, annex()]))
+      == :moved(pin)
+  }
+}
+
+fn wing_of_offices(slide: Int = 0) -> Plan {
+  offices = with_rooms(List.filled_by(4, i => (3_000 * i + slide, 3_000 * (i + 1) + slide)))
+  Plan { ..wing(slide), rooms: Sheet { degrees: 30, x: 50_000 }.draw(offices).rooms }
+}
+
+test "a wing that moves with its grid lines doesn't hand its pins to the offices next door" {
+  before = together([deep_block(), wing_of_offices()])
+  after = together([deep_block(), wing_of_offices(3_000)])
+  for i, (x, y) in [(49_799, 3_348), (52_397, 4_848), (54_995, 6_348), (57_593, 7_848)] {
+    pin = spot(:room, name(i), x, y)
+    expect carried(pin, before, before) == :moved(pin)
+    expect carried(pin, before, after) == :stuck(:grids_unaligned)
+  }
 }
