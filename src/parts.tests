@@ -218,3 +218,109 @@ test "a wing that moves with its grid lines doesn't hand its pins to the offices
     expect carried(pin, before, after) == :stuck(:grids_unaligned)
   }
 }
+
+// Checks that each of the parts' pins is on its own feature, if it doesn't wait.
+fn expect_own_features(parts: [(Part, Sheet)], before: Plan, after: Plan) {
+  changes = matching.compare(before, after)
+  for (part, site) in parts {
+    for pin in part.pins().map(it => Spot { ..it, at: site.place(it.at) }) {
+      if carrying.carry(pin, before, after, changes) is :moved(new) {
+        expect new.feature == pin.feature
+      }
+    }
+  }
+}
+
+// How far the block's lines that run north are drawn, whether it gains one and is lettered again,
+// and how many lines the annex has.
+data Drafting { has_long_lines: Bool, is_relettered: Bool, layout: Layout, has_rows: Bool }
+
+const main_part = Part { prefix: "block", columns: 5, rows: 2 }
+
+fn Drafting.block(self, is_revised: Bool) -> Plan {
+  var floor = main_part.plan()
+  xs: List<Int> = if is_revised and @is_relettered { block_xs + [9_000] } else { block_xs }
+  for i, x in xs.sorted() {
+    floor.grid["block x{i}"] = segment(x, 0, x, if @has_long_lines { 60_000 } else { 6_000 })
+  }
+
+  floor
+}
+
+fn Drafting.annex(self) -> Part {
+  Part { prefix: "annex", columns: @layout.columns, rows: if @has_rows { @layout.rows } else { 0 } }
+}
+
+type Rooms = Int where -3 <= it <= 3
+
+// The numbers are coarse, so that lines and rooms often land just where others were.
+test "wherever a part moves with its grid lines, each pin stays on its own feature, or waits" (
+  drafting: Drafting,
+  start: Rooms,
+  east: Rooms,
+  north: Rooms,
+  degrees: u16,
+) {
+  part = drafting.annex()
+  site = Sheet { degrees: each(0, 30, 90), x: 3_000 * start + each(0, 1_000), y: 30_000 }
+  move = each(
+    Sheet { x: 3_000 * east },
+    Sheet { y: 3_000 * north },
+    Sheet { degrees: each(0, 10, 90), x: 3_000 * east, y: 3_000 * north },
+  )
+
+  before = together([drafting.block(false), site.draw(part.plan())])
+  after = together([drafting.block(true), site.draw(move.draw(part.plan()))])
+  sheet = each(Sheet {}, Sheet { degrees, x: 777 })
+  expect_own_features([(main_part, Sheet {}), (part, site)], before, sheet.draw(after))
+}
+
+test "a part's pins wait between its lines, even where one of the block's runs between them" {
+  drafting = Drafting {
+    has_long_lines: true,
+    is_relettered: false,
+    layout: Layout { columns: 4, rows: 2 },
+    has_rows: true,
+  }
+
+  (part, site) = (drafting.annex(), Sheet { x: each(0, 1_000), y: 30_000 })
+  var sparse = part.plan()
+  sparse.grid.retain((label, _) => label != "annex x1" and label != "annex x2")
+  before = together([drafting.block(false), site.draw(sparse)])
+  after = together([drafting.block(true), site.draw(Sheet { x: 3_000 }.draw(sparse))])
+  expect_own_features([(part, site)], before, after)
+}
+
+test "a bay that's inserted in an annex is noticed, though the block is wider" {
+  var longer = annex(6_000)
+  longer.grid["N1"] = annex().grid["N1"]
+  longer.grid["N1a"] = annex().grid["N2"]
+  after = together([block(), longer])
+  expect annex_pins().all(pin => carried(pin, together([block(), annex()]), after) is :stuck(_))
+}
+
+test "an annex's lines count as moved from 501 mm, across or along them" {
+  (step, is_east) = (each(500, 501, -500, -501), each(true, false))
+  move = if is_east { Sheet { x: step } } else { Sheet { y: step } }
+  (before, after) = (together([block(), annex()]), together([block(), move.draw(annex())]))
+  for pin in annex_pins() {
+    expect carried(pin, before, after)
+      == if step.abs() > 500 {
+        :stuck(:ambiguous)
+      } else {
+        :moved(Spot { ..pin, at: move.place(pin.at) })
+      }
+  }
+}
+
+// The family as a whole keeps its width, or it would count as a bay that's inserted or cut out.
+test "lines that are only added, removed, lettered again or drawn longer move no pin" {
+  xs: List<Int> = each(block_xs, [0, 12_000, 18_000, 24_000], [0, 3_000] + block_xs[1..])
+  annex_xs: List<Int> = each([6_000, 12_000, 18_000], [12_000, 18_000], [0, 6_000, 12_000, 18_000])
+  (from, to) = each((20_000, 24_000), (19_000, 25_000), (20_000, 30_000))
+  var after = together([block(xs: xs), Plan { ..annex(), grid: Map() }])
+  for i, x in annex_xs { after.grid["N{i + 1}"] = segment(x, from, x, to) }
+  for pin in block_pins() + annex_pins() {
+    expect carried(pin, together([block(), annex()]), after) == :moved(pin)
+  }
+}
