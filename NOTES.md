@@ -42,13 +42,18 @@ None.
 - An unchanged grid overrules the shapes only if it has at least two lines each way. On a new sheet,
   it doesn't if they clearly suit another way of laying the whole grid over itself. Nor does it if it
   has moved by over 500 mm, and more shapes have kept their coordinates than have moved with it.
-- If a line of those two families has moved over 500 mm against the rest, as when a bay is widened,
-  nothing is matched that reaches into the bays on either side of it. Labels that have only moved
-  along, because a line was added or removed, don't count.
-- They do count, in any family, if another label has stayed within 500 mm of its place, and the
-  distance between the outermost lines has changed by over 500 mm, as when a bay is inserted or cut
-  out. Then nothing is matched that reaches between a moved label's old line and the nearest label
-  that stayed, or the plan's edge, on either side.
+- If a labeled line of any family has moved over 500 mm against the rest, as when a bay is widened or
+  an annex is moved, nothing is matched that reaches into the bays on either side of it. It counts
+  even if it was or now is in line with another.
+- A line has also moved if it's turned, or has kept its length and slid along itself. A whole family
+  may slide that way, though, if the grid has lines at right angles to it.
+- Labels that have only moved along, because a line was added or removed, don't count. They do if
+  another label has stayed within 500 mm of its place, and the distance between the outermost lines
+  has changed by over 500 mm, as when a bay is inserted or cut out. That's among the whole family, or
+  among the lines that run side by side with the moved one.
+- The doubt covers all of the moved labels' old lines that run side by side. It reaches on to the
+  nearest line beside them that stayed, or else to the plan's edge, so it may be the whole floor.
+  It is if a label was also added or removed beside a line that has moved to a new place.
 
 **Matching**
 - The identifiers and names of walls, doors and rooms play no part.

@@ -1,11 +1,12 @@
 // Finds the parts of a floor that an alignment doesn't speak for.
 //
-// When a bay is widened, inserted or cut out, the lines on one side of it move and the rest don't.
-// An alignment follows one lot, and what stands by the others may or may not have gone along.
+// When a bay is widened, inserted or cut out, or an annex is moved, some lines move and the rest
+// don't. An alignment follows one lot, and what stands by the others may or may not have gone
+// along.
 import ./alignment { Motion, tolerance }
 import ./geometry { Point, Vector, left_of }
-import ./grid { Family }
 import ./matching { max_wall_move }
+import ./overlay { Line, Overlay, Stray }
 import ./plan { Plan }
 
 // The part of the old plan that's between two distances in the direction `sideways`.
@@ -19,77 +20,63 @@ pub fn Bay.meets(self, corners: [Point]) -> Bool {
 
 // Returns the bays around each line that has moved. `motion` is the alignment of the two plans.
 pub fn altered(before: Plan, after: Plan, motion: Motion) -> List<Bay> {
-  (families, new_families) = (grid.families(before.grid), grid.families(after.grid))
-  (first, second) = grid.main_pair(families) else panic("the grids were aligned")
-  main = [first, second].filter_map(family => places_of(family, new_families, motion))
-  all = families.filter_map(family => places_of(family, new_families, motion))
-  main.flat_map(places => places.widened()) + all.flat_map(places => places.inserted())
-}
-
-// Where one family's labels are on each plan, as distances from the old plan's origin. `growth` is
-// how much wider the family has become.
-data Places { sideways: Vector, olds: Map<Text, F64>, news: Map<Text, F64>, growth: F64 }
-
-// Returns none if the new plan has no such family.
-fn places_of(family: Family, new_families: [Family], motion: Motion) -> Places? {
-  (sideways, direction) = (left_of(family.direction), motion.turn.apply(family.direction))
-  new_family = try new_families.first_where(it => grid.are_parallel(it.direction, direction))
-  Places {
-    sideways,
-    olds: Map.of(family.lines, line => (line.label, sideways.dot(line.middle))),
-    news: Map.of(new_family.lines, line => {
-      (line.label, left_of(direction).dot(line.middle - motion.shift()))
-    }),
-    growth: new_family.width() - family.width(),
+  // The walls on a line that has moved no further than this can still be followed.
+  grids = Overlay(before, after, motion, max_wall_move)
+  strays = grids.strays().map(stray => stray.from)
+  stayed = grids.olds.filter(line => grids.has_stayed(line))
+  var bays = List<Bay>()
+  for stray in grids.moved() {
+    // If the lines were lettered again too, a label may have stayed in place only by chance.
+    steady: [Line] = if grids.has_other_labels_beside(stray.from) { [] } else { stayed }
+    bays.push(around(stray.from, strays, steady, grids.slack))
   }
-}
 
-// The bays around lines that have moved to where there were none.
-fn Places.widened(self) -> List<Bay> {
-  (old_places, new_places, strays) = (@olds.values(), @news.values(), @strays())
+  for stray in grids.strays() {
+    if is_pushed_along(stray, stayed, grids) {
+      bays.push(around(stray.from, strays, stayed, grids.slack))
+    }
+  }
 
-  // Labels also move along when a line is added or removed, but that doesn't do both of these.
-  has_left_a_place = strays.any(stray => not is_among(stray.from, new_places))
-  has_taken_a_new_one = strays.any(stray => not is_among(stray.to, old_places))
-  if not (has_left_a_place and has_taken_a_new_one) { return [] }
-
-  @around_strays(@olds.filter_map((label, from) => {
-    candidates = if @news.get(label) is some(to) { [to] } else { new_places }
-    if is_among(from, candidates) { some(from) } else { none }
-  }))
+  bays
 }
 
 // In an even grid, the lines beyond a bay that's inserted or cut out land in each other's places.
 // Then only their labels show that they've moved, and only the grid's width that it wasn't just
-// lettered again.
-fn Places.inserted(self) -> List<Bay> {
-  stayed = @olds.filter_map((label, from) => {
-    if is_among(from, [try @news.get(label)]) { some(from) } else { none }
-  })
-
-  if stayed.is_empty() or @growth.abs() <= max_wall_move { [] } else { @around_strays(stayed) }
+// lettered again. That's the width of the whole family, or of the lines beside this one.
+fn is_pushed_along(stray: Stray, stayed: [Line], grids: Overlay) -> Bool {
+  Stray { from, to } = stray
+  from.is_parallel_to(to)
+    and (has_changed_width(grids, from, stayed, line => line.is_parallel_to(from))
+      or has_changed_width(grids, from, stayed, line => from.runs_beside(line)))
 }
 
-// Each bay reaches to the nearest steady place on either side, or else to the plan's edge.
-fn Places.around_strays(self, steady: [F64]) -> List<Bay> {
-  @strays().map(stray => Bay {
-    sideways: @sideways,
-    low: steady.filter(place => place < stray.from).max() else -F64.infinity(),
-    high: steady.filter(place => place > stray.from).min() else F64.infinity(),
-  })
+// Whether a row of lines has changed its width, while one of its labels stayed.
+fn has_changed_width(
+  grids: Overlay,
+  from: Line,
+  stayed: [Line],
+  is_in_row: fn(Line) -> Bool,
+) -> Bool {
+  sideways = left_of(from.ruler.direction)
+  olds = places(grids.olds.filter(is_in_row), sideways)
+  news = places(grids.news.filter(is_in_row), sideways)
+  stayed.any(is_in_row) and (width(news) - width(olds)).abs() > grids.slack
 }
 
-fn Places.strays(self) -> List<Stray> {
-  @olds.filter_map((label, from) => {
-    to = try @news.get(label)
-    if is_among(from, [to]) { none } else { some(Stray { from, to }) }
-  })
+fn width(row: [F64]) -> F64 { (row.max() else return 0) - (row.min() else return 0) }
+
+// The bay covers every stray that runs beside this line, since any steady line between two of them
+// may belong to another part of the floor. It reaches to the nearest steady line on either side, or
+// else to the plan's edge. One that was in line with a stray doesn't bound it.
+fn around(from: Line, strays: [Line], steady: [Line], slack: F64) -> Bay {
+  sideways = left_of(from.ruler.direction)
+  moved = places(strays.filter(line => from.runs_beside(line)), sideways)
+  bounds = places(steady.filter(line => from.runs_beside(line)), sideways)
+  below = bounds.filter(bound => moved.all(place => bound < place - slack))
+  above = bounds.filter(bound => moved.all(place => bound > place + slack))
+  Bay { sideways, low: below.max() else -F64.infinity(), high: above.min() else F64.infinity() }
 }
 
-// The old and new places of a label that isn't where it was.
-data Stray { from: F64, to: F64 }
-
-// The walls on a line that has moved no further than this can still be followed.
-fn is_among(place: F64, places: [F64]) -> Bool {
-  places.any(other => (other - place).abs() <= max_wall_move)
+fn places(lines: [Line], sideways: Vector) -> List<F64> {
+  lines.map(line => sideways.dot(line.ruler.middle()))
 }

@@ -2,7 +2,9 @@
 import ./carrying { Carried }
 import ./matching
 import ./plan { Name, Plan, Spot }
-import ./samples { Sheet, is_near, level, name, rectangle, segment, spot, together, with_rooms }
+import ./samples {
+  Sheet, is_near, level, name, point, rectangle, segment, spot, together, with_rooms,
+}
 
 fn carried(from: Spot, before: Plan, after: Plan) -> Carried {
   carrying.carry(from, before, after, matching.compare(before, after))
@@ -231,9 +233,14 @@ fn expect_own_features(parts: [(Part, Sheet)], before: Plan, after: Plan) {
   }
 }
 
-// How far the block's lines that run north are drawn, whether it gains one and is lettered again,
-// and how many lines the annex has.
-data Drafting { has_long_lines: Bool, is_relettered: Bool, layout: Layout, has_rows: Bool }
+// Which lines the annex has, whether the block's run north through it, and whether the block gains
+// one and is lettered again.
+data Drafting {
+  layout: Layout,
+  has_rows: Bool = false,
+  has_long_lines: Bool = true,
+  is_relettered: Bool = false,
+}
 
 const main_part = Part { prefix: "block", columns: 5, rows: 2 }
 
@@ -269,6 +276,9 @@ test "wherever a part moves with its grid lines, each pin stays on its own featu
     Sheet { degrees: each(0, 10, 90), x: 3_000 * east, y: 3_000 * north },
   )
 
+  // A square grid that's turned onto itself has only been labeled again, which doesn't count.
+  if move == (Sheet { degrees: 90, x: 6_000 }) and part.columns == 2 and part.rows == 2 { return }
+
   before = together([drafting.block(false), site.draw(part.plan())])
   after = together([drafting.block(true), site.draw(move.draw(part.plan()))])
   sheet = each(Sheet {}, Sheet { degrees, x: 777 })
@@ -276,19 +286,15 @@ test "wherever a part moves with its grid lines, each pin stays on its own featu
 }
 
 test "a part's pins wait between its lines, even where one of the block's runs between them" {
-  drafting = Drafting {
-    has_long_lines: true,
-    is_relettered: false,
-    layout: Layout { columns: 4, rows: 2 },
-    has_rows: true,
-  }
-
+  drafting = Drafting { layout: Layout { columns: 4, rows: 2 }, has_rows: true }
   (part, site) = (drafting.annex(), Sheet { x: each(0, 1_000), y: 30_000 })
   var sparse = part.plan()
   sparse.grid.retain((label, _) => label != "annex x1" and label != "annex x2")
   before = together([drafting.block(false), site.draw(sparse)])
   after = together([drafting.block(true), site.draw(Sheet { x: 3_000 }.draw(sparse))])
-  expect_own_features([(part, site)], before, after)
+  for pin in part.pins() {
+    expect carried(Spot { ..pin, at: site.place(pin.at) }, before, after) is :stuck(_)
+  }
 }
 
 test "a bay that's inserted in an annex is noticed, though the block is wider" {
@@ -323,4 +329,41 @@ test "lines that are only added, removed, lettered again or drawn longer move no
   for pin in block_pins() + annex_pins() {
     expect carried(pin, together([block(), annex()]), after) == :moved(pin)
   }
+}
+
+// It's the annex that the alignment follows. In the second case, two of the block's labels have
+// moved along by just as far.
+test "a block that's lettered again doesn't have its pins carried along with an annex" {
+  (columns, from, to) = each((4, 3_000, 6_000), (2, 0, -6_000))
+  drafting = Drafting {
+    layout: Layout { columns, rows: 2 },
+    has_long_lines: columns == 4,
+    is_relettered: true,
+  }
+
+  part = drafting.annex().plan()
+  before = together([drafting.block(false), Sheet { x: from, y: 30_000 }.draw(part)])
+  after = together([drafting.block(true), Sheet { x: to, y: 30_000 }.draw(part)])
+  for x in [9_000, 18_000] {
+    pin = spot(:wall, "block {x} 0 west", x + 60, 900)
+    expect carried(pin, before, Sheet { x: 777 }.draw(after)) == :stuck(:ambiguous)
+  }
+}
+
+test "a wing that slides along its only lines is noticed, though the block's run across them" {
+  drafting = Drafting { layout: Layout { columns: 2, rows: 2 } }
+  (part, site) = (drafting.annex().plan(), Sheet { degrees: each(30, 90), x: 3_000, y: 30_000 })
+  before = together([drafting.block(false), site.draw(part)])
+  after = together([drafting.block(true), site.draw(Sheet { y: 3_000 }.draw(part))])
+  pin = Spot { kind: :room, feature: "annex 0 3000", at: site.place(point(900, 3_900)) }
+  expect carried(pin, before, after) is :stuck(_)
+}
+
+test "a family's lines may all be drawn further along, if others cross them" {
+  var after = block()
+  for _, edit line in after.grid {
+    if line.from.x == line.to.x { line = segment(line.from.x, 2_000, line.from.x, 8_000) }
+  }
+
+  for pin in block_pins() { expect carried(pin, block(), after) == :moved(pin) }
 }
