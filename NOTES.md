@@ -38,7 +38,8 @@ None.
   three lines fit by their labels, half of the shapes have to fit too.
 - Every pin also waits if another family disagrees by over 20 mm about how the drawing moved. It does
   if most of its labeled lines have moved that far against those two. If it has kept no label, it does
-  if sliding it would lay more of its lines, and at least two, on new ones.
+  if sliding it would lay more of its lines, and at least two, on new ones. In case that's only from
+  rounding, the largest family and the one that's squarest to it are tried too, by the same rule.
 - An unchanged grid overrules the shapes only if it has at least two lines each way. On a new sheet,
   it doesn't if they clearly suit another way of laying the whole grid over itself. Nor does it if it
   has moved by over 500 mm, and more shapes have kept their coordinates than have moved with it.

@@ -58,19 +58,24 @@ pub fn align(before: Plan, after: Plan) -> Motion? {
   families = grid.families(before.grid)
   (first, second) = try grid.main_pair(families)
   motion = try align_by(first, second, before, after)
+  if do_others_agree(motion, [first, second], before, after) { return motion }
 
-  // Those two may be from parts of the floor that have moved apart, and then the motion is right
-  // for neither part. Only the other families can show that.
+  // Lines that cross at a narrow angle magnify rounding, so that may be all that's wrong.
+  squarest = try families.min_by(family => family.direction.dot(first.direction).abs())
+  if squarest == second { return none }
+  closer = try align_by(first, squarest, before, after)
+  if do_others_agree(closer, [first, squarest], before, after) { closer } else { none }
+}
+
+// The pair may be from parts of the floor that have moved apart, and then its motion is right for
+// neither part. Only the other families can show that.
+fn do_others_agree(motion: Motion, pair: [Family], before: Plan, after: Plan) -> Bool {
   moved = Set.of(Overlay(before, after, motion, tolerance).moved().map(stray => stray.from.label))
-  for family in families {
-    if family == first or family == second { continue }
-
+  grid.families(before.grid).filter(family => not pair.has(family)).all(family => {
     kept = family.lines.filter(line => after.grid.has(line.label))
-    if 2 * kept.count(line => moved.has(line.label)) > kept.size { return none }
-    if kept.is_empty() and fits_better_elsewhere(family, after, motion) { return none }
-  }
-
-  motion
+    if kept.is_empty() { return not fits_better_elsewhere(family, after, motion) }
+    2 * kept.count(line => moved.has(line.label)) <= kept.size
+  })
 }
 
 // Whether some slide lays two or more of the family's lines on new ones, and more than `motion`

@@ -145,22 +145,31 @@ test "however an angled wing slides, the block's pins stay where they were on it
   }
 }
 
+test "rounding on a turned sheet isn't taken for a wing that has moved" {
+  (narrow, degrees) = (Part { prefix: "narrow", columns: 2, rows: 3 }, each(0..360))
+  sharp = Sheet { degrees: 15, x: 40_000 }.draw(Part { ..narrow, prefix: "wing" }.plan())
+  floor = each(together([block(), wing()]), together([narrow.plan(), sharp]))
+  expect is_aligned(floor, Sheet { degrees, x: 1_000 }.draw(floor))
+  expect is_aligned(Sheet { degrees }.draw(floor), Sheet { degrees: 7 * degrees }.draw(floor))
+}
+
 // Four lines each way make the block's the two families that align the plan.
 fn deep_block() -> Plan { block(ys: [0, 2_000, 4_000, 6_000]) }
 
 fn is_aligned(before: Plan, after: Plan) -> Bool { matching.compare(before, after) is not none }
 
-// Its lines are those that align the plan, and the block's lines 1 and 2 are a third family.
+// These three lines help to align a plain block, whose lines 1 and 2 are then a third family.
 fn slanted() -> Plan {
   lines = List.filled_by(3, i => (name(10 + i), segment(5_000 * i, 0, 5_000 * i + 4_000, 3_000)))
   Plan { grid: Map.of_pairs(lines) }
 }
 
+// The slanted lines move sideways by four fifths of that, which is 19.2 or 20.8 mm.
 test "a third family may disagree by 20 mm, whether or not it keeps its labels" {
-  north = each(20, 21, -20, -21)
-  revised = together([block(ys: [north, 6_000 + north]), slanted()])
+  north = each(24, 26, -24, -26)
+  revised = together([deep_block(), Sheet { y: north }.draw(slanted())])
   after = if each(false, true) { with_new_labels(revised) } else { revised }
-  expect is_aligned(together([block(), slanted()]), after) == (north.abs() == 20)
+  expect is_aligned(together([deep_block(), slanted()]), after) == (north.abs() == 24)
 }
 
 test "a family that's turned disagrees too" {
