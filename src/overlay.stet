@@ -21,10 +21,13 @@ fn Line.overlaps(self, other: Line) -> Bool {
   last - first > min(tolerance, @ruler.length / 2)
 }
 
+fn Line.is_as_long_as(self, other: Line) -> Bool {
+  (@ruler.length - other.ruler.length).abs() <= tolerance
+}
+
 // Whether the other is as long, and has moved along this line by over `slack`.
 fn Line.has_slid_to(self, other: Line, slack: F64) -> Bool {
-  (@ruler.length - other.ruler.length).abs() <= tolerance
-    and (@ruler.along(other.ruler.middle()) - @ruler.length / 2).abs() > slack
+  @is_as_long_as(other) and (@ruler.along(other.ruler.middle()) - @ruler.length / 2).abs() > slack
 }
 
 // A line that's no further than `slack` from its place is still in it. `redrawn` has the old lines
@@ -71,8 +74,8 @@ pub fn Overlay.strays(self) -> List<Stray> {
 // them has left a place with fewer lines, and that one has taken a place with more.
 pub fn Overlay.moved(self) -> List<Stray> {
   strays = @strays()
-  leavers = strays.filter(stray => @gain_at(stray.from) < 0)
-  takers = strays.filter(stray => @gain_at(stray.to) > 0)
+  leavers = strays.filter(stray => @gain_at(stray.from, stray) < 0)
+  takers = strays.filter(stray => @gain_at(stray.to, stray) > 0)
   strays.filter(stray => {
     leavers.any(other => stray.from.runs_beside(other.from))
       and takers.any(other => stray.from.runs_beside(other.from))
@@ -94,12 +97,16 @@ fn Overlay.namesake(self, line: Line) -> read Line? {
   @news.first_where(new => new.label == line.label)
 }
 
-// Lines are counted, since one may be drawn over another.
-fn Overlay.gain_at(self, place: Line) -> Int {
-  @news.count(new => @share_a_place(place, new)) - @olds.count(line => @share_a_place(place, line))
-}
+// Lines are counted, since one may be drawn over another. If the stray has kept its length, then
+// those of other lengths can't stand in for it.
+fn Overlay.gain_at(self, place: Line, stray: Stray) -> Int {
+  is_resized = not stray.from.is_as_long_as(stray.to)
+  counts = [@olds, @news].map(lines => lines.count(line => {
+    place.overlaps(line) and @are_alike(place, line) and (is_resized or place.is_as_long_as(line))
+  }))
 
-fn Overlay.share_a_place(self, a: Line, b: Line) -> Bool { a.overlaps(b) and @are_alike(a, b) }
+  counts[1] - counts[0]
+}
 
 fn Overlay.are_alike(self, a: Line, b: Line) -> Bool {
   matching.are_in_line(a.ruler, b.ruler, @slack)

@@ -359,6 +359,18 @@ test "a block that's lettered again doesn't have its pins carried along with an 
   }
 }
 
+test "an annex's move isn't hidden by a new line of the block that runs where its own did" {
+  (from, move) = each((9_000, Sheet { x: 6_000 }), (-3_000, Sheet { degrees: 90, x: 6_000 }))
+  layout = Layout { columns: 3, rows: 2 }
+  drafting = Drafting { layout, has_rows: move.degrees == 90, is_relettered: true }
+  (part, site) = (drafting.annex().plan(), Sheet { x: from, y: 30_000 })
+  before = together([drafting.block(false), site.draw(part)])
+  after = together([drafting.block(true), site.draw(move.draw(part))])
+  for pin in drafting.annex().pins() {
+    expect carried(Spot { ..pin, at: site.place(pin.at) }, before, after) is :stuck(_)
+  }
+}
+
 test "a wing that slides along its only lines is noticed, though the block's run across them" {
   drafting = Drafting { layout: Layout { columns: 2, rows: 2 } }
   (part, site) = (drafting.annex().plan(), Sheet { degrees: each(30, 90), x: 3_000, y: 30_000 })
