@@ -388,3 +388,14 @@ test "a family's lines may all be drawn further along, if others cross them" {
 
   for pin in block_pins() { expect carried(pin, block(), after) == :moved(pin) }
 }
+
+// No line has moved far enough to cast doubt on its bays, and a piece of wall leaves its pins
+// level.
+test "when an annex moves a little, a pin near a joint isn't left on the next piece of wall" {
+  (part, site) = (Part { prefix: "annex", columns: 3, rows: 0 }, Sheet { x: 6_000, y: 30_000 })
+  before = together([main_part.plan(), site.draw(part.plan())])
+  after = together([main_part.plan(), Sheet { ..site, x: 6_400 }.draw(part.plan())])
+  expect carried(spot(:wall, "annex 3000 0", 9_100, 30_060), before, after) == :stuck(:vanished)
+  middle = spot(:wall, "annex 3000 0", 10_500, 30_060)
+  expect carried(middle, before, after) == :moved(middle)
+}
