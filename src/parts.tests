@@ -399,3 +399,19 @@ test "when an annex moves a little, a pin near a joint isn't left on the next pi
   middle = spot(:wall, "annex 3000 0", 10_500, 30_060)
   expect carried(middle, before, after) == :moved(middle)
 }
+
+type Nudge = Int where -500 <= it <= 500
+
+test "however little a part moves with its lines, each pin stays on its own feature, or waits" (
+  drafting: Drafting,
+  east: Nudge,
+  north: Nudge,
+  degrees: u16,
+) {
+  (part, site) = (drafting.annex(), Sheet { degrees: each(0, 30), x: 6_000, y: 30_000 })
+  move = each(Sheet { x: east }, Sheet { y: north }, Sheet { x: east, y: north })
+  before = together([drafting.block(false), site.draw(part.plan())])
+  after = together([drafting.block(true), site.draw(move.draw(part.plan()))])
+  sheet = each(Sheet {}, Sheet { degrees, x: 777 })
+  expect_own_features([(main_part, Sheet {}), (part, site)], before, sheet.draw(after))
+}
