@@ -83,6 +83,8 @@ None.
   sheet's axes and its diagonals. A wall that has slid over 500 mm along itself leaves its pins level.
 - So does a wall that, on the old plan, meets another on its own line end to end. Their ends may be
   20 mm apart or overlap by that, and the shorter has to be within 20 mm of the longer's line.
+- Beside a grid line that has moved over 20 mm, a wall isn't matched to one that only overlaps its end,
+  by up to 520 mm. So a pin that would be left on the next piece has vanished.
 
 **Pins and notes**
 - A pin on a wall or a door has to be within 500 mm of it, and off its centre line, so that it has a

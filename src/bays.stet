@@ -5,7 +5,6 @@
 // along.
 import ./alignment { Motion, tolerance }
 import ./geometry { Point, Vector, left_of }
-import ./matching { max_wall_move }
 import ./overlay { Line, Overlay, Stray }
 import ./plan { Plan }
 
@@ -18,22 +17,22 @@ pub fn Bay.meets(self, corners: [Point]) -> Bool {
     and corners.any(corner => @sideways.dot(corner.vector()) < @high - tolerance)
 }
 
-// Returns the bays around each line that has moved. `motion` is the alignment of the two plans.
-pub fn altered(before: Plan, after: Plan, motion: Motion) -> List<Bay> {
-  // The walls on a line that has moved no further than this can still be followed.
-  grids = Overlay(before, after, motion, max_wall_move)
+// Returns the bays around each line that has moved by over `slack`. `motion` is the alignment of
+// the two plans.
+pub fn altered(before: Plan, after: Plan, motion: Motion, slack: F64) -> List<Bay> {
+  grids = Overlay(before, after, motion, slack)
   strays = grids.strays().map(stray => stray.from)
   stayed = grids.olds.filter(line => grids.has_stayed(line))
   var bays = List<Bay>()
   for stray in grids.moved() {
     // If the lines were lettered again too, a label may have stayed in place only by chance.
     steady: [Line] = if grids.has_other_labels_beside(stray.from) { [] } else { stayed }
-    bays.push(around(stray.from, strays, steady, grids.slack))
+    bays.push(around(stray.from, strays, steady, slack))
   }
 
   for stray in grids.strays() {
     if is_pushed_along(stray, stayed, grids) {
-      bays.push(around(stray.from, strays, stayed, grids.slack))
+      bays.push(around(stray.from, strays, stayed, slack))
     }
   }
 

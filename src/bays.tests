@@ -4,6 +4,7 @@ import ./plan { Kind, Name, Spot }
 import ./samples {
   Sheet, grid_at, level, name, point, rectangle, segment, spot, tower, tower_xs, tower_ys,
 }
+import ./matching
 
 fn carried(from: Spot, before: Plan, after: Plan) -> Carried {
   carrying.carry(from, before, after, matching.compare(before, after))

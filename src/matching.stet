@@ -50,14 +50,36 @@ pub fn compare(before: Plan, after: Plan) -> Changes? {
   strayed = out_of_their_walls(moved_sideways(before, after, changes), walls, new_walls)
   doubt(edit changes.doors, (id, _) => strayed.has(id))
 
-  for bay in bays.altered(before, after, motion) {
+  // The walls on a line that has moved no further than this can still be followed.
+  for bay in bays.altered(before, after, motion, max_wall_move) {
     doubt(edit changes.walls, (id, _) => bay.meets(before.walls[id].ends()))
     doubt(edit changes.doors, (id, _) => bay.meets(before.doors[id].ends()))
     doubt(edit changes.rooms, (id, _) => bay.meets(before.rooms[id].outline))
   }
 
+  keep_to_own_pieces(edit changes, before, after)
   changes.joined = joined(before.walls, changes.walls)
   changes
+}
+
+// Beside a line that has moved only a little, a wall in pieces may have gone along. Its pins stay
+// level, so those near a joint mustn't go to the next piece, which has come over the end of theirs.
+fn keep_to_own_pieces(edit changes: Changes, before: Plan, after: Plan) {
+  motion = changes.motion
+  nudged = bays.altered(before, after, motion, tolerance)
+  for id, edit outcome in changes.walls {
+    wall = before.walls[id]
+    if outcome is :became(ids) and nudged.any(bay => bay.meets(wall.ends())) {
+      own = ids.filter(new => not has_crept_onto(motion.ruler(wall), after.walls[new].ruler()))
+      outcome = if own.is_empty() { :ambiguous } else { :became(own) }
+    }
+  }
+}
+
+// Whether `new` reaches in from beyond an end of the wall, but no further than a wall can move.
+fn has_crept_onto(wall: Ruler, new: Ruler) -> Bool {
+  (first, last) = wall.span_beside(new)
+  last - first <= max_wall_move + tolerance and new.length > last - first + tolerance
 }
 
 // Returns the old doors whose matches aren't on their own lines.
