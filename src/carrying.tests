@@ -1,5 +1,5 @@
 import ./samples {
-  Sheet, is_near, level, name, point, rectangle, redrawn, segment, spot, tower, two_rooms,
+  Sheet, grid_at, is_near, level, name, point, rectangle, redrawn, segment, spot, tower, two_rooms,
   with_rooms, with_segments,
 }
 
@@ -632,4 +632,36 @@ test "however a door is framed, its pin never goes to an opening in another wall
     :moved(new) => expect y == 0 and is_near(new.at, new_sheet.place(point(3_400 + slide, 40)), 3)
     :stuck(reason) => expect y == behind and reason is :ambiguous
   }
+}
+
+// Has north-south walls at these x, and doors 900 mm wide that begin at these points.
+fn partitioned(xs: [Int], doors: [(Int, Int)]) -> Plan {
+  floor =
+    tower(xs.map(x => segment(x, 0, x, 6_000)), doors.map(((x, y)) => segment(x, y, x, y + 900)))
+  Plan { ..floor, grid: grid_at([("A", 0), ("B", 9_000)], [("1", 0), ("2", 6_000)]) }
+}
+
+test "a door's pin doesn't go to the door of a wall that has moved into its own wall's place" {
+  before = partitioned([4_000, 4_300], [(4_000, 1_000), (4_300, 1_000)])
+  after = partitioned([4_300, 4_600], [(4_300, 1_000)])
+  expect carried(spot(:door, "1", 4_360, 1_400), before, after) == :stuck(:ambiguous)
+}
+
+test "a door's pin doesn't go to a door in the next wall when its own has gone" {
+  before = partitioned([4_000, 4_400], [(4_000, 1_000)])
+  after = partitioned([4_400], [(4_400, 1_500)])
+  expect carried(spot(:door, "0", 3_940, 1_400), before, after) == :stuck(:ambiguous)
+}
+
+test "a door's pin is carried with its wall, along it, or where there's none" {
+  cases: List<(List<Int>, List<Int>, (Int, Int))> = [
+    ([4_000], [4_300], (4_300, 1_000)),
+    ([4_000], [4_000], (4_000, 1_600)),
+    ([4_000], [], (4_000, 1_000)),
+    ([], [], (4_300, 1_000)),
+  ]
+  (xs, new_xs, (x, y)) = each(cases)
+  (before, after) = (partitioned(xs, [(4_000, 1_000)]), partitioned(new_xs, [(x, y)]))
+  expect carried(spot(:door, "0", 3_940, 1_400), before, after)
+    == :moved(spot(:door, "0", x - 60, y + 400))
 }
