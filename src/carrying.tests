@@ -665,3 +665,47 @@ test "a door's pin is carried with its wall, along it, or where there's none" {
   expect carried(spot(:door, "0", 3_940, 1_400), before, after)
     == :moved(spot(:door, "0", x - 60, y + 400))
 }
+
+// One of a row of close walls. Each moves by a number of steps or is removed, and may have a door
+// on either plan.
+data Leaf { framing: Framing, steps: Slip, is_removed: Bool, had_door: Bool, has_door: Bool }
+
+// The test knows which wall each door is in. If a wall's own pins are carried to another, the plans
+// can't be told from those in which it did move there, and its door's pin has to go with them.
+test "whatever becomes of a row of walls, a door's pin stays with its wall, or waits" (
+  leaves: [Leaf; 3],
+  spacing: Spacing,
+  slide: Move,
+  degrees: u16,
+) {
+  var before = on_uneven_grid([]), after = on_uneven_grid([])
+  for i, leaf in leaves {
+    (y, new_y) = (spacing * i, spacing * (i + leaf.steps))
+    before.add_leaf(name(i), leaf.framing, y, 0, leaf.had_door)
+    if leaf.is_removed or after.walls.any((_, wall) => wall.from.y == new_y) { continue }
+    after.add_leaf(name(i), leaf.framing, new_y, slide, leaf.has_door)
+  }
+
+  drawn = Sheet { degrees, x: 777 }.draw(after)
+  changes = matching.compare(before, drawn)
+  for id, door in before.doors {
+    :moved(new) =
+      carry(spot(:door, id, 3_400, door.from.y + 25), before, drawn, changes) else continue
+    walls = before.walls.filter_map((wall_id, wall) => {
+      if wall.from.y == door.from.y { changes?.outcome(:wall, wall_id) } else { none }
+    })
+
+    expect walls.any(wall => {
+      wall is :became(ids) and ids.any(it => it.starts_with("{new.feature} "))
+    })
+  }
+}
+
+// The pieces' identifiers begin with the door's.
+fn Plan.add_leaf(edit self, id: Name, framing: Framing, y: Int, slide: Int, has_door: Bool) {
+  for i, piece in framed(framing, y) {
+    @walls["{id} {i}"] = level(piece.from.x + slide, piece.to.x + slide, y)
+  }
+
+  if has_door { @doors[id] = level(3_000 + slide, 3_900 + slide, y) }
+}

@@ -227,6 +227,36 @@ test "a door's wall has stayed if any of it is in its place, even if it can't be
   expect door_fate([wall, level(0, 9_000, -200)], [wall, level(0, 9_000, 400)]) == :ambiguous
 }
 
+test "a door follows a wall of its own that's matched, if that's within 20 mm of its new line" {
+  (wall, sign) = (level(0, 9_000), each(-1, 1))
+  expect door_fate([wall], [level(0, 9_000, 400 + 20 * sign)]) == :became(["0"])
+  expect door_fate([wall], [level(0, 9_000, 400 + 21 * sign)]) == :ambiguous
+
+  // One of its walls is enough, and that needn't reach the new door.
+  pieces = [level(0, 1_000), level(1_900, 9_000)]
+  expect door_fate(pieces, [level(3_000, 9_000, 400)]) == :became(["0"])
+}
+
+test "a door whose wall isn't matched has to be on its old line, and in no wall" {
+  (wall, sign) = (level(0, 9_000), each(-1, 1))
+  expect door_fate([wall], [], 20 * sign) == :became(["0"])
+  expect door_fate([wall], [], 21 * sign) == :ambiguous
+
+  // The door only touches its wall, and the new one is on its other side.
+  own = level(0, 1_000)
+  expect door_fate([own], [level(1_920, 9_000, 20 * sign)], 0) == :ambiguous
+  expect door_fate([own], [level(1_921, 9_000)], 0) == :became(["0"])
+  expect door_fate([own], [level(1_900, 9_000, 21 * sign)], 0) == :became(["0"])
+}
+
+test "a door waits with a wall whose match is taken back, though the door is in another bay" {
+  before = tower([level(0, 27_000)], [level(1_000, 1_900)])
+  var after = copy before
+  after.grid["D"] = segment(28_000, 0, 28_000, 14_000)
+  expect outcome_of(:wall, "0", before, after) == :ambiguous
+  expect outcome_of(:door, "0", before, after) == :ambiguous
+}
+
 fn room_fate(before: [(Int, Int)], after: [(Int, Int)]) -> Outcome? {
   first_outcome(:room, with_rooms(before), with_rooms(after))
 }
