@@ -4,7 +4,8 @@
 None.
 
 ## Rules that must always hold
-1. A pin stays on its own wall or door, on the same side, or else it waits.
+1. A pin stays on its own wall or door, on the same side, or else it waits. A door's pin stays with
+   the door's wall. When part of a floor moves with its grid lines, each pin stays on its own feature.
 2. The service never guesses. If a match is ambiguous or the feature has gone, the pin waits until
    the site manager places it or puts it back.
 3. A pin keeps the revision and the coordinates that it was first given, however often it's carried
@@ -70,8 +71,11 @@ None.
   larger area, so a more even split or merger is ambiguous.
 - That goes for parts of walls too. A wall is ambiguous if it stands in a row, each within 500 mm of
   the next, between a stretch that has gone and one that's new.
-- A door whose middle has moved over 20 mm sideways is ambiguous if any part of its wall is still in
-  place. That's any wall on its old line that it overlapped or touched, both to within 20 mm.
+- A door stands in each wall on its line that it overlaps or touches. It's ambiguous unless one of those
+  is matched to a wall on the new door's line, all to within 20 mm. That doesn't apply to a door that
+  stood in no wall, or to one that's still on its old line and now stands in none.
+- A door whose middle has moved over 20 mm sideways is also ambiguous if any part of a wall that it
+  stood in is still in place.
 - A wall that's cut into pieces, up to 100, or joined to others along its line, keeps its pins. A pin
   in a new gap has vanished, and one within 20 mm of a joint is ambiguous. One that's past an end
   goes with that end.

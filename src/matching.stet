@@ -58,6 +58,16 @@ pub fn compare(before: Plan, after: Plan) -> Changes? {
   }
 
   keep_to_own_pieces(edit changes, before, after)
+
+  // This comes last, so that a door waits with its wall, whatever has cast doubt on that.
+  hosts = walls.map(wall => Host { wall, successors: successors_of(wall.id, changes.walls, after) })
+  doubt(edit changes.doors, (id, ids) => {
+    door = shape_of(id, before.doors[id], motion)
+    not ids.all(
+      new => keeps_its_wall(door, shape_of(new, after.doors[new], still), hosts, new_walls)
+    )
+  })
+
   changes.joined = joined(before.walls, changes.walls)
   changes
 }
@@ -103,6 +113,32 @@ fn out_of_their_walls(
   })
 
   Set.of(doors.filter(door => stayed.any(wall => stands_in(door, wall))).map(door => door.id))
+}
+
+// An old wall, and the new ones that it's matched to.
+data Host { wall: Shape<Ruler>, successors: List<Ruler> }
+
+fn successors_of(id: Name, outcomes: Map<Name, Outcome>, after: Plan) -> List<Ruler> {
+  if outcomes[id] is :became(ids) { ids.map(new => after.walls[new].ruler()) } else { [] }
+}
+
+// Whether the new door is in line with what became of one of the old door's walls. It needn't be if
+// there were none, or if the wall has just been left off.
+fn keeps_its_wall(
+  door: Shape<Ruler>,
+  new: Shape<Ruler>,
+  hosts: [Host],
+  new_walls: [Shape<Ruler>],
+) -> Bool {
+  var had_wall = false
+  for host in hosts {
+    if not stands_in(door, host.wall) { continue }
+    if host.successors.any(wall => are_in_line(new.form, wall)) { return true }
+    had_wall = true
+  }
+
+  not had_wall
+    or (are_in_line(door.form, new.form) and not new_walls.any(wall => stands_in(new, wall)))
 }
 
 // A wall may be drawn through its door, or only up to it.
@@ -187,10 +223,12 @@ const door_tolerance: F64 = 200
 pub const max_tilt: F64 = 0.174
 
 fn rulers(segments: Map<Name, Segment>, motion: Motion) -> List<Shape<Ruler>> {
-  segments.map((id, segment) => {
-    ruler = motion.ruler(segment)
-    Shape { id, bounds: Bounds.around([ruler.start, ruler.end()]), form: ruler }
-  })
+  segments.map((id, segment) => shape_of(id, segment, motion))
+}
+
+fn shape_of(id: Name, segment: Segment, motion: Motion) -> Shape<Ruler> {
+  ruler = motion.ruler(segment)
+  Shape { id, bounds: Bounds.around([ruler.start, ruler.end()]), form: ruler }
 }
 
 // Two walls are compared along the stretch where they run side by side.

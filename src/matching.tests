@@ -220,9 +220,8 @@ test "a door's wall is one on its line that it overlaps or touches, to within 20
 
 test "a door's wall has stayed if any of it is in its place, even if it can't be matched" {
   wall = level(0, 9_000)
-  expect door_fate([wall], [level(0, 9_000, 20)]) == :ambiguous
-  expect door_fate([wall], [level(0, 9_000, 21)]) == :became(["0"])
-  expect door_fate([wall], []) == :became(["0"])
+  expect door_fate([wall], [level(0, 9_000, 20)], each(30, 400)) == :ambiguous
+  expect door_fate([wall], [level(0, 9_000, 21)], 30) == :became(["0"])
   expect door_fate([wall], [level(0, 3_000, 400), level(3_000, 9_000)]) == :ambiguous
   expect door_fate([wall, level(0, 9_000, -200)], [wall, level(0, 9_000, 400)]) == :ambiguous
 }
@@ -231,6 +230,7 @@ test "a door follows a wall of its own that's matched, if that's within 20 mm of
   (wall, sign) = (level(0, 9_000), each(-1, 1))
   expect door_fate([wall], [level(0, 9_000, 400 + 20 * sign)]) == :became(["0"])
   expect door_fate([wall], [level(0, 9_000, 400 + 21 * sign)]) == :ambiguous
+  expect door_fate([wall], [level(0, 9_000, 21)]) == :ambiguous
 
   // One of its walls is enough, and that needn't reach the new door.
   pieces = [level(0, 1_000), level(1_900, 9_000)]
@@ -240,7 +240,7 @@ test "a door follows a wall of its own that's matched, if that's within 20 mm of
 test "a door whose wall isn't matched has to be on its old line, and in no wall" {
   (wall, sign) = (level(0, 9_000), each(-1, 1))
   expect door_fate([wall], [], 20 * sign) == :became(["0"])
-  expect door_fate([wall], [], 21 * sign) == :ambiguous
+  expect door_fate([wall], [], each(21, 400) * sign) == :ambiguous
 
   // The door only touches its wall, and the new one is on its other side.
   own = level(0, 1_000)
