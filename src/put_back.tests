@@ -5,7 +5,7 @@ import ./geometry { Segment }
 import ./inspection {
   Inspection, SentBatch, column, fix, on_v, on_w, one_room, reopening, sign_off,
 }
-import ./samples { Sheet, segment, skewed_grid, spot }
+import ./samples { Sheet, rectangle, segment, skewed_grid, spot }
 
 fn with_door(w: Int = 4_000) -> Plan {
   Plan { ..one_room(w), doors: Map.of_pairs([("d", segment(5_000, 0, 5_900, 0))]) }
@@ -294,6 +294,60 @@ test "a pin goes on waiting if the sheet has shifted its neighbor under it" with
   })
 }
 
+// Rooms S and N are east of wall w.
+fn two_offices() -> Plan {
+  rooms: Map<Name, plan.Room> = Map.of_pairs([
+    ("S", rectangle(4_000, 0, 8_000, 3_000)),
+    ("N", rectangle(4_000, 3_000, 8_000, 6_000)),
+  ])
+  Plan { grid: one_room().grid, walls: Map.of_pairs([("w", north(4_000))]), rooms }
+}
+
+fn office_pins() -> List<SentPin> {
+  [
+    SentPin { id: "p", spot: spot(:wall, "w", 4_060, 4_000) },
+    SentPin { id: "r", spot: spot(:room, "N", 6_000, 5_500) },
+  ]
+}
+
+// Floor L2's second revision has only the grid, and its third is the first on another sheet.
+fn with_offices_on(sheet: Sheet, scene: fn(Inspection)) {
+  inspection.with_site(site => {
+    expect site.publish(1, two_offices(), "L2").status() == 201
+    expect site.sync(site.bob, SentBatch { pins: office_pins() }, "L2").status() == 200
+    expect site.publish(2, Plan { grid: two_offices().grid }, "L2").status() == 201
+    expect site.publish(3, sheet.draw(two_offices()), "L2").status() == 201
+    scene(site)
+  })
+}
+
+test "pins go on waiting while the sheet has moved, and go back when it returns" with scenarios {
+  sheet = each(Sheet { y: 2_000 }, Sheet { y: 21 }, Sheet { degrees: 180, x: 12_000, y: 9_000 })
+  with_offices_on(sheet, site => {
+    floor = "{site.path}/floors/L2"
+    was = site.bob.get("{floor}/waiting")
+    expect site.ann.post(site.route("L2"), `{"revision":3}`).body == report([], ["p", "r"])
+    expect site.bob.get("{floor}/waiting").body == was.body
+    expect column(was, "pins", "reason") == ["vanished", "vanished"]
+
+    expect site.publish(4, two_offices(), "L2").status() == 201
+    expect site.ann.post(site.route("L2"), `{"revision":4}`).body == report(["p", "r"], [], 4)
+    for pin in office_pins() {
+      expect site.bob.get("{floor}/pins/{pin.id}").json_at("current") == location(4, pin.spot)
+    }
+  })
+}
+
+test "pins go back at their first points on a sheet that has moved 20 mm" with scenarios {
+  with_offices_on(Sheet { y: 20 }, site => {
+    expect site.ann.post(site.route("L2"), `{"revision":3}`).body == report(["p", "r"], [])
+    for pin in office_pins() {
+      shown = site.bob.get("{site.path}/floors/L2/pins/{pin.id}")
+      expect shown.json_at("current") == location(3, pin.spot)
+    }
+  })
+}
+
 test "a wall's pin isn't put back on a mirror image" with scenarios {
   // It's reflected in wall w.
   mirrored = Plan {
@@ -305,7 +359,7 @@ test "a wall's pin isn't put back on a mirror image" with scenarios {
     ]),
     walls: Map.of_pairs([("w", north(4_000)), ("v", north(0))]),
     doors: Map.of_pairs([("d", segment(3_000, 0, 2_100, 0))]),
-    rooms: Map.of_pairs([("R", samples.rectangle(0, 0, 4_000, 6_000))]),
+    rooms: Map.of_pairs([("R", rectangle(0, 0, 4_000, 6_000))]),
   }
 
   with_four_pins(site => {
