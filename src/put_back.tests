@@ -348,6 +348,38 @@ test "pins go back at their first points on a sheet that has moved 20 mm" with s
   })
 }
 
+type Offset = Int where -30 <= it <= 30
+
+// The sheet is turned about the room's pin, so that pin may stay while the others move.
+test "on any sheet, a pin is put back just if its defect is within 20 mm of its point" (
+  degrees: u16,
+  x: Offset,
+  y: Offset,
+) with scenarios {
+  set_time_limit(5m)
+  (turn, scale) = each((0, 1), (0, 70), (degrees, 1))
+  pivot = four_pins()[3].spot.at
+  turned = Sheet { degrees: turn }.place(pivot)
+  sheet = Sheet {
+    degrees: turn,
+    x: pivot.x - turned.x + scale * x,
+    y: pivot.y - turned.y + scale * y,
+  }
+
+  with_four_pins(site => {
+    site.revise(Plan { grid: with_door().grid }, sheet.draw(with_door()))
+    reply = json.decode<Report>(site.put_back().body)
+    for pin in four_pins() {
+      distance = (sheet.place(pin.spot.at).vector() - pin.spot.at.vector()).length()
+
+      // A turned drawing's coordinates are rounded.
+      if turn == 0 or (distance - 20).abs() > 2 {
+        expect reply.put_back.has(pin.id) == (distance <= 20)
+      }
+    }
+  })
+}
+
 test "a wall's pin isn't put back on a mirror image" with scenarios {
   // It's reflected in wall w.
   mirrored = Plan {
