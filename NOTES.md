@@ -112,12 +112,12 @@ None.
 **Putting pins back**
 - The manager can put back all of a floor's waiting pins, whatever their reason or stage. Each goes
   to its last known kind, feature identifier and point, on the current revision, and then counts as
-  placed by hand. The point isn't adjusted, even if the feature or the whole drawing has moved.
+  placed by hand. The point isn't adjusted, even if the feature has moved.
 - A pin goes on waiting, unchanged, if the plan has no such feature or the point isn't at it.
-- So does a wall's or a door's pin that would be on the other side, or on another wall or door. That's
-  judged by aligning its last known plan straight with the current one. If they don't align, they're
-  taken to be on the same sheet. But if the outermost labels that they share in a family have changed
-  ends, as in a mirror image, all such pins from that plan go on waiting.
+- So does any pin whose point is moved over 20 mm by aligning its last known plan straight with the
+  current one, and a wall's or a door's pin that would be on the other side, or on another wall or door.
+- Plans that don't align are taken to be on the same sheet. But if the outermost labels that they share
+  in a family have changed ends, as in a mirror image, that plan's wall and door pins go on waiting.
 - An identifier is taken to name another wall or door if that has tilted by over 10°, or if it's out
   of place and either another is in its old place, or another was in its new one.
 

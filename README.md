@@ -108,15 +108,21 @@ waiting pin at its `last_known` kind, feature id and point, as `placed_by_hand`.
 `{revision, put_back, still_waiting}`, whose lists are of ids, sorted, and include closed pins. A
 `revision` that isn't the current one gets 409 `not_current_revision`.
 
-A pin goes on waiting if its feature is missing or the point isn't at it. So does one that would be
-on the other side of its wall or door, or on another that has taken over the id, as far as the
-service can tell. Place those one at a time. A pin that's synced later may wait too, so make the call
-again, which is safe.
+A pin goes on waiting if its feature is missing, the point isn't at it, or the sheet has been shifted
+or turned so that the point has moved by over 20 mm. So does one that would be on the other side of
+its wall or door, or on another that has taken over the id, as far as the service can tell. Place
+those one at a time, or publish the plan on its old sheet and call again. A pin that's synced later
+may wait too, so make the call again, which is safe.
 
-**Points aren't adjusted,** so correct the plan on the same sheet. If the drawing has been shifted,
-turned or mirrored, a pin that's put back may be at the wrong place along its wall or in its room,
-and a room is known only by its id. If it's mirrored and has new grid labels, a pin can go back on
-the other face. If two close walls have swapped ids and also moved, it can go back on the wrong one.
+**Points aren't adjusted,** so correct the plan on the same sheet. A pin whose own wall or room has
+moved goes back at its old point, and a room is known only by its id, so don't renumber rooms. If two
+close walls have swapped ids and also moved, a pin can go back on the wrong one, and a door's pin can
+go back on a door that has its id in a wall close by.
+
+**Plans that don't align are taken to be on the same sheet.** That includes a mirror image, and a plan
+on which a wing has moved with its grid lines. If the sheet has moved too, a pin may go back at the
+wrong place along its wall or in its room. If it's mirrored and has new grid labels, a pin can go back
+on the other face.
 
 **A pin can go back past a cut.** If the corrected plan cuts a wall in two, a pin goes back on the
 piece that kept the id, even if it's up to 500 mm past that piece's end. It then follows the wrong
@@ -181,11 +187,12 @@ saving each match under the right feature.
 - Each of the floor's waiting pins is reported as put back or as still waiting, and no other pin is.
   One that's put back has its last known kind, feature id and point, on the revision that was asked
   for, and is placed by hand. No other pin changes, and no origin, note or mark does.
-- A room's pin is put back exactly when its point is inside the room with that id. A wall's or a
-  door's is put back exactly when its point is at the one with that id, that's judged to be the same
-  wall or door, and the pin is on the same side of it.
-- That judgment is only tested, and so is working out how the drawing was turned, on which the side
-  depends. Both can be wrong: see [After a bad revision](#after-a-bad-revision). The lists' order,
+- No pin is put back if the alignment that was found for it moves its point by over 20 mm.
+- Otherwise, a room's pin is put back exactly when its point is inside the room with that id. A wall's
+  or a door's is put back exactly when its point is at the one with that id, that's judged to be the
+  same wall or door, and the pin is on the same side of it.
+- That judgment is only tested, and so is finding the alignment, on which the distance and the side
+  depend. Both can be wrong: see [After a bad revision](#after-a-bad-revision). The lists' order,
   and that a second call changes nothing, are also only tested.
 
 **Proved about stages**

@@ -5,12 +5,12 @@ import server/http { Request, Response, SignedIn }
 import server/private_rows { Private }
 import server/verbs { Verbs }
 import ./access { Viewer }
-import ./alignment { Motion, Turn }
+import ./alignment { Motion }
 import ./history
 import ./pins
 import ./plan { Name, Plan }
 import ./position { Location, Position }
-import ./restoring
+import ./restoring { Finding }
 import ./state { database, ItemKey, State }
 
 pub fn add_routes(edit router: http.Router<Text>) {
@@ -37,7 +37,7 @@ fn put_back(
   early = database.read(request, state => {
     viewer = access.viewer_for(state, caller, site, :place)
     is_current = onto.revision == viewer.current_revision(state, floor)
-    if is_current { find_turns(state, viewer, floor, onto.revision, Map()) } else { Map() }
+    if is_current { examine_all(state, viewer, floor, onto.revision, Map()) } else { Map() }
   })
 
   database.write(request, caller, (state, _) => {
@@ -45,32 +45,34 @@ fn put_back(
     pins.check_is_current(state, viewer, floor, onto.revision)
 
     // Some pins may have been synced meanwhile.
-    turns = find_turns(state, viewer, floor, onto.revision, early)
-    http.json_of(200, put_all_back(edit state, viewer, floor, onto.revision, turns))
+    findings = examine_all(state, viewer, floor, onto.revision, early)
+    http.json_of(200, put_all_back(edit state, viewer, floor, onto.revision, findings))
   })
 }
 
-// What `restoring.turn_of` gave, for each place where a waiting pin was last known.
-type Turns = Map<Location, Turn?>
+// What `restoring.examine` gave, for each place where a waiting pin was last known.
+type Findings = Map<Location, Finding>
 
 // Adds those that `found` lacks. `number` is the current revision.
-fn find_turns(state: State, viewer: Viewer, floor: Str, number: Int, take found: Turns) -> Turns {
-  var turns = found, motions = Map<Int, Motion?>()
+fn examine_all(
+  state: State,
+  viewer: Viewer,
+  floor: Str,
+  number: Int,
+  take found: Findings,
+) -> Findings {
+  var findings = found, motions = Map<Int, Motion?>()
   after = plan_at(state, viewer, floor, number)
   for row in state.positions.all().under((viewer.site(), floor)).values() {
     was = viewer.open(row)
-    if not was.is_waiting() or turns.has(was.location) { continue }
+    if not was.is_waiting() or findings.has(was.location) { continue }
     Location { revision, spot } = was.location
     before = plan_at(state, viewer, floor, revision)
     motion = motions.get_or_insert_by(revision, () => restoring.motion_between(before, after))
-    turns[was.location] = if motion is some(it) {
-      restoring.turn_of(spot, before, after, it)
-    } else {
-      none
-    }
+    findings[was.location] = restoring.examine(spot, before, after, motion)
   }
 
-  turns
+  findings
 }
 
 fn put_all_back(
@@ -78,7 +80,7 @@ fn put_all_back(
   viewer: Viewer,
   floor: Str,
   number: Int,
-  turns: Turns,
+  findings: Findings,
 ) -> Report {
   spec site = viewer.site()
 
@@ -95,9 +97,9 @@ fn put_all_back(
     }
   }
 
-  claim is_right(result, old state, site, floor, number, turns)
+  claim is_right(result, old state, site, floor, number, findings)
 
-  report = sort_out(state, viewer, floor, number, turns)
+  report = sort_out(state, viewer, floor, number, findings)
   for done, id in report.put_back {
     invariant every key: ItemKey {
       if key.0 == site and key.1 == floor and report.put_back[..done].has(key.2) {
@@ -117,9 +119,9 @@ fn put_all_back(
 }
 
 // Divides the floor's waiting pins into those that can go back and those that can't.
-fn sort_out(state: State, viewer: Viewer, floor: Str, number: Int, turns: Turns) -> Report {
+fn sort_out(state: State, viewer: Viewer, floor: Str, number: Int, findings: Findings) -> Report {
   spec site = viewer.site()
-  claim is_right(result, state, site, floor, number, turns)
+  claim is_right(result, state, site, floor, number, findings)
 
   after = plan_at(state, viewer, floor, number)
   var report = Report { revision: number, put_back: [], still_waiting: [] }
@@ -132,24 +134,24 @@ fn sort_out(state: State, viewer: Viewer, floor: Str, number: Int, turns: Turns)
   for done, (key, row) in rows {
     invariant every id: Text {
       report.put_back.has(id)
-        == (ids[..done].has(id) and fate(state, (site, floor, id), number, turns) is :goes_back)
+        == (ids[..done].has(id) and fate(state, (site, floor, id), number, findings) is :goes_back)
     }
 
     invariant every id: Text {
       report.still_waiting.has(id)
-        == (ids[..done].has(id) and fate(state, (site, floor, id), number, turns) is :waits)
+        == (ids[..done].has(id) and fate(state, (site, floor, id), number, findings) is :waits)
     }
 
     prove key == (site, floor, ids[done]) and identical(state.positions.row(key), some(row))
     was = viewer.open(row)
-    prove was.is_waiting() == (fate(state, key, number, turns) is not :stays)
+    prove was.is_waiting() == (fate(state, key, number, findings) is not :stays)
     if not was.is_waiting() { continue }
     before = plan_at(state, viewer, floor, was.location.revision)
-    if restoring.can_go_back(was.location.spot, before, after, turns[was.location]) {
-      prove fate(state, key, number, turns) is :goes_back
+    if restoring.can_go_back(was.location.spot, before, after, findings[was.location]) {
+      prove fate(state, key, number, findings) is :goes_back
       report.put_back.push(key.2)
     } else {
-      prove fate(state, key, number, turns) is :waits
+      prove fate(state, key, number, findings) is :waits
       report.still_waiting.push(key.2)
     }
   }
@@ -160,13 +162,17 @@ fn sort_out(state: State, viewer: Viewer, floor: Str, number: Int, turns: Turns)
 spec type Fate = stays | goes_back | waits
 
 // What should happen to the pin with this key. One that isn't waiting stays.
-spec fn fate(state: State, key: ItemKey, number: Int, turns: Turns) -> Fate {
+spec fn fate(state: State, key: ItemKey, number: Int, findings: Findings) -> Fate {
   was = state.positions.row(key)?.read(private_rows.read_as(key.0)) else return :stays
   if not was.is_waiting() { return :stays }
   before = history.find(state.revisions, key.0, key.1, was.location.revision) else return :waits
   after = history.find(state.revisions, key.0, key.1, number) else return :waits
-  turn = turns.get(was.location) else return :waits
-  if restoring.fits(was.location.spot, before.plan, after.plan, turn) { :goes_back } else { :waits }
+  finding = findings.get(was.location) else return :waits
+  if restoring.fits(was.location.spot, before.plan, after.plan, finding) {
+    :goes_back
+  } else {
+    :waits
+  }
 }
 
 spec fn is_right(
@@ -175,11 +181,12 @@ spec fn is_right(
   site: Str,
   floor: Str,
   number: Int,
-  turns: Turns,
+  findings: Findings,
 ) -> Bool {
   every id: Text {
-    report.put_back.has(id) == (fate(state, (site, floor, id), number, turns) is :goes_back)
-      and report.still_waiting.has(id) == (fate(state, (site, floor, id), number, turns) is :waits)
+    report.put_back.has(id) == (fate(state, (site, floor, id), number, findings) is :goes_back)
+      and report.still_waiting.has(id)
+        == (fate(state, (site, floor, id), number, findings) is :waits)
   }
 }
 

@@ -350,7 +350,7 @@ test "pins go back at their first points on a sheet that has moved 20 mm" with s
 
 type Offset = Int where -30 <= it <= 30
 
-// The sheet is turned about the room's pin, so that pin may stay while the others move.
+// The sheet is turned about a wall's or a room's pin, so that pin may stay while the others move.
 test "on any sheet, a pin is put back just if its defect is within 20 mm of its point" (
   degrees: u16,
   x: Offset,
@@ -358,7 +358,7 @@ test "on any sheet, a pin is put back just if its defect is within 20 mm of its 
 ) with scenarios {
   set_time_limit(5m)
   (turn, scale) = each((0, 1), (0, 70), (degrees, 1))
-  pivot = four_pins()[3].spot.at
+  pivot = four_pins()[each(1, 3)].spot.at
   turned = Sheet { degrees: turn }.place(pivot)
   sheet = Sheet {
     degrees: turn,
@@ -397,6 +397,19 @@ test "a wall's pin isn't put back on a mirror image" with scenarios {
   with_four_pins(site => {
     site.revise(corrected: mirrored)
     expect site.put_back().body == report([], ["k", "p", "q", "r"])
+  })
+}
+
+test "a room's pin is put back on a mirror image, which doesn't align, if it's inside"
+    with scenarios {
+  var mirrored = with_door()
+  mirrored.grid["A"] = north(12_000)
+  mirrored.grid["B"] = north(3_000)
+  mirrored.walls = Map.of_pairs([("w", north(8_000)), ("v", north(4_000))])
+  mirrored.doors["d"] = segment(7_000, 0, 6_100, 0)
+  with_four_pins(site => {
+    site.revise(Plan { grid: with_door().grid }, mirrored)
+    expect site.put_back().body == report(["r"], ["k", "p", "q"])
   })
 }
 

@@ -1,20 +1,25 @@
 // Decides whether a waiting pin can go back to its last known spot, on a later plan.
 //
 // It takes more than the same identifier and point. A wall may have moved past its pin, its
-// identifier may have passed to another, or the whole drawing may have been turned around.
-import ./alignment { Motion, Turn, no_motion, tolerance }
+// identifier may have passed to another, or the whole drawing may have been shifted or turned.
+import ./alignment { Motion, no_motion, tolerance }
 import ./carrying
-import ./geometry { Ruler, Segment, left_of }
+import ./geometry { Point, Ruler, Segment, left_of }
 import ./grid
 import ./matching
 import ./pairing { Link }
 import ./plan { Name, Plan, Spot }
 
-// `spot` is on `before`, and `turn` is what `turn_of` gave for it.
-pub fn can_go_back(spot: Spot, before: Plan, after: Plan, turn: Turn?) -> Bool {
-  claim result == fits(spot, before, after, turn)
+// What comparing the two plans showed about a spot. `motion` is what `motion_between` gave, and
+// `is_own` is whether the identifier still names the spot's wall or door.
+pub data Finding { motion: Motion?, is_own: Bool }
+
+// `spot` is on `before`, and `finding` is what `examine` gave for it.
+pub fn can_go_back(spot: Spot, before: Plan, after: Plan, finding: Finding) -> Bool {
+  claim result == fits(spot, before, after, finding)
 
   if after.problem_with(spot) is not none { return false }
+  if finding.motion is some(motion) and not motion.leaves_in_place(spot.at) { return false }
 
   (segment, new) = match spot.kind {
     :wall => (before.walls[spot.feature], after.walls[spot.feature])
@@ -22,14 +27,29 @@ pub fn can_go_back(spot: Spot, before: Plan, after: Plan, turn: Turn?) -> Bool {
     :room => return true
   }
 
-  turn is some(known) and carrying.is_same_side(spot.at, segment, new, known)
+  finding.is_own
+    and finding.motion is some(known)
+    and carrying.is_same_side(spot.at, segment, new, known.turn)
 }
 
-// The point is at the feature, and on the side of a wall or a door that it was.
-pub spec fn fits(spot: Spot, before: Plan, after: Plan, turn: Turn?) -> Bool {
+// The point is at the feature, hasn't moved with the drawing, and is on the side of a wall or a
+// door that it was.
+pub spec fn fits(spot: Spot, before: Plan, after: Plan, finding: Finding) -> Bool {
   after.has_spot(spot)
+    and (if finding.motion is some(motion) { moves_20_at_most(motion, spot.at) })
     and (spot.kind is :room
-      or (turn is some(known) and carrying.stays_with(spot, before, spot, after, known)))
+      or (finding.is_own
+        and finding.motion is some(known)
+        and carrying.stays_with(spot, before, spot, after, known.turn)))
+}
+
+// A turn is in billionths, and so are these coordinates.
+spec fn moves_20_at_most(motion: Motion, at: Point) -> Bool {
+  unit = 1_000_000_000
+  x = motion.turn.cos * at.x - motion.turn.sin * at.y + unit * motion.shift_x
+  y = motion.turn.sin * at.x + motion.turn.cos * at.y + unit * motion.shift_y
+  (x - unit * at.x) * (x - unit * at.x) + (y - unit * at.y) * (y - unit * at.y)
+    <= 20 * 20 * unit * unit
 }
 
 // The revisions in between play no part, since one of them was bad. If these two don't align
@@ -51,16 +71,16 @@ fn has_reversed_labels(before: Plan, after: Plan) -> Bool {
   })
 }
 
-// Returns how the spot's wall or door has been turned with the drawing, or none if its identifier
-// no longer names it. A room has no sides, so it gets none too.
-pub fn turn_of(spot: Spot, before: Plan, after: Plan, motion: Motion) -> Turn? {
-  is_own = match spot.kind {
-    :wall => keeps_its_name(spot.feature, before.walls, after.walls, motion, matching.link_walls)
-    :door => keeps_its_name(spot.feature, before.doors, after.doors, motion, matching.link_doors)
+pub fn examine(spot: Spot, before: Plan, after: Plan, motion: Motion?) -> Finding {
+  claim result.motion == motion
+
+  is_own = motion is some(known) and match spot.kind {
+    :wall => keeps_its_name(spot.feature, before.walls, after.walls, known, matching.link_walls)
+    :door => keeps_its_name(spot.feature, before.doors, after.doors, known, matching.link_doors)
     :room => false
   }
 
-  if is_own { motion.turn } else { none }
+  Finding { motion, is_own }
 }
 
 // An identifier is believed unless its two shapes lie different ways, or they're in different
