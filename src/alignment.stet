@@ -51,17 +51,7 @@ pub fn Motion.undo(self, segment: Segment) -> Ruler {
 }
 
 // Lines that are this close, in millimetres, are in the same place.
-const whole_tolerance = 20
-pub const tolerance = F64(whole_tolerance)
-
-// Whether the motion takes the point no further than `tolerance`. It's exact, in billionths.
-pub fn Motion.leaves_in_place(self, at: Point) -> Bool {
-  (cos, sin) = (i128(@turn.cos), i128(@turn.sin))
-  x = (cos - billion) * at.x - sin * at.y + i128(@shift_x) * billion
-  y = sin * at.x + (cos - billion) * at.y + i128(@shift_y) * billion
-  limit = i128(whole_tolerance) * billion
-  x.abs() <= limit and y.abs() <= limit and x * x + y * y <= limit * limit
-}
+pub const tolerance: F64 = 20
 
 // Returns none unless there's one clear way to lay the old plan over the new.
 pub fn align(before: Plan, after: Plan) -> Motion? {

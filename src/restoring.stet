@@ -19,7 +19,7 @@ pub fn can_go_back(spot: Spot, before: Plan, after: Plan, finding: Finding) -> B
   claim result == fits(spot, before, after, finding)
 
   if after.problem_with(spot) is not none { return false }
-  if finding.motion is some(motion) and not motion.leaves_in_place(spot.at) { return false }
+  if finding.motion is some(motion) and not leaves_in_place(motion, spot.at) { return false }
 
   (segment, new) = match spot.kind {
     :wall => (before.walls[spot.feature], after.walls[spot.feature])
@@ -30,6 +30,26 @@ pub fn can_go_back(spot: Spot, before: Plan, after: Plan, finding: Finding) -> B
   finding.is_own
     and finding.motion is some(known)
     and carrying.is_same_side(spot.at, segment, new, known.turn)
+}
+
+// A turn is in billionths, and so are these lengths, which keeps the test exact.
+const millimetre = 1_000_000_000
+const max_drift: i128 = 20 * millimetre
+
+fn leaves_in_place(motion: Motion, at: Point) -> Bool {
+  claim result == moves_20_at_most(motion, at)
+
+  (cos, sin) = (i128(motion.turn.cos), i128(motion.turn.sin))
+  x = cos * at.x - sin * at.y + (i128(motion.shift_x) - at.x) * millimetre
+  y = sin * at.x + cos * at.y + (i128(motion.shift_y) - at.y) * millimetre
+  is_short(x, y)
+}
+
+// Each part is tested first, since a long one's square could overflow.
+fn is_short(x: i128, y: i128) -> Bool {
+  claim result == (x * x + y * y <= max_drift * max_drift)
+
+  x.abs() <= max_drift and y.abs() <= max_drift and x * x + y * y <= max_drift * max_drift
 }
 
 // The point is at the feature, hasn't moved with the drawing, and is on the side of a wall or a
