@@ -169,6 +169,34 @@ def set_back(floor):
     assert placed["status"] == "placed_by_hand" and placed["current"]["spot"] == spot, placed
 
 
+def lose_walls(floor):
+    """Every door stands in every wall, and has slid to where the new plan has none of them."""
+    at = sheet(45)
+    for number, end in ((1, 9_000_000), (2, 900)):
+        walls = {f"{n}": line(at, 0, 0, end + n % 50, 0) for n in range(5000)}
+        starts = [4000 * n + 2000 + 300 * number for n in range(2000)]
+        doors = {f"{n}": line(at, x, 0, x + 900, 0) for n, x in enumerate(starts)}
+        plan = {"grid": grid(at), "walls": walls, "doors": doors}
+        reply = call("PUT", f"{floor}/revisions/{number}", plan, 201, "lost walls")
+        if number == 1:
+            pins = [pin(f"{n}", "door", f"{n}", at(x + 400, 40)) for n, x in enumerate(starts)]
+            sync(floor, "pins", pins, 200, None)
+    assert (reply["pins_placed"], reply["pins_waiting"]) == (2000, 0), reply
+
+
+def move_lines(floor):
+    """Nearly half of the grid lines move, first a little and then far, under a full plan."""
+    at = sheet()
+    plan = offices(at, "", 0)
+    call("PUT", f"{floor}/revisions/1", plan, 201)
+    pins = [pin(f"{n}", "room", f"room{n}", at(x + 900, y + 900)) for n, (x, y) in enumerate(CELLS)]
+    sync(floor, "pins", pins, 200, None)
+    for number, step, placed in ((2, 300, 2500), (3, 1500, 25 * 25)):
+        moved = {name: it for name, it in grid(sheet(0, step, step)).items() if int(name[1:]) > 25}
+        reply = call("PUT", f"{floor}/revisions/{number}", plan | {"grid": grid(at) | moved}, 201, "moved lines")
+        assert reply["is_aligned"] and reply["pins_placed"] == placed, reply
+
+
 def catch_up(floor):
     """A tablet comes back after 199 revisions, which keep cutting a wall up and joining it again."""
     at = sheet()
@@ -273,6 +301,8 @@ try:
     check_floor(f"{floors}/full")
     pile_up(f"{floors}/pile")
     set_back(f"{floors}/doors")
+    lose_walls(f"{floors}/lost")
+    move_lines(f"{floors}/moved")
     catch_up(f"{floors}/late")
     restore(f"{floors}/back", int(os.environ.get("PLANS", 5)))
     mark_up(site, "spread", 4000)
