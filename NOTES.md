@@ -1,11 +1,14 @@
 # Notes
 
 ## Open questions about the spec
-None.
+- Should pins be put back when the grid's families disagree? Such plans don't align, so they're
+  taken to be on the same sheet, as the ticket says. If a wing has moved and the sheet has too, the
+  main block's pins then go back at their old points, which may be in the wrong place.
 
 ## Rules that must always hold
 1. A pin stays on its own wall or door, on the same side, or else it waits. A door's pin stays with
-   the door's wall. When part of a floor moves with its grid lines, each pin stays on its own feature.
+   the door's wall. When part of a floor moves with its grid lines, each pin stays on its own
+   feature, or waits.
 2. The service never guesses. If a match is ambiguous or the feature has gone, the pin waits until
    the site manager places it or puts it back.
 3. A pin keeps the revision and the coordinates that it was first given, however often it's carried
@@ -37,25 +40,26 @@ None.
   has to remain. Labels and unchanged coordinates count first, and shapes break a tie. If they
   disagree or can't decide, the revision is still published, and every pin on the floor waits. Unless
   three lines fit by their labels, half of the shapes have to fit too.
-- Every pin also waits if another family disagrees by over 20 mm about how the drawing moved. It does
-  if most of its labeled lines have moved that far against those two. If it has kept no label, it does
-  if sliding it would lay more of its lines, and at least two, on new ones. In case that's only from
-  rounding, the largest family and the one that's squarest to it are tried too, by the same rule.
+- Every pin also waits if another family disagrees by over 20 mm about how the drawing moved. It
+  does if most of its labeled lines have moved that far against those two. If it has kept no label,
+  it does if sliding it would lay more of its lines, and at least two, on new ones. In case that's
+  only from rounding, the largest family and the one that's squarest to it are tried too, by the
+  same rule.
 - An unchanged grid overrules the shapes only if it has at least two lines each way. On a new sheet,
   it doesn't if they clearly suit another way of laying the whole grid over itself. Nor does it if it
   has moved by over 500 mm, and more shapes have kept their coordinates than have moved with it.
-- If a labeled line of any family has moved over 500 mm against the rest, as when a bay is widened or
-  an annex is moved, nothing is matched that reaches into the bays on either side of it. It counts
-  even if it was or now is in line with another.
+- If a labeled line of any family has moved over 500 mm against the rest, as when a bay is widened
+  or an annex is moved, nothing is matched that reaches into the bays on either side of it. It
+  counts even if it was or now is in line with another.
 - A line has also moved if it's turned, or has kept its length and slid along itself. A whole family
   may slide that way, though, if the grid has lines at right angles to it.
 - Labels that have only moved along, because a line was added or removed, don't count. They do if
   another label has stayed within 500 mm of its place, and the distance between the outermost lines
-  has changed by over 500 mm, as when a bay is inserted or cut out. That's among the whole family, or
-  among the lines that run side by side with the moved one.
+  has changed by over 500 mm, as when a bay is inserted or cut out. That's among the whole family,
+  or among the lines that run side by side with the moved one.
 - The doubt covers all of the moved labels' old lines that run side by side. It reaches on to the
-  nearest line beside them that stayed, or else to the plan's edge, so it may be the whole floor.
-  It is if a label was also added or removed beside a line that has moved to a new place.
+  nearest line beside them that stayed, or else to the plan's edge. It covers the whole floor if a
+  line has moved to a new place, and a label beside it was also added or removed.
 
 **Matching**
 - The identifiers and names of walls, doors and rooms play no part.
@@ -71,9 +75,9 @@ None.
   larger area, so a more even split or merger is ambiguous.
 - That goes for parts of walls too. A wall is ambiguous if it stands in a row, each within 500 mm of
   the next, between a stretch that has gone and one that's new.
-- A door stands in each wall on its line that it overlaps or touches. It's ambiguous unless one of those
-  is matched to a wall on the new door's line, all to within 20 mm. That doesn't apply to a door that
-  stood in no wall, or to one that's still on its old line and now stands in none.
+- A door stands in each wall on its line that it overlaps or touches. It's ambiguous unless one of
+  those is matched to a wall on the new door's line, all to within 20 mm. That doesn't apply to a
+  door that stood in no wall, or to one that's still on its old line and now stands in none.
 - A door whose middle has moved over 20 mm sideways is also ambiguous if any part of a wall that it
   stood in is still in place.
 - A wall that's cut into pieces, up to 100, or joined to others along its line, keeps its pins. A pin
@@ -87,8 +91,8 @@ None.
   sheet's axes and its diagonals. A wall that has slid over 500 mm along itself leaves its pins level.
 - So does a wall that, on the old plan, meets another on its own line end to end. Their ends may be
   20 mm apart or overlap by that, and the shorter has to be within 20 mm of the longer's line.
-- Beside a grid line that has moved over 20 mm, a wall isn't matched to one that only overlaps its end,
-  by up to 520 mm. So a pin that would be left on the next piece has vanished.
+- Beside a grid line that has moved over 20 mm, a wall isn't matched to one that only overlaps its
+  end, by up to 520 mm. So a pin that would be left on the next piece has vanished.
 
 **Pins and notes**
 - A pin on a wall or a door has to be within 500 mm of it, and off its centre line, so that it has a
@@ -115,9 +119,11 @@ None.
   placed by hand. The point isn't adjusted, even if the feature has moved.
 - A pin goes on waiting, unchanged, if the plan has no such feature or the point isn't at it.
 - So does any pin whose point is moved over 20 mm by aligning its last known plan straight with the
-  current one, and a wall's or a door's pin that would be on the other side, or on another wall or door.
-- Plans that don't align are taken to be on the same sheet. But if the outermost labels that they share
-  in a family have changed ends, as in a mirror image, that plan's wall and door pins go on waiting.
+  current one, and a wall's or a door's pin that would be on the other side, or on another wall or
+  door.
+- Plans that don't align are taken to be on the same sheet. But if the outermost labels that they
+  share in a family have changed ends, as in a mirror image, that plan's wall and door pins go on
+  waiting.
 - An identifier is taken to name another wall or door if that has tilted by over 10°, or if it's out
   of place and either another is in its old place, or another was in its new one.
 

@@ -12,15 +12,18 @@ fixed, signed off or still there. [NOTES.md](NOTES.md) has the rules.
 - **Keep each grid label on its line.** A grid that's labeled again from another corner, or through
   an inserted bay, can be misread, and its pins then go to the wrong walls. If you haven't kept the
   labels on their lines, check the pins after you publish.
-- **A row that moves along by one can look as if it had stayed.** If equal doors, walls or rooms each
-  move into the next one's place, and no grid line goes with them, only the first one's pins may wait.
-  The others are then shown on a neighbor, so check them.
-- **A pin can slide with a piece of wall between two doors.** If a wall is drawn only up to its doors,
-  and two of them move the same way by up to 500 mm, the piece between seems to have moved. Its pins go
-  along, perhaps into the next room. Draw walls through their doors to avoid that. It can also happen
-  if a wall is extended and cut, and a piece is as long as the old wall was.
-- **Ask each person which account name is theirs,** before you add them to a site. An email address is
-  only a name here. Nobody confirms it, so someone else may have joined with it.
+- **Moving a wing or an annex with its grid lines may make the whole floor wait.** If it moves by up
+  to 500 mm and its pins are carried, those on a wall that's drawn in pieces stay level. They keep
+  their own piece, but may be that far from the defect.
+- **A row that moves along by one can look as if it had stayed.** If equal doors, walls or rooms
+  each move into the next one's place, and no grid line goes with them, only the first one's pins
+  may wait. The others are then shown on a neighbor, so check them.
+- **A pin can slide with a piece of wall between two doors.** If a wall is drawn only up to its
+  doors, and two of them move the same way by up to 500 mm, the piece between seems to have moved.
+  Its pins go along, perhaps into the next room. Draw walls through their doors to avoid that. It
+  can also happen if a wall is extended and cut, and a piece is as long as the old wall was.
+- **Ask each person which account name is theirs,** before you add them to a site. An email address
+  is only a name here. Nobody confirms it, so someone else may have joined with it.
 - **Only the contractor's own people should be able to reach the service.** Anyone who can reach it
   can sign up, and there's no quota, so one account can fill the store. That stops every site's
   writes.
@@ -108,21 +111,21 @@ waiting pin at its `last_known` kind, feature id and point, as `placed_by_hand`.
 `{revision, put_back, still_waiting}`, whose lists are of ids, sorted, and include closed pins. A
 `revision` that isn't the current one gets 409 `not_current_revision`.
 
-A pin goes on waiting if its feature is missing, the point isn't at it, or the sheet has been shifted
-or turned so that the point has moved by over 20 mm. So does one that would be on the other side of
-its wall or door, or on another that has taken over the id, as far as the service can tell. Place
-those one at a time, or publish the plan on its old sheet and call again. A pin that's synced later
-may wait too, so make the call again, which is safe.
+A pin goes on waiting if its feature is missing, the point isn't at it, or the sheet has been
+shifted or turned so that the point has moved by over 20 mm. So does one that would be on the other
+side of its wall or door, or on another that has taken over the id, as far as the service can tell.
+Place those one at a time, or publish the plan on its old sheet and call again. A pin that's synced
+later may wait too, so make the call again, which is safe.
 
 **Points aren't adjusted,** so correct the plan on the same sheet. A pin whose own wall or room has
-moved goes back at its old point, and a room is known only by its id, so don't renumber rooms. If two
-close walls have swapped ids and also moved, a pin can go back on the wrong one, and a door's pin can
-go back on a door that has its id in a wall close by.
+moved goes back at its old point, and a room is known only by its id, so don't renumber rooms. If
+two close walls have swapped ids and also moved, a pin can go back on the wrong one, and a door's
+pin can go back on a door that has its id in a wall close by.
 
-**Plans that don't align are taken to be on the same sheet.** That includes a mirror image, and a plan
-on which a wing has moved with its grid lines. If the sheet has moved too, a pin may go back at the
-wrong place along its wall or in its room. If it's mirrored and has new grid labels, a pin can go back
-on the other face.
+**Plans that don't align are taken to be on the same sheet.** That includes a mirror image, and a
+plan on which a wing has moved with its grid lines. If the sheet has moved too, a pin may go back at
+the wrong place along its wall or in its room. If it's mirrored and has new grid labels, a pin can
+go back on the other face.
 
 **A pin can go back past a cut.** If the corrected plan cuts a wall in two, a pin goes back on the
 piece that kept the id, even if it's up to 500 mm past that piece's end. It then follows the wrong
@@ -143,10 +146,10 @@ The rooms and waiting routes leave out closed pins and their notes. Give `?stage
 `pins_placed` or `pins_waiting`. Nor does progress count them as `waiting`.
 
 There are two limits, and nothing frees room under either:
-- **A pin can have 20 reopenings,** and another gets `pin_full`. The pin can still be fixed and signed
-  off, but can't then go back to `open`. If the defect is still there, add a new pin for it, and a
-  note on the old one that says so. **A 21st id in `seen` gets 400 for the whole batch,** so a tablet
-  that knows of 20 saved reopenings has to leave out any more of its own.
+- **A pin can have 20 reopenings,** and another gets `pin_full`. The pin can still be fixed and
+  signed off, but can't then go back to `open`. If the defect is still there, add a new pin for it,
+  and a note on the old one that says so. **A 21st id in `seen` gets 400 for the whole batch,** so a
+  tablet that knows of 20 saved reopenings has to leave out any more of its own.
 - **A floor can have 20,000 marks,** and another gets `floor_full`. None of its pins can then change
   stage, not even a new one. It still takes revisions, pins and notes, up to their own limits, so
   progress can be recorded in notes. To go on marking, publish the plan as revision 1 of a new floor,
@@ -167,10 +170,9 @@ saving each match under the right feature.
 - A feature that seems not to have moved is ambiguous if a row may have moved along by one: a close
   neighbor has left its place, and a new shape has appeared close by. That the doubt spreads further
   along the row is only tested. A row that has moved too far to be followed isn't noticed.
-- Doors are compared only with doors, so nothing proves that a door's pin stays with the same wall.
-  It can be carried even when that wall is ambiguous or gone.
-- Some matches are afterward taken back: where part of a row has moved, a door has left a wall that
-  stayed, a bay was widened, inserted or cut out, or shapes are piled up. That's only tested.
+- Some matches are afterward taken back: where part of a row has moved, a door hasn't kept its wall,
+  grid lines have moved, or shapes are piled up. That's only tested, so nothing proves that a door's
+  pin stays with its wall, or that a pin keeps its feature when part of the floor moves.
 
 **Proved about carrying a pin**
 - A pin goes only to a feature that its own was matched to. There may be several, as when a wall is
@@ -188,9 +190,9 @@ saving each match under the right feature.
   One that's put back has its last known kind, feature id and point, on the revision that was asked
   for, and is placed by hand. No other pin changes, and no origin, note or mark does.
 - No pin is put back if the alignment that was found for it moves its point by over 20 mm.
-- Otherwise, a room's pin is put back exactly when its point is inside the room with that id. A wall's
-  or a door's is put back exactly when its point is at the one with that id, that's judged to be the
-  same wall or door, and the pin is on the same side of it.
+- Otherwise, a room's pin is put back exactly when its point is inside the room with that id. A
+  wall's or a door's is put back exactly when its point is at the one with that id, that's judged to
+  be the same wall or door, and the pin is on the same side of it.
 - That judgment is only tested, and so is finding the alignment, on which the distance and the side
   depend. Both can be wrong: see [After a bad revision](#after-a-bad-revision). The lists' order,
   and that a second call changes nothing, are also only tested.
@@ -233,8 +235,9 @@ saving each match under the right feature.
 - That the grids are aligned rightly, that the right feature is matched, that a clear match is made,
   and that a pin is listed under the right room. The matching's distances, angles and shares are
   tested at their edges, and competing walls, doors, rooms and joints on generated plans, as are
-  moved, scaled and relabeled grids. None of the plans is a real drawing, and a relabeled grid can
-  still be misread, as it says above.
+  moved, scaled and relabeled grids, and wings and annexes that move with theirs. None of the plans
+  is a real drawing, and a relabeled grid can still be misread, as it says above.
+- That a manager can add and remove any account by the name that's listed.
 - That no reply tells an outsider whether a site has a plan, a pin, a note or a mark.
 - That a reopened pin is where one that stayed open is, through generated revisions.
 - That a new plan with a sparse grid is refused, and that one that's already saved can still be read,
