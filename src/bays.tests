@@ -157,4 +157,17 @@ test "whichever line moves, on any sheet, just the pins in the bays beside it wa
   }
 }
 
+// README.md warns of this.
+test "one line that slides over 500 mm along itself makes the pins beside it wait" {
+  slide = each(500, 501, -500, -501)
+  before = offices(tower_xs, office_xs)
+  var after = copy before
+  after.grid["B"] = segment(9_000, slide, 9_000, 14_000 + slide)
+  for i, x in office_xs {
+    pin = spot(:wall, name(i), x + 60, 900)
+    expect carried(pin, before, after)
+      == if slide.abs() > 500 and 0 < x < 18_000 { :stuck(:ambiguous) } else { :moved(pin) }
+  }
+}
+
 fn upright(x: Int) -> Segment { segment(x, 0, x, 14_000) }

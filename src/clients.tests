@@ -3,7 +3,7 @@ import json { Json }
 import server/scenarios { Reply, TestClient, anonymous, as_user }
 import ./main
 import ./plan { Plan, Spot }
-import ./samples { spot, two_rooms }
+import ./samples { spot }
 
 pub fn sign_up(name: Str) -> TestClient {
   login = json.object().put("name", name).put("password", "{name} password").finish()
@@ -68,10 +68,10 @@ pub fn location(revision: Int, place: Spot) -> Text {
 }
 
 // Starts the server with one site, whose floor is at its first revision.
-pub fn with_floor(scene: fn(Team)) {
+pub fn with_floor(first: Plan, scene: fn(Team)) {
   scenarios.run(main.main, () => {
     team = new_team()
-    expect team.publish(1, two_rooms()).status() == 201
+    expect team.publish(1, first).status() == 201
     scene(team)
   })
 }

@@ -5,7 +5,7 @@ import server/scenarios { Reply, TestClient }
 import ./clients { SentNote, SentPin, add_person, sign_up }
 import ./main
 import ./plan { Plan }
-import ./samples { rectangle, segment, spot }
+import ./samples { plain_plan, rectangle, segment, spot }
 
 // Ann is the manager, art is an architect, and bob and cal are crew.
 pub data Inspection {
@@ -17,16 +17,10 @@ pub data Inspection {
 }
 
 pub fn one_room(w: Int = 4_000) -> Plan {
-  Plan {
-    grid: Map.of_pairs([
-      ("A", segment(0, 0, 0, 6_000)),
-      ("B", segment(9_000, 0, 9_000, 6_000)),
-      ("1", segment(0, 0, 9_000, 0)),
-      ("2", segment(0, 6_000, 9_000, 6_000)),
-    ]),
-    walls: Map.of_pairs([("w", segment(w, 0, w, 6_000)), ("v", segment(8_000, 0, 8_000, 6_000))]),
-    rooms: Map.of_pairs([("R", rectangle(w, 0, 8_000, 6_000))]),
-  }
+  var floor = plain_plan(w)
+  floor.walls["v"] = segment(8_000, 0, 8_000, 6_000)
+  floor.rooms["R"] = rectangle(w, 0, 8_000, 6_000)
+  floor
 }
 
 // Wall w and R's west side have moved 300 mm east, and wall v has gone.

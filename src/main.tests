@@ -13,6 +13,18 @@ import ./geometry
 
 fn with_server(scene: fn()) { scenarios.run(main, scene) }
 
+test "logging in gives a second token, and logging out ends just that one" with scenarios {
+  with_server(() => {
+    first = sign_up("ann")
+    login = anonymous().post("/login", `{"name":"ann","password":"ann password"}`)
+    second = scenarios.as_user("ann").with_login(login)
+    expect second.get("/sites").status() == 200
+    expect second.post("/logout", "").status() == 204
+    expect second.get("/sites").status() == 401 and first.get("/sites").status() == 200
+    expect anonymous().post("/login", `{"name":"ann","password":"a wrong one"}`).status() == 401
+  })
+}
+
 test "a signed-in member can create up to 100 sites" with scenarios {
   with_server(() => {
     expect anonymous().post("/sites", `{"name":"Tower"}`).status() == 401

@@ -13,7 +13,7 @@ fn carried(from: Spot, before: Plan, after: Plan) -> Carried {
 const block_xs: [Int] = [0, 6_000, 12_000, 18_000, 24_000]
 
 // Eight rooms by two. Its lines are lettered from the west, and numbered from the south.
-fn block(xs: [Int] = block_xs, ys: [Int] = [0, 6_000]) -> Plan {
+pub fn block(xs: [Int] = block_xs, ys: [Int] = [0, 6_000]) -> Plan {
   var floor = Plan { grid: Map() }
   for i, x in xs {
     floor.grid["{"ABCDEF".char_list()[i]}"] = segment(x, 0, x, 6_000)
@@ -32,7 +32,7 @@ fn block(xs: [Int] = block_xs, ys: [Int] = [0, 6_000]) -> Plan {
 }
 
 // `east` is how far the sheet has been shifted.
-fn block_pins(east: Int = 0) -> List<Spot> {
+pub fn block_pins(east: Int = 0) -> List<Spot> {
   [
     spot(:room, "6000 0", 7_500 + east, 900),
     spot(:wall, "s", 6_060 + east, 900),
@@ -41,7 +41,7 @@ fn block_pins(east: Int = 0) -> List<Spot> {
 }
 
 // It's turned by 30 degrees, and has slid along its own x.
-fn wing(slide: Int = 0) -> Plan {
+pub fn wing(slide: Int = 0) -> Plan {
   var floor = Plan { grid: Map() }
   for i in 0..3 {
     floor.grid["W{i + 1}"] = segment(6_000 * i, 0, 6_000 * i, 6_000)

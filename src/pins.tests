@@ -21,7 +21,7 @@ fn place_on_second(team: Team, revision: Int, x: Int) -> Reply {
 }
 
 test "the manager places an ambiguous pin, and it's carried from there" with scenarios {
-  with_floor(team => {
+  with_floor(two_rooms(), team => {
     expect team.send_pin(crack("a")) == "saved"
     expect team.publish(2, doubled()).int_at("pins_waiting") == 1
     queue = "{team.floor()}/waiting"
@@ -83,7 +83,7 @@ test "the manager corrects a carried pin, which keeps its origin and its note" w
 
 test "a pin that has never been carried can be placed too, but not one that doesn't exist"
     with scenarios {
-  with_floor(team => {
+  with_floor(two_rooms(), team => {
     body = location(1, spot(:room, "hall", 6_000, 900))
     expect team.manager.put("{team.floor()}/pins/a/current", body).status() == 404
     expect team.send_pin(crack("a")) == "saved"
@@ -95,7 +95,7 @@ test "a pin that has never been carried can be placed too, but not one that does
 
 test "a pin that's corrected as a revision arrives is carried from where it then was"
     with scenarios {
-  with_floor(team => {
+  with_floor(two_rooms(), team => {
     expect team.send_pin(crack("a")) == "saved"
     other_face = location(1, spot(:wall, "partition", 3_940, 900))
     statuses = simulate(only: [], () => tasks.map_index(3, i => match i {
@@ -111,7 +111,7 @@ test "a pin that's corrected as a revision arrives is carried from where it then
 }
 
 test "every pin waits if the grids don't align" with scenarios {
-  with_floor(team => {
+  with_floor(two_rooms(), team => {
     expect team.send_pin(crack("a")) == "saved"
     skewed = Plan { ..two_rooms(), grid: skewed_grid() }
     expect team.publish(2, skewed).json_at("is_aligned") == "false"
@@ -120,7 +120,7 @@ test "every pin waits if the grids don't align" with scenarios {
 }
 
 test "a pin that's placed as a revision arrives is carried, or still waits" with scenarios {
-  with_floor(team => {
+  with_floor(two_rooms(), team => {
     expect team.send_pin(crack("a")) == "saved"
     expect team.publish(2, doubled()).status() == 201
     statuses = simulate(only: [], () => tasks.map_index(2, i => {
@@ -147,7 +147,7 @@ fn expect_placeable(team: Team, id: Str) {
 }
 
 test "a pin whose id has a slash can be placed" with scenarios {
-  with_floor(team => {
+  with_floor(two_rooms(), team => {
     expect team.send_pin(crack("L12/007")) == "saved"
     expect team.publish(2, doubled()).int_at("pins_waiting") == 1
     expect_placeable(team, "L12/007")
@@ -162,7 +162,7 @@ test "whatever a pin's id is, the pin is either refused or can be placed" with s
   pairs = id_parts.map(part => first + part)
   triples = pairs.flat_map(pair => id_parts.map(part => pair + part))
   ids = Set.of(pairs + triples + [first]).keys()
-  with_floor(team => {
+  with_floor(two_rooms(), team => {
     receipts = team.send_pins(ids.map(id => crack(id)))
     expect team.publish(2, doubled()).status() == 201
     for i, id in ids {

@@ -1,11 +1,12 @@
 import tasks
 import server/scenarios { Reply, kill, start }
-import ./clients { SentPin, location, sign_up }
+import ./clients { SentPin, location, sign_up, with_floor }
 import ./geometry { Segment }
 import ./inspection {
   Inspection, SentBatch, column, fix, on_v, on_w, one_room, reopening, sign_off,
 }
-import ./samples { Sheet, rectangle, segment, skewed_grid, spot }
+import ./parts { block, block_pins, wing }
+import ./samples { Sheet, rectangle, segment, skewed_grid, spot, together }
 
 fn with_door(w: Int = 4_000) -> Plan {
   Plan { ..one_room(w), doors: Map.of_pairs([("d", segment(5_000, 0, 5_900, 0))]) }
@@ -236,6 +237,23 @@ test "pins are put back on a plan whose grid doesn't align with theirs" with sce
     skewed = Plan { ..with_wall("v", north(7_900)), grid: skewed_grid() }
     expect site.publish(2, skewed).json_at("is_aligned") == "false"
     expect site.put_back(2).body == report(["k", "p", "r"], ["q"], 2)
+  })
+}
+
+// README.md warns of this. The room's defect is now 1,000 mm east of its pin, and the wall is out
+// of its pins' reach.
+test "plans whose families disagree are taken for one sheet, though it has shifted" with scenarios {
+  ids = ["r", "p", "q"]
+  sent = List.filled_by(3, i => SentPin { id: ids[i], spot: block_pins()[i] })
+  with_floor(together([block(), wing()]), team => {
+    expect team.send_pins(sent).status() == 200
+    revised = Sheet { x: 1_000 }.draw(together([block(), wing(1_500)]))
+    expect team.publish(2, revised).status() == 201
+    for id in ids { expect team.pin(id).text_at("reason") == "grids_unaligned" }
+
+    expect team.manager.post("{team.floor()}/waiting/put-back", `{"revision":2}`).body
+      == report(["r"], ["p", "q"], 2)
+    expect team.pin("r").json_at("current") == location(2, spot(:room, "6000 0", 7_500, 900))
   })
 }
 

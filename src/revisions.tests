@@ -5,7 +5,9 @@ import server/scenarios { Reply, kill, start }
 import ./clients { crack, location, new_team }
 import ./inspection { column, fix, on_w, reopening, sign_off, with_site, without_v }
 import ./main
-import ./samples { grid_at, segment, spot, tower, two_rooms }
+import ./samples {
+  grid_at, level, name, plain_plan, point, rectangle, segment, spot, tower, two_rooms,
+}
 
 test "revisions are added in order, never replaced, and outlast a crash" with scenarios {
   scenarios.run(main.main, () => {
@@ -31,6 +33,48 @@ test "a plan is refused if it's bad, or from the crew" with scenarios {
     expect refused.status() == 400 and refused.text_at("field") == "grid"
     expect team.crew.put("{team.floor()}/revisions/1", json.encode(two_rooms())).status() == 403
     expect team.crew.get("{team.path}/floors").int_at("floors.size") == 0
+  })
+}
+
+// The plain plan, with the most grid lines, doors or room corners that it may have, and `extra`
+// more.
+fn filled(field: Str, extra: Int) -> Plan {
+  var floor = plain_plan()
+  match field {
+    "grid" => for i in 4..100 + extra { floor.grid[name(i)] = level(0, 9_000, 6_000 * i) }
+    "doors" => for i in 0..2_000 + extra { floor.doors[name(i)] = level(0, 900, 1_000 * i) }
+    else => {
+      for i in 0..2_500 {
+        floor.rooms[name(i)] = rectangle(100 * i, 0, 100 * i + 100, 900)
+      }
+
+      floor.rooms["0"].outline.grow_by(extra, point(-50, 450))
+    }
+  }
+
+  floor
+}
+
+test "a plan has at most 100 grid lines, 2,000 doors and 10,000 room corners" with scenarios {
+  field = each("grid", "doors", "rooms")
+  scenarios.run(main.main, () => {
+    team = new_team()
+    refused = team.publish(1, filled(field, extra: 1))
+    expect refused.status() == 400
+    expect refused.text_at("error") == "bad_plan" and refused.text_at("field") == field
+    expect team.publish(1, filled(field, extra: 0)).status() == 201
+  })
+}
+
+test "a site has at most 500 floors, which can still be revised" with scenarios {
+  set_time_limit(5m)
+  inspection.with_first_plan(plain_plan(), site => {
+    for i in 2..=500 { expect site.publish(1, plain_plan(), "L{i}").status() == 201 }
+    refused = site.publish(1, plain_plan(), "L501")
+    expect refused.status() == 409 and refused.text_at("error") == "too_many_floors"
+    expect site.bob.get("{site.path}/floors").int_at("floors.size") == 500
+    expect site.publish(1, plain_plan()).status() == 200
+    expect site.publish(2, plain_plan()).status() == 201
   })
 }
 

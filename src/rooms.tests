@@ -1,15 +1,15 @@
 import server/scenarios { Reply }
 import ./clients { SentNote, SentPin, crack, with_floor }
 import ./inspection { SentBatch, fix, on_v, on_w, one_room, sign_off, with_site, without_v }
-import ./plan { Plan }
-import ./samples { redrawn, spot, two_rooms }
+import ./plan { Plan, Room }
+import ./samples { plain_plan, rectangle, redrawn, spot, two_rooms }
 
 fn ids(reply: Reply, path: Str) -> List<Text> {
   List.filled_by(reply.int_at("{path}.size"), i => reply.text_at("{path}.{i}.id"))
 }
 
 test "a trade gets its pins under the current rooms, with each room's notes merged" with scenarios {
-  with_floor(team => {
+  with_floor(two_rooms(), team => {
     sent: List<SentPin> = [
       crack("crack"),
       SentPin { id: "dent", spot: spot(:wall, "partition", 3_940, 900) },
@@ -40,6 +40,30 @@ test "a trade gets its pins under the current rooms, with each room's notes merg
     expect ids(electrical, "rooms") == ["hall'"] and ids(electrical, "rooms.0.pins") == ["lamp"]
     expect ids(electrical, "rooms.0.notes") == ["second"] and ids(electrical, "waiting.pins") == []
   })
+}
+
+// Checks where a pin on wall w is listed, once the plain plan has these rooms, in this order.
+fn expect_listed_under(room: Str, rooms: [(Name, Room)]) {
+  with_floor(Plan { ..plain_plan(), rooms: Map.of_pairs(rooms) }, team => {
+    expect team.send_pin(on_w("p")) == "saved"
+    listed = team.crew.get("{team.floor()}/rooms")
+    expect ids(listed, "rooms") == [room] and ids(listed, "rooms.0.pins") == ["p"]
+  })
+}
+
+test "of two rooms of equal area, a wall's pin is listed under the first in the plan"
+    with scenarios {
+  (x, y) = (rectangle(4_000, 0, 6_000, 3_000), rectangle(4_000, 0, 7_000, 2_000))
+  rooms: List<(Name, Room)> = each([("X", x), ("Y", y)], [("Y", y), ("X", x)])
+  expect_listed_under(rooms[0].0, rooms)
+}
+
+test "a smaller room needn't be inside the larger, but is found only at set distances from the wall"
+    with scenarios {
+  (west, east, room) =
+    each((4_450, 6_000, "alcove"), (4_550, 6_000, "hall"), (4_320, 4_480, "hall"))
+  (hall, alcove) = (rectangle(0, 0, 9_000, 6_000), rectangle(west, -1_000, east, 2_000))
+  expect_listed_under(room, [("hall", hall), ("alcove", alcove)])
 }
 
 test "a fixed pin is still listed, and a closed one only when it's asked for" with scenarios {

@@ -46,6 +46,19 @@ pub fn two_rooms(partition_x: Int = 4_000) -> Plan {
   }
 }
 
+// One bay each way, and wall w.
+pub fn plain_plan(w: Int = 4_000) -> Plan {
+  Plan {
+    grid: Map.of_pairs([
+      ("A", segment(0, 0, 0, 6_000)),
+      ("B", segment(9_000, 0, 9_000, 6_000)),
+      ("1", segment(0, 0, 9_000, 0)),
+      ("2", segment(0, 6_000, 9_000, 6_000)),
+    ]),
+    walls: Map.of_pairs([("w", segment(w, 0, w, 6_000))]),
+  }
+}
+
 pub fn name(x: Int) -> Name { "{x}" }
 
 pub fn level(from: Int, to: Int, y: Int = 0) -> Segment { segment(from, y, to, y) }

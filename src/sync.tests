@@ -6,10 +6,10 @@ import ./inspection {
 }
 import ./main
 import ./plan { Plan }
-import ./samples { Sheet, rectangle, redrawn, segment, skewed_grid, spot, two_rooms }
+import ./samples { Sheet, plain_plan, rectangle, redrawn, segment, skewed_grid, spot, two_rooms }
 
 test "a pin follows its wall through each revision, and keeps its origin" with scenarios {
-  with_floor(team => {
+  with_floor(two_rooms(), team => {
     expect team.send_pin(crack("early")) == "saved"
     expect team.pin("early").text_at("status") == "as_pinned"
     expect team.publish(2, redrawn(two_rooms(4_400))).int_at("pins_placed") == 1
@@ -27,7 +27,7 @@ test "a pin follows its wall through each revision, and keeps its origin" with s
 }
 
 test "a pin whose wall has gone waits, even if a wall comes back there" with scenarios {
-  with_floor(team => {
+  with_floor(two_rooms(), team => {
     expect team.send_pin(crack("early")) == "saved"
     expect team.publish(2, two_rooms(4_200)).status() == 201
     expect team.publish(3, two_rooms(9_000)).int_at("pins_waiting") == 1
@@ -157,7 +157,7 @@ test "whatever was published, a reopened pin is where one that stayed open is" (
 }
 
 test "a revision moves only its own floor's pins" with scenarios {
-  with_floor(team => {
+  with_floor(two_rooms(), team => {
     other = "{team.path}/floors/L1"
     expect team.send_pin(crack("a")) == "saved"
     for number in 1..=2 {
@@ -170,7 +170,7 @@ test "a revision moves only its own floor's pins" with scenarios {
 }
 
 test "each pin in a batch is saved or refused by itself" with scenarios {
-  with_floor(team => {
+  with_floor(two_rooms(), team => {
     cases: List<(SentPin, Text)> = [
       (SentPin { ..crack("a"), revision: 2 }, "unknown_revision"),
       (SentPin { id: "a", spot: spot(:wall, "office", 900, 900) }, "unknown_feature"),
@@ -187,10 +187,30 @@ test "each pin in a batch is saved or refused by itself" with scenarios {
   })
 }
 
+test "a batch with too many pins or notes, or too many bytes in one, saves nothing" with scenarios {
+  (title, text) = ("é".repeat(100), "é".repeat(1_000))
+  oversized: List<(List<SentPin>, List<SentNote>)> = [
+    (numbered_ids("q", 200).map(id => on_w(id)), []),
+    ([], numbered_ids("n", 501).map(id => SentNote { id, pin: "p" })),
+    ([SentPin { ..on_w("q"), title: "{title}x" }], []),
+    ([], [SentNote { id: "n", pin: "p", text: "{text}x" }]),
+  ]
+  with_floor(plain_plan(), team => {
+    for (pins, notes) in oversized {
+      expect team.send_notes(notes, [on_w("p")] + pins).status() == 400
+      expect team.pin("p").status() == 404
+    }
+
+    longest = SentPin { ..on_w("p"), title }
+    reply = team.send_notes([SentNote { id: "n", pin: "p", text }], [longest])
+    expect reply.text_at("pins.0.result") == "saved" and reply.text_at("notes.0.result") == "saved"
+  })
+}
+
 // Two tablets sync while an architect publishes, amid crashes, power cuts and disk faults.
 test "whatever fails, an acknowledged pin is kept, once, and is carried" with scenarios {
   set_time_limit(5m)
-  with_floor(team => {
+  with_floor(two_rooms(), team => {
     replies = simulate(() => tasks.map_index(3, i => {
       if i == 2 { team.publish(2, two_rooms(4_300)) } else { team.send_pins([crack("p{i}")]) }
     }))
@@ -212,7 +232,7 @@ test "whatever fails, an acknowledged pin is kept, once, and is carried" with sc
 
 test "notes from tablets that sync at once are all kept, in the order they were written"
     with scenarios {
-  with_floor(team => {
+  with_floor(two_rooms(), team => {
     expect team.send_pin(crack("a")) == "saved"
     batches: List<List<SentNote>> = [
       [
@@ -234,7 +254,7 @@ test "notes from tablets that sync at once are all kept, in the order they were 
 }
 
 test "a note is never overwritten, or put on the wrong pin" with scenarios {
-  with_floor(team => {
+  with_floor(two_rooms(), team => {
     note = SentNote { id: "n", pin: "a" }
     expect team.send_notes([note]).text_at("notes.0.result") == "unknown_pin"
     expect team.send_notes([note], [crack("a")]).text_at("notes.0.result") == "saved"
@@ -254,14 +274,14 @@ test "a note is never overwritten, or put on the wrong pin" with scenarios {
 }
 
 test "a note can't be dated after the year 9999" with scenarios {
-  with_floor(team => {
+  with_floor(two_rooms(), team => {
     note = SentNote { id: "n", pin: "a", written_at: "9999-12-31T23:59:59-05:00" }
     expect team.send_notes([note], [crack("a")]).status() == 400
   })
 }
 
 test "any date that's accepted is shown in a form that can be sent again" with scenarios {
-  with_floor(team => {
+  with_floor(two_rooms(), team => {
     for i, day in ["0000-01-01T00:00:00", "1969-12-31T23:59:59.9", "9999-12-31T23:59:59.999999"] {
       for j, zone in ["Z", "+00:01", "-00:01", "+23:59", "-23:59"] {
         id = "{i}-{j}"
