@@ -7,7 +7,7 @@
 import vectors { vec2 }
 import ./geometry { Point, Ruler, Segment, Vector, left_of }
 import ./grid { Family }
-import ./matching { max_wall_move }
+import ./measures { max_wall_move, tolerance }
 import ./overlay { Overlay }
 import ./plan { Plan }
 
@@ -49,9 +49,6 @@ pub fn Motion.undo(self, segment: Segment) -> Ruler {
   back = Turn { cos: @turn.cos, sin: -@turn.sin }
   Ruler { start: back.apply(start - @shift()), direction: back.apply(direction), length }
 }
-
-// Lines that are this close, in millimetres, are in the same place.
-pub const tolerance: F64 = 20
 
 // Returns none unless there's one clear way to lay the old plan over the new.
 pub fn align(before: Plan, after: Plan) -> Motion? {

@@ -3,9 +3,10 @@
 // Floats propose each new spot, and an exact test in whole numbers then accepts or refuses it.
 import json { Json }
 import vectors { vec2 }
-import ./alignment { Motion, Turn, tolerance }
+import ./alignment { Motion, Turn }
 import ./geometry { Bounds, Point, Ruler, Segment, Vector }
 import ./matching { Changes }
+import ./measures { max_wall_move, tolerance }
 import ./plan { Kind, Name, Plan, Room, Spot }
 
 // Why a pin needs the site manager. `vanished` may be just the part of its feature that it was on.
@@ -213,7 +214,7 @@ fn foot_on(new: Ruler, spot: Spot, aligned: Ruler, foot: F64, joined: Set<Name>)
   if spot.kind is :door { return foot / aligned.length * new.length }
 
   is_whole = (new.length - aligned.length).abs() <= tolerance
-    and new.along(aligned.start).abs() <= matching.max_wall_move
+    and new.along(aligned.start).abs() <= max_wall_move
     and not joined.has(spot.feature)
   if is_whole { foot } else { new.along(aligned.at(foot, 0)) }
 }

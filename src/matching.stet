@@ -1,8 +1,9 @@
 // Works out what became of each wall, door and room between two revisions. It goes by shape and
 // position alone, since an identifier may have been changed, or reused for something else.
-import ./alignment { Motion, tolerance }
+import ./alignment { Motion }
 import ./bays
 import ./geometry { Bounds, Ruler, Segment, Vector }
+import ./measures { are_in_line, lie_same_way, max_wall_move, tolerance }
 import ./pairing { Link }
 import ./plan { Kind, Name, Plan, Room }
 import ./wall_rows
@@ -172,14 +173,6 @@ fn are_end_to_end(wall: Ruler, other: Ruler) -> Bool {
     and are_in_line(wall, other)
 }
 
-// It's measured from the longer one's line, which rounding has bent the least.
-pub fn are_in_line(a: Ruler, b: Ruler, slack: F64 = tolerance) -> Bool {
-  (long, short) = if a.length >= b.length { (a, b) } else { (b, a) }
-  long.direction.cross(short.direction).abs() <= max_tilt
-    and long.across(short.start).abs() <= slack
-    and long.across(short.end()).abs() <= slack
-}
-
 // Shapes that are drawn over each other could each have many successors, which all have to be saved
 // and tried for each pin. Only a wall has pieces, and cutting and joining walls makes fewer matches
 // than there are walls on the two plans.
@@ -212,15 +205,11 @@ fn pair_up<T>(olds: [Shape<T>], news: [Shape<T>], link: fn(T, T) -> Link) -> Map
   Map.of_pairs(List.filled_by(olds.size, i => (olds[i].id, found[i])))
 }
 
-// Beyond these distances, in millimetres, a shape is taken for a new feature.
-pub const max_wall_move: F64 = 500
+// A door that's any further from an old one, in millimetres, is taken for a new feature.
 const max_door_move: F64 = 1_000
 
 // A door that has slid no further than this is still in its place, unless it's narrow.
 const door_tolerance: F64 = 200
-
-// The sine of 10 degrees, rounded up.
-pub const max_tilt: F64 = 0.174
 
 fn rulers(segments: Map<Name, Segment>, motion: Motion) -> List<Shape<Ruler>> {
   segments.map((id, segment) => shape_of(id, segment, motion))
@@ -233,7 +222,7 @@ fn shape_of(id: Name, segment: Segment, motion: Motion) -> Shape<Ruler> {
 
 // Two walls are compared along the stretch where they run side by side.
 pub fn link_walls(wall: Ruler, new: Ruler) -> Link {
-  if wall.direction.cross(new.direction).abs() > max_tilt { return :apart }
+  if not lie_same_way(wall, new) { return :apart }
 
   (first, last) = wall.span_beside(new)
   (stretch, shorter) = (last - first, min(wall.length, new.length))
@@ -247,7 +236,7 @@ pub fn link_walls(wall: Ruler, new: Ruler) -> Link {
 
 // A door may slide along its wall, and move with it.
 pub fn link_doors(door: Ruler, new: Ruler) -> Link {
-  if door.direction.cross(new.direction).abs() > max_tilt { return :apart }
+  if not lie_same_way(door, new) { return :apart }
 
   (distance, gap) = ((new.middle() - door.middle()).length(), sideways_move(door, new))
   if distance > max_door_move or gap > max_wall_move { return :apart }

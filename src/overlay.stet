@@ -1,9 +1,9 @@
 // Lays the next plan's grid over a plan's, to tell the lines that have moved from those that have
 // only been given other labels.
-import ./alignment { Motion, tolerance }
+import ./alignment { Motion }
 import ./geometry { Ruler, left_of }
 import ./grid
-import ./matching
+import ./measures { are_in_line, tolerance }
 import ./plan { Plan }
 
 // It's in the old plan's coordinates, whichever plan it's from.
@@ -109,6 +109,6 @@ fn Overlay.gain_at(self, place: Line, stray: Stray) -> Int {
 }
 
 fn Overlay.are_alike(self, a: Line, b: Line) -> Bool {
-  matching.are_in_line(a.ruler, b.ruler, @slack)
+  are_in_line(a.ruler, b.ruler, @slack)
     and (not a.has_slid_to(b, @slack) or @redrawn.any(line => line.is_parallel_to(a)))
 }

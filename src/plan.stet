@@ -1,9 +1,9 @@
 // One revision of a floor's drawing, and the spots on it that a pin can describe.
 import error
 import json { Json }
-import ./alignment { tolerance }
 import ./geometry { Point, Segment }
 import ./grid
+import ./measures { tolerance }
 
 // A grid line's label, or the identifier of a floor, a feature, a pin, a note, a mark or a trade.
 pub type Name = Text

@@ -2,11 +2,12 @@
 //
 // It takes more than the same identifier and point. A wall may have moved past its pin, its
 // identifier may have passed to another, or the whole drawing may have been shifted or turned.
-import ./alignment { Motion, no_motion, tolerance }
+import ./alignment { Motion, no_motion }
 import ./carrying
 import ./geometry { Point, Ruler, Segment, left_of }
 import ./grid
 import ./matching
+import ./measures { lie_same_way, tolerance }
 import ./pairing { Link }
 import ./plan { Name, Plan, Spot }
 
@@ -115,7 +116,7 @@ fn keeps_its_name(
   (was, now) = (motion.ruler(olds[id]), (news.get(id) else return false).ruler())
   if link(was, now) is :in_place { return true }
 
-  was.direction.cross(now.direction).abs() <= matching.max_tilt
+  lie_same_way(was, now)
     and not news.any((_, other) => link(was, other.ruler()) is :in_place)
     and not olds.any((_, other) => link(motion.ruler(other), now) is :in_place)
 }

@@ -2,9 +2,10 @@
 //
 // Pairing sees that when whole walls leave and arrive. But a wall can also stay for most of its
 // length, while one stretch of it is set back into its neighbor's place.
-import ./alignment { Motion, tolerance }
+import ./alignment { Motion }
 import ./geometry { Ruler }
-import ./matching { Outcome, max_tilt, max_wall_move }
+import ./matching { Outcome }
+import ./measures { lie_same_way, max_wall_move, tolerance }
 import ./plan { Name, Plan }
 
 // Returns each old wall that stands in a row between a stretch that has gone and one that's new.
@@ -43,7 +44,7 @@ data Neighbor { wall: Str, offset: F64 }
 
 // How far to the left of `stretch` the other one is, or none if they don't run side by side.
 fn offset(stretch: Ruler, other: Ruler) -> F64? {
-  if stretch.direction.cross(other.direction).abs() > max_tilt { return none }
+  if not lie_same_way(stretch, other) { return none }
 
   (first, last) = other.span_beside(stretch)
   if last - first > tolerance { stretch.across(other.at((first + last) / 2, 0)) } else { none }
