@@ -1,3 +1,5 @@
+import ./geometry { Segment }
+import ./motion { no_motion }
 import ./plan { Name }
 import ./samples {
   Sheet, grid_at, is_near, point, redrawn, segment, tower, tower_xs, two_rooms, with_segments,

@@ -3,9 +3,9 @@
 // When a bay is widened, inserted or cut out, or an annex is moved, some lines move and the rest
 // don't. An alignment follows one lot, and what stands by the others may or may not have gone
 // along.
-import ./alignment { Motion }
 import ./geometry { Point, Vector, left_of }
 import ./measures { tolerance }
+import ./motion { Motion }
 import ./overlay { Line, Overlay, Stray }
 import ./plan { Plan }
 

@@ -3,10 +3,10 @@
 // Floats propose each new spot, and an exact test in whole numbers then accepts or refuses it.
 import json { Json }
 import vectors { vec2 }
-import ./alignment { Motion, Turn }
+import ./changes { Changes }
 import ./geometry { Bounds, Point, Ruler, Segment, Vector }
-import ./matching { Changes }
 import ./measures { max_wall_move, tolerance }
+import ./motion { Motion, Turn, no_motion }
 import ./plan { Kind, Name, Plan, Room, Spot }
 
 // Why a pin needs the site manager. `vanished` may be just the part of its feature that it was on.
@@ -115,7 +115,7 @@ spec fn facing(wall: Segment, at: Point) -> (Int, Int) {
 // In a builder's terms: if the drawing wasn't turned, a defect on the east face of a wall that runs
 // north is never shown on its west face, or the other way around.
 pub proof fn east_stays_east(spot: Spot, before: Plan, after: Plan, changes: Changes) {
-  require spot.kind is :wall, changes.motion.turn == alignment.no_motion.turn
+  require spot.kind is :wall, changes.motion.turn == no_motion.turn
   claim if carry(spot, before, after, changes) is :moved(new)
       and before.walls.get(spot.feature) is some(wall)
       and wall.from.x == wall.to.x
@@ -134,7 +134,7 @@ pub proof fn east_stays_east(spot: Spot, before: Plan, after: Plan, changes: Cha
 proof fn north_walls_face_east_or_west(wall: Segment, at: Point, new_wall: Segment, new_at: Point) {
   claim if wall.from.x == wall.to.x
       and new_wall.from.x == new_wall.to.x
-      and faces_same_way(wall, at, new_wall, new_at, alignment.no_motion.turn) {
+      and faces_same_way(wall, at, new_wall, new_at, no_motion.turn) {
     (at.x - wall.from.x).sign() == (new_at.x - new_wall.from.x).sign()
   }
 }

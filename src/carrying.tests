@@ -1,3 +1,4 @@
+import ./matching
 import ./samples {
   Sheet, grid_at, is_near, level, name, point, rectangle, redrawn, segment, spot, tower, two_rooms,
   with_rooms, with_segments,

@@ -16,6 +16,10 @@ pub type Vector = Vec2<F64>
 
 pub fn Point.vector(self) -> Vector { vec2(F64(@x), F64(@y)) }
 
+pub fn whole(number: F64) -> Int {
+  number.round().to_int() else panic("plans are of limited size")
+}
+
 // Returns none if the nearest point is out of range.
 pub fn nearest_point(vector: Vector) -> Point? {
   x = try Millimetres.of(try vector.x.round().to_int())

@@ -1,39 +1,19 @@
 // Works out what became of each wall, door and room between two revisions. It goes by shape and
 // position alone, since an identifier may have been changed, or reused for something else.
-import ./alignment { Motion }
+import ./alignment
 import ./bays
+import ./changes { Changes, Outcome, doubt }
 import ./geometry { Bounds, Ruler, Segment, Vector }
 import ./measures { are_in_line, lie_same_way, max_wall_move, tolerance }
+import ./motion { Motion, no_motion }
 import ./pairing { Link }
-import ./plan { Kind, Name, Plan, Room }
+import ./plan { Name, Plan, Room }
 import ./wall_rows
-
-// A wall that was only divided up differently has become several new ones.
-pub type Outcome = became(List<Name>) | vanished | ambiguous
-
-// Each map has every feature of the old plan.
-pub data Changes {
-  motion: Motion,
-  walls: Map<Name, Outcome>,
-  doors: Map<Name, Outcome>,
-  rooms: Map<Name, Outcome>,
-  // The matched walls that, on the old plan, are pieces of a longer one. Earlier versions saved
-  // none.
-  joined: Set<Name> = Set(),
-}
-
-pub fn Changes.outcome(self, kind: Kind, feature: Name) -> Outcome? {
-  match kind {
-    :wall => @walls.get(feature)
-    :door => @doors.get(feature)
-    :room => @rooms.get(feature)
-  }
-}
 
 // Returns none if the grids can't be aligned.
 pub fn compare(before: Plan, after: Plan) -> Changes? {
   motion = try alignment.align(before, after)
-  still = alignment.no_motion
+  still = no_motion
   (walls, new_walls) = (rulers(before.walls, motion), rulers(after.walls, still))
   var changes = Changes {
     motion,
@@ -152,7 +132,7 @@ fn stands_in(door: Shape<Ruler>, wall: Shape<Ruler>) -> Bool {
 
 // Returns each matched wall that meets another on its own line, end to end.
 fn joined(walls: Map<Name, Segment>, outcomes: Map<Name, Outcome>) -> Set<Name> {
-  shapes = rulers(walls, alignment.no_motion)
+  shapes = rulers(walls, no_motion)
   var found = Set<Name>()
   for wall in shapes {
     if outcomes[wall.id] is :became(_) and shapes.any(other => {
@@ -181,13 +161,6 @@ fn drop_piles(edit changes: Changes, wall_count: Int) {
   if matches > 2 * wall_count { doubt(edit changes.walls, (_, ids) => ids.size > 2) }
   doubt(edit changes.doors, (_, ids) => ids.size > 2)
   doubt(edit changes.rooms, (_, ids) => ids.size > 2)
-}
-
-// Takes back the match of each feature that's in doubt.
-fn doubt(edit outcomes: Map<Name, Outcome>, is_in_doubt: fn(Name, [Name]) -> Bool) {
-  for id, edit outcome in outcomes {
-    if outcome is :became(successors) and is_in_doubt(id, successors) { outcome = :ambiguous }
-  }
 }
 
 data Shape<T> { id: Name, bounds: Bounds, form: T }

@@ -1,3 +1,4 @@
+import ./plan { Kind }
 import ./samples {
   Sheet, level, name, point, rectangle, redrawn, segment, tower, two_rooms, with_rooms,
   with_segments,

@@ -1,9 +1,9 @@
 // Lays the next plan's grid over a plan's, to tell the lines that have moved from those that have
 // only been given other labels.
-import ./alignment { Motion }
 import ./geometry { Ruler, left_of }
 import ./grid
 import ./measures { are_in_line, tolerance }
+import ./motion { Motion }
 import ./plan { Plan }
 
 // It's in the old plan's coordinates, whichever plan it's from.

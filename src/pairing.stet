@@ -1,6 +1,6 @@
 // Decides which new shapes each old one became, given only how each pair of them lies.
 import graph { UnionFind }
-import ./matching { Outcome }
+import ./changes { Outcome }
 import ./plan { Name }
 
 // How an old shape lies to a new one. A `nearby` shape is too different to be taken for the same

@@ -1,7 +1,7 @@
 // Where a pin is now, and how a new revision changes that.
 import json { Json }
 import ./carrying { Reason }
-import ./matching { Changes }
+import ./changes { Changes }
 import ./plan { Plan, Spot }
 
 pub data Location is Json { revision: Int, spot: Spot }

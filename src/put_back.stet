@@ -5,8 +5,8 @@ import server/http { Request, Response, SignedIn }
 import server/private_rows { Private }
 import server/verbs { Verbs }
 import ./access { Viewer }
-import ./alignment { Motion }
 import ./history
+import ./motion { Motion }
 import ./pins
 import ./plan { Name, Plan }
 import ./position { Location, Position }

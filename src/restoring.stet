@@ -2,12 +2,13 @@
 //
 // It takes more than the same identifier and point. A wall may have moved past its pin, its
 // identifier may have passed to another, or the whole drawing may have been shifted or turned.
-import ./alignment { Motion, no_motion }
+import ./alignment
 import ./carrying
 import ./geometry { Point, Ruler, Segment, left_of }
 import ./grid
 import ./matching
 import ./measures { lie_same_way, tolerance }
+import ./motion { Motion, no_motion }
 import ./pairing { Link }
 import ./plan { Name, Plan, Spot }
 

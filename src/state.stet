@@ -3,8 +3,8 @@ import json { Json }
 import server/private_rows { Private, Reader }
 import server/saved_state { Tx }
 import server/store
+import ./changes { Changes }
 import ./history
-import ./matching { Changes }
 import ./plan { Name, Plan }
 import ./position { Location, Position }
 

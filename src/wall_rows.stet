@@ -2,10 +2,10 @@
 //
 // Pairing sees that when whole walls leave and arrive. But a wall can also stay for most of its
 // length, while one stretch of it is set back into its neighbor's place.
-import ./alignment { Motion }
+import ./changes { Outcome }
 import ./geometry { Ruler }
-import ./matching { Outcome }
 import ./measures { lie_same_way, max_wall_move, tolerance }
+import ./motion { Motion }
 import ./plan { Name, Plan }
 
 // Returns each old wall that stands in a row between a stretch that has gone and one that's new.
