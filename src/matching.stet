@@ -3,11 +3,16 @@
 import ./alignment
 import ./bays
 import ./changes { Changes, Outcome, doubt }
-import ./geometry { Bounds, Ruler, Segment, Vector }
-import ./measures { are_in_line, lie_same_way, max_wall_move, tolerance }
+import ./geometry { Ruler }
+import ./joints
+import ./measures { are_in_line, max_wall_move, tolerance }
 import ./motion { Motion, no_motion }
 import ./pairing { Link }
-import ./plan { Name, Plan, Room }
+import ./piles
+import ./plan { Name, Plan }
+import ./shapes {
+  Shape, link_between, link_doors, link_rooms, link_walls, regions, rulers, shape_of, sideways_move,
+}
 import ./wall_rows
 
 // Returns none if the grids can't be aligned.
@@ -23,7 +28,7 @@ pub fn compare(before: Plan, after: Plan) -> Changes? {
   }
 
   // This comes first, since it bounds the work of the rest.
-  drop_piles(edit changes, before.walls.size + after.walls.size)
+  piles.doubt_piled(edit changes, before, after)
 
   displaced = wall_rows.displaced(before, after, motion, changes.walls)
   doubt(edit changes.walls, (id, _) => displaced.has(id))
@@ -38,7 +43,7 @@ pub fn compare(before: Plan, after: Plan) -> Changes? {
     doubt(edit changes.rooms, (id, _) => bay.meets(before.rooms[id].outline))
   }
 
-  keep_to_own_pieces(edit changes, before, after)
+  joints.keep_to_own_pieces(edit changes, before, after)
 
   // This comes last, so that a door waits with its wall, whatever has cast doubt on that.
   hosts = walls.map(wall => Host { wall, successors: successors_of(wall.id, changes.walls, after) })
@@ -49,28 +54,8 @@ pub fn compare(before: Plan, after: Plan) -> Changes? {
     )
   })
 
-  changes.joined = joined(before.walls, changes.walls)
+  changes.joined = joints.joined(before.walls, changes.walls)
   changes
-}
-
-// Beside a line that has moved only a little, a wall in pieces may have gone along. Its pins stay
-// level, so those near a joint mustn't go to the next piece, which has come over the end of theirs.
-fn keep_to_own_pieces(edit changes: Changes, before: Plan, after: Plan) {
-  motion = changes.motion
-  nudged = bays.altered(before, after, motion, tolerance)
-  for id, edit outcome in changes.walls {
-    wall = before.walls[id]
-    if outcome is :became(ids) and nudged.any(bay => bay.meets(wall.ends())) {
-      own = ids.filter(new => not has_crept_onto(motion.ruler(wall), after.walls[new].ruler()))
-      outcome = if own.is_empty() { :ambiguous } else { :became(own) }
-    }
-  }
-}
-
-// Whether `new` reaches in from beyond an end of the wall, but no further than a wall can move.
-fn has_crept_onto(wall: Ruler, new: Ruler) -> Bool {
-  (first, last) = wall.span_beside(new)
-  last - first <= max_wall_move + tolerance and new.length > last - first + tolerance
 }
 
 // Returns the old doors whose matches aren't on their own lines.
@@ -130,45 +115,6 @@ fn stands_in(door: Shape<Ruler>, wall: Shape<Ruler>) -> Bool {
   last - first >= -tolerance and are_in_line(door.form, wall.form)
 }
 
-// Returns each matched wall that meets another on its own line, end to end.
-fn joined(walls: Map<Name, Segment>, outcomes: Map<Name, Outcome>) -> Set<Name> {
-  shapes = rulers(walls, no_motion)
-  var found = Set<Name>()
-  for wall in shapes {
-    if outcomes[wall.id] is :became(_) and shapes.any(other => {
-      wall.bounds.is_near(other.bounds, 2 * tolerance)
-        and other.id != wall.id
-        and are_end_to_end(wall.form, other.form)
-    }) {
-      found.add(wall.id)
-    }
-  }
-
-  found
-}
-
-fn are_end_to_end(wall: Ruler, other: Ruler) -> Bool {
-  (a, b) = (wall.along(other.start), wall.along(other.end()))
-  (max(a, b).abs() <= tolerance or (min(a, b) - wall.length).abs() <= tolerance)
-    and are_in_line(wall, other)
-}
-
-// Shapes that are drawn over each other could each have many successors, which all have to be saved
-// and tried for each pin. Only a wall has pieces, and cutting and joining walls makes fewer matches
-// than there are walls on the two plans.
-fn drop_piles(edit changes: Changes, wall_count: Int) {
-  matches = changes.walls.map((_, it) => if it is :became(ids) { ids.size } else { 0 }).sum()
-  if matches > 2 * wall_count { doubt(edit changes.walls, (_, ids) => ids.size > 2) }
-  doubt(edit changes.doors, (_, ids) => ids.size > 2)
-  doubt(edit changes.rooms, (_, ids) => ids.size > 2)
-}
-
-data Shape<T> { id: Name, bounds: Bounds, form: T }
-
-fn link_between<T>(shape: Shape<T>, new: Shape<T>, link: fn(T, T) -> Link) -> Link {
-  if shape.bounds.is_near(new.bounds, max_door_move) { link(shape.form, new.form) } else { :apart }
-}
-
 fn pair_up<T>(olds: [Shape<T>], news: [Shape<T>], link: fn(T, T) -> Link) -> Map<Name, Outcome> {
   found = pairing.outcomes(
     olds.size,
@@ -176,64 +122,4 @@ fn pair_up<T>(olds: [Shape<T>], news: [Shape<T>], link: fn(T, T) -> Link) -> Map
     (i, j) => link_between(olds[i], news[j], link),
   )
   Map.of_pairs(List.filled_by(olds.size, i => (olds[i].id, found[i])))
-}
-
-// A door that's any further from an old one, in millimetres, is taken for a new feature.
-const max_door_move: F64 = 1_000
-
-// A door that has slid no further than this is still in its place, unless it's narrow.
-const door_tolerance: F64 = 200
-
-fn rulers(segments: Map<Name, Segment>, motion: Motion) -> List<Shape<Ruler>> {
-  segments.map((id, segment) => shape_of(id, segment, motion))
-}
-
-fn shape_of(id: Name, segment: Segment, motion: Motion) -> Shape<Ruler> {
-  ruler = motion.ruler(segment)
-  Shape { id, bounds: Bounds.around([ruler.start, ruler.end()]), form: ruler }
-}
-
-// Two walls are compared along the stretch where they run side by side.
-pub fn link_walls(wall: Ruler, new: Ruler) -> Link {
-  if not lie_same_way(wall, new) { return :apart }
-
-  (first, last) = wall.span_beside(new)
-  (stretch, shorter) = (last - first, min(wall.length, new.length))
-  if stretch <= min(tolerance, shorter / 2) { return :apart }
-
-  gap = max(new.across(wall.at(first, 0)).abs(), new.across(wall.at(last, 0)).abs())
-  if gap <= tolerance { return :in_place }
-  if gap > max_wall_move or stretch < shorter / 4 { return :apart }
-  if stretch >= max(wall.length, new.length) / 2 { :similar } else { :nearby }
-}
-
-// A door may slide along its wall, and move with it.
-pub fn link_doors(door: Ruler, new: Ruler) -> Link {
-  if not lie_same_way(door, new) { return :apart }
-
-  (distance, gap) = ((new.middle() - door.middle()).length(), sideways_move(door, new))
-  if distance > max_door_move or gap > max_wall_move { return :apart }
-
-  // Under half a width, so that a door can't be in the place of two that stand side by side.
-  slack = min(door_tolerance, min(door.length, new.length) / 3)
-  if distance <= slack and gap <= tolerance { :in_place } else { :similar }
-}
-
-fn sideways_move(door: Ruler, new: Ruler) -> F64 { door.across(new.middle()).abs() }
-
-data Region { corners: List<Vector>, area: F64 }
-
-fn regions(rooms: Map<Name, Room>, motion: Motion) -> List<Shape<Region>> {
-  rooms.map((id, room) => {
-    corners = room.corners().map(corner => motion.apply(corner))
-    Shape { id, bounds: Bounds.around(corners), form: Region { corners, area: room.area() } }
-  })
-}
-
-fn link_rooms(room: Region, new: Region) -> Link {
-  shared = geometry.shared_area(room.corners, new.corners)
-  (smaller, larger) = (min(room.area, new.area), max(room.area, new.area))
-  if shared >= 0.8 * larger { return :in_place }
-  if shared >= larger / 2 { return :similar }
-  if shared >= smaller / 4 { :nearby } else { :apart }
 }

@@ -1,4 +1,5 @@
-import ./plan { Kind }
+import ./geometry { Segment }
+import ./plan { Kind, Room }
 import ./samples {
   Sheet, level, name, point, rectangle, redrawn, segment, tower, two_rooms, with_rooms,
   with_segments,

@@ -6,11 +6,11 @@ import ./alignment
 import ./carrying
 import ./geometry { Point, Ruler, Segment, left_of }
 import ./grid
-import ./matching
 import ./measures { lie_same_way, tolerance }
 import ./motion { Motion, no_motion }
 import ./pairing { Link }
 import ./plan { Name, Plan, Spot }
+import ./shapes
 
 // What comparing the two plans showed about a spot. `motion` is what `motion_between` gave, and
 // `is_own` is whether the identifier still names the spot's wall or door.
@@ -97,8 +97,8 @@ pub fn examine(spot: Spot, before: Plan, after: Plan, motion: Motion?) -> Findin
   claim result.motion == motion
 
   is_own = motion is some(known) and match spot.kind {
-    :wall => keeps_its_name(spot.feature, before.walls, after.walls, known, matching.link_walls)
-    :door => keeps_its_name(spot.feature, before.doors, after.doors, known, matching.link_doors)
+    :wall => keeps_its_name(spot.feature, before.walls, after.walls, known, shapes.link_walls)
+    :door => keeps_its_name(spot.feature, before.doors, after.doors, known, shapes.link_doors)
     :room => false
   }
 
