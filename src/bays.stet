@@ -3,11 +3,22 @@
 // When a bay is widened, inserted or cut out, or an annex is moved, some lines move and the rest
 // don't. An alignment follows one lot, and what stands by the others may or may not have gone
 // along.
+import ./changes { Changes, doubt }
 import ./geometry { Point, Vector, left_of }
-import ./measures { tolerance }
+import ./measures { max_wall_move, tolerance }
 import ./motion { Motion }
 import ./overlay { Line, Overlay, Stray }
 import ./plan { Plan }
+
+// Takes back the match of all that reaches into a bay beside a line that has moved further than a
+// wall can be followed.
+pub fn doubt_altered(edit changes: Changes, before: Plan, after: Plan) {
+  for bay in altered(before, after, changes.motion, max_wall_move) {
+    doubt(edit changes.walls, (id, _) => bay.meets(before.walls[id].ends()))
+    doubt(edit changes.doors, (id, _) => bay.meets(before.doors[id].ends()))
+    doubt(edit changes.rooms, (id, _) => bay.meets(before.rooms[id].outline))
+  }
+}
 
 // The part of the old plan that's between two distances in the direction `sideways`.
 pub type Bay { sideways: Vector, low: F64, high: F64 }

@@ -2,20 +2,20 @@
 //
 // Pairing sees that when whole walls leave and arrive. But a wall can also stay for most of its
 // length, while one stretch of it is set back into its neighbor's place.
-import ./changes { Outcome }
+import ./changes { Changes, Outcome, doubt }
 import ./geometry { Ruler }
 import ./measures { lie_same_way, max_wall_move, tolerance }
 import ./motion { Motion }
 import ./plan { Name, Plan }
 
+pub fn doubt_displaced(edit changes: Changes, before: Plan, after: Plan) {
+  found = displaced(stretches(before, after, changes.motion, changes.walls))
+  doubt(edit changes.walls, (id, _) => found.has(id))
+}
+
 // Returns each old wall that stands in a row between a stretch that has gone and one that's new.
-pub fn displaced(
-  before: Plan,
-  after: Plan,
-  motion: Motion,
-  outcomes: Map<Name, Outcome>,
-) -> Set<Name> {
-  Stretches { gone, kept, built } = stretches(before, after, motion, outcomes)
+fn displaced(all: Stretches) -> Set<Name> {
+  Stretches { gone, kept, built } = all
   var found = Set<Name>()
   for stretch in gone {
     kept_beside = kept.filter_map(it => Neighbor { wall: it.0, offset: try offset(stretch, it.1) })
