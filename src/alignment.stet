@@ -5,8 +5,8 @@
 // grids fit, and weighs three kinds of evidence: the labels, the drawing's own coordinates, and
 // how many shapes each way explains. If they don't settle it, there's no alignment.
 import vectors { vec2 }
-import ./geometry { Vector, left_of, whole }
-import ./grid { Family }
+import ./geometry { Ruler, Vector, left_of, whole }
+import ./grid { Family, Line }
 import ./measures { max_wall_move, tolerance }
 import ./motion { Motion, Turn }
 import ./overlay { Overlay }
@@ -29,7 +29,8 @@ pub fn align(before: Plan, after: Plan) -> Motion? {
 // The pair may be from parts of the floor that have moved apart, and then its motion is right for
 // neither part. Only the other families can show that.
 fn do_others_agree(motion: Motion, pair: [Family], before: Plan, after: Plan) -> Bool {
-  moved = Set.of(Overlay(before, after, motion, tolerance).moved().map(stray => stray.from.label))
+  grids = Overlay(before, after, motion, tolerance)
+  moved = Set.of(grids.moved_lines().map(move => move.from.label))
   grid.families(before.grid).filter(family => not pair.has(family)).all(family => {
     kept = family.lines.filter(line => after.grid.has(line.label))
     if kept.is_empty() { return not fits_better_elsewhere(family, after, motion) }
@@ -115,7 +116,11 @@ fn is_clearly_better(misses: Int, rival_misses: Int) -> Bool { rival_misses >= 2
 fn mirror(vector: Vector) -> Vector { vec2(-vector.x, vector.y) }
 
 fn mirror_family(family: Family) -> Family {
-  lines = family.lines.map(line => grid.Line { label: line.label, middle: mirror(line.middle) })
+  lines = family.lines.map(line => {
+    Ruler { start, direction, length } = line.ruler
+    Line { ..line, ruler: Ruler { start: mirror(start), direction: mirror(direction), length } }
+  })
+
   Family { direction: mirror(family.direction), lines }
 }
 
@@ -172,7 +177,7 @@ fn slides(before: Family, after: Family, turn: Turn) -> List<Slide> {
   sideways = left_of(turn.apply(before.direction))
   gaps = before.lines
     .flat_map(line => after.lines.map(new_line => Gap {
-      distance: sideways.dot(new_line.middle - turn.apply(line.middle)),
+      distance: sideways.dot(new_line.ruler.middle() - turn.apply(line.ruler.middle())),
       is_namesake: line.label == new_line.label,
     }))
     .sorted_by(gap => gap.distance)

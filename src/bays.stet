@@ -4,10 +4,11 @@
 // don't. An alignment follows one lot, and what stands by the others may or may not have gone
 // along.
 import ./changes { Changes, doubt }
-import ./geometry { Point, Vector, left_of }
+import ./geometry { Point, Vector }
+import ./grid { Family, Line }
 import ./measures { max_wall_move, tolerance }
 import ./motion { Motion }
-import ./overlay { Line, Overlay, Stray }
+import ./overlay { Move, Overlay }
 import ./plan { Plan }
 
 // Takes back the match of all that reaches into a bay beside a line that has moved further than a
@@ -33,18 +34,18 @@ pub fn Bay.meets(self, corners: [Point]) -> Bool {
 // the two plans.
 pub fn altered(before: Plan, after: Plan, motion: Motion, slack: F64) -> List<Bay> {
   grids = Overlay(before, after, motion, slack)
-  strays = grids.strays().map(stray => stray.from)
-  stayed = grids.olds.filter(line => grids.has_stayed(line))
+  (moved_labels, unmoved_labels) = (grids.moved_labels(), grids.unmoved_labels())
+  old_lines = moved_labels.map(move => move.from)
   var bays = List<Bay>()
-  for stray in grids.moved() {
-    // If the lines were lettered again too, a label may have stayed in place only by chance.
-    steady: [Line] = if grids.has_other_labels_beside(stray.from) { [] } else { stayed }
-    bays.push(around(stray.from, strays, steady, slack))
+  for move in grids.moved_lines() {
+    // If the lines were lettered again too, a label may be in its old place only by chance.
+    edges: [Line] = if grids.has_other_labels_beside(move.from) { [] } else { unmoved_labels }
+    bays.push(around(move.from, old_lines, edges, slack))
   }
 
-  for stray in grids.strays() {
-    if is_pushed_along(stray, stayed, grids) {
-      bays.push(around(stray.from, strays, stayed, slack))
+  for move in moved_labels {
+    if is_pushed_along(move, unmoved_labels, grids) {
+      bays.push(around(move.from, old_lines, unmoved_labels, slack))
     }
   }
 
@@ -54,40 +55,30 @@ pub fn altered(before: Plan, after: Plan, motion: Motion, slack: F64) -> List<Ba
 // In an even grid, the lines beyond a bay that's inserted or cut out land in each other's places.
 // Then only their labels show that they've moved, and only the grid's width that it wasn't just
 // lettered again. That's the width of the whole family, or of the lines beside this one.
-fn is_pushed_along(stray: Stray, stayed: [Line], grids: Overlay) -> Bool {
-  Stray { from, to } = stray
+fn is_pushed_along(move: Move, unmoved_labels: [Line], grids: Overlay) -> Bool {
+  Move { from, to } = move
   from.is_parallel_to(to)
-    and (has_changed_width(grids, from, stayed, line => line.is_parallel_to(from))
-      or has_changed_width(grids, from, stayed, line => from.runs_beside(line)))
+    and (has_changed_width(grids, unmoved_labels, lines => Family.of(from, lines))
+      or has_changed_width(grids, unmoved_labels, lines => Family.beside(from, lines)))
 }
 
-// Whether a row of lines has changed its width, while one of its labels stayed.
-fn has_changed_width(
-  grids: Overlay,
-  from: Line,
-  stayed: [Line],
-  is_in_row: fn(Line) -> Bool,
-) -> Bool {
-  sideways = left_of(from.ruler.direction)
-  olds = places(grids.olds.filter(is_in_row), sideways)
-  news = places(grids.news.filter(is_in_row), sideways)
-  stayed.any(is_in_row) and (width(news) - width(olds)).abs() > grids.slack
+// Whether the family that's gathered has changed its width, though one of its labels hasn't moved.
+fn has_changed_width(grids: Overlay, unmoved_labels: [Line], gather: fn([Line]) -> Family) -> Bool {
+  not gather(unmoved_labels).lines.is_empty()
+    and (gather(grids.news).width() - gather(grids.olds).width()).abs() > grids.slack
 }
 
-fn width(row: [F64]) -> F64 { (row.max() else return 0) - (row.min() else return 0) }
-
-// The bay covers every stray that runs beside this line, since any steady line between two of them
-// may belong to another part of the floor. It reaches to the nearest steady line on either side, or
-// else to the plan's edge. One that was in line with a stray doesn't bound it.
-fn around(from: Line, strays: [Line], steady: [Line], slack: F64) -> Bay {
-  sideways = left_of(from.ruler.direction)
-  moved = places(strays.filter(line => from.runs_beside(line)), sideways)
-  bounds = places(steady.filter(line => from.runs_beside(line)), sideways)
-  below = bounds.filter(bound => moved.all(place => bound < place - slack))
-  above = bounds.filter(bound => moved.all(place => bound > place + slack))
-  Bay { sideways, low: below.max() else -F64.infinity(), high: above.min() else F64.infinity() }
-}
-
-fn places(lines: [Line], sideways: Vector) -> List<F64> {
-  lines.map(line => sideways.dot(line.ruler.middle()))
+// The bay takes in each of `covered` that runs beside this line, since an unmoved line between two
+// of them may belong to another part of the floor. It reaches to the nearest of `edges` on either
+// side, or else to the end of the plan. One that's in line with a covered line doesn't bound it.
+fn around(line: Line, covered: [Line], edges: [Line], slack: F64) -> Bay {
+  family = Family.beside(line, covered)
+  (places, bounds) = (family.places(), Family.beside(line, edges).places())
+  below = bounds.filter(bound => places.all(place => bound < place - slack))
+  above = bounds.filter(bound => places.all(place => bound > place + slack))
+  Bay {
+    sideways: family.sideways(),
+    low: below.max() else -F64.infinity(),
+    high: above.min() else F64.infinity(),
+  }
 }

@@ -1,16 +1,6 @@
-// A plan's grid lines, sorted into families of parallel lines.
-import ./geometry { Segment, Vector, left_of }
-
-pub data Line { label: Text, middle: Vector }
-
-// `direction` is that of the longest line, which rounding has bent the least.
-pub data Family { direction: Vector, lines: List<Line> }
-
-// The distance between the outermost lines.
-pub fn Family.width(self) -> F64 {
-  places = @lines.map(line => left_of(@direction).dot(line.middle))
-  (places.max() else panic("a family has lines")) - (places.min() else panic("a family has lines"))
-}
+// A plan's grid lines, and their families of parallel lines.
+import ./geometry { Ruler, Segment, Vector, left_of }
+import ./measures { tolerance }
 
 // To within about a tenth of a degree.
 pub fn are_parallel(a: Vector, b: Vector) -> Bool { a.cross(b).abs() <= 0.002 }
@@ -18,17 +8,67 @@ pub fn are_parallel(a: Vector, b: Vector) -> Bool { a.cross(b).abs() <= 0.002 }
 // By at least 15 degrees or so, which is enough to fix a position.
 fn are_crossing(a: Vector, b: Vector) -> Bool { a.cross(b).abs() >= 0.25 }
 
-// Returns the largest family first.
-pub fn families<K: Key + Shown>(lines: Map<K, Segment>) -> List<Family> {
-  var found = List<Family>()
-  for (label, ruler) in lines
-      .map((label, line) => ("{label}", line.ruler()))
-      .sorted_by(it => -it.1.length) {
-    line = Line { label, middle: ruler.middle() }
-    match found.find_where(family => are_parallel(family.direction, ruler.direction)) {
-      some(index) => found[index].lines.push(line)
-      none => found.push(Family { direction: ruler.direction, lines: [line] })
-    }
+pub data Line { label: Text, ruler: Ruler }
+
+pub fn lines_of<K: Key + Shown>(segments: Map<K, Segment>) -> List<Line> {
+  segments.map((label, segment) => Line { label: "{label}", ruler: segment.ruler() })
+}
+
+pub fn Line.is_parallel_to(self, other: Line) -> Bool {
+  are_parallel(@ruler.direction, other.ruler.direction)
+}
+
+// The lines of an annex may be in the same family as the block's, and yet not run beside them.
+pub fn Line.runs_beside(self, other: Line) -> Bool { @is_parallel_to(other) and @overlaps(other) }
+
+pub fn Line.overlaps(self, other: Line) -> Bool {
+  (first, last) = @ruler.span_beside(other.ruler)
+  last - first > min(tolerance, @ruler.length / 2)
+}
+
+pub fn Line.is_as_long_as(self, other: Line) -> Bool {
+  (@ruler.length - other.ruler.length).abs() <= tolerance
+}
+
+// Whether the other is as long, and has moved along this line by over `slack`.
+pub fn Line.has_slid_to(self, other: Line, slack: F64) -> Bool {
+  @is_as_long_as(other) and (@ruler.along(other.ruler.middle()) - @ruler.length / 2).abs() > slack
+}
+
+// Lines that are each parallel to `direction`.
+pub data Family { direction: Vector, lines: List<Line> }
+
+// Gathers those of `lines` that are parallel to `guide`. Being parallel has some slack, so another
+// of them as the guide may not gather the same ones.
+pub fn Family.of(guide: Line, lines: [Line]) -> Family {
+  Family { direction: guide.ruler.direction, lines: lines.filter(it => guide.is_parallel_to(it)) }
+}
+
+// Gathers just those that also run beside it.
+pub fn Family.beside(guide: Line, lines: [Line]) -> Family {
+  Family { direction: guide.ruler.direction, lines: lines.filter(it => guide.runs_beside(it)) }
+}
+
+pub fn Family.sideways(self) -> Vector { left_of(@direction) }
+
+// How far sideways each line is from the origin.
+pub fn Family.places(self) -> List<F64> { @lines.map(line => @sideways().dot(line.ruler.middle())) }
+
+// The distance between the outermost lines, or 0 if there are none.
+pub fn Family.width(self) -> F64 {
+  places = @places()
+  (places.max() else return 0) - (places.min() else return 0)
+}
+
+// Divides a grid into families, and returns the largest first. Each one's guide is its longest
+// line, which rounding has bent the least.
+pub fn families<K: Key + Shown>(segments: Map<K, Segment>) -> List<Family> {
+  var found = List<Family>(), rest = lines_of(segments)
+  rest.sort_by(line => -line.ruler.length)
+  while not rest.is_empty() {
+    longest = rest[0]
+    found.push(Family.of(longest, rest))
+    rest.retain(line => not longest.is_parallel_to(line))
   }
 
   found.sorted_by(family => -family.lines.size)

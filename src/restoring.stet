@@ -4,7 +4,7 @@
 // identifier may have passed to another, or the whole drawing may have been shifted or turned.
 import ./alignment
 import ./carrying
-import ./geometry { Point, Ruler, Segment, left_of }
+import ./geometry { Point, Ruler, Segment }
 import ./grid
 import ./measures { lie_same_way, tolerance }
 import ./motion { Motion, no_motion }
@@ -84,10 +84,10 @@ pub fn motion_between(before: Plan, after: Plan) -> Motion? {
 // Whether some grid lines have changed ends, as they do in a mirror image.
 fn has_reversed_labels(before: Plan, after: Plan) -> Bool {
   grid.families(before.grid).any(family => {
-    sideways = left_of(family.direction)
+    sideways = family.sideways()
     kept = family.lines.filter(line => after.grid.has(line.label))
     places = kept
-      .sorted_by(line => sideways.dot(line.middle))
+      .sorted_by(line => sideways.dot(line.ruler.middle()))
       .map(line => sideways.dot(after.grid[line.label].ruler().middle()))
     places.size > 1 and places[places.size - 1] < places[0] - tolerance
   })
