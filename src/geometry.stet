@@ -87,6 +87,13 @@ pub fn Ruler.part(self, span: (F64, F64)) -> Ruler {
 
 pub fn left_of(direction: Vector) -> Vector { vec2(-direction.y, direction.x) }
 
+// These reflect in the y axis.
+pub fn mirror(vector: Vector) -> Vector { vec2(-vector.x, vector.y) }
+
+pub fn Ruler.mirrored(self) -> Ruler {
+  Ruler { start: mirror(@start), direction: mirror(@direction), length: @length }
+}
+
 // The smallest upright rectangle around some points.
 pub data Bounds { low: Vector, high: Vector }
 

@@ -1,5 +1,5 @@
 // A plan's grid lines, and their families of parallel lines.
-import ./geometry { Ruler, Segment, Vector, left_of }
+import ./geometry { Ruler, Segment, Vector, left_of, mirror }
 import ./measures { tolerance }
 
 // To within about a tenth of a degree.
@@ -58,6 +58,11 @@ pub fn Family.places(self) -> List<F64> { @lines.map(line => @sideways().dot(lin
 pub fn Family.width(self) -> F64 {
   places = @places()
   (places.max() else return 0) - (places.min() else return 0)
+}
+
+pub fn Family.mirrored(self) -> Family {
+  lines = @lines.map(line => Line { ..line, ruler: line.ruler.mirrored() })
+  Family { direction: mirror(@direction), lines }
 }
 
 // Divides a grid into families, and returns the largest first. Each one's guide is its longest
