@@ -2,7 +2,7 @@
 import vectors { vec2 }
 import ./geometry { Ruler, Segment, Vector, left_of, whole }
 
-const billion = 1_000_000_000
+pub const billion = 1_000_000_000
 pub type Billionths = Int where -billion <= it <= billion
 
 // A rotation about the origin. It's in whole numbers so that claims about it can be exact.

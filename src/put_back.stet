@@ -6,11 +6,10 @@ import server/private_rows { Private }
 import server/verbs { Verbs }
 import ./access { Viewer }
 import ./history
-import ./motion { Motion }
 import ./pins
 import ./plan { Name, Plan }
 import ./position { Location, Position }
-import ./restoring { Finding }
+import ./restoring { Finding, Relation }
 import ./state { database, ItemKey, State }
 
 pub fn add_routes(edit router: http.Router<Text>) {
@@ -61,15 +60,15 @@ fn examine_all(
   number: Int,
   take found: Findings,
 ) -> Findings {
-  var findings = found, motions = Map<Int, Motion?>()
+  var findings = found, relations = Map<Int, Relation>()
   after = plan_at(state, viewer, floor, number)
   for row in state.positions.all().under((viewer.site(), floor)).values() {
     was = viewer.open(row)
     if not was.is_waiting() or findings.has(was.location) { continue }
     Location { revision, spot } = was.location
     before = plan_at(state, viewer, floor, revision)
-    motion = motions.get_or_insert_by(revision, () => restoring.motion_between(before, after))
-    findings[was.location] = restoring.examine(spot, before, after, motion)
+    relation = relations.get_or_insert_by(revision, () => restoring.relation_between(before, after))
+    findings[was.location] = restoring.examine(spot, before, after, relation)
   }
 
   findings

@@ -7,21 +7,26 @@ import ./carrying
 import ./geometry { Point, Ruler, Segment }
 import ./grid
 import ./measures { lie_same_way, tolerance }
-import ./motion { Motion, no_motion }
+import ./motion { Motion, billion, no_motion }
 import ./pairing { Link }
 import ./plan { Name, Plan, Spot }
 import ./shapes
 
-// What comparing the two plans showed about a spot. `motion` is what `motion_between` gave, and
-// `is_own` is whether the identifier still names the spot's wall or door.
-pub data Finding { motion: Motion?, is_own: Bool }
+// How a pin's last known plan lies to the current one. If they don't align, the manager is trusted
+// that it's the same sheet. But if their labels are also reversed, a wall's sides may have swapped.
+pub type Relation = aligned(Motion) | unaligned | unaligned_and_reversed
+
+// What comparing the two plans showed about a spot. `is_id_reused` is whether its identifier was
+// found to have passed to another feature. That isn't looked into for a room, which is known
+// only by its identifier, or on reversed plans, where no wall's or door's pin goes back.
+pub data Finding { relation: Relation, is_id_reused: Bool }
 
 // `spot` is on `before`, and `finding` is what `examine` gave for it.
 pub fn can_go_back(spot: Spot, before: Plan, after: Plan, finding: Finding) -> Bool {
   claim result == fits(spot, before, after, finding)
 
   if after.problem_with(spot) is not none { return false }
-  if finding.motion is some(motion) and not leaves_in_place(motion, spot.at) { return false }
+  if finding.relation is :aligned(motion) and not leaves_in_place(motion, spot.at) { return false }
 
   (segment, new) = match spot.kind {
     :wall => (before.walls[spot.feature], after.walls[spot.feature])
@@ -29,21 +34,22 @@ pub fn can_go_back(spot: Spot, before: Plan, after: Plan, finding: Finding) -> B
     :room => return true
   }
 
-  finding.is_own
-    and finding.motion is some(known)
-    and carrying.is_same_side(spot.at, segment, new, known.turn)
+  not finding.is_id_reused and match finding.relation {
+    :aligned(motion) => carrying.is_same_side(spot.at, segment, new, motion.turn)
+    :unaligned => carrying.is_same_side(spot.at, segment, new, no_motion.turn)
+    :unaligned_and_reversed => false
+  }
 }
 
 // A turn is in billionths, and so are these lengths, which keeps the test exact.
-const millimetre = 1_000_000_000
-const max_drift: i128 = 20 * millimetre
+const max_drift: i128 = 20 * billion
 
 fn leaves_in_place(motion: Motion, at: Point) -> Bool {
   claim result == moves_20_at_most(motion, at)
 
   (cos, sin) = (i128(motion.turn.cos), i128(motion.turn.sin))
-  x = cos * at.x - sin * at.y + (i128(motion.shift_x) - at.x) * millimetre
-  y = sin * at.x + cos * at.y + (i128(motion.shift_y) - at.y) * millimetre
+  x = cos * at.x - sin * at.y + (i128(motion.shift_x) - at.x) * billion
+  y = sin * at.x + cos * at.y + (i128(motion.shift_y) - at.y) * billion
   is_short(x, y)
 }
 
@@ -58,11 +64,13 @@ fn is_short(x: i128, y: i128) -> Bool {
 // door that it was.
 pub spec fn fits(spot: Spot, before: Plan, after: Plan, finding: Finding) -> Bool {
   after.has_spot(spot)
-    and (if finding.motion is some(motion) { moves_20_at_most(motion, spot.at) })
+    and (if finding.relation is :aligned(motion) { moves_20_at_most(motion, spot.at) })
     and (spot.kind is :room
-      or (finding.is_own
-        and finding.motion is some(known)
-        and carrying.stays_with(spot, before, spot, after, known.turn)))
+      or (not finding.is_id_reused and match finding.relation {
+        :aligned(motion) => carrying.stays_with(spot, before, spot, after, motion.turn)
+        :unaligned => carrying.stays_with(spot, before, spot, after, no_motion.turn)
+        :unaligned_and_reversed => false
+      }))
 }
 
 // A turn is in billionths, and so are these coordinates.
@@ -74,11 +82,10 @@ spec fn moves_20_at_most(motion: Motion, at: Point) -> Bool {
     <= 20 * 20 * unit * unit
 }
 
-// The revisions in between play no part, since one of them was bad. If these two don't align
-// either, the manager is trusted that it's the same sheet, unless the labels say otherwise.
-pub fn motion_between(before: Plan, after: Plan) -> Motion? {
-  if alignment.align(before, after) is some(motion) { return motion }
-  if has_reversed_labels(before, after) { none } else { no_motion }
+// The revisions in between play no part, since one of them was bad.
+pub fn relation_between(before: Plan, after: Plan) -> Relation {
+  if alignment.align(before, after) is some(motion) { return :aligned(motion) }
+  if has_reversed_labels(before, after) { :unaligned_and_reversed } else { :unaligned }
 }
 
 // Whether some grid lines have changed ends, as they do in a mirror image.
@@ -93,21 +100,22 @@ fn has_reversed_labels(before: Plan, after: Plan) -> Bool {
   })
 }
 
-pub fn examine(spot: Spot, before: Plan, after: Plan, motion: Motion?) -> Finding {
-  claim result.motion == motion
+pub fn examine(spot: Spot, before: Plan, after: Plan, relation: Relation) -> Finding {
+  claim result.relation == relation
 
-  is_own = motion is some(known) and match spot.kind {
-    :wall => keeps_its_name(spot.feature, before.walls, after.walls, known, shapes.link_walls)
-    :door => keeps_its_name(spot.feature, before.doors, after.doors, known, shapes.link_doors)
+  motion = if relation is :aligned(found) { found } else { no_motion }
+  is_id_reused = relation is not :unaligned_and_reversed and match spot.kind {
+    :wall => names_another(spot.feature, before.walls, after.walls, motion, shapes.link_walls)
+    :door => names_another(spot.feature, before.doors, after.doors, motion, shapes.link_doors)
     :room => false
   }
 
-  Finding { motion, is_own }
+  Finding { relation, is_id_reused }
 }
 
 // An identifier is believed unless its two shapes lie different ways, or they're in different
 // places and a third is in the place of either.
-fn keeps_its_name(
+fn names_another(
   id: Name,
   olds: Map<Name, Segment>,
   news: Map<Name, Segment>,
@@ -115,9 +123,9 @@ fn keeps_its_name(
   link: fn(Ruler, Ruler) -> Link,
 ) -> Bool {
   (was, now) = (motion.ruler(olds[id]), (news.get(id) else return false).ruler())
-  if link(was, now) is :in_place { return true }
+  if link(was, now) is :in_place { return false }
 
-  lie_same_way(was, now)
-    and not news.any((_, other) => link(was, other.ruler()) is :in_place)
-    and not olds.any((_, other) => link(motion.ruler(other), now) is :in_place)
+  not lie_same_way(was, now)
+    or news.any((_, other) => link(was, other.ruler()) is :in_place)
+    or olds.any((_, other) => link(motion.ruler(other), now) is :in_place)
 }
