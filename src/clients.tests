@@ -1,24 +1,16 @@
 // Clients for the tests that run the whole server.
 import json { Json }
 import server/scenarios { Reply, TestClient, anonymous, as_user }
-import ./main
 import ./plan { Plan, Spot }
-import ./samples { spot }
 
 pub fn sign_up(name: Str) -> TestClient {
   login = json.object().put("name", name).put("password", "{name} password").finish()
   as_user(name).with_login(anonymous().post("/join", login))
 }
 
-// A site with a person in each role. `path` is the start of its routes.
-pub data Team { path: Text, manager: TestClient, architect: TestClient, crew: TestClient }
-
-pub fn new_team(name: Str = "ann") -> Team {
-  manager = sign_up(name)
-  id = manager.post("/sites", "\{\"name\":\"{name}'s tower\"}").text_at("id")
-  path = "/sites/{id}"
-  architect = add_person(manager, path, "{name}-architect", "architect")
-  Team { path, manager, architect, crew: add_person(manager, path, "{name}-crew", "crew") }
+// Returns the start of the new site's routes.
+pub fn create_site(founder: TestClient, name: Str) -> Text {
+  "/sites/{founder.post("/sites", json.object().put("name", name).finish()).text_at("id")}"
 }
 
 pub fn add_person(manager: TestClient, site_path: Str, name: Str, role: Str) -> TestClient {
@@ -27,11 +19,39 @@ pub fn add_person(manager: TestClient, site_path: Str, name: Str, role: Str) -> 
   person
 }
 
-// The path of the one floor that most tests use.
-pub fn Team.floor(self) -> Text { "{@path}/floors/L12" }
+// A site's people, at work on one of its floors. `path` is the start of the site's routes.
+pub data Team {
+  path: Text,
+  floor: Text = "L1",
+  manager: TestClient,
+  architect: TestClient,
+  crew: TestClient,
+}
+
+pub fn new_team(name: Str = "ann") -> Team {
+  manager = sign_up(name)
+  path = create_site(manager, "{name}'s tower")
+  Team {
+    path,
+    manager,
+    architect: add_person(manager, path, "{name}-architect", "architect"),
+    crew: add_person(manager, path, "{name}-crew", "crew"),
+  }
+}
+
+// The same people, on another floor.
+pub fn Team.on(self, floor: Str) -> Team { Team { ..self, floor } }
+
+// The path of one of the floor's routes.
+pub fn Team.route(self, rest: Str) -> Text { "{@path}/floors/{@floor.percent_encode()}/{rest}" }
+
+// Reads one of the floor's routes, as crew.
+pub fn Team.get(self, route: Str) -> Reply { @crew.get(@route(route)) }
+
+pub fn Team.pin(self, id: Str) -> Reply { @get("pins/{id.percent_encode()}") }
 
 pub fn Team.publish(self, number: Int, drawing: Plan) -> Reply {
-  @architect.put("{@floor()}/revisions/{number}", json.encode(drawing))
+  @architect.put(@route("revisions/{number}"), json.encode(drawing))
 }
 
 pub data SentPin is Json {
@@ -43,7 +63,7 @@ pub data SentPin is Json {
 }
 
 pub fn Team.send_pins(self, pins: List<SentPin>) -> Reply {
-  @crew.post("{@floor()}/sync", json.object().put("pins", pins).finish())
+  @crew.post(@route("sync"), json.object().put("pins", pins).finish())
 }
 
 // Returns the receipt's result.
@@ -57,24 +77,19 @@ pub data SentNote is Json {
 }
 
 pub fn Team.send_notes(self, notes: List<SentNote>, pins: List<SentPin> = []) -> Reply {
-  @crew.post("{@floor()}/sync", json.object().put("pins", pins).put("notes", notes).finish())
+  @crew.post(@route("sync"), json.object().put("pins", pins).put("notes", notes).finish())
 }
-
-pub fn Team.pin(self, id: Str) -> Reply { @crew.get("{@floor()}/pins/{id}") }
 
 // The JSON of a place on a revision.
 pub fn location(revision: Int, place: Spot) -> Text {
   json.object().put("revision", revision).put("spot", place).finish()
 }
 
-// Starts the server with one site, whose floor is at its first revision.
-pub fn with_floor(first: Plan, scene: fn(Team)) {
-  scenarios.run(main.main, () => {
-    team = new_team()
-    expect team.publish(1, first).status() == 201
-    scene(team)
-  })
+// `body` is a `location`.
+pub fn Team.place(self, id: Str, body: Str) -> Reply {
+  @manager.put(@route("pins/{id.percent_encode()}/current"), body)
 }
 
-// A pin on the east face of the partition.
-pub fn crack(id: Str) -> SentPin { SentPin { id, spot: spot(:wall, "partition", 4_060, 900) } }
+pub fn Team.put_back(self, revision: Int) -> Reply {
+  @manager.post(@route("waiting/put-back"), json.object().put("revision", revision).finish())
+}

@@ -5,11 +5,11 @@ import server/access_test { Customer }
 import server/request_search
 import server/scenarios { anonymous }
 import server/two_worlds
-import ./clients { SentNote, SentPin, add_person, location, new_team, sign_up }
+import ./clients { SentNote, SentPin, add_person, create_site, location, new_team, sign_up }
+import ./geometry
 import ./inspection { SentMark }
 import ./plan { Plan }
 import ./samples { segment, spot, two_rooms }
-import ./geometry
 
 fn with_server(scene: fn()) { scenarios.run(main, scene) }
 
@@ -70,7 +70,7 @@ test "someone who's named by an email address can be added to a site" with scena
 test "a founder who's named by an email address can be removed" with scenarios {
   with_server(() => {
     jo = sign_up("jo@example.com")
-    path = "/sites/{jo.post("/sites", `{"name":"Annex"}`).text_at("id")}"
+    path = create_site(jo, "Annex")
     ann = add_person(jo, path, "ann", "manager")
     expect ann.put("{path}/people/jo@example.com", `{"role":"architect"}`).status() == 204
     expect jo.get("/sites").text_at("sites.0.role") == "architect"
@@ -91,7 +91,7 @@ test "whoever can join can be removed by the name that's listed, and added again
       if joined.status() == 400 and joined.text_at("error") == "bad_name" { continue }
 
       founder = scenarios.as_user("founder").with_login(joined)
-      people = "/sites/{founder.post("/sites", `{"name":"Annex"}`).text_at("id")}/people"
+      people = "{create_site(founder, "Annex")}/people"
       listed = "{people}/{founder.get(people).text_at("people.0.name").percent_encode()}"
       expect founder.delete(listed).status() == 409
       expect founder.put("{people}/ann", `{"role":"manager"}`).status() == 204
@@ -141,21 +141,19 @@ fn set_up_customer(name: Str) -> Customer {
     SentMark { id: "f1", pin: "p3", stage: "fixed", seen: ["o1", "{name}'s reopening"] },
     SentMark { id: "c1", pin: "p3", stage: "closed" },
   ]
-  marked = team.architect.post("{team.floor()}/sync", json.object().put("marks", sent).finish())
+  marked = team.architect.post(team.route("sync"), json.object().put("marks", sent).finish())
   expect marked.text_at("marks.2.result") == "saved"
   var second = two_rooms(5_000)
   second.doors["back"] = segment(9_000, 100, 9_900, 100)
   expect team.publish(2, second).status() == 201
-  restored = team.manager.post("{team.floor()}/waiting/put-back", `{"revision":2}`)
+  restored = team.put_back(2)
   expect restored.json_at("put_back") == `["p4"]`
   places = [
     spot(:wall, "partition", 5_060, 900),
     spot(:door, "entry", 1_300, 40),
     spot(:room, "hall", 6_000, 900),
   ]
-  for place in places {
-    expect team.manager.put("{team.floor()}/pins/p1/current", location(2, place)).status() == 200
-  }
+  for place in places { expect team.place("p1", location(2, place)).status() == 200 }
 
   Customer {
     people: [team.manager, team.architect, team.crew],
@@ -199,8 +197,8 @@ test "an outsider can't tell that a site has a new plan, pin, note or mark" with
   batch = json.object().put("pins", pins).put("notes", notes).put("marks", marks).finish()
   two_worlds.run(with_server, worlds => {
     (ann, bo) = (sign_up("ann"), sign_up("bo"))
-    hers = "/sites/{ann.post("/sites", `{"name":"1"}`).text_at("id")}"
-    his = "/sites/{bo.post("/sites", `{"name":"1"}`).text_at("id")}"
+    hers = create_site(ann, "1")
+    his = create_site(bo, "1")
     expect ann.put("{hers}/people/bo", `{"role":"manager"}`).status() == 204
     expect ann.delete("{hers}/people/bo").status() == 204
     if not is_plan {

@@ -1,10 +1,10 @@
 import tasks
 import server/scenarios { Reply }
-import ./clients { SentNote, SentPin, Team, crack, location, new_team, with_floor }
+import ./clients { SentNote, SentPin, Team, location }
 import ./geometry { Segment }
-import ./main
 import ./plan { Plan }
 import ./samples { segment, skewed_grid, spot, tower, two_rooms }
+import ./scenes { crack, with_floor, with_team }
 
 // The partition is replaced by two walls, which are equally close to where it was.
 fn doubled() -> Plan {
@@ -14,22 +14,19 @@ fn doubled() -> Plan {
 }
 
 fn place_on_second(team: Team, revision: Int, x: Int) -> Reply {
-  team.manager.put(
-    "{team.floor()}/pins/a/current",
-    location(revision, spot(:wall, "second", x, 900)),
-  )
+  team.place("a", location(revision, spot(:wall, "second", x, 900)))
 }
 
 test "the manager places an ambiguous pin, and it's carried from there" with scenarios {
   with_floor(two_rooms(), team => {
     expect team.send_pin(crack("a")) == "saved"
     expect team.publish(2, doubled()).int_at("pins_waiting") == 1
-    queue = "{team.floor()}/waiting"
+    queue = team.route("waiting")
     expect team.manager.get(queue).text_at("pins.0.reason") == "ambiguous"
 
     for person in [team.crew, team.architect] {
       body = location(2, spot(:wall, "second", 4_260, 900))
-      expect person.put("{team.floor()}/pins/a/current", body).status() == 403
+      expect person.put(team.route("pins/a/current"), body).status() == 403
     }
 
     expect place_on_second(team, 1, 4_260).text_at("error") == "not_current_revision"
@@ -53,15 +50,14 @@ fn w_and_v(w: Int, v: Int) -> Plan {
 }
 
 test "the manager corrects a carried pin, which keeps its origin and its note" with scenarios {
-  scenarios.run(main.main, () => {
-    team = new_team()
+  with_team(team => {
     sent = SentPin { id: "a", spot: spot(:wall, "w", 4_060, 900) }
     expect team.publish(1, w_and_v(4_000, 8_000)).status() == 201
     expect team.send_notes([SentNote { id: "n", pin: "a" }], [sent]).status() == 200
     expect team.publish(2, w_and_v(4_300, 8_000)).status() == 201
     expect team.pin("a").text_at("status") == "carried"
 
-    (path, on_v) = ("{team.floor()}/pins/a/current", spot(:wall, "v", 8_060, 900))
+    (path, on_v) = (team.route("pins/a/current"), spot(:wall, "v", 8_060, 900))
     for person in [team.crew, team.architect] {
       expect person.put(path, location(2, on_v)).status() == 403
     }
@@ -85,9 +81,9 @@ test "a pin that has never been carried can be placed too, but not one that does
     with scenarios {
   with_floor(two_rooms(), team => {
     body = location(1, spot(:room, "hall", 6_000, 900))
-    expect team.manager.put("{team.floor()}/pins/a/current", body).status() == 404
+    expect team.place("a", body).status() == 404
     expect team.send_pin(crack("a")) == "saved"
-    placed = team.manager.put("{team.floor()}/pins/a/current", body)
+    placed = team.place("a", body)
     expect placed.text_at("status") == "placed_by_hand" and placed.json_at("current") == body
     expect placed.json_at("origin") == location(1, crack("a").spot)
   })
@@ -99,7 +95,7 @@ test "a pin that's corrected as a revision arrives is carried from where it then
     expect team.send_pin(crack("a")) == "saved"
     other_face = location(1, spot(:wall, "partition", 3_940, 900))
     statuses = simulate(only: [], () => tasks.map_index(3, i => match i {
-      0 => team.manager.put("{team.floor()}/pins/a/current", other_face).status()
+      0 => team.place("a", other_face).status()
       1 => team.publish(2, two_rooms(4_300)).status()
       else => team.send_pins([crack("a")]).status()
     }))
@@ -140,10 +136,9 @@ test "a pin that's placed as a revision arrives is carried, or still waits" with
 }
 
 fn expect_placeable(team: Team, id: Str) {
-  escaped = id.percent_encode()
   body = location(2, spot(:wall, "second", 4_260, 900))
-  expect team.manager.put("{team.floor()}/pins/{escaped}/current", body).status() == 200
-  expect team.pin(escaped).text_at("id") == id
+  expect team.place(id, body).status() == 200
+  expect team.pin(id).text_at("id") == id
 }
 
 test "a pin whose id has a slash can be placed" with scenarios {

@@ -1,5 +1,5 @@
 import server/scenarios
-import ./clients { SentPin, sign_up }
+import ./clients { SentPin, create_site, sign_up }
 import ./inspection { SentBatch, column, fix, on_v, on_w, one_room, reopening, sign_off, with_site }
 import ./plan { Plan }
 
@@ -26,7 +26,7 @@ test "progress counts each floor's and trade's pins, for the site's people" with
 
     stranger = sign_up("dee")
     expect stranger.get(route).status() == 404
-    empty = "/sites/{stranger.post("/sites", `{"name":"Shed"}`).text_at("id")}"
+    empty = create_site(stranger, "Shed")
     expect stranger.get("{empty}/progress").body == `{"rows":[]}`
     expect stranger.put("{empty}/floors/L1/revisions/1", json.encode(one_room())).status() == 201
     expect stranger.get("{empty}/progress").body == `{"rows":[]}`

@@ -1,12 +1,13 @@
 import tasks
 import server/scenarios { Reply, kill, start }
-import ./clients { SentPin, location, sign_up, with_floor }
+import ./clients { SentPin, location, sign_up }
 import ./geometry { Segment }
 import ./inspection {
   Inspection, SentBatch, column, fix, on_v, on_w, one_room, reopening, sign_off,
 }
 import ./parts { block, block_pins, wing }
 import ./samples { Sheet, rectangle, segment, skewed_grid, spot, together }
+import ./scenes { with_floor }
 
 fn with_door(w: Int = 4_000) -> Plan {
   Plan { ..one_room(w), doors: Map.of_pairs([("d", segment(5_000, 0, 5_900, 0))]) }
@@ -251,8 +252,7 @@ test "plans whose families disagree are taken for one sheet, though it has shift
     expect team.publish(2, revised).status() == 201
     for id in ids { expect team.pin(id).text_at("reason") == "grids_unaligned" }
 
-    expect team.manager.post("{team.floor()}/waiting/put-back", `{"revision":2}`).body
-      == report(["r"], ["p", "q"], 2)
+    expect team.put_back(2).body == report(["r"], ["p", "q"], 2)
     expect team.pin("r").json_at("current") == location(2, spot(:room, "6000 0", 7_500, 900))
   })
 }

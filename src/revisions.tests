@@ -2,16 +2,16 @@ import tasks
 import server/rules
 import server/saved_state
 import server/scenarios { Reply, kill, start }
-import ./clients { crack, location, new_team }
+import ./clients { location, new_team }
 import ./inspection { column, fix, on_w, reopening, sign_off, with_site, without_v }
 import ./main
 import ./samples {
   grid_at, level, name, plain_plan, point, rectangle, segment, spot, tower, two_rooms,
 }
+import ./scenes { crack, with_team }
 
 test "revisions are added in order, never replaced, and outlast a crash" with scenarios {
-  scenarios.run(main.main, () => {
-    team = new_team()
+  with_team(team => {
     expect team.publish(2, two_rooms()).text_at("error") == "not_next_revision"
     expect team.publish(1, two_rooms()).status() == 201
     expect team.publish(2, two_rooms(4_300)).status() == 201
@@ -20,18 +20,17 @@ test "revisions are added in order, never replaced, and outlast a crash" with sc
     start([])
     expect team.publish(2, two_rooms(4_300)).status() == 200
     expect team.publish(1, two_rooms(4_300)).text_at("error") == "not_next_revision"
-    expect team.crew.get("{team.path}/floors").json_at("floors") == `[{"floor":"L12","revision":2}]`
-    expect team.crew.get("{team.floor()}/revisions/1").json_at("plan") == json.encode(two_rooms())
-    expect team.crew.get("{team.floor()}/revisions/3").status() == 404
+    expect team.crew.get("{team.path}/floors").json_at("floors") == `[{"floor":"L1","revision":2}]`
+    expect team.get("revisions/1").json_at("plan") == json.encode(two_rooms())
+    expect team.get("revisions/3").status() == 404
   })
 }
 
 test "a plan is refused if it's bad, or from the crew" with scenarios {
-  scenarios.run(main.main, () => {
-    team = new_team()
+  with_team(team => {
     refused = team.publish(1, Plan { ..two_rooms(), grid: Map() })
     expect refused.status() == 400 and refused.text_at("field") == "grid"
-    expect team.crew.put("{team.floor()}/revisions/1", json.encode(two_rooms())).status() == 403
+    expect team.crew.put(team.route("revisions/1"), json.encode(two_rooms())).status() == 403
     expect team.crew.get("{team.path}/floors").int_at("floors.size") == 0
   })
 }
@@ -57,8 +56,7 @@ fn filled(field: Str, extra: Int) -> Plan {
 
 test "a plan has at most 100 grid lines, 2,000 doors and 10,000 room corners" with scenarios {
   field = each("grid", "doors", "rooms")
-  scenarios.run(main.main, () => {
-    team = new_team()
+  with_team(team => {
     refused = team.publish(1, filled(field, extra: 1))
     expect refused.status() == 400
     expect refused.text_at("error") == "bad_plan" and refused.text_at("field") == field
@@ -79,8 +77,7 @@ test "a site has at most 500 floors, which can still be revised" with scenarios 
 }
 
 test "of two different plans sent at once as the same revision, one is refused" with scenarios {
-  scenarios.run(main.main, () => {
-    team = new_team()
+  with_team(team => {
     expect team.publish(1, two_rooms()).status() == 201
     statuses = simulate(only: [], () => {
       tasks.map_index(2, i => team.publish(2, two_rooms(4_100 + i)).status())
@@ -97,8 +94,7 @@ fn long_and_short(xs: [(Name, Int)], ys: [(Name, Int)]) -> Plan {
 }
 
 test "a floor isn't created until its grid has two lines each way" with scenarios {
-  scenarios.run(main.main, () => {
-    team = new_team()
+  with_team(team => {
     xs: List<(Name, Int)> = [("A", 0), ("B", 9_000)]
     for count in 1..=2 {
       refused = team.publish(1, long_and_short(xs[..count], [("1", 0)]))
@@ -125,7 +121,7 @@ fn save_sparse_floor() {
       people = state.people(private_rows.read_as(site))
       tx.act_for(operator, people.filter(it => it.1 is :architect)[0].0)
       first = Revision { plan: Frozen.of(sparse()), changes: Frozen.of(none), published_at: tx.now }
-      state.revisions.insert((site, "L12", 1), Private(site, first))
+      state.revisions.insert((site, "L1", 1), Private(site, first))
     })
 
     database.close()
@@ -146,7 +142,7 @@ test "a sparse plan that's already saved can be read, sent again, pinned and rev
     team = new_team()
     kill()
     start(["SPARSE=1"])
-    expect team.crew.get("{team.floor()}/revisions/1").json_at("plan") == json.encode(sparse())
+    expect team.get("revisions/1").json_at("plan") == json.encode(sparse())
     expect team.publish(1, sparse()).status() == 200
     expect team.send_pin(crack("early")) == "saved"
 

@@ -1,8 +1,9 @@
 import server/scenarios { Reply }
-import ./clients { SentNote, SentPin, crack, with_floor }
+import ./clients { SentNote, SentPin }
 import ./inspection { SentBatch, fix, on_v, on_w, one_room, sign_off, with_site, without_v }
 import ./plan { Plan, Room }
 import ./samples { plain_plan, rectangle, redrawn, spot, two_rooms }
+import ./scenes { crack, with_floor }
 
 fn ids(reply: Reply, path: Str) -> List<Text> {
   List.filled_by(reply.int_at("{path}.size"), i => reply.text_at("{path}.{i}.id"))
@@ -29,14 +30,14 @@ test "a trade gets its pins under the current rooms, with each room's notes merg
     revised.rooms["hall'"].name = "Lobby"
     expect team.publish(2, revised).status() == 201
 
-    all = team.crew.get("{team.floor()}/rooms")
+    all = team.get("rooms")
     expect all.int_at("revision") == 2 and ids(all, "rooms") == ["hall'", "office'"]
     expect all.text_at("rooms.0.name") == "Lobby" and ids(all, "rooms.0.pins") == ["crack", "lamp"]
     expect ids(all, "rooms.0.notes") == ["first", "second", "third"]
     expect ids(all, "rooms.1.pins") == ["dent"] and ids(all, "outside.pins") == ["render"]
     expect ids(all, "waiting.pins") == ["hinge"] and ids(all, "waiting.notes") == ["squeak"]
 
-    electrical = team.crew.get("{team.floor()}/rooms?trade=electrical")
+    electrical = team.get("rooms?trade=electrical")
     expect ids(electrical, "rooms") == ["hall'"] and ids(electrical, "rooms.0.pins") == ["lamp"]
     expect ids(electrical, "rooms.0.notes") == ["second"] and ids(electrical, "waiting.pins") == []
   })
@@ -46,7 +47,7 @@ test "a trade gets its pins under the current rooms, with each room's notes merg
 fn expect_listed_under(room: Str, rooms: [(Name, Room)]) {
   with_floor(Plan { ..plain_plan(), rooms: Map.of_pairs(rooms) }, team => {
     expect team.send_pin(on_w("p")) == "saved"
-    listed = team.crew.get("{team.floor()}/rooms")
+    listed = team.get("rooms")
     expect ids(listed, "rooms") == [room] and ids(listed, "rooms.0.pins") == ["p"]
   })
 }

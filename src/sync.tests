@@ -1,12 +1,12 @@
 import tasks
 import server/scenarios { Reply, power_loss, start }
-import ./clients { SentNote, SentPin, crack, location, new_team, with_floor }
+import ./clients { SentNote, SentPin, location }
 import ./inspection {
   SentBatch, SentMark, column, fix, numbered_ids, on_w, one_room, reopening, sign_off, with_site,
 }
-import ./main
 import ./plan { Plan }
 import ./samples { Sheet, plain_plan, rectangle, redrawn, segment, skewed_grid, spot, two_rooms }
+import ./scenes { crack, with_floor, with_team }
 
 test "a pin follows its wall through each revision, and keeps its origin" with scenarios {
   with_floor(two_rooms(), team => {
@@ -100,8 +100,7 @@ fn whereabouts(reply: Reply) -> Whereabouts { json.decode<Whereabouts>(reply.bod
 test "whatever was published, a late pin ends up where an early one did" (issues: [Issue; 4])
     with scenarios {
   set_time_limit(5m)
-  scenarios.run(main.main, () => {
-    team = new_team()
+  with_team(team => {
     for i, issue in issues {
       expect team.publish(i + 1, issue.drawing()).status() == 201
       expect team.send_pins(issue.pins(i + 1, "early")).status() == 200
@@ -130,9 +129,8 @@ test "whatever was published, a late pin ends up where an early one did" (issues
 test "whatever was published, a reopened pin is where one that stayed open is" (issues: [Issue; 3])
     with scenarios {
   set_time_limit(5m)
-  scenarios.run(main.main, () => {
-    team = new_team()
-    route = "{team.floor()}/sync"
+  with_team(team => {
+    route = team.route("sync")
     var closed = List<Text>()
     for i, issue in issues {
       expect team.publish(i + 1, issue.drawing()).int_at("pins_closed") == closed.size
@@ -157,15 +155,15 @@ test "whatever was published, a reopened pin is where one that stayed open is" (
 }
 
 test "a revision moves only its own floor's pins" with scenarios {
-  with_floor(two_rooms(), team => {
-    other = "{team.path}/floors/L1"
-    expect team.send_pin(crack("a")) == "saved"
+  with_team(team => {
+    upstairs = team.on("L12")
+    expect upstairs.publish(1, two_rooms()).status() == 201
+    expect upstairs.send_pin(crack("a")) == "saved"
     for number in 1..=2 {
-      drawing = json.encode(two_rooms(4_000 + 100 * number))
-      expect team.architect.put("{other}/revisions/{number}", drawing).int_at("pins_placed") == 0
+      expect team.publish(number, two_rooms(4_000 + 100 * number)).int_at("pins_placed") == 0
     }
 
-    expect team.pin("a").json_at("current") == location(1, crack("a").spot)
+    expect upstairs.pin("a").json_at("current") == location(1, crack("a").spot)
   })
 }
 
@@ -183,7 +181,7 @@ test "each pin in a batch is saved or refused by itself" with scenarios {
     reply = team.send_pins(cases.map(it => it.0))
     for i, (_, result) in cases { expect reply.text_at("pins.{i}.result") == result }
     expect team.pin("a").text_at("title") == "Cracked" and team.pin("b").status() == 404
-    expect team.crew.post("{team.path}/floors/L13/sync", `{}`).status() == 404
+    expect team.crew.post(team.on("L13").route("sync"), `{}`).status() == 404
   })
 }
 
