@@ -26,6 +26,7 @@ pub data Team {
   manager: TestClient,
   architect: TestClient,
   crew: TestClient,
+  other_crew: TestClient,
 }
 
 pub fn new_team(name: Str = "ann") -> Team {
@@ -36,6 +37,7 @@ pub fn new_team(name: Str = "ann") -> Team {
     manager,
     architect: add_person(manager, path, "{name}-architect", "architect"),
     crew: add_person(manager, path, "{name}-crew", "crew"),
+    other_crew: add_person(manager, path, "{name}-other-crew", "crew"),
   }
 }
 
@@ -50,6 +52,8 @@ pub fn Team.get(self, route: Str) -> Reply { @crew.get(@route(route)) }
 
 pub fn Team.pin(self, id: Str) -> Reply { @get("pins/{id.percent_encode()}") }
 
+pub fn Team.stage(self, id: Str) -> Text { @pin(id).text_at("stage") }
+
 pub fn Team.publish(self, number: Int, drawing: Plan) -> Reply {
   @architect.put(@route("revisions/{number}"), json.encode(drawing))
 }
@@ -62,13 +66,6 @@ pub data SentPin is Json {
   trade: Text = "drywall",
 }
 
-pub fn Team.send_pins(self, pins: List<SentPin>) -> Reply {
-  @crew.post(@route("sync"), json.object().put("pins", pins).finish())
-}
-
-// Returns the receipt's result.
-pub fn Team.send_pin(self, pin: SentPin) -> Text { @send_pins([pin]).text_at("pins.0.result") }
-
 pub data SentNote is Json {
   id: Text,
   pin: Text,
@@ -76,8 +73,48 @@ pub data SentNote is Json {
   written_at: Text = "2027-03-01T08:00:00.123456789Z",
 }
 
-pub fn Team.send_notes(self, notes: List<SentNote>, pins: List<SentPin> = []) -> Reply {
-  @crew.post(@route("sync"), json.object().put("pins", pins).put("notes", notes).finish())
+pub data SentMark is Json {
+  id: Text,
+  stage: Text,
+  pin: Text = "p",
+  seen: List<Text>? = none,
+  written_at: Text = "2027-03-01T08:00:00Z",
+}
+
+pub fn fix(id: Str, pin: Str = "p") -> SentMark { SentMark { id, pin, stage: "fixed" } }
+pub fn sign_off(id: Str, pin: Str = "p") -> SentMark { SentMark { id, pin, stage: "closed" } }
+pub fn reopening(id: Str, pin: Str = "p") -> SentMark { SentMark { id, pin, stage: "open" } }
+
+pub fn SentMark.having_seen(self, take ids: List<Text>) -> SentMark {
+  SentMark { ..self, seen: ids }
+}
+
+pub fn SentMark.at(self, time: Str) -> SentMark {
+  SentMark { ..self, written_at: "2027-03-01T{time}:00Z" }
+}
+
+pub data SentBatch is Json {
+  pins: List<SentPin> = [],
+  notes: List<SentNote> = [],
+  marks: List<SentMark> = [],
+}
+
+pub fn Team.sync(self, sender: TestClient, batch: SentBatch) -> Reply {
+  sender.post(@route("sync"), json.encode(batch))
+}
+
+pub fn Team.send_pins(self, take pins: List<SentPin>) -> Reply { @sync(@crew, SentBatch { pins }) }
+
+// Returns the receipt's result.
+pub fn Team.send_pin(self, pin: SentPin) -> Text { @send_pins([pin]).text_at("pins.0.result") }
+
+pub fn Team.send_notes(self, take notes: List<SentNote>, take pins: List<SentPin> = []) -> Reply {
+  @sync(@crew, SentBatch { pins, notes })
+}
+
+// Returns each mark's result.
+pub fn Team.mark(self, sender: TestClient, take marks: List<SentMark>) -> List<Text> {
+  column(@sync(sender, SentBatch { marks }), "marks", "result")
 }
 
 // The JSON of a place on a revision.
@@ -92,4 +129,13 @@ pub fn Team.place(self, id: Str, body: Str) -> Reply {
 
 pub fn Team.put_back(self, revision: Int) -> Reply {
   @manager.post(@route("waiting/put-back"), json.object().put("revision", revision).finish())
+}
+
+// Returns one field of each item in a reply's list.
+pub fn column(reply: Reply, list: Str, field: Str = "id") -> List<Text> {
+  List.filled_by(reply.int_at("{list}.size"), i => reply.text_at("{list}.{i}.{field}"))
+}
+
+pub fn numbered_ids(prefix: Str, count: Size) -> List<Text> {
+  List.filled_by(count, i => "{prefix}{i}")
 }

@@ -5,9 +5,10 @@ import server/access_test { Customer }
 import server/request_search
 import server/scenarios { anonymous }
 import server/two_worlds
-import ./clients { SentNote, SentPin, add_person, create_site, location, new_team, sign_up }
+import ./clients {
+  SentBatch, SentMark, SentNote, SentPin, add_person, create_site, location, new_team, sign_up,
+}
 import ./geometry
-import ./inspection { SentMark }
 import ./plan { Plan }
 import ./samples { segment, spot, two_rooms }
 
@@ -48,7 +49,7 @@ test "the manager decides who is on a site" with scenarios {
 
     expect team.manager.put("{people}/bo", `{"role":"crew"}`).status() == 204
     expect bo.get("/sites").text_at("sites.0.role") == "crew"
-    expect bo.get(people).json_at("people.3") == `{"name":"bo","role":"crew"}`
+    expect bo.get(people).json_at("people.4") == `{"name":"bo","role":"crew"}`
 
     expect team.manager.delete("{people}/bo").status() == 204
     expect bo.get(people).status() == 404 and bo.get("/sites").int_at("sites.size") == 0
@@ -141,7 +142,7 @@ fn set_up_customer(name: Str) -> Customer {
     SentMark { id: "f1", pin: "p3", stage: "fixed", seen: ["o1", "{name}'s reopening"] },
     SentMark { id: "c1", pin: "p3", stage: "closed" },
   ]
-  marked = team.architect.post(team.route("sync"), json.object().put("marks", sent).finish())
+  marked = team.sync(team.architect, SentBatch { marks: sent })
   expect marked.text_at("marks.2.result") == "saved"
   var second = two_rooms(5_000)
   second.doors["back"] = segment(9_000, 100, 9_900, 100)
@@ -194,7 +195,7 @@ test "an outsider can't tell that a site has a new plan, pin, note or mark" with
   marks: List<SentMark> = [
     SentMark { id: "1", pin: "1", stage: "closed", written_at: notes[0].written_at },
   ]
-  batch = json.object().put("pins", pins).put("notes", notes).put("marks", marks).finish()
+  batch = json.encode(SentBatch { pins, notes, marks })
   two_worlds.run(with_server, worlds => {
     (ann, bo) = (sign_up("ann"), sign_up("bo"))
     hers = create_site(ann, "1")

@@ -1,13 +1,10 @@
 import tasks
-import server/scenarios { Reply, kill, start }
-import ./clients { SentPin, location, sign_up }
+import server/scenarios { kill, start }
+import ./clients { SentBatch, SentPin, Team, column, fix, location, reopening, sign_off, sign_up }
 import ./geometry { Segment }
-import ./inspection {
-  Inspection, SentBatch, column, fix, on_v, on_w, one_room, reopening, sign_off,
-}
 import ./parts { block, block_pins, wing }
-import ./samples { Sheet, rectangle, segment, skewed_grid, spot, together }
-import ./scenes { with_floor }
+import ./samples { Sheet, one_room, rectangle, segment, skewed_grid, spot, together }
+import ./scenes { on_v, on_w, with_floor, with_two_pins, with_two_pins_on }
 
 fn with_door(w: Int = 4_000) -> Plan {
   Plan { ..one_room(w), doors: Map.of_pairs([("d", segment(5_000, 0, 5_900, 0))]) }
@@ -42,92 +39,86 @@ fn four_pins() -> List<SentPin> {
   ]
 }
 
-fn with_four_pins(scene: fn(Inspection)) {
-  inspection.with_first_plan(with_door(), site => {
-    expect site.sync(site.bob, SentBatch { pins: four_pins() }).status() == 200
-    scene(site)
+fn with_four_pins(scene: fn(Team)) {
+  with_two_pins_on(with_door(), team => {
+    expect team.send_pins(four_pins()).status() == 200
+    scene(team)
   })
 }
 
 // Publishes revisions 2 and 3.
-fn Inspection.revise(self, bad: Plan = without_walls(), corrected: Plan = with_door()) {
+fn Team.revise(self, bad: Plan = without_walls(), corrected: Plan = with_door()) {
   expect @publish(2, bad).status() == 201 and @publish(3, corrected).status() == 201
-}
-
-fn Inspection.route(self, floor: Str = "L1") -> Text { "{@path}/floors/{floor}/waiting/put-back" }
-
-fn Inspection.put_back(self, revision: Int = 3) -> Reply {
-  @ann.post(@route(), json.encode(Onto { revision }))
 }
 
 fn report(take put_back: List<Text>, take still_waiting: List<Text>, revision: Int = 3) -> Text {
   json.encode(Report { revision, put_back, still_waiting })
 }
 
-fn Inspection.queue(self) -> List<Text> { column(@get("waiting?stage=all"), "pins") }
+fn Team.queue(self) -> List<Text> { column(@get("waiting?stage=all"), "pins") }
 
-fn Inspection.expect_put_back(self, sent: SentPin) {
-  pin = @get("pins/{sent.id}")
+fn Team.expect_put_back(self, sent: SentPin) {
+  pin = @pin(sent.id)
   expect pin.text_at("status") == "placed_by_hand"
   expect pin.json_at("current") == location(3, sent.spot)
   expect pin.json_at("origin") == location(1, sent.spot)
 }
 
 test "pins are put back once their walls are, and are carried on from there" with scenarios {
-  with_four_pins(site => {
-    site.revise()
-    expect site.queue() == ["p", "q"]
-    expect site.put_back().body == `{"revision":3,"put_back":["p","q"],"still_waiting":[]}`
-    expect site.queue().is_empty()
+  with_four_pins(team => {
+    team.revise()
+    expect team.queue() == ["p", "q"]
+    expect team.put_back(3).body == `{"revision":3,"put_back":["p","q"],"still_waiting":[]}`
+    expect team.queue().is_empty()
 
-    rooms = site.get("rooms")
+    rooms = team.get("rooms")
     expect column(rooms, "rooms") == ["R"] and column(rooms, "rooms.0.notes") == ["n1"]
     expect column(rooms, "rooms.0.pins") == ["k", "p", "q", "r"]
     expect column(rooms, "rooms.0.pins", "status")
       == ["carried", "placed_by_hand", "placed_by_hand", "carried"]
-    site.expect_put_back(on_w("p"))
+    team.expect_put_back(on_w("p"))
 
-    expect site.put_back().body == report([], []) and site.get("rooms").body == rooms.body
+    expect team.put_back(3).body == report([], []) and team.get("rooms").body == rooms.body
 
-    expect site.publish(4, with_door(4_300)).status() == 201
-    expect site.get("pins/p").text_at("status") == "carried"
-    expect site.get("pins/p").json_at("current") == location(4, spot(:wall, "w", 4_360, 900))
+    expect team.publish(4, with_door(4_300)).status() == 201
+    expect team.pin("p").text_at("status") == "carried"
+    expect team.pin("p").json_at("current") == location(4, spot(:wall, "w", 4_360, 900))
   })
 }
 
 test "pins of every kind are put back, and outlast a restart" with scenarios {
   bad = each(Plan { grid: with_door().grid }, with_wide_grid())
-  with_four_pins(site => {
-    site.revise(bad)
-    expect site.put_back().body == report(["k", "p", "q", "r"], [])
+  with_four_pins(team => {
+    team.revise(bad)
+    expect team.put_back(3).body == report(["k", "p", "q", "r"], [])
     kill()
     start([])
-    for pin in four_pins() { site.expect_put_back(pin) }
+    for pin in four_pins() { team.expect_put_back(pin) }
   })
 }
 
 test "a pin whose wall has gone, or isn't at its point, waits as it did" with scenarios {
   corrected = with_wall("v", each(none, some(north(8_700)), some(north(7_940))))
-  with_four_pins(site => {
-    site.revise(corrected: corrected)
-    was = site.get("pins/q")
-    expect site.put_back().body == report(["p"], ["q"])
-    expect site.put_back().body == report([], ["q"])
-    expect site.get("pins/q").body == was.body and was.text_at("reason") == "vanished"
+  with_four_pins(team => {
+    team.revise(corrected: corrected)
+    was = team.pin("q")
+    expect team.put_back(3).body == report(["p"], ["q"])
+    expect team.put_back(3).body == report([], ["q"])
+    expect team.pin("q").body == was.body and was.text_at("reason") == "vanished"
     expect was.json_at("last_known") == location(1, on_v("q").spot)
   })
 }
 
 test "a pin is put back at any stage, and keeps it" with scenarios {
-  with_four_pins(site => {
-    expect site.mark(site.ann, [sign_off("c1")]) == ["saved"]
-    expect site.mark(site.bob, [fix("f1", "q")]) == ["saved"]
-    site.revise()
-    expect site.put_back().body == report(["p", "q"], [])
-    expect site.stage("p") == "closed" and site.stage("q") == "fixed"
+  with_four_pins(team => {
+    expect team.mark(team.manager, [sign_off("c1")]) == ["saved"]
+    expect team.mark(team.crew, [fix("f1", "q")]) == ["saved"]
+    team.revise()
+    expect team.put_back(3).body == report(["p", "q"], [])
+    expect team.stage("p") == "closed" and team.stage("q") == "fixed"
 
-    expect site.mark(site.bob, [reopening("o1")]) == ["saved"]
-    rooms = site.get("rooms")
+    expect team.mark(team.crew, [reopening("o1")]) == ["saved"]
+    rooms = team.get("rooms")
     expect column(rooms, "rooms") == ["R"] and column(rooms, "rooms.0.notes") == ["n1"]
     expect rooms.text_at("rooms.0.pins.1.id") == "p"
     expect rooms.json_at("rooms.0.pins.1.current") == location(3, on_w("p").spot)
@@ -135,66 +126,66 @@ test "a pin is put back at any stage, and keeps it" with scenarios {
 }
 
 test "only a manager puts pins back, and only on the current revision" with scenarios {
-  with_four_pins(site => {
-    site.revise()
+  with_four_pins(team => {
+    team.revise()
     body = `{"revision":3}`
-    for person in [site.art, site.bob] {
-      refused = person.post(site.route(), body)
+    for person in [team.architect, team.crew] {
+      refused = person.post(team.route("waiting/put-back"), body)
       expect refused.status() == 403 and refused.text_at("error") == "not_allowed"
     }
 
-    expect sign_up("eve").post(site.route(), body).status() == 404
+    expect sign_up("eve").post(team.route("waiting/put-back"), body).status() == 404
     for revision in [2, 4, 0, -1] {
-      stale = site.put_back(revision)
+      stale = team.put_back(revision)
       expect stale.status() == 409 and stale.text_at("error") == "not_current_revision"
     }
 
-    expect site.ann.post(site.route(), `{}`).status() == 400
-    expect site.ann.post(site.route("L9"), body).status() == 404
-    expect site.queue() == ["p", "q"]
+    expect team.manager.post(team.route("waiting/put-back"), `{}`).status() == 400
+    expect team.manager.post(team.on("L9").route("waiting/put-back"), body).status() == 404
+    expect team.queue() == ["p", "q"]
   })
 }
 
 test "a pin that was placed stays there, and a late one waits for the next call" with scenarios {
-  with_four_pins(site => {
-    site.revise()
+  with_four_pins(team => {
+    team.revise()
     elsewhere = location(3, spot(:wall, "v", 7_940, 2_000))
-    expect site.ann.put("{site.path}/floors/L1/pins/p/current", elsewhere).status() == 200
-    expect site.put_back().body == report(["q"], [])
-    expect site.get("pins/p").json_at("current") == elsewhere
+    expect team.place("p", elsewhere).status() == 200
+    expect team.put_back(3).body == report(["q"], [])
+    expect team.pin("p").json_at("current") == elsewhere
 
     late = SentPin { id: "s", spot: spot(:wall, "w", 4_060, 3_000) }
-    receipts = site.sync(site.bob, SentBatch { pins: [on_v("q"), late] })
+    receipts = team.send_pins([on_v("q"), late])
     expect column(receipts, "pins", "result") == ["already_saved", "saved"]
-    expect site.queue() == ["s"]
-    expect site.put_back().body == report(["s"], [])
-    site.expect_put_back(late)
+    expect team.queue() == ["s"]
+    expect team.put_back(3).body == report(["s"], [])
+    team.expect_put_back(late)
   })
 }
 
 test "a pin goes back to where it was last known, and not to its origin" with scenarios {
-  with_four_pins(site => {
-    site.revise(with_door(4_300), Plan { ..with_door(4_300), walls: Map() })
-    expect site.publish(4, with_door(4_300)).status() == 201
-    expect site.put_back(4).body == report(["p", "q"], [], 4)
-    expect site.get("pins/p").json_at("current") == location(4, spot(:wall, "w", 4_360, 900))
+  with_four_pins(team => {
+    team.revise(with_door(4_300), Plan { ..with_door(4_300), walls: Map() })
+    expect team.publish(4, with_door(4_300)).status() == 201
+    expect team.put_back(4).body == report(["p", "q"], [], 4)
+    expect team.pin("p").json_at("current") == location(4, spot(:wall, "w", 4_360, 900))
   })
 }
 
 test "the lists are in the order of their bytes, and have closed pins, but no other floor's"
     with scenarios {
-  with_four_pins(site => {
+  with_four_pins(team => {
     pins = ["é", "p2", "p10", "p 1", "Z"].flat_map(id => [on_w(id), on_v("{id}!")])
-    expect site.sync(site.ann, SentBatch { pins, marks: [sign_off("c1", "q")] }).status() == 200
-    expect site.publish(1, with_door(), "L10").status() == 201
-    expect site.sync(site.bob, SentBatch { pins: [on_w("p")] }, "L10").status() == 200
-    expect site.publish(2, without_walls(), "L10").status() == 201
-    expect site.publish(3, with_door(), "L10").status() == 201
+    expect team.sync(team.manager, SentBatch { pins, marks: [sign_off("c1", "q")] }).status() == 200
+    expect team.on("L10").publish(1, with_door()).status() == 201
+    expect team.on("L10").send_pins([on_w("p")]).status() == 200
+    expect team.on("L10").publish(2, without_walls()).status() == 201
+    expect team.on("L10").publish(3, with_door()).status() == 201
 
-    site.revise(corrected: with_wall("v", none))
-    expect site.put_back().body
+    team.revise(corrected: with_wall("v", none))
+    expect team.put_back(3).body
       == report(["Z", "p", "p 1", "p10", "p2", "é"], ["Z!", "p 1!", "p10!", "p2!", "q", "é!"])
-    expect column(site.bob.get("{site.path}/floors/L10/waiting"), "pins") == ["p"]
+    expect column(team.on("L10").get("waiting"), "pins") == ["p"]
   })
 }
 
@@ -202,14 +193,14 @@ test "a pin goes on waiting if its wall has moved past it, whichever end that's 
     with scenarios {
   (x, is_same_side) = each((3_560, true), (4_059, true), (4_061, false), (4_560, false))
   corrected = with_wall("w", each(north(x), segment(x, 6_000, x, 0)))
-  with_four_pins(site => {
-    site.revise(corrected: corrected)
-    was = site.get("pins/p").body
+  with_four_pins(team => {
+    team.revise(corrected: corrected)
+    was = team.pin("p").body
     if is_same_side {
-      expect site.put_back().body == report(["p", "q"], [])
-      site.expect_put_back(on_w("p"))
+      expect team.put_back(3).body == report(["p", "q"], [])
+      team.expect_put_back(on_w("p"))
     } else {
-      expect site.put_back().body == report(["q"], ["p"]) and site.get("pins/p").body == was
+      expect team.put_back(3).body == report(["q"], ["p"]) and team.pin("p").body == was
     }
   })
 }
@@ -217,27 +208,27 @@ test "a pin goes on waiting if its wall has moved past it, whichever end that's 
 test "a pin goes on waiting if its door has moved past it" with scenarios {
   var corrected = with_door()
   corrected.doors["d"] = segment(5_000, 100, 5_900, 100)
-  with_four_pins(site => {
-    site.revise(Plan { grid: corrected.grid }, corrected)
-    expect site.put_back().body == report(["p", "q", "r"], ["k"])
+  with_four_pins(team => {
+    team.revise(Plan { grid: corrected.grid }, corrected)
+    expect team.put_back(3).body == report(["p", "q", "r"], ["k"])
   })
 }
 
 test "a pin goes on waiting if the drawing was turned around, so its point is on the other face"
     with scenarios {
   bad = each(Plan { grid: with_door().grid }, Plan { ..with_door(), grid: skewed_grid() })
-  with_four_pins(site => {
+  with_four_pins(team => {
     // Wall w is at the same coordinates.
-    site.revise(bad, Sheet { degrees: 180, x: 8_000, y: 6_000 }.draw(with_door()))
-    expect site.put_back().body == report([], ["k", "p", "q", "r"])
+    team.revise(bad, Sheet { degrees: 180, x: 8_000, y: 6_000 }.draw(with_door()))
+    expect team.put_back(3).body == report([], ["k", "p", "q", "r"])
   })
 }
 
 test "pins are put back on a plan whose grid doesn't align with theirs" with scenarios {
-  with_four_pins(site => {
+  with_four_pins(team => {
     skewed = Plan { ..with_wall("v", north(7_900)), grid: skewed_grid() }
-    expect site.publish(2, skewed).json_at("is_aligned") == "false"
-    expect site.put_back(2).body == report(["k", "p", "r"], ["q"], 2)
+    expect team.publish(2, skewed).json_at("is_aligned") == "false"
+    expect team.put_back(2).body == report(["k", "p", "r"], ["q"], 2)
   })
 }
 
@@ -265,9 +256,9 @@ test "a pin goes on waiting if its wall's identifier has passed to one that lies
     (segment(4_000, 900, 4_177, 1_900), false),
     (segment(4_000, 900, 4_176, 1_900), true),
   )
-  with_four_pins(site => {
-    site.revise(corrected: with_wall("w", wall))
-    expect site.put_back().body
+  with_four_pins(team => {
+    team.revise(corrected: with_wall("w", wall))
+    expect team.put_back(3).body
       == if is_own { report(["p", "q"], []) } else { report(["q"], ["p"]) }
   })
 }
@@ -285,9 +276,9 @@ test "a pin goes on waiting if its wall's identifier has passed to a neighbor" w
   (walls, is_own) = each(cases)
   var first = with_door()
   first.walls["u"] = north(3_700)
-  inspection.with_first_plan(first, site => {
-    site.revise(corrected: Plan { ..first, walls: Map.of(walls, ((id, x)) => (id, north(x))) })
-    expect site.put_back().body
+  with_two_pins_on(first, team => {
+    team.revise(corrected: Plan { ..first, walls: Map.of(walls, ((id, x)) => (id, north(x))) })
+    expect team.put_back(3).body
       == if is_own { report(["p"], ["q"]) } else { report([], ["p", "q"]) }
   })
 }
@@ -296,19 +287,19 @@ test "a pin goes on waiting if its door has swapped identifiers with the next" w
   var first = with_door()
   first.doors["e"] = segment(5_900, 0, 6_800, 0)
   doors: Map<Name, Segment> = Map.of_pairs([("d", first.doors["e"]), ("e", first.doors["d"])])
-  inspection.with_first_plan(first, site => {
-    expect site.sync(site.bob, SentBatch { pins: four_pins() }).status() == 200
-    site.revise(Plan { grid: first.grid }, Plan { ..first, doors })
-    expect site.put_back().body == report(["p", "q", "r"], ["k"])
+  with_two_pins_on(first, team => {
+    expect team.send_pins(four_pins()).status() == 200
+    team.revise(Plan { grid: first.grid }, Plan { ..first, doors })
+    expect team.put_back(3).body == report(["p", "q", "r"], ["k"])
   })
 }
 
 test "a pin goes on waiting if the sheet has shifted its neighbor under it" with scenarios {
   shifted = Sheet { x: -4_000 }.draw(with_door())
   walls: Map<Name, Segment> = Map.of_pairs([("u", shifted.walls["w"]), ("w", shifted.walls["v"])])
-  with_four_pins(site => {
-    site.revise(corrected: Plan { ..shifted, walls })
-    expect site.put_back().body == report([], ["p", "q"])
+  with_four_pins(team => {
+    team.revise(corrected: Plan { ..shifted, walls })
+    expect team.put_back(3).body == report([], ["p", "q"])
   })
 }
 
@@ -328,40 +319,39 @@ fn office_pins() -> List<SentPin> {
   ]
 }
 
-// Floor L2's second revision has only the grid, and its third is the first on another sheet.
-fn with_offices_on(sheet: Sheet, scene: fn(Inspection)) {
-  inspection.with_site(site => {
-    expect site.publish(1, two_offices(), "L2").status() == 201
-    expect site.sync(site.bob, SentBatch { pins: office_pins() }, "L2").status() == 200
-    expect site.publish(2, Plan { grid: two_offices().grid }, "L2").status() == 201
-    expect site.publish(3, sheet.draw(two_offices()), "L2").status() == 201
-    scene(site)
+// The team is on a second floor. Its second revision has only the grid, and its third is the first
+// on another sheet.
+fn with_offices_on(sheet: Sheet, scene: fn(Team)) {
+  with_two_pins(downstairs => {
+    team = downstairs.on("L2")
+    expect team.publish(1, two_offices()).status() == 201
+    expect team.send_pins(office_pins()).status() == 200
+    team.revise(Plan { grid: two_offices().grid }, sheet.draw(two_offices()))
+    scene(team)
   })
 }
 
 test "pins go on waiting while the sheet has moved, and go back when it returns" with scenarios {
   sheet = each(Sheet { y: 2_000 }, Sheet { y: 21 }, Sheet { degrees: 180, x: 12_000, y: 9_000 })
-  with_offices_on(sheet, site => {
-    floor = "{site.path}/floors/L2"
-    was = site.bob.get("{floor}/waiting")
-    expect site.ann.post(site.route("L2"), `{"revision":3}`).body == report([], ["p", "r"])
-    expect site.bob.get("{floor}/waiting").body == was.body
+  with_offices_on(sheet, team => {
+    was = team.get("waiting")
+    expect team.put_back(3).body == report([], ["p", "r"])
+    expect team.get("waiting").body == was.body
     expect column(was, "pins", "reason") == ["vanished", "vanished"]
 
-    expect site.publish(4, two_offices(), "L2").status() == 201
-    expect site.ann.post(site.route("L2"), `{"revision":4}`).body == report(["p", "r"], [], 4)
+    expect team.publish(4, two_offices()).status() == 201
+    expect team.put_back(4).body == report(["p", "r"], [], 4)
     for pin in office_pins() {
-      expect site.bob.get("{floor}/pins/{pin.id}").json_at("current") == location(4, pin.spot)
+      expect team.pin(pin.id).json_at("current") == location(4, pin.spot)
     }
   })
 }
 
 test "pins go back at their first points on a sheet that has moved 20 mm" with scenarios {
-  with_offices_on(Sheet { y: 20 }, site => {
-    expect site.ann.post(site.route("L2"), `{"revision":3}`).body == report(["p", "r"], [])
+  with_offices_on(Sheet { y: 20 }, team => {
+    expect team.put_back(3).body == report(["p", "r"], [])
     for pin in office_pins() {
-      shown = site.bob.get("{site.path}/floors/L2/pins/{pin.id}")
-      expect shown.json_at("current") == location(3, pin.spot)
+      expect team.pin(pin.id).json_at("current") == location(3, pin.spot)
     }
   })
 }
@@ -384,9 +374,9 @@ test "on any sheet, a pin is put back just if its defect is within 20 mm of its 
     y: pivot.y - turned.y + scale * y,
   }
 
-  with_four_pins(site => {
-    site.revise(Plan { grid: with_door().grid }, sheet.draw(with_door()))
-    reply = json.decode<Report>(site.put_back().body)
+  with_four_pins(team => {
+    team.revise(Plan { grid: with_door().grid }, sheet.draw(with_door()))
+    reply = json.decode<Report>(team.put_back(3).body)
     for pin in four_pins() {
       distance = (sheet.place(pin.spot.at).vector() - pin.spot.at.vector()).length()
 
@@ -412,9 +402,9 @@ test "a wall's pin isn't put back on a mirror image" with scenarios {
     rooms: Map.of_pairs([("R", rectangle(0, 0, 4_000, 6_000))]),
   }
 
-  with_four_pins(site => {
-    site.revise(corrected: mirrored)
-    expect site.put_back().body == report([], ["k", "p", "q", "r"])
+  with_four_pins(team => {
+    team.revise(corrected: mirrored)
+    expect team.put_back(3).body == report([], ["k", "p", "q", "r"])
   })
 }
 
@@ -425,9 +415,9 @@ test "a room's pin is put back on a mirror image, which doesn't align, if it's i
   mirrored.grid["B"] = north(3_000)
   mirrored.walls = Map.of_pairs([("w", north(8_000)), ("v", north(4_000))])
   mirrored.doors["d"] = segment(7_000, 0, 6_100, 0)
-  with_four_pins(site => {
-    site.revise(Plan { grid: with_door().grid }, mirrored)
-    expect site.put_back().body == report(["r"], ["k", "p", "q"])
+  with_four_pins(team => {
+    team.revise(Plan { grid: with_door().grid }, mirrored)
+    expect team.put_back(3).body == report(["r"], ["k", "p", "q"])
   })
 }
 
@@ -435,42 +425,42 @@ test "the manager can put a pin back on one of two walls that it could have been
     with scenarios {
   var doubled = with_door(3_800)
   doubled.walls["second"] = north(4_200)
-  with_four_pins(site => {
-    expect site.publish(2, doubled).status() == 201
-    expect site.get("pins/p").text_at("reason") == "ambiguous"
-    expect site.put_back(2).body == report(["p"], [], 2)
+  with_four_pins(team => {
+    expect team.publish(2, doubled).status() == 201
+    expect team.pin("p").text_at("reason") == "ambiguous"
+    expect team.put_back(2).body == report(["p"], [], 2)
   })
 }
 
 test "two calls at once put each pin back once, and one that's synced meanwhile may wait"
     with scenarios {
-  with_four_pins(site => {
-    site.revise()
+  with_four_pins(team => {
+    team.revise()
     late = SentPin { id: "s", spot: spot(:wall, "w", 4_060, 3_000) }
     replies = simulate(only: [], () => tasks.map_index(3, i => {
-      if i == 2 { site.sync(site.bob, SentBatch { pins: [late] }) } else { site.put_back() }
+      if i == 2 { team.send_pins([late]) } else { team.put_back(3) }
     }))
 
     reports = replies[..2].map(reply => json.decode<Report>(reply.body))
     expect reports.all(it => it.still_waiting.is_empty())
     done = reports.flat_map(it => it.put_back).sorted()
-    expect (done, site.queue()) is (["p", "q"], ["s"]) | (["p", "q", "s"], [])
+    expect (done, team.queue()) is (["p", "q"], ["s"]) | (["p", "q", "s"], [])
   })
 }
 
 test "as pins are put back, a placing stands, and a revision carries them or leaves them waiting"
     with scenarios {
-  with_four_pins(site => {
-    site.revise()
+  with_four_pins(team => {
+    team.revise()
     elsewhere = location(3, spot(:wall, "v", 7_940, 2_000))
     statuses = simulate(only: [], () => tasks.map_index(3, i => match i {
-      0 => site.put_back().status()
-      1 => site.ann.put("{site.path}/floors/L1/pins/q/current", elsewhere).status()
-      else => site.publish(4, with_door(4_300)).status()
+      0 => team.put_back(3).status()
+      1 => team.place("q", elsewhere).status()
+      else => team.publish(4, with_door(4_300)).status()
     }))
 
     expect statuses is [200 | 409, 200 | 409, 201]
-    (p, q) = (site.get("pins/p"), site.get("pins/q"))
+    (p, q) = (team.pin("p"), team.pin("q"))
     if statuses[0] == 200 {
       expect p.json_at("current") == location(4, spot(:wall, "w", 4_360, 900))
     } else {
@@ -487,12 +477,12 @@ test "as pins are put back, a placing stands, and a revision carries them or lea
 
 test "whatever fails, all of the pins are put back or none is" with scenarios {
   set_time_limit(5m)
-  with_four_pins(site => {
-    site.revise(Plan { grid: with_door().grid })
-    reply = simulate(() => site.put_back())
-    left = site.queue()
+  with_four_pins(team => {
+    team.revise(Plan { grid: with_door().grid })
+    reply = simulate(() => team.put_back(3))
+    left = team.queue()
     expect left.is_empty() or (left == ["k", "p", "q", "r"] and reply.end is not :status(200))
-    expect site.put_back().body == report(left, [])
-    for pin in four_pins() { site.expect_put_back(pin) }
+    expect team.put_back(3).body == report(left, [])
+    for pin in four_pins() { team.expect_put_back(pin) }
   })
 }

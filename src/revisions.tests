@@ -2,13 +2,12 @@ import tasks
 import server/rules
 import server/saved_state
 import server/scenarios { Reply, kill, start }
-import ./clients { location, new_team }
-import ./inspection { column, fix, on_w, reopening, sign_off, with_site, without_v }
+import ./clients { column, fix, location, new_team, reopening, sign_off }
 import ./main
 import ./samples {
-  grid_at, level, name, plain_plan, point, rectangle, segment, spot, tower, two_rooms,
+  grid_at, level, name, plain_plan, point, rectangle, segment, spot, tower, two_rooms, without_v,
 }
-import ./scenes { crack, with_team }
+import ./scenes { crack, on_w, with_floor, with_team, with_two_pins }
 
 test "revisions are added in order, never replaced, and outlast a crash" with scenarios {
   with_team(team => {
@@ -66,13 +65,16 @@ test "a plan has at most 100 grid lines, 2,000 doors and 10,000 room corners" wi
 
 test "a site has at most 500 floors, which can still be revised" with scenarios {
   set_time_limit(5m)
-  inspection.with_first_plan(plain_plan(), site => {
-    for i in 2..=500 { expect site.publish(1, plain_plan(), "L{i}").status() == 201 }
-    refused = site.publish(1, plain_plan(), "L501")
+  with_floor(plain_plan(), team => {
+    for i in 2..=500 {
+      expect team.on("L{i}").publish(1, plain_plan()).status() == 201
+    }
+
+    refused = team.on("L501").publish(1, plain_plan())
     expect refused.status() == 409 and refused.text_at("error") == "too_many_floors"
-    expect site.bob.get("{site.path}/floors").int_at("floors.size") == 500
-    expect site.publish(1, plain_plan()).status() == 200
-    expect site.publish(2, plain_plan()).status() == 201
+    expect team.crew.get("{team.path}/floors").int_at("floors.size") == 500
+    expect team.publish(1, plain_plan()).status() == 200
+    expect team.publish(2, plain_plan()).status() == 201
   })
 }
 
@@ -164,25 +166,26 @@ fn counts(reply: Reply) -> (Int, Int, Int) {
 }
 
 test "closed pins are counted apart, but are carried or wait like the rest" with scenarios {
-  with_site(site => {
-    expect site.mark(site.ann, [sign_off("c1"), sign_off("c2", "q")]) == ["saved", "saved"]
-    expect counts(site.publish(2, without_v())) == (0, 0, 2)
-    expect column(site.get("waiting"), "pins") == []
-    expect column(site.get("waiting?stage=closed"), "pins") == ["q"]
+  with_two_pins(team => {
+    expect team.mark(team.manager, [sign_off("c1"), sign_off("c2", "q")]) == ["saved", "saved"]
+    expect counts(team.publish(2, without_v())) == (0, 0, 2)
+    expect column(team.get("waiting"), "pins") == []
+    expect column(team.get("waiting?stage=closed"), "pins") == ["q"]
 
-    expect site.mark(site.cal, [reopening("o1"), reopening("o2", "q")]) == ["saved", "saved"]
-    listed = site.get("rooms")
+    expect team.mark(team.other_crew, [reopening("o1"), reopening("o2", "q")]) == ["saved", "saved"]
+    listed = team.get("rooms")
     expect column(listed, "rooms") == ["R"] and column(listed, "rooms.0.pins") == ["p"]
     expect column(listed, "rooms.0.notes") == ["n1"]
     expect listed.text_at("rooms.0.pins.0.status") == "carried"
     expect listed.json_at("rooms.0.pins.0.current") == location(2, spot(:wall, "w", 4_360, 900))
     expect listed.json_at("rooms.0.pins.0.origin") == location(1, on_w("p").spot)
-    queue = site.get("waiting")
+    queue = team.get("waiting")
     expect column(queue, "pins") == ["q"] and queue.text_at("pins.0.reason") == "vanished"
 
-    again = site.publish(2, without_v())
+    again = team.publish(2, without_v())
     expect again.status() == 200 and counts(again) == (1, 1, 0)
-    fixes = site.mark(site.bob, [fix("f1").having_seen(["o1"]), fix("f2", "q").having_seen(["o2"])])
-    expect fixes == ["saved", "saved"] and counts(site.publish(2, without_v())) == (1, 1, 0)
+    fixes =
+      team.mark(team.crew, [fix("f1").having_seen(["o1"]), fix("f2", "q").having_seen(["o2"])])
+    expect fixes == ["saved", "saved"] and counts(team.publish(2, without_v())) == (1, 1, 0)
   })
 }

@@ -1,13 +1,8 @@
-import server/scenarios { Reply }
-import ./clients { SentNote, SentPin }
-import ./inspection { SentBatch, fix, on_v, on_w, one_room, sign_off, with_site, without_v }
+import server/scenarios
+import ./clients { SentBatch, SentNote, SentPin, column, fix, sign_off }
 import ./plan { Plan, Room }
-import ./samples { plain_plan, rectangle, redrawn, spot, two_rooms }
-import ./scenes { crack, with_floor }
-
-fn ids(reply: Reply, path: Str) -> List<Text> {
-  List.filled_by(reply.int_at("{path}.size"), i => reply.text_at("{path}.{i}.id"))
-}
+import ./samples { one_room, plain_plan, rectangle, redrawn, spot, two_rooms, without_v }
+import ./scenes { crack, on_v, on_w, with_floor, with_two_pins }
 
 test "a trade gets its pins under the current rooms, with each room's notes merged" with scenarios {
   with_floor(two_rooms(), team => {
@@ -31,15 +26,18 @@ test "a trade gets its pins under the current rooms, with each room's notes merg
     expect team.publish(2, revised).status() == 201
 
     all = team.get("rooms")
-    expect all.int_at("revision") == 2 and ids(all, "rooms") == ["hall'", "office'"]
-    expect all.text_at("rooms.0.name") == "Lobby" and ids(all, "rooms.0.pins") == ["crack", "lamp"]
-    expect ids(all, "rooms.0.notes") == ["first", "second", "third"]
-    expect ids(all, "rooms.1.pins") == ["dent"] and ids(all, "outside.pins") == ["render"]
-    expect ids(all, "waiting.pins") == ["hinge"] and ids(all, "waiting.notes") == ["squeak"]
+    expect all.int_at("revision") == 2 and column(all, "rooms") == ["hall'", "office'"]
+    expect all.text_at("rooms.0.name") == "Lobby"
+      and column(all, "rooms.0.pins") == ["crack", "lamp"]
+    expect column(all, "rooms.0.notes") == ["first", "second", "third"]
+    expect column(all, "rooms.1.pins") == ["dent"] and column(all, "outside.pins") == ["render"]
+    expect column(all, "waiting.pins") == ["hinge"] and column(all, "waiting.notes") == ["squeak"]
 
     electrical = team.get("rooms?trade=electrical")
-    expect ids(electrical, "rooms") == ["hall'"] and ids(electrical, "rooms.0.pins") == ["lamp"]
-    expect ids(electrical, "rooms.0.notes") == ["second"] and ids(electrical, "waiting.pins") == []
+    expect column(electrical, "rooms") == ["hall'"]
+      and column(electrical, "rooms.0.pins") == ["lamp"]
+    expect column(electrical, "rooms.0.notes") == ["second"]
+      and column(electrical, "waiting.pins") == []
   })
 }
 
@@ -48,7 +46,7 @@ fn expect_listed_under(room: Str, rooms: [(Name, Room)]) {
   with_floor(Plan { ..plain_plan(), rooms: Map.of_pairs(rooms) }, team => {
     expect team.send_pin(on_w("p")) == "saved"
     listed = team.get("rooms")
-    expect ids(listed, "rooms") == [room] and ids(listed, "rooms.0.pins") == ["p"]
+    expect column(listed, "rooms") == [room] and column(listed, "rooms.0.pins") == ["p"]
   })
 }
 
@@ -68,41 +66,41 @@ test "a smaller room needn't be inside the larger, but is found only at set dist
 }
 
 test "a fixed pin is still listed, and a closed one only when it's asked for" with scenarios {
-  with_site(site => {
-    expect site.mark(site.bob, [fix("f1")]) == ["saved"]
-    expect site.stage("p") == "fixed" and site.get("pins/p").json_at("reopenings") == "[]"
-    expect ids(site.get("rooms"), "rooms.0.pins") == ["p", "q"]
-    expect site.get("rooms").text_at("rooms.0.pins.0.stage") == "fixed"
-    expect ids(site.get("rooms?stage=fixed"), "rooms.0.pins") == ["p"]
-    expect ids(site.get("rooms?stage=open"), "rooms.0.pins") == ["q"]
+  with_two_pins(team => {
+    expect team.mark(team.crew, [fix("f1")]) == ["saved"]
+    expect team.stage("p") == "fixed" and team.pin("p").json_at("reopenings") == "[]"
+    expect column(team.get("rooms"), "rooms.0.pins") == ["p", "q"]
+    expect team.get("rooms").text_at("rooms.0.pins.0.stage") == "fixed"
+    expect column(team.get("rooms?stage=fixed"), "rooms.0.pins") == ["p"]
+    expect column(team.get("rooms?stage=open"), "rooms.0.pins") == ["q"]
 
-    expect site.mark(site.art, [sign_off("c1")]) == ["saved"]
-    usual = site.get("rooms")
-    expect ids(usual, "rooms.0.pins") == ["q"] and ids(usual, "rooms.0.notes") == []
-    expect ids(site.get("rooms?trade=drywall"), "rooms") == []
-    closed = site.get("rooms?trade=drywall&stage=closed")
-    expect ids(closed, "rooms.0.pins") == ["p"] and ids(closed, "rooms.0.notes") == ["n1"]
-    expect ids(site.get("rooms?trade=paint&stage=closed"), "rooms") == []
-    expect ids(site.get("rooms?stage=all"), "rooms.0.pins") == ["p", "q"]
+    expect team.mark(team.architect, [sign_off("c1")]) == ["saved"]
+    usual = team.get("rooms")
+    expect column(usual, "rooms.0.pins") == ["q"] and column(usual, "rooms.0.notes") == []
+    expect column(team.get("rooms?trade=drywall"), "rooms") == []
+    closed = team.get("rooms?trade=drywall&stage=closed")
+    expect column(closed, "rooms.0.pins") == ["p"] and column(closed, "rooms.0.notes") == ["n1"]
+    expect column(team.get("rooms?trade=paint&stage=closed"), "rooms") == []
+    expect column(team.get("rooms?stage=all"), "rooms.0.pins") == ["p", "q"]
   })
 }
 
 test "both lists refuse any other stage, even an empty one" with scenarios {
-  with_site(site => {
+  with_two_pins(team => {
     for route in ["rooms", "waiting"] {
       for stage in ["done", "", "Open", "open,fixed", "open&stage=done"] {
-        expect site.get("{route}?stage={stage}").status() == 400
+        expect team.get("{route}?stage={stage}").status() == 400
       }
     }
 
-    expect ids(site.get("rooms?trade="), "rooms.0.pins") == ["p", "q"]
+    expect column(team.get("rooms?trade="), "rooms.0.pins") == ["p", "q"]
   })
 }
 
 test "the stage chooses among pins in rooms, outside them and waiting, and their notes"
     with scenarios {
-  with_site(site => {
-    expect site.publish(1, one_room(), "L2").status() == 201
+  with_two_pins(team => {
+    expect team.on("L2").publish(1, one_room()).status() == 201
     outside = SentPin { id: "outside", spot: spot(:wall, "w", 3_940, 900) }
     places = [on_w("rooms.0"), outside, on_v("waiting")]
     for place in places {
@@ -113,10 +111,10 @@ test "the stage chooses among pins in rooms, outside them and waiting, and their
         marks: [sign_off(names[0], names[0]), fix(names[1], names[1])],
       }
 
-      expect site.sync(site.ann, batch, "L2").status() == 200
+      expect team.on("L2").sync(team.manager, batch).status() == 200
     }
 
-    expect site.publish(2, without_v(), "L2").status() == 201
+    expect team.on("L2").publish(2, without_v()).status() == 201
     cases: List<(Text, List<Text>)> = [
       ("", ["fixed", "open"]),
       ("?stage=open", ["open"]),
@@ -125,13 +123,14 @@ test "the stage chooses among pins in rooms, outside them and waiting, and their
       ("?stage=all", ["closed", "fixed", "open"]),
     ]
     for (query, stages) in cases {
-      reply = site.bob.get("{site.path}/floors/L2/rooms{query}")
+      reply = team.on("L2").get("rooms{query}")
       for place in places {
         listed = stages.map(stage => "{place.id}-{stage}")
-        expect ids(reply, "{place.id}.pins") == listed and ids(reply, "{place.id}.notes") == listed
+        expect column(reply, "{place.id}.pins") == listed
+          and column(reply, "{place.id}.notes") == listed
       }
 
-      queue = site.bob.get("{site.path}/floors/L2/waiting{query}")
+      queue = team.on("L2").get("waiting{query}")
       expect queue.json_at("pins") == reply.json_at("waiting.pins")
     }
   })

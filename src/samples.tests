@@ -59,6 +59,21 @@ pub fn plain_plan(w: Int = 4_000) -> Plan {
   }
 }
 
+// Room R is between walls w and v.
+pub fn one_room(w: Int = 4_000) -> Plan {
+  var floor = plain_plan(w)
+  floor.walls["v"] = segment(8_000, 0, 8_000, 6_000)
+  floor.rooms["R"] = rectangle(w, 0, 8_000, 6_000)
+  floor
+}
+
+// Wall w and R's west side have moved 300 mm east, and wall v has gone.
+pub fn without_v() -> Plan {
+  var floor = one_room(4_300)
+  floor.walls.retain((id, _) => id != "v")
+  floor
+}
+
 pub fn name(x: Int) -> Name { "{x}" }
 
 pub fn level(from: Int, to: Int, y: Int = 0) -> Segment { segment(from, y, to, y) }

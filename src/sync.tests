@@ -1,12 +1,13 @@
 import tasks
 import server/scenarios { Reply, power_loss, start }
-import ./clients { SentNote, SentPin, location }
-import ./inspection {
-  SentBatch, SentMark, column, fix, numbered_ids, on_w, one_room, reopening, sign_off, with_site,
+import ./clients {
+  SentBatch, SentMark, SentNote, SentPin, column, fix, location, numbered_ids, reopening, sign_off,
 }
 import ./plan { Plan }
-import ./samples { Sheet, plain_plan, rectangle, redrawn, segment, skewed_grid, spot, two_rooms }
-import ./scenes { crack, with_floor, with_team }
+import ./samples {
+  Sheet, one_room, plain_plan, rectangle, redrawn, segment, skewed_grid, spot, two_rooms,
+}
+import ./scenes { crack, on_w, with_floor, with_team, with_two_pins }
 
 test "a pin follows its wall through each revision, and keeps its origin" with scenarios {
   with_floor(two_rooms(), team => {
@@ -130,7 +131,6 @@ test "whatever was published, a reopened pin is where one that stayed open is" (
     with scenarios {
   set_time_limit(5m)
   with_team(team => {
-    route = team.route("sync")
     var closed = List<Text>()
     for i, issue in issues {
       expect team.publish(i + 1, issue.drawing()).int_at("pins_closed") == closed.size
@@ -140,12 +140,12 @@ test "whatever was published, a reopened pin is where one that stayed open is" (
         marks: pins.map(pin => sign_off(pin.id, pin.id)),
       }
 
-      expect team.manager.post(route, json.encode(batch)).status() == 200
+      expect team.sync(team.manager, batch).status() == 200
       closed += pins.map(pin => pin.id)
     }
 
     reopened = SentBatch { marks: closed.map(id => reopening("re{id}", id)) }
-    expect team.crew.post(route, json.encode(reopened)).status() == 200
+    expect team.sync(team.crew, reopened).status() == 200
     for id in closed {
       pin = team.pin(id)
       expect pin.text_at("stage") == "open"
@@ -182,6 +182,20 @@ test "each pin in a batch is saved or refused by itself" with scenarios {
     for i, (_, result) in cases { expect reply.text_at("pins.{i}.result") == result }
     expect team.pin("a").text_at("title") == "Cracked" and team.pin("b").status() == 404
     expect team.crew.post(team.on("L13").route("sync"), `{}`).status() == 404
+  })
+}
+
+test "a batch may leave out any of its lists" with scenarios {
+  batches: List<(Text, Text)> = [
+    ("pins", json.encode(crack("p"))),
+    ("notes", json.encode(SentNote { id: "n", pin: "p" })),
+    ("marks", json.encode(fix("m"))),
+  ]
+  with_floor(two_rooms(), team => {
+    for (list, item) in batches {
+      reply = team.crew.post(team.route("sync"), "\{\"{list}\":[{item}]}")
+      expect column(reply, list, "result") == ["saved"]
+    }
   })
 }
 
@@ -297,9 +311,9 @@ test "any date that's accepted is shown in a form that can be sent again" with s
 }
 
 test "a mark is saved once, and never overwritten" with scenarios {
-  with_site(site => {
+  with_two_pins(team => {
     mark = sign_off("c1").having_seen(["o2", "o1"])
-    expect site.mark(site.ann, [mark, mark]) == ["saved", "already_saved"]
+    expect team.mark(team.manager, [mark, mark]) == ["saved", "already_saved"]
 
     power_loss()
     start([])
@@ -312,39 +326,48 @@ test "a mark is saved once, and never overwritten" with scenarios {
       mark.having_seen(["o1", "o3"]),
       mark.having_seen(["o1", "o2", "o3"]),
     ]
-    for other in others { expect site.mark(site.bob, [other]) == ["id_taken"] }
-    expect site.mark(site.bob, [mark.having_seen(["o1", "o2", "o1"])]) == ["already_saved"]
-    expect site.mark(site.bob, [fix("f"), fix("f").having_seen([])]) == ["saved", "already_saved"]
+    for other in others { expect team.mark(team.crew, [other]) == ["id_taken"] }
+    expect team.mark(team.crew, [mark.having_seen(["o1", "o2", "o1"])]) == ["already_saved"]
+    expect team.mark(team.crew, [fix("f"), fix("f").having_seen([])]) == ["saved", "already_saved"]
 
     clash = SentBatch { pins: [SentPin { ..on_w("p"), title: "Another" }], marks: [mark, fix("g")] }
-    expect column(site.sync(site.ann, clash), "marks", "result") == ["unknown_pin", "unknown_pin"]
+    expect column(team.sync(team.manager, clash), "marks", "result")
+      == ["unknown_pin", "unknown_pin"]
   })
 }
 
 test "a sign-off from crew is refused by itself, and doesn't use up its id" with scenarios {
-  with_site(site => {
-    expect site.mark(site.bob, [sign_off("a"), sign_off("a", "zz"), fix("a"), reopening("n1")])
+  with_two_pins(team => {
+    expect team.mark(team.crew, [sign_off("a"), sign_off("a", "zz"), fix("a"), reopening("n1")])
       == ["not_allowed", "unknown_pin", "saved", "saved"]
-    expect site.mark(site.art, [sign_off("b")]) == ["saved"]
+    expect team.mark(team.architect, [sign_off("b")]) == ["saved"]
   })
 }
 
 test "only a pin's own reopenings count toward its 20" with scenarios {
-  with_site(site => {
-    expect site.mark(site.ann, [fix("f1"), sign_off("c1"), reopening("q1", "q")])
+  with_two_pins(team => {
+    expect team.mark(team.manager, [fix("f1"), sign_off("c1"), reopening("q1", "q")])
       == ["saved", "saved", "saved"]
-    for id in numbered_ids("o", 20) { expect site.mark(site.cal, [reopening(id)]) == ["saved"] }
-    expect site.mark(site.cal, [reopening("x"), reopening("o0"), reopening("x", "q"), fix("f2")])
-      == ["pin_full", "already_saved", "saved", "saved"]
+    for id in numbered_ids("o", 20) {
+      expect team.mark(team.other_crew, [reopening(id)]) == ["saved"]
+    }
 
-    expect site.publish(1, one_room(), "L10").status() == 201
+    expect team.mark(team.other_crew, [
+      reopening("x"),
+      reopening("o0"),
+      reopening("x", "q"),
+      fix("f2"),
+    ]) == ["pin_full", "already_saved", "saved", "saved"]
+
+    expect team.on("L10").publish(1, one_room()).status() == 201
     upstairs = SentBatch { pins: [on_w("p")], marks: [reopening("o0")] }
-    expect site.sync(site.cal, upstairs, "L10").json_at("marks") == `[{"id":"o0","result":"saved"}]`
+    expect team.on("L10").sync(team.other_crew, upstairs).json_at("marks")
+      == `[{"id":"o0","result":"saved"}]`
   })
 }
 
 test "a batch with a malformed mark, or too many, saves nothing" with scenarios {
-  with_site(site => {
+  with_two_pins(team => {
     malformed: List<List<SentMark>> = [
       numbered_ids("m", 500).map(id => fix(id)),
       [fix("m").having_seen(numbered_ids("o", 21))],
@@ -357,12 +380,12 @@ test "a batch with a malformed mark, or too many, saves nothing" with scenarios 
     ]
     for marks in malformed {
       batch = SentBatch { pins: [on_w("r")], marks: [fix("good")] + marks }
-      expect site.sync(site.bob, batch).status() == 400
+      expect team.sync(team.crew, batch).status() == 400
     }
 
-    expect site.get("pins/r").status() == 404
+    expect team.pin("r").status() == 404
     twice = numbered_ids("o", 20) + numbered_ids("o", 20)
     most = numbered_ids("m", 499).map(id => fix(id)) + [fix("good").having_seen(twice)]
-    expect site.mark(site.bob, most).count(result => result == "saved") == 500
+    expect team.mark(team.crew, most).count(result => result == "saved") == 500
   })
 }
