@@ -2,7 +2,8 @@ import ./geometry { Segment }
 import ./motion { no_motion }
 import ./plan { Name }
 import ./samples {
-  Sheet, grid_at, is_near, point, redrawn, segment, tower, tower_xs, two_rooms, with_segments,
+  Sheet, grid_at, is_near, point, redrawn, segment, tower, tower_xs, two_rooms, upright,
+  with_segments,
 }
 
 // Whether the alignment takes the floor's far corners where the sheet does.
@@ -23,7 +24,7 @@ fn relabeled(take floor: Plan, labels: [Name]) -> Plan {
 // Adds a line to the west of A, and letters them all again from there.
 fn relettered(take floor: Plan) -> Plan {
   var wider = relabeled(floor, ["B", "C", "D", "1", "2"])
-  wider.grid["A"] = segment(-6_000, -1_000, -6_000, 7_000)
+  wider.grid["A"] = upright(-6_000, -1_000, 7_000)
   wider
 }
 
@@ -47,9 +48,9 @@ test "an unchanged grid is trusted, even if the new rooms look like the old ones
 test "one line may move, go or be added" {
   var after = two_rooms()
   match each(0..3) {
-    0 => after.grid["C"] = segment(12_300, -1_000, 12_300, 7_000)
+    0 => after.grid["C"] = upright(12_300, -1_000, 7_000)
     1 => _ = after.grid.swap_remove("A")
-    else => after.grid["B.5"] = segment(9_000, -1_000, 9_000, 7_000)
+    else => after.grid["B.5"] = upright(9_000, -1_000, 7_000)
   }
 
   expect finds(two_rooms(), after, each(Sheet {}, Sheet { degrees: 30, x: 777 }))
@@ -186,7 +187,7 @@ fn scaled(floor: Plan, percent: Int) -> Plan {
 }
 
 test "there's no alignment with a sparse grid at twice the scale" {
-  walls = [2_000, 4_000, 7_000, 9_000, 11_000].map(x => segment(x, 0, x, 6_000))
+  walls = [2_000, 4_000, 7_000, 9_000, 11_000].map(x => upright(x))
   floor = Plan { ..with_segments(:wall, walls), grid: with_lines("AB1").grid }
   expect align(floor, scaled(floor, 200)) is none
 }

@@ -1,18 +1,14 @@
-import ./carrying { Carried }
-import ./geometry { Segment }
+import ./carrying
+import ./matching
+import ./outcomes { carried }
 import ./plan { Kind, Name, Spot }
 import ./samples {
-  Sheet, grid_at, level, name, point, rectangle, segment, spot, tower, tower_xs, tower_ys,
-}
-import ./matching
-
-fn carried(from: Spot, before: Plan, after: Plan) -> Carried {
-  carrying.carry(from, before, after, matching.compare(before, after))
+  Sheet, grid_at, level, name, point, rectangle, segment, spot, tower, tower_xs, tower_ys, upright,
 }
 
 // Has north-south grid lines with these labels, and north-south walls at these x.
 fn offices(lines: [(Name, Int)], xs: [Int]) -> Plan {
-  Plan { ..tower(xs.map(x => segment(x, 0, x, 6_000))), grid: grid_at(lines, tower_ys) }
+  Plan { ..tower(xs.map(x => upright(x))), grid: grid_at(lines, tower_ys) }
 }
 
 const office_xs: [Int] = [0, 4_000, 13_000, 22_000, 27_000]
@@ -41,8 +37,8 @@ fn row_of(bays: [Name]) -> Plan {
   var floor = Plan { grid: grid_at(lines, [("1", 0), ("2", 7_000), ("3", 9_000)]) }
   for i, id in bays {
     x = 6_000 * i + 2_000
-    floor.walls[id] = segment(x, 0, x, 6_000)
-    floor.doors[id] = segment(x, 500, x, 1_400)
+    floor.walls[id] = upright(x)
+    floor.doors[id] = upright(x, 500, 1_400)
     floor.rooms[id] = rectangle(x, 0, x + 1_000, 6_000)
   }
 
@@ -137,7 +133,7 @@ test "whichever line moves, on any sheet, just the pins in the bays beside it wa
   revised.grid[label] = if is_level {
     level(0, 27_000, line.from.y + step)
   } else {
-    upright(line.from.x + step)
+    upright(line.from.x + step, 0, 14_000)
   }
 
   sheet = Sheet { degrees: each(0, 90) }
@@ -162,12 +158,10 @@ test "one line that slides over 500 mm along itself makes the pins beside it wai
   slide = each(500, 501, -500, -501)
   before = offices(tower_xs, office_xs)
   var after = copy before
-  after.grid["B"] = segment(9_000, slide, 9_000, 14_000 + slide)
+  after.grid["B"] = upright(9_000, slide, 14_000 + slide)
   for i, x in office_xs {
     pin = spot(:wall, name(i), x + 60, 900)
     expect carried(pin, before, after)
       == if slide.abs() > 500 and 0 < x < 18_000 { :stuck(:ambiguous) } else { :moved(pin) }
   }
 }
-
-fn upright(x: Int) -> Segment { segment(x, 0, x, 14_000) }

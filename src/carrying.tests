@@ -1,11 +1,8 @@
 import ./matching
+import ./outcomes { carried }
 import ./samples {
   Sheet, grid_at, is_near, level, name, point, rectangle, redrawn, segment, spot, tower, two_rooms,
-  with_rooms, with_segments,
-}
-
-fn carried(from: Spot, before: Plan, after: Plan) -> Carried {
-  carry(from, before, after, matching.compare(before, after))
+  upright, with_rooms, with_segments,
 }
 
 fn carried_to(after: Plan, from: Spot) -> Carried { carried(from, two_rooms(), after) }
@@ -21,9 +18,9 @@ test "a pin keeps its face when its wall moves past it and is drawn the other wa
 test "a pin slides with a whole wall, and stays level on one that's extended" {
   var after = two_rooms()
   pin = spot(:wall, "partition", 4_060, 900)
-  after.walls["partition"] = segment(4_000, 300, 4_000, 6_300)
+  after.walls["partition"] = upright(4_000, 300, 6_300)
   expect carried_to(after, pin) == :moved(spot(:wall, "partition", 4_060, 1_200))
-  after.walls["partition"] = segment(4_100, -2_000, 4_100, 6_000)
+  after.walls["partition"] = upright(4_100, -2_000, 6_000)
   expect carried_to(after, pin) == :moved(spot(:wall, "partition", 4_160, 900))
 }
 
@@ -131,7 +128,7 @@ test "a pin that's past the end of a wall is drawn in as that end creeps back" {
   var floor = two_rooms(), pin = spot(:wall, "partition", 4_060, 6_500)
   for step in 1..=5 {
     var next = two_rooms()
-    next.walls["partition"] = segment(4_000, 100 * step, 4_000, 6_000 - 20 * step)
+    next.walls["partition"] = upright(4_000, 100 * step, 6_000 - 20 * step)
     :moved(new) = carried(pin, floor, next) else panic("the pin is stuck")
     expect new.at == point(4_060, 6_499 - 20 * step)
     pin = new
@@ -166,7 +163,7 @@ test "a pin is ambiguous within 20 mm of a joint, and has vanished from 20 mm in
 test "a wall or a room has kept its size if that's changed by up to 20 mm" {
   (growth, y) = each((20, 1_200), (21, 900), (-20, 1_200), (-21, 900))
   var after = two_rooms()
-  after.walls["partition"] = segment(4_000, 300, 4_000, 6_300 + growth)
+  after.walls["partition"] = upright(4_000, 300, 6_300 + growth)
   after.rooms["office"] = rectangle(0, 300, 4_000, 6_300 + growth)
   for (kind, feature) in [(Kind.wall, "partition"), (Kind.room, "office")] {
     expect carried_to(after, spot(kind, feature, 3_940, 900))
@@ -215,7 +212,7 @@ test "a hatch that's halfway between two old ones could be either" {
 // image.
 fn on_uneven_grid(walls: [Segment], doors: [Segment] = []) -> Plan {
   var floor = Plan { ..tower(walls, doors), grid: two_rooms().grid }
-  floor.grid["A.2"] = segment(1_000, 0, 1_000, 6_000)
+  floor.grid["A.2"] = upright(1_000)
   floor.grid["1.2"] = level(0, 12_000, 1_000)
   floor
 }
@@ -318,7 +315,7 @@ fn widened(bay: Int, growth: Int) -> Plan {
   var floor = Plan { grid: Map.of_pairs([("S", level(0, 24_000)), ("N", level(0, 24_000, 6_000))]) }
   for i in 0..=8 {
     x = 3_000 * i + if i > 2 * bay + 1 { growth } else { 0 }
-    if i % 2 == 0 { floor.grid[name(i)] = segment(x, 0, x, 6_000) }
+    if i % 2 == 0 { floor.grid[name(i)] = upright(x) }
     floor.add_office(name(i), x)
   }
 
@@ -330,8 +327,8 @@ fn widened(bay: Int, growth: Int) -> Plan {
 }
 
 fn Plan.add_office(edit self, id: Name, x: Int) {
-  @walls[id] = segment(x, 0, x, 6_000)
-  @doors[id] = segment(x, 500, x, 1_400)
+  @walls[id] = upright(x)
+  @doors[id] = upright(x, 500, 1_400)
   @rooms[id] = rectangle(x, 0, x + 1_000, 6_000)
 }
 
@@ -365,7 +362,7 @@ test "a line that's only added, removed or lettered again leaves its bays' pins 
   fewer = widened(0, 0)
   var more = widened(0, 0)
   for label, x in Map.of_pairs([(4, 9_000), (6, 12_000), (8, 18_000), (10, 24_000)]) {
-    more.grid[name(label)] = segment(x, 0, x, 6_000)
+    more.grid[name(label)] = upright(x)
   }
 
   pin = spot(:wall, "5", 15_060, 900)
@@ -375,7 +372,7 @@ test "a line that's only added, removed or lettered again leaves its bays' pins 
 test "a grid line casts doubt on the bays beside it once it has moved by over 500 mm" {
   x = each(12_500, 12_501)
   var after = widened(0, 0)
-  after.grid["4"] = segment(x, 0, x, 6_000)
+  after.grid["4"] = upright(x)
   for i in 0..=8 {
     pin = spot(:wall, name(i), 3_000 * i + 60, 900)
     expect carried(pin, widened(0, 0), after)
@@ -442,7 +439,7 @@ test "a row that has partly moved is ambiguous on any sheet" (x: i16, y: i16, de
 test "a wall keeps its pins if no neighbor that has left could have pushed it along" {
   before = with_segments(:wall, [level(0, 12_000), level(0, 4_000, -200)])
   shortened = level(0, 2_000, -200)
-  added = each(level(4_000, 8_000, 200), level(2_000, 4_000, 501), segment(3_000, 9, 3_000, 400))
+  added = each(level(4_000, 8_000, 200), level(2_000, 4_000, 501), upright(3_000, 9, 400))
   pin = spot(:wall, "0", 3_000, 60)
   expect carried(pin, before, with_segments(:wall, [level(0, 12_000), shortened, added]))
     == :moved(pin)
@@ -572,8 +569,8 @@ test "a wall is a piece of a longer one if it meets another in line, to within 2
     (level(0, 2_979), false),
     (level(6_000, 9_000, 21), false),
     (segment(6_000, 0, 9_000, 21), false),
-    (segment(6_000, 0, 6_000, 3_000), false),
-    (segment(6_000, 0, 6_000, 15), false),
+    (upright(6_000, 0, 3_000), false),
+    (upright(6_000, 0, 15), false),
   )
 
   // The neighbor isn't on the new plan, since it's the old one that counts.
@@ -637,8 +634,7 @@ test "however a door is framed, its pin never goes to an opening in another wall
 
 // Has north-south walls at these x, and doors 900 mm wide that begin at these points.
 fn partitioned(xs: [Int], doors: [(Int, Int)]) -> Plan {
-  floor =
-    tower(xs.map(x => segment(x, 0, x, 6_000)), doors.map(((x, y)) => segment(x, y, x, y + 900)))
+  floor = tower(xs.map(x => upright(x)), doors.map(((x, y)) => upright(x, y, y + 900)))
   Plan { ..floor, grid: grid_at([("A", 0), ("B", 9_000)], [("1", 0), ("2", 6_000)]) }
 }
 

@@ -10,7 +10,7 @@ import ./clients {
 }
 import ./geometry
 import ./plan { Plan }
-import ./samples { segment, spot, two_rooms }
+import ./samples { segment, spot, two_rooms, upright }
 
 fn with_server(scene: fn()) { scenarios.run(main, scene) }
 
@@ -185,10 +185,10 @@ test "an outsider can't tell that a site has a new plan, pin, note or mark" with
   set_time_limit(5m)
   is_plan = each(true, false)
   lines: Map<plan.Name, geometry.Segment> =
-    Map.of_pairs([("1", segment(1, 1, 2, 1)), ("2", segment(1, 1, 1, 2))])
+    Map.of_pairs([("1", segment(1, 1, 2, 1)), ("2", upright(1, 1, 2))])
   var grid = copy lines
   grid["22"] = segment(1, 22, 2, 22)
-  grid["x"] = segment(22, 1, 22, 2)
+  grid["x"] = upright(22, 1, 2)
   drawing = json.encode(Plan { grid, walls: lines })
   pins: List<SentPin> = [SentPin { id: "1", spot: spot(:wall, "1", 2, 2), title: "1", trade: "1" }]
   notes: List<SentNote> = [SentNote { id: "1", pin: "1", text: "1" }]

@@ -1,20 +1,14 @@
 import ./geometry { Segment }
+import ./outcomes { fate_of, first_outcome, outcome_of }
 import ./plan { Kind, Room }
 import ./samples {
-  Sheet, level, name, point, rectangle, redrawn, segment, tower, two_rooms, with_rooms,
+  Sheet, level, name, point, rectangle, redrawn, segment, tower, two_rooms, upright, with_rooms,
   with_segments,
-}
-
-fn outcome_of(kind: Kind, feature: Name, before: Plan, after: Plan) -> Outcome? {
-  compare(before, after)?.outcome(kind, feature)
 }
 
 // Has a north-south wall at each x, named by it.
 fn walls_at(xs: [Int]) -> Plan {
-  Plan {
-    grid: two_rooms().grid,
-    walls: Map.of_pairs(xs.map(x => (name(x), segment(x, 0, x, 6_000)))),
-  }
+  Plan { grid: two_rooms().grid, walls: Map.of_pairs(xs.map(x => (name(x), upright(x)))) }
 }
 
 // What becomes of the wall at x = 4,000.
@@ -50,8 +44,8 @@ test "features are followed through new identifiers, on any sheet" (degrees: u16
 
 test "an identifier that's reused elsewhere doesn't attract the match" {
   var after = two_rooms()
-  after.walls["partition"] = segment(12_000, 0, 12_000, 6_000)
-  after.walls["east"] = segment(4_000, 0, 4_000, 6_000)
+  after.walls["partition"] = upright(12_000)
+  after.walls["east"] = upright(4_000)
   expect outcome_of(:wall, "partition", two_rooms(), after) == :became(["east"])
 }
 
@@ -65,7 +59,7 @@ test "a wall that's cut in two becomes both pieces, and not the wall that it onl
 
 test "a nib isn't taken for the long wall that was beside it" {
   var after = two_rooms()
-  after.walls["partition"] = segment(4_200, 0, 4_200, 600)
+  after.walls["partition"] = upright(4_200, 0, 600)
   expect outcome_of(:wall, "partition", two_rooms(), after) == :ambiguous
 }
 
@@ -117,26 +111,10 @@ test "when walls shift together, none is matched to another" (slots: List<Slot>,
 test "a wall is followed into as many as 100 pieces" {
   count = each(100, 101)
   var after = walls_at([])
-  for i in 0..count {
-    after.walls[name(i)] = segment(4_000, 50 * i, 4_000, 50 * i + 50)
-  }
+  for i in 0..count { after.walls[name(i)] = upright(4_000, 50 * i, 50 * i + 50) }
 
   expect outcome_of(:wall, "4000", walls_at([4_000]), after)
     == if count == 100 { :became(after.walls.keys()) } else { :ambiguous }
-}
-
-// A quarter turn rounds nothing, so an edge is in the same place on each of these sheets.
-fn first_outcome(kind: Kind, before: Plan, after: Plan) -> Outcome? {
-  outcome = outcome_of(kind, "0", before, after)
-  for degrees in [90, 180, 270] {
-    expect outcome_of(kind, "0", before, Sheet { degrees, x: 777 }.draw(after)) == outcome
-  }
-
-  outcome
-}
-
-fn fate_of(kind: Kind, before: [Segment], after: [Segment]) -> Outcome? {
-  first_outcome(kind, with_segments(kind, before), with_segments(kind, after))
 }
 
 test "a wall or a door may tilt by 10 degrees either way, and no more" {
@@ -210,12 +188,7 @@ test "a door may stray 20 mm from a wall that has stayed" {
 test "a door's wall is one on its line that it overlaps or touches, to within 20 mm" {
   own = each(level(0, 9_000, 20), level(0, 980), level(9_000, 1_920), level(1_200, 1_300, -20))
   expect door_fate([own], [own]) == :ambiguous
-  for other in [
-    level(0, 9_000, 21),
-    level(0, 979),
-    level(9_000, 1_921),
-    segment(990, 0, 990, 900),
-  ] {
+  for other in [level(0, 9_000, 21), level(0, 979), level(9_000, 1_921), upright(990, 0, 900)] {
     expect door_fate([other], [other]) == :became(["0"])
   }
 }
@@ -254,7 +227,7 @@ test "a door whose wall isn't matched has to be on its old line, and in no wall"
 test "a door waits with a wall whose match is taken back, though the door is in another bay" {
   before = tower([level(0, 27_000)], [level(1_000, 1_900)])
   var after = copy before
-  after.grid["D"] = segment(28_000, 0, 28_000, 14_000)
+  after.grid["D"] = upright(28_000, 0, 14_000)
   expect outcome_of(:wall, "0", before, after) == :ambiguous
   expect outcome_of(:door, "0", before, after) == :ambiguous
 }

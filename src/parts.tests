@@ -1,13 +1,10 @@
 // Floors of several parts, such as a block and its wing or annex, each with its own grid lines.
-import ./carrying { Carried }
+import ./carrying
 import ./matching
+import ./outcomes { carried }
 import ./plan { Name, Plan, Spot }
 import ./samples {
-  Sheet, is_near, level, name, point, rectangle, segment, spot, together, with_rooms,
-}
-
-fn carried(from: Spot, before: Plan, after: Plan) -> Carried {
-  carrying.carry(from, before, after, matching.compare(before, after))
+  Sheet, is_near, level, name, point, rectangle, segment, spot, together, upright, with_rooms,
 }
 
 const block_xs: [Int] = [0, 6_000, 12_000, 18_000, 24_000]
@@ -15,13 +12,11 @@ const block_xs: [Int] = [0, 6_000, 12_000, 18_000, 24_000]
 // Eight rooms by two. Its lines are lettered from the west, and numbered from the south.
 pub fn block(xs: [Int] = block_xs, ys: [Int] = [0, 6_000]) -> Plan {
   var floor = Plan { grid: Map() }
-  for i, x in xs {
-    floor.grid["{"ABCDEF".char_list()[i]}"] = segment(x, 0, x, 6_000)
-  }
+  for i, x in xs { floor.grid["{"ABCDEF".char_list()[i]}"] = upright(x) }
 
   for i, y in ys { floor.grid[name(i + 1)] = level(0, 24_000, y) }
-  floor.walls["s"] = segment(6_000, 0, 6_000, 3_000)
-  floor.walls["n"] = segment(6_000, 3_000, 6_000, 6_000)
+  floor.walls["s"] = upright(6_000, 0, 3_000)
+  floor.walls["n"] = upright(6_000, 3_000, 6_000)
   for x in 0..24_000 by 3_000 {
     for y in [0, 3_000] {
       floor.rooms["{x} {y}"] = rectangle(x, y, x + 3_000, y + 3_000)
@@ -43,9 +38,7 @@ pub fn block_pins(east: Int = 0) -> List<Spot> {
 // It's turned by 30 degrees, and has slid along its own x.
 pub fn wing(slide: Int = 0) -> Plan {
   var floor = Plan { grid: Map() }
-  for i in 0..3 {
-    floor.grid["W{i + 1}"] = segment(6_000 * i, 0, 6_000 * i, 6_000)
-  }
+  for i in 0..3 { floor.grid["W{i + 1}"] = upright(6_000 * i) }
 
   for i in 0..2 { floor.grid["V{i + 1}"] = level(0, 12_000, 6_000 * i) }
   Sheet { degrees: 30, x: 50_000 }.draw(Sheet { x: slide }.draw(floor))
@@ -80,9 +73,7 @@ fn Part.id(self, x: Int, y: Int) -> Name { "{@prefix} {x} {y}" }
 
 fn Part.plan(self) -> Plan {
   var floor = Plan { grid: Map() }
-  for i in 0..@columns {
-    floor.grid["{@prefix} x{i}"] = segment(6_000 * i, 0, 6_000 * i, 6_000)
-  }
+  for i in 0..@columns { floor.grid["{@prefix} x{i}"] = upright(6_000 * i) }
 
   for i in 0..@rows {
     floor.grid["{@prefix} y{i}"] = level(0, @width(), 6_000 * i / (@rows - 1))
@@ -92,7 +83,7 @@ fn Part.plan(self) -> Plan {
     floor.rooms[@id(x, y)] = rectangle(x, y, x + 3_000, y + 3_000)
     floor.doors[@id(x, y)] = level(x + 500, x + 1_400, y)
     floor.walls[@id(x, y)] = level(x, x + 3_000, y)
-    floor.walls["{@id(x, y)} west"] = segment(x, y, x, y + 3_000)
+    floor.walls["{@id(x, y)} west"] = upright(x, y, y + 3_000)
   }
 
   floor
@@ -187,9 +178,7 @@ test "a family doesn't disagree because a line is added, removed, renamed or mov
 // Its lines are in line with the block's B, C and D, until it moves east.
 fn annex(east: Int = 0) -> Plan {
   var floor = Plan { grid: Map() }
-  for i in 0..3 {
-    floor.grid["N{i + 1}"] = segment(6_000 * i, 0, 6_000 * i, 4_000)
-  }
+  for i in 0..3 { floor.grid["N{i + 1}"] = upright(6_000 * i, 0, 4_000) }
 
   for i in 0..4 {
     floor.rooms["r{i + 1}"] = rectangle(3_000 * i, 0, 3_000 * i + 3_000, 4_000)
@@ -257,7 +246,7 @@ fn Drafting.block(self, is_revised: Bool) -> Plan {
   var floor = main_part.plan()
   xs: List<Int> = if is_revised and @is_relettered { block_xs + [9_000] } else { block_xs }
   for i, x in xs.sorted() {
-    floor.grid["block x{i}"] = segment(x, 0, x, if @has_long_lines { 60_000 } else { 6_000 })
+    floor.grid["block x{i}"] = upright(x, 0, if @has_long_lines { 60_000 } else { 6_000 })
   }
 
   floor
@@ -334,7 +323,7 @@ test "lines that are only added, removed, lettered again or drawn longer move no
   annex_xs: List<Int> = each([6_000, 12_000, 18_000], [12_000, 18_000], [0, 6_000, 12_000, 18_000])
   (from, to) = each((20_000, 24_000), (19_000, 25_000), (20_000, 30_000))
   var after = together([block(xs: xs), Plan { ..annex(), grid: Map() }])
-  for i, x in annex_xs { after.grid["N{i + 1}"] = segment(x, from, x, to) }
+  for i, x in annex_xs { after.grid["N{i + 1}"] = upright(x, from, to) }
   for pin in block_pins() + annex_pins() {
     expect carried(pin, together([block(), annex()]), after) == :moved(pin)
   }
@@ -383,7 +372,7 @@ test "a wing that slides along its only lines is noticed, though the block's run
 test "a family's lines may all be drawn further along, if others cross them" {
   var after = block()
   for _, edit line in after.grid {
-    if line.from.x == line.to.x { line = segment(line.from.x, 2_000, line.from.x, 8_000) }
+    if line.from.x == line.to.x { line = upright(line.from.x, 2_000, 8_000) }
   }
 
   for pin in block_pins() { expect carried(pin, block(), after) == :moved(pin) }

@@ -3,13 +3,13 @@ import server/scenarios { Reply }
 import ./clients { SentNote, SentPin, Team, location }
 import ./geometry { Segment }
 import ./plan { Plan }
-import ./samples { segment, skewed_grid, spot, tower, two_rooms }
+import ./samples { skewed_grid, spot, tower, two_rooms, upright }
 import ./scenes { crack, with_floor, with_team }
 
 // The partition is replaced by two walls, which are equally close to where it was.
 fn doubled() -> Plan {
   var floor = two_rooms(3_800)
-  floor.walls["second"] = segment(4_200, 0, 4_200, 6_000)
+  floor.walls["second"] = upright(4_200)
   floor
 }
 
@@ -44,8 +44,7 @@ test "the manager places an ambiguous pin, and it's carried from there" with sce
 }
 
 fn w_and_v(w: Int, v: Int) -> Plan {
-  walls: Map<Name, Segment> =
-    Map.of_pairs([("w", segment(w, 0, w, 6_000)), ("v", segment(v, 0, v, 6_000))])
+  walls: Map<Name, Segment> = Map.of_pairs([("w", upright(w)), ("v", upright(v))])
   Plan { ..tower([]), walls }
 }
 

@@ -1,4 +1,4 @@
-import ./samples { grid_at, point, segment, spot, two_rooms }
+import ./samples { grid_at, point, segment, spot, two_rooms, upright }
 
 fn with_outline(take outline: Outline) -> Plan {
   Plan { grid: two_rooms().grid, rooms: Map.of_pairs([("r", Room { outline })]) }
@@ -15,7 +15,7 @@ test "an outline has to enclose an area without crossing itself" {
 
 test "a plan has at most 5,000 walls" {
   var large = Plan { grid: two_rooms().grid }
-  for i in 0..5_000 { large.walls["{i}"] = segment(i, 0, i, 1) }
+  for i in 0..5_000 { large.walls["{i}"] = upright(i, 0, 1) }
   large.validate()
   large.walls["one more"] = segment(0, 0, 1, 1)
   expect large.validate() fails error.Error { status: 400, .. }

@@ -3,7 +3,7 @@ import server/scenarios { kill, start }
 import ./clients { SentBatch, SentPin, Team, column, fix, location, reopening, sign_off, sign_up }
 import ./geometry { Segment }
 import ./parts { block, block_pins, wing }
-import ./samples { Sheet, one_room, rectangle, segment, skewed_grid, spot, together }
+import ./samples { Sheet, one_room, rectangle, segment, skewed_grid, spot, together, upright }
 import ./scenes { on_v, on_w, with_floor, with_two_pins, with_two_pins_on }
 
 fn with_door(w: Int = 4_000) -> Plan {
@@ -15,7 +15,7 @@ fn without_walls() -> Plan { Plan { ..with_door(), walls: Map() } }
 // The walls, the door and the room are where they were, but both bays are twice as wide.
 fn with_wide_grid() -> Plan {
   var floor = with_door()
-  floor.grid["B"] = segment(18_000, 0, 18_000, 6_000)
+  floor.grid["B"] = upright(18_000)
   floor.grid["2"] = segment(0, 12_000, 9_000, 12_000)
   floor
 }
@@ -27,8 +27,6 @@ fn with_wall(id: Name, wall: Segment?) -> Plan {
   if wall is some(it) { floor.walls[id] = it }
   floor
 }
-
-fn north(x: Int) -> Segment { segment(x, 0, x, 6_000) }
 
 fn four_pins() -> List<SentPin> {
   [
@@ -98,7 +96,7 @@ test "pins of every kind are put back, and outlast a restart" with scenarios {
 }
 
 test "a pin whose wall has gone, or isn't at its point, waits as it did" with scenarios {
-  corrected = with_wall("v", each(none, some(north(8_700)), some(north(7_940))))
+  corrected = with_wall("v", each(none, some(upright(8_700)), some(upright(7_940))))
   with_four_pins(team => {
     team.revise(corrected: corrected)
     was = team.pin("q")
@@ -192,7 +190,7 @@ test "the lists are in the order of their bytes, and have closed pins, but no ot
 test "a pin goes on waiting if its wall has moved past it, whichever end that's drawn from"
     with scenarios {
   (x, is_same_side) = each((3_560, true), (4_059, true), (4_061, false), (4_560, false))
-  corrected = with_wall("w", each(north(x), segment(x, 6_000, x, 0)))
+  corrected = with_wall("w", each(upright(x), upright(x, 6_000, 0)))
   with_four_pins(team => {
     team.revise(corrected: corrected)
     was = team.pin("p").body
@@ -226,7 +224,7 @@ test "a pin goes on waiting if the drawing was turned around, so its point is on
 
 test "pins are put back on a plan whose grid doesn't align with theirs" with scenarios {
   with_four_pins(team => {
-    skewed = Plan { ..with_wall("v", north(7_900)), grid: skewed_grid() }
+    skewed = Plan { ..with_wall("v", upright(7_900)), grid: skewed_grid() }
     expect team.publish(2, skewed).json_at("is_aligned") == "false"
     expect team.put_back(2).body == report(["k", "p", "r"], ["q"], 2)
   })
@@ -275,9 +273,9 @@ test "a pin goes on waiting if its wall's identifier has passed to a neighbor" w
   ]
   (walls, is_own) = each(cases)
   var first = with_door()
-  first.walls["u"] = north(3_700)
+  first.walls["u"] = upright(3_700)
   with_two_pins_on(first, team => {
-    team.revise(corrected: Plan { ..first, walls: Map.of(walls, ((id, x)) => (id, north(x))) })
+    team.revise(corrected: Plan { ..first, walls: Map.of(walls, ((id, x)) => (id, upright(x))) })
     expect team.put_back(3).body
       == if is_own { report(["p"], ["q"]) } else { report([], ["p", "q"]) }
   })
@@ -309,7 +307,7 @@ fn two_offices() -> Plan {
     ("S", rectangle(4_000, 0, 8_000, 3_000)),
     ("N", rectangle(4_000, 3_000, 8_000, 6_000)),
   ])
-  Plan { grid: one_room().grid, walls: Map.of_pairs([("w", north(4_000))]), rooms }
+  Plan { grid: one_room().grid, walls: Map.of_pairs([("w", upright(4_000))]), rooms }
 }
 
 fn office_pins() -> List<SentPin> {
@@ -392,12 +390,12 @@ test "a wall's pin isn't put back on a mirror image" with scenarios {
   // It's reflected in wall w.
   mirrored = Plan {
     grid: Map.of_pairs([
-      ("A", north(8_000)),
-      ("B", north(-1_000)),
+      ("A", upright(8_000)),
+      ("B", upright(-1_000)),
       ("1", segment(8_000, 0, -1_000, 0)),
       ("2", segment(8_000, 6_000, -1_000, 6_000)),
     ]),
-    walls: Map.of_pairs([("w", north(4_000)), ("v", north(0))]),
+    walls: Map.of_pairs([("w", upright(4_000)), ("v", upright(0))]),
     doors: Map.of_pairs([("d", segment(3_000, 0, 2_100, 0))]),
     rooms: Map.of_pairs([("R", rectangle(0, 0, 4_000, 6_000))]),
   }
@@ -411,9 +409,9 @@ test "a wall's pin isn't put back on a mirror image" with scenarios {
 test "a room's pin is put back on a mirror image, which doesn't align, if it's inside"
     with scenarios {
   var mirrored = with_door()
-  mirrored.grid["A"] = north(12_000)
-  mirrored.grid["B"] = north(3_000)
-  mirrored.walls = Map.of_pairs([("w", north(8_000)), ("v", north(4_000))])
+  mirrored.grid["A"] = upright(12_000)
+  mirrored.grid["B"] = upright(3_000)
+  mirrored.walls = Map.of_pairs([("w", upright(8_000)), ("v", upright(4_000))])
   mirrored.doors["d"] = segment(7_000, 0, 6_100, 0)
   with_four_pins(team => {
     team.revise(Plan { grid: with_door().grid }, mirrored)
@@ -424,7 +422,7 @@ test "a room's pin is put back on a mirror image, which doesn't align, if it's i
 test "the manager can put a pin back on one of two walls that it could have been carried to"
     with scenarios {
   var doubled = with_door(3_800)
-  doubled.walls["second"] = north(4_200)
+  doubled.walls["second"] = upright(4_200)
   with_four_pins(team => {
     expect team.publish(2, doubled).status() == 201
     expect team.pin("p").text_at("reason") == "ambiguous"

@@ -5,7 +5,7 @@ import server/scenarios { Reply, kill, start }
 import ./clients { column, fix, location, new_team, reopening, sign_off }
 import ./main
 import ./samples {
-  grid_at, level, name, plain_plan, point, rectangle, segment, spot, tower, two_rooms, without_v,
+  grid_at, level, name, plain_plan, point, rectangle, spot, tower, two_rooms, upright, without_v,
 }
 import ./scenes { crack, on_w, with_floor, with_team, with_two_pins }
 
@@ -91,7 +91,7 @@ test "of two different plans sent at once as the same revision, one is refused" 
 
 // If this is mirrored about x = 0, each wall's middle lands on the other's.
 fn long_and_short(xs: [(Name, Int)], ys: [(Name, Int)]) -> Plan {
-  walls = [segment(-4_000, 0, -4_000, 6_000), segment(4_000, 2_000, 4_000, 4_000)]
+  walls = [upright(-4_000), upright(4_000, 2_000, 4_000)]
   Plan { ..tower(walls), grid: grid_at(xs, ys) }
 }
 

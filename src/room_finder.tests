@@ -1,5 +1,5 @@
 import ./plan { Kind }
-import ./samples { Sheet, level, point, rectangle, segment, spot, two_rooms, with_segments }
+import ./samples { Sheet, level, point, rectangle, spot, two_rooms, upright, with_segments }
 
 fn room_in(floor: Plan, pin: Spot) -> Name? { RoomFinder(floor).room_of(pin, floor) }
 
@@ -25,7 +25,7 @@ test "of two rooms that overlap, a wall's pin is in the smaller" {
 
 test "a pin on the inner face of a booth's wall is in the booth" {
   var floor = two_rooms()
-  floor.walls["side"] = segment(8_000, 1_000, 8_000, 3_000)
+  floor.walls["side"] = upright(8_000, 1_000, 3_000)
   floor.rooms["booth"] = rectangle(6_050, 1_050, 7_950, 2_950)
   expect room_in(floor, spot(:wall, "side", 7_950, 2_000)) == "booth"
 }
@@ -48,7 +48,7 @@ test "however thick a booth's wall is, each of its faces is in its own room" (
 
 test "a pin isn't listed under a room that only stands near its wall" {
   var floor = two_rooms()
-  floor.walls["screen"] = segment(4_400, 1_000, 4_400, 3_000)
+  floor.walls["screen"] = upright(4_400, 1_000, 3_000)
   floor.rooms["booth"] = rectangle(6_000, 250, 8_000, 2_000)
   expect room_in(floor, spot(:wall, "screen", 4_340, 2_000)) == "hall"
   expect room_in(floor, spot(:wall, "south", 7_000, 60)) == "hall"

@@ -8,6 +8,12 @@ pub fn segment(x1: Int, y1: Int, x2: Int, y2: Int) -> Segment {
   Segment { from: point(x1, y1), to: point(x2, y2) }
 }
 
+// Runs east-west.
+pub fn level(from: Int, to: Int, y: Int = 0) -> Segment { segment(from, y, to, y) }
+
+// Runs north-south. Most of the samples are 6 m deep.
+pub fn upright(x: Int, from: Int = 0, to: Int = 6_000) -> Segment { segment(x, from, x, to) }
+
 pub fn rectangle(x1: Int, y1: Int, x2: Int, y2: Int) -> Room {
   Room { outline: [point(x1, y1), point(x2, y1), point(x2, y2), point(x1, y2)] }
 }
@@ -25,18 +31,18 @@ pub fn spot(kind: Kind, feature: Str, x: Int, y: Int) -> Spot {
 pub fn two_rooms(partition_x: Int = 4_000) -> Plan {
   Plan {
     grid: Map.of_pairs([
-      ("A", segment(0, -1_000, 0, 7_000)),
-      ("B", segment(6_000, -1_000, 6_000, 7_000)),
-      ("C", segment(12_000, -1_000, 12_000, 7_000)),
+      ("A", upright(0, -1_000, 7_000)),
+      ("B", upright(6_000, -1_000, 7_000)),
+      ("C", upright(12_000, -1_000, 7_000)),
       ("1", segment(-1_000, 0, 13_000, 0)),
       ("2", segment(-1_000, 6_000, 13_000, 6_000)),
     ]),
     walls: Map.of_pairs([
       ("south", segment(0, 0, 12_000, 0)),
-      ("east", segment(12_000, 0, 12_000, 6_000)),
+      ("east", upright(12_000)),
       ("north", segment(12_000, 6_000, 0, 6_000)),
-      ("west", segment(0, 6_000, 0, 0)),
-      ("partition", segment(partition_x, 0, partition_x, 6_000)),
+      ("west", upright(0, 6_000, 0)),
+      ("partition", upright(partition_x)),
     ]),
     doors: Map.of_pairs([("entry", segment(1_000, 0, 1_900, 0))]),
     rooms: Map.of_pairs([
@@ -50,19 +56,19 @@ pub fn two_rooms(partition_x: Int = 4_000) -> Plan {
 pub fn plain_plan(w: Int = 4_000) -> Plan {
   Plan {
     grid: Map.of_pairs([
-      ("A", segment(0, 0, 0, 6_000)),
-      ("B", segment(9_000, 0, 9_000, 6_000)),
+      ("A", upright(0)),
+      ("B", upright(9_000)),
       ("1", segment(0, 0, 9_000, 0)),
       ("2", segment(0, 6_000, 9_000, 6_000)),
     ]),
-    walls: Map.of_pairs([("w", segment(w, 0, w, 6_000))]),
+    walls: Map.of_pairs([("w", upright(w))]),
   }
 }
 
 // Room R is between walls w and v.
 pub fn one_room(w: Int = 4_000) -> Plan {
   var floor = plain_plan(w)
-  floor.walls["v"] = segment(8_000, 0, 8_000, 6_000)
+  floor.walls["v"] = upright(8_000)
   floor.rooms["R"] = rectangle(w, 0, 8_000, 6_000)
   floor
 }
@@ -75,8 +81,6 @@ pub fn without_v() -> Plan {
 }
 
 pub fn name(x: Int) -> Name { "{x}" }
-
-pub fn level(from: Int, to: Int, y: Int = 0) -> Segment { segment(from, y, to, y) }
 
 fn numbered(segments: [Segment]) -> Map<Name, Segment> {
   Map.of_pairs(List.filled_by(segments.size, i => (name(i), segments[i])))
@@ -91,7 +95,7 @@ pub fn with_segments(kind: Kind, segments: [Segment]) -> Plan {
 // A grid whose north-south lines are at these x, and whose east-west lines are at these y.
 pub fn grid_at(xs: [(Name, Int)], ys: [(Name, Int)]) -> Map<Name, Segment> {
   Map.of_pairs(
-    xs.map(((label, x)) => (label, segment(x, 0, x, 14_000)))
+    xs.map(((label, x)) => (label, upright(x, 0, 14_000)))
       + ys.map(((label, y)) => (label, level(0, 27_000, y)))
   )
 }

@@ -5,7 +5,7 @@ import ./clients {
 }
 import ./plan { Plan }
 import ./samples {
-  Sheet, one_room, plain_plan, rectangle, redrawn, segment, skewed_grid, spot, two_rooms,
+  Sheet, one_room, plain_plan, rectangle, redrawn, skewed_grid, spot, two_rooms, upright,
 }
 import ./scenes { crack, on_w, with_floor, with_team, with_two_pins }
 
@@ -54,10 +54,10 @@ fn Issue.drawing(self) -> Plan {
   var floor = two_rooms(x)
   match @alteration {
     :unaltered => {}
-    :wall_doubled => floor.walls["second"] = segment(x + 200, 0, x + 200, 6_000)
+    :wall_doubled => floor.walls["second"] = upright(x + 200)
     :wall_cut => {
-      floor.walls["partition"] = segment(x, 0, x, 900)
-      floor.walls["rest"] = segment(x, 900, x, 6_000)
+      floor.walls["partition"] = upright(x, 0, 900)
+      floor.walls["rest"] = upright(x, 900, 6_000)
     }
     :door_removed => floor.doors = Map()
     :room_split => {
