@@ -1,8 +1,8 @@
 import ./matching
 import ./outcomes { carried }
 import ./samples {
-  Sheet, grid_at, is_near, level, name, point, rectangle, redrawn, segment, spot, tower, two_rooms,
-  upright, with_rooms, with_segments,
+  Digit, Move, Sheet, Slip, is_near, level, name, on_uneven_grid, point, rectangle, redrawn,
+  segment, spot, tower, two_rooms, upright, with_rooms, with_segments,
 }
 
 fn carried_to(after: Plan, from: Spot) -> Carried { carried(from, two_rooms(), after) }
@@ -76,7 +76,6 @@ fn inner_grid() -> Map<Name, Segment> {
 }
 
 type Offset = Int where 1 <= it <= 500
-type Move = Int where -450 <= it <= 450
 data Revised { partition_move: Move, degrees: u16, x: i16, y: i16, is_redrawn: Bool }
 
 // This knows where the partition really went, and also shows that the exact test refuses no pin
@@ -171,10 +170,6 @@ test "a wall or a room has kept its size if that's changed by up to 20 mm" {
   }
 }
 
-// The tests below know which feature is which, and the code has to work it out or say that it
-// can't. Their numbers are coarse, so that one feature often lands just where another was.
-type Digit = Int where 0 <= it <= 9
-
 data SlidDoor { width: Digit, gap: Digit, new_gap: Digit }
 
 test "however doors slide along a wall, no pin ends up on another" (
@@ -206,15 +201,6 @@ test "a hatch that's halfway between two old ones could be either" {
   after = with_segments(:door, [level(150, 450), level(900, 1_200)][..each(1, 2)])
   expect carried(spot(:door, "0", 100, 40), before, after) == :stuck(:ambiguous)
   expect carried(spot(:door, "1", 400, 40), before, after) == :stuck(:ambiguous)
-}
-
-// This grid fits over itself in only one way, even if the walls come to look like their mirror
-// image.
-fn on_uneven_grid(walls: [Segment], doors: [Segment] = []) -> Plan {
-  var floor = Plan { ..tower(walls, doors), grid: two_rooms().grid }
-  floor.grid["A.2"] = upright(1_000)
-  floor.grid["1.2"] = level(0, 12_000, 1_000)
-  floor
 }
 
 test "walls that move into their mirror image are followed if the grid rules a mirror out" {
@@ -380,71 +366,6 @@ test "a grid line casts doubt on the bays beside it once it has moved by over 50
   }
 }
 
-test "when part of a double wall is set back by a leaf, the lining's pin isn't left on the other" {
-  before = with_segments(:wall, [level(4_000, 8_000, 200), level(0, 12_000)])
-  after = with_segments(:wall, [
-    level(4_000, 8_000, 400),
-    level(4_000, 8_000, 200),
-    level(0, 4_000),
-    level(8_000, 12_000),
-  ])
-  expect carried(spot(:wall, "0", 6_000, 260), before, after) == :stuck(:ambiguous)
-  expect carried(spot(:wall, "1", 900, 60), before, after) == :moved(spot(:wall, "2", 900, 60))
-}
-
-type Spacing = Int where 60 <= it <= 490
-
-// The row's middle moves. Its first leaf may run on beyond that, and so may a wall that's in line
-// with where its last leaf ends up.
-test "however a row's walls are divided, none gets another's pin when they move along by one" (
-  spacing: Spacing,
-  degrees: u16,
-) {
-  (leaves, step) = (each(2..=4), spacing * each(-1, 1))
-  var olds = List.filled_by(leaves, i => level(4_000, 8_000, step * i))
-  var news = List.filled_by(leaves, i => level(4_000, 8_000, step * (i + 1)))
-  if each(false, true) {
-    olds[0] = level(0, 8_000)
-    news.push(level(0, 4_000))
-  }
-
-  if each(false, true) {
-    olds.push(level(8_000, 12_000, step * leaves))
-    news[leaves - 1] = level(12_000, 4_000, step * leaves)
-  }
-
-  (before, after) = (with_segments(:wall, olds), Sheet { degrees }.draw(with_segments(:wall, news)))
-  changes = matching.compare(before, after)
-  for i in 0..leaves {
-    expect carry(spot(:wall, name(i), 6_000, step * i + 25), before, after, changes) is :stuck(_)
-  }
-}
-
-test "a row that has partly moved is ambiguous on any sheet" (x: i16, y: i16, degrees: u16) {
-  before = tower([level(0, 9_000), level(0, 9_000, 300)])
-  after = tower([level(0, 6_000), level(0, 9_000, 300), level(6_000, 9_000, 600)])
-  (sheet, new_sheet) = each(
-    (Sheet {}, Sheet { y: 5_000 }),
-    (Sheet { degrees: 90 }, Sheet { degrees: 90, x: 5_000 }),
-    (Sheet { x: y, y: x }, Sheet { degrees, x, y }),
-  )
-  pin = Spot { kind: :wall, feature: "1", at: sheet.place(point(7_500, 340)) }
-  expect carried(pin, sheet.draw(before), new_sheet.draw(after)) == :stuck(:ambiguous)
-
-  // The sheet alone casts no doubt on the row.
-  expect carried(pin, sheet.draw(before), new_sheet.draw(before)) is :moved(new)
-    and new.feature == "1"
-}
-
-test "a wall keeps its pins if no neighbor that has left could have pushed it along" {
-  before = with_segments(:wall, [level(0, 12_000), level(0, 4_000, -200)])
-  shortened = level(0, 2_000, -200)
-  added = each(level(4_000, 8_000, 200), level(2_000, 4_000, 501), upright(3_000, 9, 400))
-  pin = spot(:wall, "0", 3_000, 60)
-  expect carried(pin, before, with_segments(:wall, [level(0, 12_000), shortened, added]))
-    == :moved(pin)
-}
-
 fn with_room(corners: [(Int, Int)]) -> Plan {
   room = Room { outline: corners.map(((x, y)) => point(1_000 * x, 1_000 * y)) }
   Plan { grid: two_rooms().grid, rooms: Map.of_pairs([("r", room)]) }
@@ -517,7 +438,6 @@ test "a wall that stands alone takes its pins along" {
   expect carried(spot(:wall, "0", 4_500, 60), before, after) == :moved(spot(:wall, "0", 4_800, 60))
 }
 
-type Slip = Int where -1 <= it <= 1
 data Piece { length: Digit, slip: Slip, is_reversed: Bool }
 
 // The wall starts at x = 0, and the far end of each piece slips by `step` either way, or not at
@@ -585,124 +505,4 @@ test "a short piece is in line with a long one, however its ends were rounded" {
   after = sheet.draw(tower([level(100, 400), level(400, 27_000)]))
   pin = Spot { kind: :wall, feature: "0", at: sheet.place(point(200, 60)) }
   expect carried(pin, before, after) is :moved(new) and is_near(new.at, pin.at, 2)
-}
-
-test "a door's pin doesn't go to a hatch in the wall behind" {
-  walls = [level(0, 9_000), level(0, 9_000, 400)]
-  (before, after) = (tower(walls, [level(1_000, 1_900)]), tower(walls, [level(1_200, 1_600, 400)]))
-  expect carried(spot(:door, "0", 1_400, 40), before, after) == :stuck(:ambiguous)
-}
-
-test "a door's pin moves sideways with the door's wall" {
-  before = tower([level(0, 9_000)], [level(1_000, 1_900)])
-  after = tower([level(0, 9_000, 400)], [level(1_000, 1_900, 400)])
-  expect carried(spot(:door, "0", 1_400, 40), before, after) == :moved(spot(:door, "0", 1_400, 440))
-}
-
-type Framing = through | cut_around | on_one_side
-
-// A wall on the line `y`, with an opening from x = 3,000 to 3,900.
-fn framed(framing: Framing, y: Int) -> List<Segment> {
-  match framing {
-    :through => [level(0, 9_000, y)]
-    :cut_around => [level(0, 3_000, y), level(9_000, 3_900, y)]
-    :on_one_side => [level(3_900, 4_200, y)]
-  }
-}
-
-// The door's wall stays. The opening on the new plan is in that wall, or else in one behind it,
-// which may be new.
-test "however a door is framed, its pin never goes to an opening in another wall" (
-  framings: [Framing; 2],
-  spacing: Spacing,
-  slide: Move,
-  degrees: u16,
-  new_degrees: u16,
-) {
-  behind = spacing * each(-1, 1)
-  (was_there, y) = (each(true, false), each(behind, 0))
-  (own, other) = (framed(framings[0], 0), framed(framings[1], behind))
-  (sheet, new_sheet) = (Sheet { degrees }, Sheet { degrees: new_degrees, x: 777 })
-  before = on_uneven_grid(if was_there { own + other } else { own }, [level(3_000, 3_900)])
-  after = on_uneven_grid(own + other, [level(3_000 + slide, 3_900 + slide, y)])
-  pin = Spot { kind: :door, feature: "0", at: sheet.place(point(3_400, 40)) }
-  match carried(pin, sheet.draw(before), new_sheet.draw(redrawn(after))) {
-    :moved(new) => expect y == 0 and is_near(new.at, new_sheet.place(point(3_400 + slide, 40)), 3)
-    :stuck(reason) => expect y == behind and reason is :ambiguous
-  }
-}
-
-// Has north-south walls at these x, and doors 900 mm wide that begin at these points.
-fn partitioned(xs: [Int], doors: [(Int, Int)]) -> Plan {
-  floor = tower(xs.map(x => upright(x)), doors.map(((x, y)) => upright(x, y, y + 900)))
-  Plan { ..floor, grid: grid_at([("A", 0), ("B", 9_000)], [("1", 0), ("2", 6_000)]) }
-}
-
-test "a door's pin doesn't go to the door of a wall that has moved into its own wall's place" {
-  before = partitioned([4_000, 4_300], [(4_000, 1_000), (4_300, 1_000)])
-  after = partitioned([4_300, 4_600], [(4_300, 1_000)])
-  expect carried(spot(:door, "1", 4_360, 1_400), before, after) == :stuck(:ambiguous)
-}
-
-test "a door's pin doesn't go to a door in the next wall when its own has gone" {
-  before = partitioned([4_000, 4_400], [(4_000, 1_000)])
-  after = partitioned([4_400], [(4_400, 1_500)])
-  expect carried(spot(:door, "0", 3_940, 1_400), before, after) == :stuck(:ambiguous)
-}
-
-test "a door's pin is carried with its wall, along it, or where there's none" {
-  cases: List<(List<Int>, List<Int>, (Int, Int))> = [
-    ([4_000], [4_300], (4_300, 1_000)),
-    ([4_000], [4_000], (4_000, 1_600)),
-    ([4_000], [], (4_000, 1_000)),
-    ([], [], (4_300, 1_000)),
-  ]
-  (xs, new_xs, (x, y)) = each(cases)
-  (before, after) = (partitioned(xs, [(4_000, 1_000)]), partitioned(new_xs, [(x, y)]))
-  expect carried(spot(:door, "0", 3_940, 1_400), before, after)
-    == :moved(spot(:door, "0", x - 60, y + 400))
-}
-
-// One of a row of close walls. Each moves by a number of steps or is removed, and may have a door
-// on either plan.
-data Leaf { framing: Framing, steps: Slip, is_removed: Bool, had_door: Bool, has_door: Bool }
-
-// The test knows which wall each door is in. If a wall's own pins are carried to another, the plans
-// can't be told from those in which it did move there, and its door's pin has to go with them.
-test "whatever becomes of a row of walls, a door's pin stays with its wall, or waits" (
-  leaves: [Leaf; 3],
-  spacing: Spacing,
-  slide: Move,
-  degrees: u16,
-) {
-  var before = on_uneven_grid([]), after = on_uneven_grid([])
-  for i, leaf in leaves {
-    (y, new_y) = (spacing * i, spacing * (i + leaf.steps))
-    before.add_leaf(name(i), leaf.framing, y, 0, leaf.had_door)
-    if leaf.is_removed or after.walls.any((_, wall) => wall.from.y == new_y) { continue }
-    after.add_leaf(name(i), leaf.framing, new_y, slide, leaf.has_door)
-  }
-
-  drawn = Sheet { degrees, x: 777 }.draw(after)
-  changes = matching.compare(before, drawn)
-  for id, door in before.doors {
-    :moved(new) =
-      carry(spot(:door, id, 3_400, door.from.y + 25), before, drawn, changes) else continue
-    walls = before.walls.filter_map((wall_id, wall) => {
-      if wall.from.y == door.from.y { changes?.outcome(:wall, wall_id) } else { none }
-    })
-
-    expect walls.any(wall => {
-      wall is :became(ids) and ids.any(it => it.starts_with("{new.feature} "))
-    })
-  }
-}
-
-// The pieces' identifiers begin with the door's.
-fn Plan.add_leaf(edit self, id: Name, framing: Framing, y: Int, slide: Int, has_door: Bool) {
-  for i, piece in framed(framing, y) {
-    @walls["{id} {i}"] = level(piece.from.x + slide, piece.to.x + slide, y)
-  }
-
-  if has_door { @doors[id] = level(3_000 + slide, 3_900 + slide, y) }
 }

@@ -1,8 +1,7 @@
-import ./geometry { Segment }
 import ./outcomes { fate_of, first_outcome, outcome_of }
 import ./plan { Kind, Room }
 import ./samples {
-  Sheet, level, name, point, rectangle, redrawn, segment, tower, two_rooms, upright, with_rooms,
+  Sheet, level, name, point, rectangle, redrawn, segment, two_rooms, upright, with_rooms,
   with_segments,
 }
 
@@ -171,65 +170,6 @@ test "a narrow door is in place to within a third of its width" {
   (before, added) = ([level(0, 300)], level(-400, -100))
   expect fate_of(:door, before, [level(100, 400), added]) == :became(["0"])
   expect fate_of(:door, before, [level(101, 401), added]) == :ambiguous
-}
-
-// What becomes of a door on y = 0, from x = 1,000 to 1,900, that's then drawn on the line `y`.
-fn door_fate(walls: [Segment], new_walls: [Segment], y: Int = 400) -> Outcome? {
-  before = tower(walls, [level(1_000, 1_900)])
-  first_outcome(:door, before, tower(new_walls, [level(1_000, 1_900, y)]))
-}
-
-test "a door may stray 20 mm from a wall that has stayed" {
-  (walls, sign) = ([level(0, 9_000)], each(-1, 1))
-  expect door_fate(walls, walls, 20 * sign) == :became(["0"])
-  expect door_fate(walls, walls, 21 * sign) == :ambiguous
-}
-
-test "a door's wall is one on its line that it overlaps or touches, to within 20 mm" {
-  own = each(level(0, 9_000, 20), level(0, 980), level(9_000, 1_920), level(1_200, 1_300, -20))
-  expect door_fate([own], [own]) == :ambiguous
-  for other in [level(0, 9_000, 21), level(0, 979), level(9_000, 1_921), upright(990, 0, 900)] {
-    expect door_fate([other], [other]) == :became(["0"])
-  }
-}
-
-test "a door's wall has stayed if any of it is in its place, even if it can't be matched" {
-  wall = level(0, 9_000)
-  expect door_fate([wall], [level(0, 9_000, 20)], each(30, 400)) == :ambiguous
-  expect door_fate([wall], [level(0, 9_000, 21)], 30) == :became(["0"])
-  expect door_fate([wall], [level(0, 3_000, 400), level(3_000, 9_000)]) == :ambiguous
-  expect door_fate([wall, level(0, 9_000, -200)], [wall, level(0, 9_000, 400)]) == :ambiguous
-}
-
-test "a door follows a wall of its own that's matched, if that's within 20 mm of its new line" {
-  (wall, sign) = (level(0, 9_000), each(-1, 1))
-  expect door_fate([wall], [level(0, 9_000, 400 + 20 * sign)]) == :became(["0"])
-  expect door_fate([wall], [level(0, 9_000, 400 + 21 * sign)]) == :ambiguous
-  expect door_fate([wall], [level(0, 9_000, 21)]) == :ambiguous
-
-  // One of its walls is enough, and that needn't reach the new door.
-  pieces = [level(0, 1_000), level(1_900, 9_000)]
-  expect door_fate(pieces, [level(3_000, 9_000, 400)]) == :became(["0"])
-}
-
-test "a door whose wall isn't matched has to be on its old line, and in no wall" {
-  (wall, sign) = (level(0, 9_000), each(-1, 1))
-  expect door_fate([wall], [], 20 * sign) == :became(["0"])
-  expect door_fate([wall], [], each(21, 400) * sign) == :ambiguous
-
-  // The door only touches its wall, and the new one is on its other side.
-  own = level(0, 1_000)
-  expect door_fate([own], [level(1_920, 9_000, 20 * sign)], 0) == :ambiguous
-  expect door_fate([own], [level(1_921, 9_000)], 0) == :became(["0"])
-  expect door_fate([own], [level(1_900, 9_000, 21 * sign)], 0) == :became(["0"])
-}
-
-test "a door waits with a wall whose match is taken back, though the door is in another bay" {
-  before = tower([level(0, 27_000)], [level(1_000, 1_900)])
-  var after = copy before
-  after.grid["D"] = upright(28_000, 0, 14_000)
-  expect outcome_of(:wall, "0", before, after) == :ambiguous
-  expect outcome_of(:door, "0", before, after) == :ambiguous
 }
 
 fn room_fate(before: [(Int, Int)], after: [(Int, Int)]) -> Outcome? {

@@ -118,6 +118,15 @@ pub fn tower(walls: [Segment], doors: [Segment] = []) -> Plan {
   Plan { grid: grid_at(tower_xs, tower_ys), walls: numbered(walls), doors: numbered(doors) }
 }
 
+// This grid fits over itself in only one way, even if the walls come to look like their mirror
+// image.
+pub fn on_uneven_grid(walls: [Segment], doors: [Segment] = []) -> Plan {
+  var floor = Plan { ..tower(walls, doors), grid: two_rooms().grid }
+  floor.grid["A.2"] = upright(1_000)
+  floor.grid["1.2"] = level(0, 12_000, 1_000)
+  floor
+}
+
 // A floor with nothing but rooms of equal depth, each given by its west and east sides.
 pub fn with_rooms(sides: [(Int, Int)]) -> Plan {
   rooms = List.filled_by(sides.size, i => (name(i), rectangle(sides[i].0, 0, sides[i].1, 6_000)))
@@ -184,3 +193,14 @@ fn redrawn_segments(segments: Map<Name, Segment>) -> Map<Name, Segment> {
 pub fn is_near(a: Point, b: Point, within: Int) -> Bool {
   (a.x - b.x).abs() <= within and (a.y - b.y).abs() <= within
 }
+
+// Generated plans are made from coarse numbers, so that one feature often lands just where another
+// was.
+pub type Digit = Int where 0 <= it <= 9
+
+// A step back, none, or a step forward.
+pub type Slip = Int where -1 <= it <= 1
+
+// These are short enough for a wall to be followed across them.
+pub type Move = Int where -450 <= it <= 450
+pub type Spacing = Int where 60 <= it <= 490
