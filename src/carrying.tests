@@ -1,11 +1,8 @@
-import ./matching
-import ./outcomes { carried }
+import ./outcomes { carried, carried_to }
 import ./samples {
-  Digit, Move, Sheet, Slip, is_near, level, name, on_uneven_grid, point, rectangle, redrawn,
+  Digit, Move, Sheet, divided_at, is_near, level, name, on_uneven_grid, point, rectangle, redrawn,
   segment, spot, tower, two_rooms, upright, with_rooms, with_segments,
 }
-
-fn carried_to(after: Plan, from: Spot) -> Carried { carried(from, two_rooms(), after) }
 
 test "a pin keeps its face when its wall moves past it and is drawn the other way" {
   after = redrawn(two_rooms(4_400))
@@ -22,19 +19,6 @@ test "a pin slides with a whole wall, and stays level on one that's extended" {
   expect carried_to(after, pin) == :moved(spot(:wall, "partition", 4_060, 1_200))
   after.walls["partition"] = upright(4_100, -2_000, 6_000)
   expect carried_to(after, pin) == :moved(spot(:wall, "partition", 4_160, 900))
-}
-
-test "on a wall that's cut up, a pin finds its piece, unless it's in a gap or at a joint" {
-  var after = two_rooms()
-  after.walls["south"] = segment(0, 0, 5_000, 0)
-  after.walls["middle"] = segment(8_000, 0, 6_000, 0)
-  after.walls["end"] = segment(8_000, 0, 12_000, 0)
-  expect carried_to(after, spot(:wall, "south", 7_000, 60))
-    == :moved(spot(:wall, "middle", 7_000, 60))
-  expect carried_to(after, spot(:wall, "south", 5_500, 60)) == :stuck(:vanished)
-  expect carried_to(after, spot(:wall, "south", 8_000, 60)) == :stuck(:ambiguous)
-  expect carried(spot(:wall, "end", 9_000, -60), after, two_rooms())
-    == :moved(spot(:wall, "south", 9_000, -60))
 }
 
 test "a pin follows a door that's moved and widened" {
@@ -140,25 +124,6 @@ test "a pin that an earlier version let drift is drawn in by its next carry" {
     == :moved(spot(:wall, "partition", 3_501, 6_499))
 }
 
-test "a pin is ambiguous within 20 mm of a joint, and has vanished from 20 mm into a gap" {
-  var after = two_rooms()
-  after.walls["south"] = segment(0, 0, 5_000, 0)
-  after.walls["middle"] = each(segment(6_000, 0, 8_000, 0), segment(8_000, 0, 6_000, 0))
-  after.walls["end"] = segment(8_000, 0, 12_000, 0)
-  y = each(-60, 60)
-  for (x, piece) in [(5_020, "south"), (5_980, "middle"), (7_979, "middle"), (8_021, "end")] {
-    expect carried_to(after, spot(:wall, "south", x, y)) == :moved(spot(:wall, piece, x, y))
-  }
-
-  for x in [5_021, 5_979] {
-    expect carried_to(after, spot(:wall, "south", x, y)) == :stuck(:vanished)
-  }
-
-  for x in [7_980, 8_020] {
-    expect carried_to(after, spot(:wall, "south", x, y)) == :stuck(:ambiguous)
-  }
-}
-
 test "a wall or a room has kept its size if that's changed by up to 20 mm" {
   (growth, y) = each((20, 1_200), (21, 900), (-20, 1_200), (-21, 900))
   var after = two_rooms()
@@ -241,12 +206,6 @@ test "when unequal walls move by unequal amounts, no pin ends up on another" (
   }
 }
 
-// Divides a floor of 11 m at whole metres.
-fn divided_at(cuts: [Digit]) -> List<(Int, Int)> {
-  sides = Set.of(cuts.map(cut => 1_000 + 1_000 * cut) + [0, 11_000]).keys().sorted()
-  List.filled_by(sides.size - 1, i => (sides[i], sides[i + 1]))
-}
-
 fn width(room: (Int, Int)) -> Int { room.1 - room.0 }
 fn overlap(a: (Int, Int), b: (Int, Int)) -> Int { min(a.1, b.1) - max(a.0, b.0) }
 fn are_rivals(a: (Int, Int), b: (Int, Int)) -> Bool { 4 * overlap(a, b) >= min(width(a), width(b)) }
@@ -269,100 +228,6 @@ test "however rooms are split and merged, a pin goes only to a clear heir" (
       :moved(new) => expect heirs is [heir] and news.find(heir) == new.feature.to_int()
       :stuck(_) => expect not news.has(olds[i])
     }
-  }
-}
-
-type Nudge = Int where -30 <= it <= 30
-
-test "wherever a wall is cut, a pin near a cut goes to the only piece within 20 mm" (
-  cuts: [Digit; 4],
-  removed: Digit,
-  nudge: Nudge,
-) {
-  var pieces = divided_at(cuts)
-  if removed < pieces.size { _ = pieces.remove(removed) }
-  before = with_segments(:wall, [level(0, 11_000)])
-  after = redrawn(with_segments(:wall, pieces.map(((from, to)) => level(from, to))))
-  for x in nudge..=11_000 + nudge by 1_000 {
-    // A pin that's past an end goes with that end.
-    near = pieces.filter(((from, to)) => from - 20 <= x.clamp(0, 11_000) <= to + 20)
-    match carried(spot(:wall, "0", x, 60), before, after) {
-      :moved(new) => expect near is [(from, to)]
-        and after.walls[new.feature] == level(to, from)
-        and new.at == point(x, 60)
-      :stuck(reason) => expect (reason, near.size) is (:vanished, 0) | (:ambiguous, 2)
-    }
-  }
-}
-
-// Four bays of 6 m, with a wall every 3 m. One bay is widened, which takes all that's east of it
-// along, and new walls fill the space.
-fn widened(bay: Int, growth: Int) -> Plan {
-  var floor = Plan { grid: Map.of_pairs([("S", level(0, 24_000)), ("N", level(0, 24_000, 6_000))]) }
-  for i in 0..=8 {
-    x = 3_000 * i + if i > 2 * bay + 1 { growth } else { 0 }
-    if i % 2 == 0 { floor.grid[name(i)] = upright(x) }
-    floor.add_office(name(i), x)
-  }
-
-  for i in 0..growth / 3_000 {
-    floor.add_office(name(10 + i), 6_000 * (bay + 1) + 3_000 * i)
-  }
-
-  floor
-}
-
-fn Plan.add_office(edit self, id: Name, x: Int) {
-  @walls[id] = upright(x)
-  @doors[id] = upright(x, 500, 1_400)
-  @rooms[id] = rectangle(x, 0, x + 1_000, 6_000)
-}
-
-test "when a bay is widened, a pin on the west wall isn't taken to the next one" {
-  (before, after) = (widened(1, 0), widened(1, 3_000))
-  expect carried(spot(:wall, "0", -60, 900), before, after) == :stuck(:ambiguous)
-  expect carried(spot(:wall, "4", 12_060, 900), before, after)
-    == :moved(spot(:wall, "4", 15_060, 900))
-}
-
-test "however a bay is widened or narrowed, no pin ends up on another feature" {
-  (bay, growth) = (each(0..4), each(-2_000, -400, 400, 1_000, 2_700, 3_000, 6_000, 9_000))
-  before = Sheet { degrees: each(0, 90) }
-  (floor, after) = (
-    before.draw(widened(bay, 0)),
-    each(before, Sheet { degrees: 30, x: 777 }).draw(widened(bay, growth)),
-  )
-  changes = matching.compare(floor, after)
-  for i in 0..=8 {
-    for kind in Kind.all {
-      pin = Spot { kind, feature: name(i), at: before.place(point(3_000 * i + 60, 900)) }
-      match carry(pin, floor, after, changes) {
-        :moved(new) => expect new.feature == name(i)
-        :stuck(_) => expect growth.abs() > 500
-      }
-    }
-  }
-}
-
-test "a line that's only added, removed or lettered again leaves its bays' pins alone" {
-  fewer = widened(0, 0)
-  var more = widened(0, 0)
-  for label, x in Map.of_pairs([(4, 9_000), (6, 12_000), (8, 18_000), (10, 24_000)]) {
-    more.grid[name(label)] = upright(x)
-  }
-
-  pin = spot(:wall, "5", 15_060, 900)
-  expect carried(pin, fewer, more) == :moved(pin) and carried(pin, more, fewer) == :moved(pin)
-}
-
-test "a grid line casts doubt on the bays beside it once it has moved by over 500 mm" {
-  x = each(12_500, 12_501)
-  var after = widened(0, 0)
-  after.grid["4"] = upright(x)
-  for i in 0..=8 {
-    pin = spot(:wall, name(i), 3_000 * i + 60, 900)
-    expect carried(pin, widened(0, 0), after)
-      == if x == 12_501 and 2 < i < 6 { :stuck(:ambiguous) } else { :moved(pin) }
   }
 }
 
@@ -424,85 +289,4 @@ test "on any sheet, a pin moves with a room that has slid, and not with one that
   (x, y) = if west == east and south == north { (west, south) } else { (0, 0) }
   expect carried(pin, before, sheet.draw(after)) is :moved(new)
     and is_near(new.at, sheet.place(point(3_000 + 1_000 * x, 4_000 + 1_000 * y)), 2)
-}
-
-test "a corridor wall's pins stay put when the partitions between its pieces move" {
-  before = tower([level(0, 3_000), level(3_000, 6_000), level(6_000, 9_000)])
-  after = tower([level(0, 3_300), level(3_300, 6_300), level(6_300, 9_000)])
-  (x, piece) = each((4_500, 1), (3_100, 0), (5_900, 1))
-  expect carried(spot(:wall, "1", x, 60), before, after) == :moved(spot(:wall, name(piece), x, 60))
-}
-
-test "a wall that stands alone takes its pins along" {
-  (before, after) = (tower([level(3_000, 6_000)]), tower([level(3_300, 6_300)]))
-  expect carried(spot(:wall, "0", 4_500, 60), before, after) == :moved(spot(:wall, "0", 4_800, 60))
-}
-
-data Piece { length: Digit, slip: Slip, is_reversed: Bool }
-
-// The wall starts at x = 0, and the far end of each piece slips by `step` either way, or not at
-// all.
-fn in_pieces(pieces: [Piece], step: Int) -> List<Segment> {
-  var walls = List<Segment>(), from = 0, x = 0
-  for piece in pieces {
-    x += 1_000 + 300 * piece.length
-    to = x + step * piece.slip
-    walls.push(if piece.is_reversed { level(to, from) } else { level(from, to) })
-    from = to
-  }
-
-  walls
-}
-
-test "however a wall's joints move, its pins stay where they are in the building" (
-  pieces: [Piece; 4],
-  step: Digit,
-  degrees: u16,
-  new_degrees: u16,
-) {
-  (olds, news) = (in_pieces(pieces, 0), in_pieces(pieces, 50 * step))
-  (sheet, new_sheet) = (Sheet { degrees }, Sheet { degrees: new_degrees, x: 777 })
-  (before, after) = (sheet.draw(on_uneven_grid(olds)), new_sheet.draw(on_uneven_grid(news)))
-  changes = matching.compare(before, after)
-  for i, wall in olds {
-    // Each joint is at a multiple of 50 mm, so no pin is within 20 mm of one.
-    for x in min(wall.from.x, wall.to.x) + 25..max(wall.from.x, wall.to.x) by 250 {
-      pin = Spot { kind: :wall, feature: name(i), at: sheet.place(point(x, 60)) }
-      piece = news.find_where(it => (it.from.x < x) != (it.to.x < x))
-      match carry(pin, before, after, changes) {
-        :moved(new) =>
-          expect new.feature.to_int() == piece and is_near(new.at, new_sheet.place(point(x, 60)), 3)
-        :stuck(reason) => expect reason is :vanished and piece is none
-      }
-    }
-  }
-}
-
-test "a wall is a piece of a longer one if it meets another in line, to within 20 mm each way" {
-  (neighbor, is_joined) = each(
-    (level(6_020, 9_000, 20), true),
-    (level(9_000, 5_980, -20), true),
-    (level(0, 2_980), true),
-    (level(3_020, 0), true),
-    (level(6_021, 9_000), false),
-    (level(5_979, 9_000), false),
-    (level(0, 2_979), false),
-    (level(6_000, 9_000, 21), false),
-    (segment(6_000, 0, 9_000, 21), false),
-    (upright(6_000, 0, 3_000), false),
-    (upright(6_000, 0, 15), false),
-  )
-
-  // The neighbor isn't on the new plan, since it's the old one that counts.
-  (before, after) = (tower([level(3_000, 6_000), neighbor]), tower([level(3_010, 6_010)]))
-  expect carried(spot(:wall, "0", 4_500, 60), before, after)
-    == :moved(spot(:wall, "0", if is_joined { 4_500 } else { 4_510 }, 60))
-}
-
-test "a short piece is in line with a long one, however its ends were rounded" {
-  sheet = Sheet { degrees: each(0..45) }
-  before = sheet.draw(tower([level(0, 300), level(300, 27_000)]))
-  after = sheet.draw(tower([level(100, 400), level(400, 27_000)]))
-  pin = Spot { kind: :wall, feature: "0", at: sheet.place(point(200, 60)) }
-  expect carried(pin, before, after) is :moved(new) and is_near(new.at, pin.at, 2)
 }

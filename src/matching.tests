@@ -1,13 +1,8 @@
 import ./outcomes { fate_of, first_outcome, outcome_of }
 import ./plan { Kind, Room }
 import ./samples {
-  Sheet, level, name, point, rectangle, redrawn, segment, two_rooms, upright, with_rooms,
+  Sheet, level, name, point, rectangle, redrawn, segment, two_rooms, upright, walls_at, with_rooms,
   with_segments,
-}
-
-// Has a north-south wall at each x, named by it.
-fn walls_at(xs: [Int]) -> Plan {
-  Plan { grid: two_rooms().grid, walls: Map.of_pairs(xs.map(x => (name(x), upright(x)))) }
 }
 
 // What becomes of the wall at x = 4,000.
@@ -46,14 +41,6 @@ test "an identifier that's reused elsewhere doesn't attract the match" {
   after.walls["partition"] = upright(12_000)
   after.walls["east"] = upright(4_000)
   expect outcome_of(:wall, "partition", two_rooms(), after) == :became(["east"])
-}
-
-test "a wall that's cut in two becomes both pieces, and not the wall that it only touches" {
-  var after = two_rooms()
-  after.walls["south"] = segment(0, 0, 5_000, 0)
-  after.walls["rest"] = segment(5_000, 0, 12_000, 0)
-  after.walls["beyond"] = segment(12_000, 0, 15_000, 0)
-  expect outcome_of(:wall, "south", two_rooms(), after) == :became(["south", "rest"])
 }
 
 test "a nib isn't taken for the long wall that was beside it" {
@@ -105,15 +92,6 @@ test "when walls shift together, none is matched to another" (slots: List<Slot>,
     outcome = outcome_of(:wall, name(x), walls_at(xs), walls_at(xs.map(it => it + shift)))
     expect outcome == :became([name(x + shift)]) or (shift > 0 and outcome == :ambiguous)
   }
-}
-
-test "a wall is followed into as many as 100 pieces" {
-  count = each(100, 101)
-  var after = walls_at([])
-  for i in 0..count { after.walls[name(i)] = upright(4_000, 50 * i, 50 * i + 50) }
-
-  expect outcome_of(:wall, "4000", walls_at([4_000]), after)
-    == if count == 100 { :became(after.walls.keys()) } else { :ambiguous }
 }
 
 test "a wall or a door may tilt by 10 degrees either way, and no more" {

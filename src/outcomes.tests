@@ -4,11 +4,13 @@ import ./changes { Outcome }
 import ./geometry { Segment }
 import ./matching { compare }
 import ./plan { Kind, Name, Plan, Spot }
-import ./samples { Sheet, with_segments }
+import ./samples { Sheet, two_rooms, with_segments }
 
 pub fn carried(from: Spot, before: Plan, after: Plan) -> Carried {
   carrying.carry(from, before, after, compare(before, after))
 }
+
+pub fn carried_to(after: Plan, from: Spot) -> Carried { carried(from, two_rooms(), after) }
 
 pub fn outcome_of(kind: Kind, feature: Name, before: Plan, after: Plan) -> Outcome? {
   compare(before, after)?.outcome(kind, feature)

@@ -92,6 +92,11 @@ pub fn with_segments(kind: Kind, segments: [Segment]) -> Plan {
   if kind is :door { Plan { grid, doors: named } } else { Plan { grid, walls: named } }
 }
 
+// Has a north-south wall at each x, named by it.
+pub fn walls_at(xs: [Int]) -> Plan {
+  Plan { grid: two_rooms().grid, walls: Map.of_pairs(xs.map(x => (name(x), upright(x)))) }
+}
+
 // A grid whose north-south lines are at these x, and whose east-west lines are at these y.
 pub fn grid_at(xs: [(Name, Int)], ys: [(Name, Int)]) -> Map<Name, Segment> {
   Map.of_pairs(
@@ -125,6 +130,12 @@ pub fn on_uneven_grid(walls: [Segment], doors: [Segment] = []) -> Plan {
   floor.grid["A.2"] = upright(1_000)
   floor.grid["1.2"] = level(0, 12_000, 1_000)
   floor
+}
+
+// Divides a floor of 11 m at whole metres.
+pub fn divided_at(cuts: [Digit]) -> List<(Int, Int)> {
+  sides = Set.of(cuts.map(cut => 1_000 + 1_000 * cut) + [0, 11_000]).keys().sorted()
+  List.filled_by(sides.size - 1, i => (sides[i], sides[i + 1]))
 }
 
 // A floor with nothing but rooms of equal depth, each given by its west and east sides.
