@@ -1,9 +1,10 @@
 import ./geometry { Segment }
 import ./motion { no_motion }
+import ./outcomes { carried }
 import ./plan { Name }
 import ./samples {
-  Sheet, grid_at, is_near, point, redrawn, segment, tower, tower_xs, two_rooms, upright,
-  with_segments,
+  Sheet, grid_at, is_near, level, on_uneven_grid, point, redrawn, segment, spot, tower, tower_xs,
+  two_rooms, upright, with_segments,
 }
 
 // Whether the alignment takes the floor's far corners where the sheet does.
@@ -258,4 +259,16 @@ test "however close an accepted grid's lines are, it's aligned with itself and n
 
   sheet = each(Sheet {}, Sheet { degrees: 90, x: 777 })
   expect finds(floor, floor, sheet) and align(floor, sheet.draw(mirrored(floor, 0))) is none
+}
+
+test "walls that move into their mirror image are followed if the grid rules a mirror out" {
+  (olds, news) = (
+    [level(0, 900, 2_750), level(3_000, 3_900, 2_750)],
+    [level(0, 900, 3_240), level(3_000, 3_900, 3_240)],
+  )
+  (pin, sheet) = (spot(:wall, "0", 100, 2_800), Sheet { x: 777 })
+  expect carried(pin, with_segments(:wall, olds), sheet.draw(with_segments(:wall, news)))
+    == :stuck(:grids_unaligned)
+  expect carried(pin, on_uneven_grid(olds), sheet.draw(on_uneven_grid(news)))
+    == :moved(spot(:wall, "0", 877, 3_290))
 }

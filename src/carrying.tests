@@ -1,8 +1,23 @@
+// Where a pin goes once its feature has been matched. joints.tests has walls that are in pieces.
 import ./outcomes { carried, carried_to }
 import ./samples {
-  Digit, Move, Sheet, divided_at, is_near, level, name, on_uneven_grid, point, rectangle, redrawn,
-  segment, spot, tower, two_rooms, upright, with_rooms, with_segments,
+  Move, Sheet, is_near, point, rectangle, redrawn, segment, spot, tower, two_rooms, upright,
 }
+
+test "nothing is carried between grids that don't align" {
+  expect carry(spot(:room, "office", 900, 50), two_rooms(), two_rooms(), none)
+    == :stuck(:grids_unaligned)
+}
+
+test "a revision that changes nothing moves nothing" (kind: Kind, x: u16, y: u16) {
+  floor = two_rooms()
+  for feature in floor.walls.keys() + floor.doors.keys() + floor.rooms.keys() {
+    pin = spot(kind, feature, Int(x) % 13_000 - 500, Int(y) % 7_000 - 500)
+    if floor.problem_with(pin) is none { expect carried_to(floor, pin) == :moved(pin) }
+  }
+}
+
+// Pins on walls and doors.
 
 test "a pin keeps its face when its wall moves past it and is drawn the other way" {
   after = redrawn(two_rooms(4_400))
@@ -28,35 +43,6 @@ test "a pin follows a door that's moved and widened" {
     == :moved(spot(:door, "entry", 1_900, -40))
   expect carried_to(after, spot(:door, "entry", 1_950, 40))
     == :moved(spot(:door, "entry", 2_750, 40))
-}
-
-test "a pin moves with a whole room, stays put in a reshaped one, and isn't left outside" {
-  var after = two_rooms()
-  after.rooms["office"] = rectangle(-500, 200, 3_500, 6_200)
-  expect carried_to(after, spot(:room, "office", 3_900, 50))
-    == :moved(spot(:room, "office", 3_400, 250))
-
-  smaller = two_rooms(3_500)
-  expect carried_to(smaller, spot(:room, "office", 900, 50))
-    == :moved(spot(:room, "office", 900, 50))
-  expect carried_to(smaller, spot(:room, "office", 3_900, 50)) == :stuck(:vanished)
-}
-
-test "nothing is carried between grids that don't align" {
-  expect carry(spot(:room, "office", 900, 50), two_rooms(), two_rooms(), none)
-    == :stuck(:grids_unaligned)
-}
-
-test "a pin isn't carried out of the range of coordinates" {
-  after = Sheet { x: 1_000_000_000 - 12_000 }.draw(Plan { ..two_rooms(), grid: inner_grid() })
-  expect carried_to(after, spot(:wall, "east", 12_060, 900)) == :stuck(:vanished)
-}
-
-fn inner_grid() -> Map<Name, Segment> {
-  var grid = two_rooms().grid
-  grid["1"] = segment(0, 0, 12_000, 0)
-  grid["2"] = segment(0, 6_000, 12_000, 6_000)
-  grid
 }
 
 type Offset = Int where 1 <= it <= 500
@@ -91,13 +77,7 @@ test "through any revisions, a pin stays with its face of the partition" (
   }
 }
 
-test "a revision that changes nothing moves nothing" (kind: Kind, x: u16, y: u16) {
-  floor = two_rooms()
-  for feature in floor.walls.keys() + floor.doors.keys() + floor.rooms.keys() {
-    pin = spot(kind, feature, Int(x) % 13_000 - 500, Int(y) % 7_000 - 500)
-    if floor.problem_with(pin) is none { expect carried_to(floor, pin) == :moved(pin) }
-  }
-}
+// Pins at the edge of their reach.
 
 test "rounding on a turned sheet doesn't take a pin more than 500 mm from its wall" {
   after = Sheet { degrees: each(0..90) }.draw(two_rooms())
@@ -124,6 +104,32 @@ test "a pin that an earlier version let drift is drawn in by its next carry" {
     == :moved(spot(:wall, "partition", 3_501, 6_499))
 }
 
+test "a pin isn't carried out of the range of coordinates" {
+  after = Sheet { x: 1_000_000_000 - 12_000 }.draw(Plan { ..two_rooms(), grid: inner_grid() })
+  expect carried_to(after, spot(:wall, "east", 12_060, 900)) == :stuck(:vanished)
+}
+
+fn inner_grid() -> Map<Name, Segment> {
+  var grid = two_rooms().grid
+  grid["1"] = segment(0, 0, 12_000, 0)
+  grid["2"] = segment(0, 6_000, 12_000, 6_000)
+  grid
+}
+
+// Pins in rooms.
+
+test "a pin moves with a whole room, stays put in a reshaped one, and isn't left outside" {
+  var after = two_rooms()
+  after.rooms["office"] = rectangle(-500, 200, 3_500, 6_200)
+  expect carried_to(after, spot(:room, "office", 3_900, 50))
+    == :moved(spot(:room, "office", 3_400, 250))
+
+  smaller = two_rooms(3_500)
+  expect carried_to(smaller, spot(:room, "office", 900, 50))
+    == :moved(spot(:room, "office", 900, 50))
+  expect carried_to(smaller, spot(:room, "office", 3_900, 50)) == :stuck(:vanished)
+}
+
 test "a wall or a room has kept its size if that's changed by up to 20 mm" {
   (growth, y) = each((20, 1_200), (21, 900), (-20, 1_200), (-21, 900))
   var after = two_rooms()
@@ -132,102 +138,6 @@ test "a wall or a room has kept its size if that's changed by up to 20 mm" {
   for (kind, feature) in [(Kind.wall, "partition"), (Kind.room, "office")] {
     expect carried_to(after, spot(kind, feature, 3_940, 900))
       == :moved(spot(kind, feature, 3_940, y))
-  }
-}
-
-data SlidDoor { width: Digit, gap: Digit, new_gap: Digit }
-
-test "however doors slide along a wall, no pin ends up on another" (
-  doors: [SlidDoor; 3],
-  degrees: u16,
-) {
-  var olds = List<Segment>(), news = List<Segment>(), x = 0, new_x = 0
-  for door in doors {
-    width = 100 + 100 * door.width
-    x += 10 * door.gap * door.gap
-    new_x = (new_x + 10 * door.new_gap * door.new_gap).clamp(x - 990, x + 990)
-    olds.push(level(x, x + width))
-    news.push(level(new_x, new_x + width))
-    x += width
-    new_x += width
-  }
-
-  (before, after) = (with_segments(:door, olds), Sheet { degrees }.draw(with_segments(:door, news)))
-  for i, door in olds {
-    match carried(spot(:door, name(i), door.from.x + 50, 40), before, after) {
-      :moved(new) => expect new.feature == name(i)
-      :stuck(reason) => expect reason is :ambiguous and olds != news
-    }
-  }
-}
-
-test "a hatch that's halfway between two old ones could be either" {
-  before = with_segments(:door, [level(0, 300), level(300, 600)])
-  after = with_segments(:door, [level(150, 450), level(900, 1_200)][..each(1, 2)])
-  expect carried(spot(:door, "0", 100, 40), before, after) == :stuck(:ambiguous)
-  expect carried(spot(:door, "1", 400, 40), before, after) == :stuck(:ambiguous)
-}
-
-test "walls that move into their mirror image are followed if the grid rules a mirror out" {
-  (olds, news) = (
-    [level(0, 900, 2_750), level(3_000, 3_900, 2_750)],
-    [level(0, 900, 3_240), level(3_000, 3_900, 3_240)],
-  )
-  (pin, sheet) = (spot(:wall, "0", 100, 2_800), Sheet { x: 777 })
-  expect carried(pin, with_segments(:wall, olds), sheet.draw(with_segments(:wall, news)))
-    == :stuck(:grids_unaligned)
-  expect carried(pin, on_uneven_grid(olds), sheet.draw(on_uneven_grid(news)))
-    == :moved(spot(:wall, "0", 877, 3_290))
-}
-
-data MovedWall { start: Digit, length: Digit, gap: Digit, new_gap: Digit }
-
-test "when unequal walls move by unequal amounts, no pin ends up on another" (
-  walls: [MovedWall; 4],
-  degrees: u16,
-) {
-  var olds = List<Segment>(), news = List<Segment>(), y = 0, new_y = 0
-  for wall in walls {
-    (from, to) = (500 * wall.start, 500 * (wall.start + wall.length + 1))
-    y += 120 + 120 * wall.gap
-    new_y = (new_y + 120 + 120 * wall.new_gap).clamp(y - 480, y + 480)
-    olds.push(level(from, to, y))
-    news.push(level(from, to, new_y))
-  }
-
-  (before, after) = (on_uneven_grid(olds), Sheet { degrees }.draw(on_uneven_grid(news)))
-  for i, wall in olds {
-    has_rival = news.count(new => (new.from.y - wall.from.y).abs() <= 500) > 1
-      or olds.count(other => (news[i].from.y - other.from.y).abs() <= 500) > 1
-    match carried(spot(:wall, name(i), wall.from.x + 250, wall.from.y + 40), before, after) {
-      :moved(new) => expect new.feature == name(i) and after.walls[name(i)].side(new.at) == :left
-      :stuck(reason) => expect reason is :ambiguous and has_rival and olds != news
-    }
-  }
-}
-
-fn width(room: (Int, Int)) -> Int { room.1 - room.0 }
-fn overlap(a: (Int, Int), b: (Int, Int)) -> Int { min(a.1, b.1) - max(a.0, b.0) }
-fn are_rivals(a: (Int, Int), b: (Int, Int)) -> Bool { 4 * overlap(a, b) >= min(width(a), width(b)) }
-
-test "however rooms are split and merged, a pin goes only to a clear heir" (
-  cuts: [Digit; 3],
-  new_cuts: [Digit; 3],
-) {
-  (olds, news) = (divided_at(cuts), divided_at(new_cuts))
-  for x in 500..11_000 by 1_000 {
-    i = olds.partition_point(room => room.1 < x)
-    heirs = news.filter(new => {
-      larger = max(width(olds[i]), width(new))
-      is_alone = news.count(it => are_rivals(olds[i], it)) == 1
-        and olds.count(it => are_rivals(it, new)) == 1
-      5 * overlap(olds[i], new) >= 4 * larger or (is_alone and 2 * overlap(olds[i], new) >= larger)
-    })
-
-    match carried(spot(:room, name(i), x, 900), with_rooms(olds), with_rooms(news)) {
-      :moved(new) => expect heirs is [heir] and news.find(heir) == new.feature.to_int()
-      :stuck(_) => expect not news.has(olds[i])
-    }
   }
 }
 

@@ -4,7 +4,7 @@ import ./changes { Outcome }
 import ./geometry { Segment }
 import ./matching { compare }
 import ./plan { Kind, Name, Plan, Spot }
-import ./samples { Sheet, two_rooms, with_segments }
+import ./samples { Sheet, two_rooms, walls_at, with_segments }
 
 pub fn carried(from: Spot, before: Plan, after: Plan) -> Carried {
   carrying.carry(from, before, after, compare(before, after))
@@ -28,4 +28,9 @@ pub fn first_outcome(kind: Kind, before: Plan, after: Plan) -> Outcome? {
 
 pub fn fate_of(kind: Kind, before: [Segment], after: [Segment]) -> Outcome? {
   first_outcome(kind, with_segments(kind, before), with_segments(kind, after))
+}
+
+// What becomes of the wall at x = 4,000.
+pub fn wall_fate(before: [Int], after: [Int]) -> Outcome? {
+  outcome_of(:wall, "4000", walls_at(before), walls_at(after))
 }

@@ -208,6 +208,7 @@ pub fn is_near(a: Point, b: Point, within: Int) -> Bool {
 // Generated plans are made from coarse numbers, so that one feature often lands just where another
 // was.
 pub type Digit = Int where 0 <= it <= 9
+pub type Slot = Int where 0 <= it < 12
 
 // A step back, none, or a step forward.
 pub type Slip = Int where -1 <= it <= 1
