@@ -58,7 +58,7 @@ These are the ones that neither SPEC.md nor README.md gives. They use README.md'
   - The doubt covers all of the moved labels' old lines that run side by side. It reaches on to the
     nearest line beside them that stayed, or else to the plan's edge. It covers the whole floor if a
     line has moved to a new place, and a label beside it was also added or removed.
-  - From 20 mm, a move still keeps a wall in those bays from being matched to one that only overlaps
+  - Any move of over 20 mm keeps a wall in those bays from being matched to one that only overlaps
     its end, by up to 520 mm. So a pin that would be left on the next piece has vanished.
 
 **Matching**

@@ -1,40 +1,24 @@
 # Site pins
 
-An HTTP service that carries builders' pinned notes from old floor plans to revised ones. When an
-architect publishes a revision, it aligns the two grids, matches the walls, doors and rooms by shape
-and position, and moves each pin with its feature. A pin whose feature has vanished, or could be
-more than one thing, waits for the site manager, who can also correct any other pin. Tablets can
-sync pins and notes that were made offline on any earlier revision, and marks that say a defect is
-fixed, signed off or still there. [NOTES.md](NOTES.md) has the rules.
+This is an HTTP service for building sites. Crews pin defects to a floor's plan on their tablets,
+often while they're offline, and architects keep publishing revisions of that plan. The service
+carries each pin to the new revision, along with the wall, door or room that it describes. If that
+has vanished, or could now be more than one thing, the pin waits for the site manager to place it.
 
-## Before you rely on it
-
-- **Keep each grid label on its line.** A grid that's labeled again from another corner, or through
-  an inserted bay, can be misread, and its pins then go to the wrong walls. If you haven't kept the
-  labels on their lines, check the pins after you publish.
-- **Moving a wing or an annex with its grid lines may make the whole floor wait.** If it moves by up
-  to 500 mm and its pins are carried, those on a wall that's drawn in pieces stay level. They keep
-  their own piece, but may be that far from the defect.
-- **A row that moves along by one can look as if it had stayed.** If equal doors, walls or rooms
-  each move into the next one's place, and no grid line goes with them, only the first one's pins
-  may wait. The others are then shown on a neighbor, so check them.
-- **A pin can slide with a piece of wall between two doors.** If a wall is drawn only up to its
-  doors, and two of them move the same way by up to 500 mm, the piece between seems to have moved.
-  Its pins go along, perhaps into the next room. Draw walls through their doors to avoid that. It
-  can also happen if a wall is extended and cut, and a piece is as long as the old wall was.
-- **Ask each person which account name is theirs,** before you add them to a site. An email address
-  is only a name here. Nobody confirms it, so someone else may have joined with it.
-- **Only the contractor's own people should be able to reach the service.** Anyone who can reach it
-  can sign up, and there's no quota, so one account can fill the store. That stops every site's
-  writes.
+The trades read the current pins and their notes room by room, and mark each defect as fixed. A
+manager or an architect then signs it off. Read [Before you rely on it](#before-you-rely-on-it)
+before you use it on a real site. [NOTES.md](NOTES.md) has the exact rules, and the limits on sizes.
 
 ## Running it
+
+Build the server and start it:
 
     stet build
     tmp/main
 
 It listens on `HOST` (127.0.0.1) and `PORT` (8080), and keeps its data in the folder `DATA` (data).
-In another shell, this pins a crack to a wall, and then moves the wall by 300 mm and renames it:
+Run this in another shell. It creates an account and a site, publishes a plan, and pins a crack to a
+wall. It then publishes a revision in which that wall has moved by 300 mm and has a new id.
 
 ```sh
 field() { sed "s/.*\"$1\":\"\([^\"]*\)\".*/\1/"; }
@@ -61,41 +45,92 @@ api PUT $floor/revisions/2 "$(plan W77 4300)"
 api GET "$floor/rooms?trade=drywall"
 ```
 
-The last reply has the pin in room 12.01, with `current` on wall W77 at x = 4240, and `origin` still
-on W1 at x = 3940.
+The last reply lists the pin in room 12.01. Its `current` place is on wall W77 at x = 4240, and its
+`origin` is still on W1 at x = 3940. To run the example again, change `/join` to `/login`.
+
+## How pins are carried
+
+A **plan** is one revision of a floor's drawing. Its **features** are its walls, doors and rooms. A
+wall is given by its centre line, a door by a segment across its opening, and a room by its outline.
+One long wall may be drawn in **pieces**, which meet end to end at **joints**. A **row** is a run of
+similar features that stand next to each other, such as the offices along a corridor.
+
+A plan also has a **grid** of labeled lines. Parallel lines make a **family**, and the strip between
+two that are neighbors is a **bay**. The plan's **sheet** is its system of coordinates, so the sheet
+has moved if the same building is drawn shifted or turned.
+
+When a revision is published, the service takes three steps:
+
+1. It **aligns** the two plans, which means that it works out from their grids how the sheet has
+   moved. If there's no clear answer, the revision is still published, and every pin on the floor
+   waits.
+2. It **matches** each old feature to new ones by shape and position. A feature is **in place** if
+   it's where it was once the plans are aligned, and its **candidates** are the new ones close by.
+3. It **carries** each pin to its feature's match. A pin usually moves along with its feature. But
+   on a wall that has changed its length or is drawn in pieces, it **stays level**, which means that
+   it follows the wall sideways and doesn't move along it.
+
+A pin that can't be carried **waits** until a manager places it. A **late** pin is one that a tablet
+made on an earlier revision, and it's carried through each of the later ones when it's synced.
+
+## Before you rely on it
+
+- **Keep each grid label on its line.** A grid that's labeled again from another corner, or through
+  an inserted bay, can be misread. Its pins then go to the wrong walls, and a symmetric floor can be
+  turned right around. If you haven't kept the labels on their lines, check the pins after you
+  publish.
+- **Don't slide one grid line along itself.** If just one line keeps its length and is drawn over
+  500 mm further along, it counts as having moved. The pins in the bays beside it then wait, though
+  the building hasn't changed.
+- **Moving a wing or an annex with its grid lines may make the whole floor wait.** If it moves by up
+  to 500 mm and its pins are carried, those on a wall that's drawn in pieces stay level. They keep
+  their own piece, but may be that far from the defect.
+- **A row that moves along by one can look as if it had stayed.** If equal doors, walls or rooms
+  each move into the next one's place, and no grid line goes with them, only the first one's pins
+  may wait. The others are then shown on a neighbor, so check them.
+- **A pin can slide with a piece of wall between two doors.** If a wall is drawn only up to its
+  doors, and two of them move the same way by up to 500 mm, the piece between seems to have moved.
+  Its pins go along, perhaps into the next room. Draw walls through their doors to avoid that. It
+  can also happen if a wall is extended and cut, and a piece is as long as the old wall was.
+- **Ask each person which account name is theirs,** before you add them to a site. An email address
+  is only a name here. Nobody confirms it, so someone else may have joined with it.
+- **Only the contractor's own people should be able to reach the service.** Anyone who can reach it
+  can sign up, and there's no quota, so one account can fill the store. That stops every site's
+  writes.
 
 ## Routes
 
 Bodies are JSON, and coordinates are whole millimetres. `FLOOR` is `/sites/:site/floors/:floor`.
-Whoever creates a site is its first `manager`, and can add others as `manager`, `architect` or
+Whoever creates a site is its first `manager`, and can add any account as `manager`, `architect` or
 `crew`, which includes the trades.
 
 | Route | Who | What |
 |-|-|-|
 | `POST /join`, `POST /login` | anyone | `{name, password}` gives a bearer `token`, which `POST /logout` ends |
 | `POST /sites`, `GET /sites` | signed in | Creates a site from `{name}`, or lists yours |
-| `GET /sites/:site/people` | the site's people | Names and roles |
+| `GET /sites/:site/people` | the site's people | Lists their names and roles |
 | `PUT`, `DELETE /sites/:site/people/:name` | manager | Gives an account a `{role}`, or removes it |
-| `GET /sites/:site/floors` | the site's people | Each floor's current revision |
-| `GET /sites/:site/progress` | the site's people | `rows` of `{floor, trade, open, fixed, closed, waiting}`, by floor and trade |
+| `GET /sites/:site/floors` | the site's people | Lists each floor's current revision |
+| `GET /sites/:site/progress` | the site's people | Counts the pins, as `rows` of `{floor, trade, open, fixed, closed, waiting}`, by floor and trade |
 | `PUT FLOOR/revisions/:number` | architect, manager | Publishes the next plan, from 1, and carries the pins |
-| `GET FLOOR/revisions/:number` | the site's people | A plan |
+| `GET FLOOR/revisions/:number` | the site's people | Gives a plan |
 | `POST FLOOR/sync` | the site's people | Saves a tablet's `pins`, `notes` and `marks` |
-| `GET FLOOR/rooms?trade=&stage=` | the site's people | Pins and merged notes for each of the `rooms`, and for those `outside` or `waiting` |
-| `GET FLOOR/pins/:id` | the site's people | One pin at any stage, with its notes and marks |
-| `GET FLOOR/waiting?stage=` | the site's people | The pins that need placing |
-| `PUT FLOOR/pins/:id/current` | manager | Places any pin at `{revision, spot}`, on the current revision |
+| `GET FLOOR/rooms?trade=&stage=` | the site's people | Lists the pins and merged notes for each of the `rooms`, and for those `outside` or `waiting` |
+| `GET FLOOR/pins/:id` | the site's people | Gives one pin at any stage, with its notes and marks |
+| `GET FLOOR/waiting?stage=` | the site's people | Lists the pins that need placing |
+| `PUT FLOOR/pins/:id/current` | manager | Places any pin at `{revision, spot}`, on any feature of the current revision |
 | `POST FLOOR/waiting/put-back` | manager | Puts the waiting pins back where they were last known, on the current `{revision}` |
 
 A new plan's grid needs two lines each way, over 20 mm apart, or it gets 400 `bad_plan`.
 
-A sync can be sent again safely. It gives each item a `result`, which is `saved` or `already_saved`,
-or else why it was refused: `id_taken`, `bad_id`, `not_allowed`, `pin_full`, `floor_full`,
-`unknown_pin`, `unknown_revision`, `unknown_feature`, `off_feature` or `on_centre_line`. A tablet
-should keep what was refused. Ids are the tablet's own, and have to be unique on their floor, so use
-UUIDs. In a path, percent-encode a pin's id, slashes and all. It's a `bad_id` if it's `.` or `..`,
-or has one of those as a part that's set off by `/`, `\` or `;`. A malformed item, such as one with
-an empty title, gets a 400 that names its `field`, and then none of the batch is saved.
+A tablet sends its work in a batch, which is called a sync. A sync can be sent again safely. It
+gives each item a `result`, which is `saved` or `already_saved`, or else why it was refused:
+`id_taken`, `bad_id`, `not_allowed`, `pin_full`, `floor_full`, `unknown_pin`, `unknown_revision`,
+`unknown_feature`, `off_feature` or `on_centre_line`. A tablet should keep what was refused. Ids are
+the tablet's own, and have to be unique on their floor, so use UUIDs. In a path, percent-encode a
+pin's id, slashes and all. It's a `bad_id` if it's `.` or `..`, or has one of those as a part that's
+set off by `/`, `\` or `;`. A malformed item, such as one with an empty title, gets a 400 that names
+its `field`, and then none of the batch is saved.
 
 **A clash of pin ids is only caught within a batch.** If a pin gets `id_taken`, don't send its notes
 or marks later under that id. They'd be saved on the other pin, and a sign-off would close it.
@@ -106,10 +141,12 @@ An error is `{error, message}`.
 
 ## After a bad revision
 
-Publishing a corrected plan ends no pin's wait. The manager then calls `put-back`, which puts each
-waiting pin at its `last_known` kind, feature id and point, as `placed_by_hand`. The reply is
-`{revision, put_back, still_waiting}`, whose lists are of ids, sorted, and include closed pins. A
-`revision` that isn't the current one gets 409 `not_current_revision`.
+A bad revision, such as one that lacks its walls, can leave many pins waiting, and they go on
+waiting when a corrected plan is published. The manager then calls `put-back`. It puts each waiting
+pin, whatever its reason, at its `last_known` kind, feature id and point, as `placed_by_hand`. The
+reply is `{revision, put_back, still_waiting}`, whose lists are of ids, sorted, and include closed
+pins. A `revision` that isn't the current one gets 409 `not_current_revision`. If the pins are
+waiting on nearly 200 of the largest plans, the call can take over half a minute.
 
 A pin goes on waiting if its feature is missing, the point isn't at it, or the sheet has been
 shifted or turned so that the point has moved by over 20 mm. So does one that would be on the other
@@ -124,8 +161,8 @@ pin can go back on a door that has its id in a wall close by.
 
 **Plans that don't align are taken to be on the same sheet.** That includes a mirror image, and a
 plan on which a wing has moved with its grid lines. If the sheet has moved too, a pin may go back at
-the wrong place along its wall or in its room. If it's mirrored and has new grid labels, a pin can
-go back on the other face.
+the wrong place along its wall or in its room. On a mirror image, a room's pin can go back at the
+room's other end. If that also has new grid labels, a wall's pin can go back on the other face.
 
 **A pin can go back past a cut.** If the corrected plan cuts a wall in two, a pin goes back on the
 piece that kept the id, even if it's up to 500 mm past that piece's end. It then follows the wrong
@@ -133,17 +170,19 @@ piece, so place such a pin by hand.
 
 ## Fixing, signing off and reopening
 
-A mark is `{id, pin, stage, seen, written_at}`. Its `stage` is `fixed`, `closed` (signed off, by a
-manager or an architect) or `open` (a reopening). Every pin is shown with its own `stage`, and the
-ids of its `reopenings`. A tablet puts those that it knows of, including its own, in `seen`.
+A mark records that a defect is fixed, signed off or still there. It's sent in a sync as
+`{id, pin, stage, seen, written_at}`. Its `stage` is `fixed`, `closed` (signed off, by a manager or
+an architect) or `open` (a reopening). Every pin is shown with its own `stage`, and the ids of its
+`reopenings`. A tablet puts those that it knows of, including its own, in `seen`.
 
 A `fixed` or `closed` mark `is_stale` unless its `seen` names every saved reopening of its pin.
 Leaving those out, a pin is `closed` if any mark closes it, else `fixed` if any says so, else `open`.
 Clocks play no part.
 
-The rooms and waiting routes leave out closed pins and their notes. Give `?stage=` as `open`,
-`fixed` or `closed` for just those, or `all`. A publish counts closed pins in `pins_closed`, not in
-`pins_placed` or `pins_waiting`. Nor does progress count them as `waiting`.
+A closed pin isn't removed, and is carried or waits like any other. But the rooms and waiting routes
+leave out closed pins and their notes. Give `?stage=` as `open`, `fixed` or `closed` for just those,
+or `all`. A publish counts closed pins in `pins_closed`, not in `pins_placed` or `pins_waiting`. Nor
+does progress count them as `waiting`.
 
 There are two limits, and nothing frees room under either:
 - **A pin can have 20 reopenings,** and another gets `pin_full`. The pin can still be fixed and
@@ -156,14 +195,19 @@ There are two limits, and nothing frees room under either:
   such as `L12-b`, and sync the unfinished pins to that. Their notes and marks stay with the old
   floor's pins, which still count in the site's progress.
 
-## What's proved, and what isn't
+## What's proved, and what's only tested
 
-The proofs take the store's word for how its tables and indexes work. None of them says that the
-grids are aligned rightly, or that a pin ends up on the right feature.
+It's proved that a pin keeps its original revision and coordinates, that it waits if its match is
+found to be ambiguous, and that it keeps its side of the wall that it's carried to, given how the
+plans were aligned. That they're aligned rightly, and that a pin ends up on the right feature, are
+only tested.
+
+`stet prove --thorough` checks the proofs, and `stet test --thorough --scripts` runs the tests. The
+proofs assume that Stet's store, which saves the data, works as its authors say.
 
 **Proved about matching.** Each old shape is first measured against each new one of its kind, and
-found to be in the same place, similar, nearby or apart. That measuring is only tested, and so is
-saving each match under the right feature.
+found to be in place, similar enough to be the same one moved, only nearby, or apart. That measuring
+is only tested, and so is saving each match under the right feature.
 - A feature that has moved is matched only if it has one candidate, which is similar, and no other
   old feature competes for it. One that hasn't moved can be matched only to what's in its place. A
   wall counts as moved only if none of it is still in its place.
@@ -171,17 +215,19 @@ saving each match under the right feature.
   neighbor has left its place, and a new shape has appeared close by. That the doubt spreads further
   along the row is only tested. A row that has moved too far to be followed isn't noticed.
 - Some matches are afterward taken back: where part of a row has moved, a door hasn't kept its wall,
-  grid lines have moved, or shapes are piled up. That's only tested, so nothing proves that a door's
-  pin stays with its wall, or that a pin keeps its feature when part of the floor moves.
+  grid lines have moved, or shapes are drawn over each other. That's only tested, so nothing proves
+  that a door's pin stays with its wall, or that a pin keeps its feature when part of the floor
+  moves.
 
 **Proved about carrying a pin**
 - A pin goes only to a feature that its own was matched to. There may be several, as when a wall is
   cut. It's carried if exactly one has a place for it, and otherwise waits. Finding that place is
   only tested, including at a joint, and so is whether the pin moves along with its wall or room.
 - A carried pin is on the same side of that wall or door, whichever end it's drawn from, and is at
-  most 500 mm from its line or past an end. A room's pin is inside that room. This is checked exactly
-  on every carry, and the proof is that no pin gets past the check. It takes the alignment's word
-  for how the drawing was turned, and what counts as inside an outline is only tested.
+  most 500 mm across its line and 500 mm past an end. A room's pin is inside that room. This is
+  checked exactly on every carry, and the proof is that no pin gets past the check. It assumes that
+  the alignment is right about how the sheet was turned, and what counts as inside an outline is
+  only tested.
 - A pin waits, with that reason, if its feature is found to be ambiguous or gone, or the grids don't
   align. A revision never moves a waiting pin.
 
@@ -213,8 +259,8 @@ saving each match under the right feature.
   right match was saved is only tested.
 - A pin that's synced late is saved where it would have been carried, had it come on time and never
   been placed by hand.
-- When a pin, a note or a mark is found to be `saved` or `already_saved`, it's in the tables as it
-  was sent. A mark with any result but `saved` changes no marks. Which result an item should get, and
+- When a pin, a note or a mark is found to be `saved` or `already_saved`, it's stored as it was
+  sent. A mark with any result but `saved` changes no marks. Which result an item should get, and
   putting it in the reply, are only tested.
 
 **Proved about access**
@@ -223,7 +269,7 @@ saving each match under the right feature.
   permission to publish or sign off. All of a site's people get permission to look and sync. That
   each route asks for the right permission is only tested.
 
-**Checked on every change to the data,** which is refused otherwise
+**Checked on every change to the data.** A change that breaks one of these is refused.
 - Each pin is on its floor's current revision, or is waiting. Only a manager ends the wait, or places
   a pin by hand.
 - A pin that's added, carried or placed is at its feature, unless it's waiting. One that an earlier
@@ -232,19 +278,20 @@ saving each match under the right feature.
   sign-off is saved only from a manager or an architect.
 
 **Only tested**
-- That the grids are aligned rightly, that the right feature is matched, that a clear match is made,
-  and that a pin is listed under the right room. The matching's distances, angles and shares are
-  tested at their edges, and competing walls, doors, rooms and joints on generated plans, as are
-  moved, scaled and relabeled grids, and wings and annexes that move with theirs. None of the plans
-  is a real drawing, and a relabeled grid can still be misread, as it says above.
-- That a manager can add and remove any account by the name that's listed.
-- That no reply tells an outsider whether a site has a plan, a pin, a note or a mark.
-- That a reopened pin is where one that stayed open is, through generated revisions.
-- That a new plan with a sparse grid is refused, and that one that's already saved can still be read,
-  resent, pinned and revised.
-- The order of notes, marks, reopenings and progress rows, that each pin that's accepted can be named
-  in a path, and that an outline that crosses itself is refused.
-- That nothing acknowledged is lost or saved twice, through simulated crashes, power cuts, disk
-  faults and races, and that pins are put back all together or not at all.
-- The largest plans, batches and floors, which test/largest.py sends to the built server.
-  slow/put_back.sh, which the gate doesn't run, adds pins that wait on 198 different plans.
+- Tests check that the grids are aligned rightly, that the right feature is matched, that a clear
+  match is made, and that a pin is listed under the right room. They try the matching's distances,
+  angles and shares at their edges. Generated plans try competing walls, doors, rooms and joints,
+  moved, scaled and relabeled grids, and wings and annexes that move with their grids. None of the
+  plans is a real drawing, and a relabeled grid can still be misread, as it says above.
+- A manager can add and remove any account by the name that's listed. Logging out ends just the
+  token that's used.
+- No reply tells an outsider whether a site has a plan, a pin, a note or a mark.
+- A reopened pin is where one that stayed open is, through generated revisions.
+- A new plan is refused unless its grid has two lines each way. One with fewer that's already saved
+  can still be read, resent, pinned and revised.
+- Notes, marks, reopenings and the counts of progress are listed in order. Each pin that's accepted
+  can be named in a path, and an outline that crosses itself is refused.
+- Nothing acknowledged is lost or saved twice, through simulated crashes, power cuts, disk faults
+  and races, and pins are put back all together or not at all.
+- The built server takes the largest plans, batches and floors, which test/largest.py sends it.
+  slow/put_back.sh, which has to be run by hand, adds pins that wait on 198 different plans.
